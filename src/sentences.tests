@@ -1,0 +1,17 @@
+test "text is split after each sentence" {
+  expect split("Apply on GOV.UK. Is it free? No! It costs £1.50.")
+    == ["Apply on GOV.UK.", "Is it free?", "No!", "It costs £1.50."]
+  expect split("申请签证。不收费。") == ["申请签证。", "不收费。"]
+  expect split("").is_empty()
+}
+
+test "a doubtful boundary doesn't split a sentence" {
+  text = each(
+    "You cannot see Dr. Jones or Mrs. J. Smith.",
+    "You cannot use a permit (e.g. Tier 4) or a U.S. Visa.",
+    "Do not use https://example.org/?Visa=1 to apply.",
+    "Do not tick ‘Employed?’ if you have a visa.",
+    "1. Apply online.",
+  )
+  expect split(text) == [text]
+}
