@@ -38,6 +38,11 @@ pub fn Query.matches(self, text: Str) -> List<Match> {
   found
 }
 
+// Returns the number of each search word that's in `text`, once.
+pub fn Query.words_in(self, text: Str) -> List<Size> {
+  Set.of(@matches(text).map(found => found.word)).keys()
+}
+
 // Two words match if they have the same key.
 fn key(word: Str) -> Text {
   if word.is_ascii() { return word.lower_ascii().trim_suffix("'s") }

@@ -1,0 +1,126 @@
+import ./page { Block }
+
+fn chosen_texts(blocks: [Block], typed: Str, allowance: Allowance) -> List<Text> {
+  source = Page.new("", blocks)
+  query = Query.parse(typed) else panic("the test has search words")
+  chosen = choose(source, query, allowance) else return []
+  var texts = List<Text>()
+  for at, sentence in source.sentences {
+    if chosen.shown[at] { texts.push(sentence.text) }
+  }
+
+  texts
+}
+
+test "covering more words beats repeating one" {
+  blocks = [Block { text: "Visa visa visa. A fee. The visa fee is high. A visa fee." }]
+  expect chosen_texts(blocks, "visa fee", 100) == ["The visa fee is high."]
+  expect chosen_texts(blocks, "visa fee", 20) == ["A visa fee."]
+}
+
+test "further passages cover the remaining words" {
+  blocks = [Block { text: "A fee. Other things. A visa. Another visa." }]
+  expect chosen_texts(blocks, "visa fee", 100) == ["A fee.", "A visa."]
+}
+
+test "a passage is charged for its introduction, but only once" {
+  blocks = [
+    Block { text: "You cannot apply if:" },
+    Block { text: "you have a visa", kind: :item, introduction: 0 },
+    Block { text: "you owe a fee", kind: :item, introduction: 0 },
+    Block { text: "More", kind: :heading },
+    Block { text: "Ask about a visa.", introduction: 3 },
+  ]
+  expect chosen_texts(blocks, "visa", 100) == ["More", "Ask about a visa."]
+  expect chosen_texts(blocks, "visa fee", 100)
+    == ["You cannot apply if:", "you owe a fee", "More", "Ask about a visa."]
+
+  // Here the second item is chosen first, which pays for the introduction.
+  expect chosen_texts(blocks, "visa owe fee", 100)
+    == ["You cannot apply if:", "you have a visa", "you owe a fee"]
+  expect chosen_texts(blocks, "fee", 30).is_empty()
+}
+
+test "a heading that matches is shown with what follows it, if that fits" {
+  blocks = [
+    Block { text: "Fees", kind: :heading },
+    Block { text: "It costs £5. Pay online.", introduction: 0 },
+  ]
+  expect chosen_texts(blocks, "fees", 100) == ["Fees", "It costs £5."]
+  expect chosen_texts(blocks, "fees", 10) == ["Fees"]
+}
+
+// The model works out each passage's excerpt in full, where the code keeps running totals.
+type Word = visa | fee | photograph | x
+type Small = Int where 0 <= it < 8
+type Length = Int where 1 <= it <= 70
+data Line { words: (Word, Word), is_heading: Bool, introduced_by: Small }
+
+fn Line.text(self) -> Text { "{@words.0.name} {@words.1.name}" }
+
+fn model_introduction(lines: [Line], at: Int) -> Size? {
+  if lines[at].introduced_by < at { lines[at].introduced_by } else { none }
+}
+
+fn model_length(lines: [Line], shown: Set<Int>) -> Int {
+  var parts = List<Text>()
+  for at, line in lines {
+    parts.push(if shown.has(at) { line.text() } else { "…" })
+    if parts.size > 1 and parts[parts.size - 2..].all(part => part == "…") { _ = parts.pop() }
+  }
+
+  parts.join(" ").char_count()
+}
+
+fn model_covered(lines: [Line], shown: Set<Int>) -> Int {
+  [Word.visa, Word.fee, Word.photograph].count(word => {
+    shown.any(at => lines[at].words.0 == word or lines[at].words.1 == word)
+  })
+}
+
+fn model_best(lines: [Line], shown: Set<Int>, allowance: Int) -> Set<Int>? {
+  var candidates = List<((Int, Int, Bool, Int, Int), Set<Int>)>()
+  for at, line in lines {
+    var tried = copy shown
+    tried.add(at)
+    own_words = model_covered(lines, tried) - model_covered(lines, shown)
+    var charge = 0, next = model_introduction(lines, at)
+    while next is some(earlier) {
+      if not tried.has(earlier) { charge += lines[earlier].text().size }
+      tried.add(earlier)
+      next = model_introduction(lines, earlier)
+    }
+
+    if own_words > 0 and model_length(lines, tried) <= allowance {
+      rank = (model_covered(lines, tried), own_words, not line.is_heading, -charge, -at)
+      candidates.push((rank, tried))
+    }
+  }
+
+  (try candidates.max_by(candidate => candidate.0)).1
+}
+
+test "the choice is the same as a slow model's" (lines: List<Line>, allowance: Length) {
+  var shown = Set<Int>(), blocks = List<Block>()
+  while model_best(lines, shown, allowance) is some(more) { shown = more }
+  for at, line in lines {
+    var tried = copy shown
+    tried.add(at)
+    introduction = model_introduction(lines, at)
+    if introduction == at - 1 and shown.has(at - 1) and model_length(lines, tried) <= allowance {
+      if not shown.any(other => model_introduction(lines, other) == at - 1) { shown = tried }
+    }
+
+    kind: page.Kind = if line.is_heading { :heading } else { :paragraph }
+    blocks.push(Block { text: line.text(), kind, introduction })
+  }
+
+  source = Page.new("", blocks)
+  query = Query.parse("visa fee photograph") else panic("there are words")
+  if choose(source, query, allowance) is some(chosen) {
+    expect not shown.is_empty()
+    for at, is_shown in chosen.shown { expect is_shown == shown.has(at) }
+  } else {
+    expect shown.is_empty()
+  }
+}
