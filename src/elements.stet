@@ -1,0 +1,118 @@
+// Turns HTML's tokens into properly nested elements. It supplies the end tags that HTML lets an
+// author leave out, and ignores stray ones, much as a browser does.
+import html
+
+// A `close` ends the latest element that's still open.
+pub type Event = open(html.Tag) | close | text(Text)
+
+// Whether an element's text is on lines of its own, and not part of the sentence around it.
+pub fn is_block(name: Str) -> Bool {
+  name is "address" | "article" | "aside" | "blockquote" | "caption" | "center" | "dd" | "details"
+    | "dialog" | "div" | "dl" | "dt" | "fieldset" | "figcaption" | "figure" | "footer" | "form"
+    | "h1" | "h2" | "h3" | "h4" | "h5" | "h6" | "header" | "hgroup" | "hr" | "legend" | "li"
+    | "main" | "menu" | "nav" | "ol" | "p" | "pre" | "search" | "section" | "summary" | "table"
+    | "tbody" | "td" | "tfoot" | "th" | "thead" | "tr" | "ul"
+}
+
+pub fn walk(source: Str, visit: fn(Event)) {
+  var stack = Stack {}
+  for token in html.tokenizer(source) {
+    match take token {
+      :start(tag) => {
+        if tag.name is "html" | "head" | "body" { continue }
+        while stack.ended_by_start(tag.name) is some(depth) { stack.close_to(depth, visit) }
+
+        is_foreign = tag.foreign or tag.name is "svg" | "math"
+        is_empty = html.is_void(tag.name) or (is_foreign and tag.is_self_closing)
+        if not is_empty { stack.push(tag.name) }
+        visit(:open(tag))
+        if is_empty { visit(:close) }
+      }
+      :end(name) => {
+        if stack.ended_by_end(name) is some(depth) {
+          stack.close_to(depth, visit)
+        } else if name is "p" | "br" {
+          visit(:open(html.Tag { name }))
+          visit(:close)
+        }
+      }
+      :text(text) => visit(:text(text))
+      :comment(_) => {}
+    }
+  }
+
+  stack.close_to(0, visit)
+}
+
+// The open elements. They're indexed by family, so that a deep page takes no longer to read.
+type Stack {
+  names: List<Text> = [],
+  depths: Map<Text, List<Size>> = Map(),
+  block_depths: List<Size> = [],
+}
+
+// Elements of one family end each other.
+table family(name: Str) -> Str {
+  "h2" or "h3" or "h4" or "h5" or "h6" => "h1"
+  "dd"                                 => "dt"
+  "th" or "caption"                    => "td"
+  "thead" or "tfoot"                   => "tbody"
+  else                                 => name
+}
+
+fn Stack.push(edit self, name: Str) {
+  @depths.get_or_insert(family(name), []).push(@names.size)
+  if is_block(name) { @block_depths.push(@names.size) }
+  @names.push(name)
+}
+
+fn Stack.close_to(edit self, depth: Size, visit: fn(Event)) {
+  while @names.size > depth and @names.pop() is some(name) {
+    _ = @depths[family(name)].pop()
+    if is_block(name) { _ = @block_depths.pop() }
+    visit(:close)
+  }
+}
+
+fn Stack.innermost(self, name: Str) -> Size? { try (try @depths.get(family(name))).last() }
+
+// Returns the depth of the innermost element of this family, unless a tag here can't reach it. An
+// item can't be ended from a list inside it, for example.
+fn Stack.reachable(self, name: Str) -> Size? {
+  depth = try @innermost(name)
+  is_shielded = match family(name) {
+    "template" | "noscript" => false
+    "p" => @has_inside(depth, ["button", "noscript", "svg", "template"])
+    "li" => @has_inside(depth, ["ul", "ol", "menu", "table", "template"])
+    "dt" => @has_inside(depth, ["dl", "table", "template"])
+    else => @has_inside(depth, ["table", "template"])
+  }
+
+  if is_shielded { none } else { depth }
+}
+
+fn Stack.has_inside(self, depth: Size, names: [Str]) -> Bool {
+  names.any(name => @innermost(name) is some(inner) and inner > depth)
+}
+
+// Returns the depth of an open element that a start tag with this name ends.
+fn Stack.ended_by_start(self, name: Str) -> Size? {
+  if not is_block(name) { return none }
+  if @reachable("p") is some(depth) { return depth }
+
+  match family(name) {
+    "li" | "dt" | "td" => @reachable(name)
+    "tr" => @reachable("td") else @reachable("tr")
+    "tbody" => @reachable("td") else @reachable("tr") else @reachable("tbody")
+    "h1" => if @innermost(name) == @names.size - 1 { @names.size - 1 } else { none }
+    else => none
+  }
+}
+
+// A misplaced end tag such as </b> doesn't end the blocks that were opened inside it.
+fn Stack.ended_by_end(self, name: Str) -> Size? {
+  depth = try @reachable(name)
+  has_open_block = @block_depths.last() is some(inner) and inner > depth
+  is_inline = not is_block(name) and name is not "template" | "noscript" | "svg" | "button"
+  if is_inline and has_open_block { none } else { depth }
+}
