@@ -1,0 +1,153 @@
+// Reads the text that a visitor would see on an HTML page, and the structure around it. Tags,
+// attributes and comments end here, so no later step can match a word in them.
+import html
+import unicode
+import html/appearance
+import ./elements
+
+pub type Level = Int where 1 <= it <= 6
+pub type Group = list | item
+
+// Each `open` has a `close`. Text is trimmed and never empty, and has only single spaces in it.
+pub type Part = text(Text) | heading(Level, Text) | open(Group) | close
+
+pub data Document { title: Text, parts: List<Part> }
+
+pub fn read(source: Str) -> Document {
+  var reader = Reader {}
+  elements.walk(source, event => match event {
+    :open(tag) => reader.open(tag)
+    :close => reader.close()
+    :text(text) => reader.add(text)
+  })
+
+  reader.end_block()
+
+  title = if reader.title.text.is_empty() {
+    first_main_heading(reader.parts)
+  } else {
+    reader.title.text
+  }
+
+  Document { title, parts: reader.parts }
+}
+
+fn first_main_heading(parts: [Part]) -> Text {
+  if parts.first_where(part => part is :heading(1, _)) is some(:heading(_, text)) {
+    text
+  } else {
+    ""
+  }
+}
+
+// What an element does to the text around it. A `spaced` one only keeps words apart.
+type Role = inline | spaced | block | heading(Level) | group(Group) | title | unseen
+
+fn role_of(tag: html.Tag) -> Role {
+  style = appearance.read_style(tag.get("style") else "", tag.get("hidden"))
+  if style.is_displayed == false or style.is_invisible { return :unseen }
+
+  match tag.name {
+    "title" => :title
+    "script" | "style" | "template" | "noscript" | "noembed" | "noframes" | "iframe" | "svg"
+      | "canvas" | "audio" | "video" | "select" | "datalist" | "textarea" => :unseen
+    "del" | "s" | "strike" => :unseen  // Without its line, struck text would look current.
+    "h1" => :heading(1)
+    "h2" => :heading(2)
+    "h3" => :heading(3)
+    "h4" => :heading(4)
+    "h5" => :heading(5)
+    "h6" => :heading(6)
+    "ul" | "ol" | "menu" => :group(:list)
+    "li" => :group(:item)
+    else => {
+      if elements.is_block(tag.name) { return :block }
+      if appearance.separates_words(tag.name) or style.is_block { :spaced } else { :inline }
+    }
+  }
+}
+
+// An open element, and what its text inherits.
+data Element { role: Role = :block, heading: Level? = none, is_raised: Bool = false }
+
+type Reader {
+  parts: List<Part> = [],
+  title: Line = Line {},
+  line: Line = Line {},
+  ancestors: List<Element> = [],
+  current: Element = Element {},
+}
+
+fn Reader.open(edit self, tag: html.Tag) {
+  var element = Element { ..@current, role: role_of(tag) }
+  if @current.role is :unseen { element.role = :unseen }
+  if element.role is :title and not @title.text.is_empty() { element.role = :unseen }
+  if tag.name == "sup" { element.is_raised = true }
+
+  @pass_edge(element.role)
+  if element.role is :heading(level) { element.heading = level }
+  if element.role is :group(group) {
+    @parts.push(:open(group))
+    element.heading = none
+  }
+
+  @ancestors.push(replace(edit @current, element))
+}
+
+fn Reader.close(edit self) {
+  role = @current.role
+  @pass_edge(role)
+  if role is :group(_) { @parts.push(:close) }
+  @current = @ancestors.pop() else panic("only an open element is closed")
+}
+
+// Separates the text on the two sides of an element's start or end.
+fn Reader.pass_edge(edit self, role: Role) {
+  match role {
+    :inline | :title | :unseen => {}
+    :spaced => @line.add(" ")
+    :block => if @current.heading is none { @end_block() } else { @line.add(" ") }
+    :heading(_) | :group(_) => @end_block()
+  }
+}
+
+fn Reader.add(edit self, text: Str) {
+  match @current.role {
+    :unseen => {}
+    :title => @title.add(text)
+    else => if @current.is_raised { @line.add(raised(text)) } else { @line.add(text) }
+  }
+}
+
+fn Reader.end_block(edit self) {
+  text = replace(edit @line, Line {}).text
+  if text.chars.all(c => c == ' ' or unicode.is_default_ignorable(c)) { return }
+  @parts.push(if @current.heading is some(level) { :heading(level, text) } else { :text(text) })
+}
+
+// Keeps a footnote's number apart from what's before it, so that £50¹ doesn't become £501.
+fn raised(text: Str) -> Text {
+  var written = ""
+  for c in text.chars {
+    written.push_char(if c.to_digit(10) is some(digit) { raised_digits[digit] } else { c })
+  }
+
+  written
+}
+
+const raised_digits = ['⁰', '¹', '²', '³', '⁴', '⁵', '⁶', '⁷', '⁸', '⁹']
+
+// Text whose white space is collapsed as it's added. Control characters count as white space.
+type Line { text: Text = "", owes_space: Bool = false }
+
+fn Line.add(edit self, text: Str) {
+  for c in text.chars {
+    if c.is_space() or c is '\u{0}'..='\u{1f}' | '\u{7f}'..='\u{9f}' {
+      @owes_space = not @text.is_empty()
+    } else {
+      if @owes_space { @text.push(' ') }
+      @owes_space = false
+      @text.push_char(c)
+    }
+  }
+}
