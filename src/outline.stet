@@ -1,0 +1,89 @@
+// Works out what introduces each block of a page.
+import ./page { Block, Kind }
+import ./reader { Group, Level, Part }
+
+pub fn blocks(parts: [Part]) -> List<Block> {
+  var outline = Outline {}
+  for part in parts {
+    match part {
+      :text(text) => outline.add_text(text)
+      :heading(level, text) => outline.add_heading(level, text)
+      :open(group) => outline.open(group)
+      :close => outline.close()
+    }
+  }
+
+  outline.blocks
+}
+
+type Outline { blocks: List<Block> = [], outer: List<Scope> = [], scope: Scope = Scope {} }
+
+// The page itself, or a group in it. Each `Size` is the position of a block.
+type Scope {
+  group: Group? = none,
+  depth: Int = 0,                      // how many lists it's in
+  base: Size? = none,                  // what everything in it stands under
+  headings: List<(Level, Size)> = [],  // those still in force, outermost first
+  first: Size? = none,                 // its first block
+  previous: Size? = none,              // its latest block, not counting those of inner groups
+  last_item: Size? = none,             // the start of an item that has just ended
+}
+
+// What a paragraph here stands under.
+fn Scope.context(self) -> Size? { @headings.last()?.1 else @base }
+
+// What introduces a list that starts here.
+fn Scope.introduction(self) -> Size? { @previous else @context() }
+
+fn Scope.is_empty_item(self) -> Bool { @group == :item and @first is none }
+
+fn Outline.open(edit self, group: Group) {
+  var inner = Scope { group, depth: @scope.depth, base: @scope.introduction() }
+  match group {
+    :list => {
+      // A sublist is often put after its item, or in an empty item, and not inside it.
+      inner.base = @scope.last_item else inner.base
+      inner.depth += 1
+    }
+    :item => inner.last_item = @scope.last_item
+  }
+
+  @outer.push(replace(edit @scope, inner))
+}
+
+fn Outline.close(edit self) {
+  inner = replace(edit @scope, @outer.pop() else panic("only an open group is closed"))
+  if inner.group == :item { @scope.last_item = inner.first else @scope.last_item }
+}
+
+fn Outline.add_text(edit self, text: Str) {
+  @push(text, if @scope.is_empty_item() { :item } else { :paragraph }, @scope.context())
+}
+
+fn Outline.add_heading(edit self, level: Level, text: Str) {
+  while @scope.headings.last() is some((outer_level, _)) and outer_level >= level {
+    _ = @scope.headings.pop()
+  }
+
+  @push(text, :heading, @scope.context())
+  @scope.headings.push((level, @blocks.size - 1))
+}
+
+fn Outline.push(edit self, text: Str, kind: Kind, introduction: Size?) {
+  at = @blocks.size
+  marker = if @scope.is_empty_item() { bullet(@scope.depth) } else { "" }
+  @blocks.push(Block { text: "{marker}{text}", kind, introduction })
+
+  // The rest of an item stands under its first block.
+  if @scope.is_empty_item() { @scope.base = at }
+  @scope.first = @scope.first else at
+  @scope.previous = at
+  @scope.last_item = none
+}
+
+// The bullets are a browser's, so that a sublist's item isn't mistaken for one of the outer list's.
+table bullet(depth: Int) -> Str {
+  0 or 1 => "• "
+  2      => "◦ "
+  else   => "▪ "
+}

@@ -1,0 +1,40 @@
+// Returns the last block of a page, after all of the blocks that it needs.
+fn trail(source: Str) -> Text {
+  all = blocks(reader.read(source).parts)
+  var texts = List<Text>(), next: Size? = all.size - 1
+  while next is some(at) {
+    texts.insert(0, all[at].text)
+    next = all[at].introduction
+  }
+
+  texts.join(" > ")
+}
+
+test "a paragraph stands under the headings above it" {
+  expect trail("<h1>A</h1><h2>B</h2><h3>C</h3><p>D<p>E") == "A > B > C > E"
+  expect trail("<h1>A</h1><h2>B</h2><h4>C</h4><h2>D</h2><p>E") == "A > D > E"
+  expect trail("<div><h2>A</h2></div><h2> </h2><div>B</div>") == "A > B"
+}
+
+test "a list is introduced by whatever is just before it" {
+  expect trail("<h2>A</h2><p>B<p>C<ul><li>d<li>e") == "A > C > • e"
+  expect trail("<p>A<h2>B</h2><ol><li>c") == "B > • c"
+  expect trail("<div>A</div><p>&nbsp;</p><div><ul><li>b") == "A > • b"
+  expect trail("<p>A<ul><li>b</ul><ul><li>c") == "A > • c"
+  expect trail("<p>A<ul><p>B</p><li>c") == "A > B > • c"
+  expect trail("<p>A</p><li>b<li>c") == "A > • c"
+  expect trail("<ul><li>a<li>b") == "• b"
+}
+
+test "a sublist is introduced by its item" {
+  expect trail("A<ul><li>b<ul><li>c<ul><li>d") == "A > • b > ◦ c > ▪ d"
+  expect trail("A<ul><li>b</li><ul><li>c") == "A > • b > ◦ c"
+  expect trail("A<ul><li>b<li><ul><li>c") == "A > • b > ◦ c"
+  expect trail("A<ul><li>b<ul><li>c</ul><li>d") == "A > • d"
+}
+
+test "all of an item stands under its start, and its headings end with it" {
+  expect trail("A<ul><li><p>B<p>C<p>D") == "A > • B > D"
+  expect trail("<h2>A</h2>B<ul><li><h1>C</h1>D") == "A > B > • C > D"
+  expect trail("<h2>A</h2>B<ul><li><h1>C</h1></ul>D") == "A > D"
+}
