@@ -1,4 +1,5 @@
 // Works out what introduces each block of a page.
+import ./cues
 import ./page { Block, Kind }
 import ./reader { Group, Level, Part }
 
@@ -26,6 +27,7 @@ type Scope {
   headings: List<(Level, Size)> = [],  // those still in force, outermost first
   first: Size? = none,                 // its first block
   previous: Size? = none,              // its latest block, not counting those of inner groups
+  is_leading_on: Bool = false,         // whether that ends in a colon, with nothing after it yet
   last_item: Size? = none,             // the start of an item that has just ended
 }
 
@@ -35,7 +37,7 @@ fn Scope.context(self) -> Size? { @headings.last()?.1 else @base }
 // What introduces a list that starts here.
 fn Scope.introduction(self) -> Size? { @previous else @context() }
 
-fn Scope.is_empty_item(self) -> Bool { @group == :item and @first is none }
+fn Scope.is_empty_item(self) -> Bool { @group is some(:item | :entry) and @first is none }
 
 fn Outline.open(edit self, group: Group) {
   var inner = Scope { group, depth: @scope.depth, base: @scope.introduction() }
@@ -46,38 +48,61 @@ fn Outline.open(edit self, group: Group) {
       inner.depth += 1
     }
     :item => inner.last_item = @scope.last_item
+    :entry => {}
   }
 
+  @scope.is_leading_on = false
   @outer.push(replace(edit @scope, inner))
 }
 
 fn Outline.close(edit self) {
   inner = replace(edit @scope, @outer.pop() else panic("only an open group is closed"))
-  if inner.group == :item { @scope.last_item = inner.first else @scope.last_item }
+  if inner.group is some(:item | :entry) { @scope.last_item = inner.first else @scope.last_item }
+
+  // An item such as "You cannot apply if:" introduces the items after it.
+  if inner.is_leading_on {
+    @scope.previous = inner.previous
+    @scope.is_leading_on = true
+    @scope.last_item = none
+  }
 }
 
 fn Outline.add_text(edit self, text: Str) {
-  @push(text, if @scope.is_empty_item() { :item } else { :paragraph }, @scope.context())
+  if @scope.is_empty_item() {
+    @push(text, :item, @scope.context())
+  } else if cues.is_typed_item(text) {
+    @open(:entry)
+    @push(text, :item, @scope.context())
+    @close()
+  } else if @scope.is_leading_on or cues.carries_on(text) {
+    @push(text, :paragraph, @scope.introduction())
+  } else {
+    @push(text, :paragraph, @scope.context())
+  }
 }
 
 fn Outline.add_heading(edit self, level: Level, text: Str) {
-  while @scope.headings.last() is some((outer_level, _)) and outer_level >= level {
+  // A colon can introduce a run of subheadings, so a heading takes over from its last sibling.
+  var introduction = if @scope.is_leading_on { @scope.previous } else { @scope.context() }
+  while @scope.headings.last() is some((ended_level, ended)) and ended_level >= level {
+    introduction = @blocks[ended].introduction
     _ = @scope.headings.pop()
   }
 
-  @push(text, :heading, @scope.context())
+  @push(text, :heading, introduction)
   @scope.headings.push((level, @blocks.size - 1))
 }
 
 fn Outline.push(edit self, text: Str, kind: Kind, introduction: Size?) {
   at = @blocks.size
-  marker = if @scope.is_empty_item() { bullet(@scope.depth) } else { "" }
+  marker = if @scope.group == :item and @scope.first is none { bullet(@scope.depth) } else { "" }
   @blocks.push(Block { text: "{marker}{text}", kind, introduction })
 
   // The rest of an item stands under its first block.
   if @scope.is_empty_item() { @scope.base = at }
   @scope.first = @scope.first else at
   @scope.previous = at
+  @scope.is_leading_on = cues.leads_on(text)
   @scope.last_item = none
 }
 

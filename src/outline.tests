@@ -38,3 +38,24 @@ test "all of an item stands under its start, and its headings end with it" {
   expect trail("<h2>A</h2>B<ul><li><h1>C</h1>D") == "A > B > • C > D"
   expect trail("<h2>A</h2>B<ul><li><h1>C</h1></ul>D") == "A > D"
 }
+
+test "a colon introduces what comes next" {
+  expect trail("<p>Not if:<p>You have a visa.") == "Not if: > You have a visa."
+  expect trail("<p>Not if:<p>Choose one<ul><li>a") == "Not if: > Choose one > • a"
+  expect trail("<p>Not if:<br>You have<br>a visa.") == "Not if: > You have a visa."
+  expect trail("<ul><li>Not if:<li>a<li>b") == "• Not if: > • b"
+  expect trail("<h1>A</h1>Not if:<h2>B</h2><h2>C</h2>D") == "A > Not if: > C > D"
+  expect trail("<h2>A</h2>See:<h2>B</h2>C") == "B > C"
+  expect trail("<p>Not if:<ul><li>a</ul><p>Apply online.") == "Apply online."
+}
+
+test "text that carries on keeps what it carries on from" {
+  expect trail("<p>Not if:<ul><li>a</ul><p>Or if:<ul><li>b") == "Not if: > Or if: > • b"
+  expect trail("<p>Not if<p>you have a visa") == "Not if > you have a visa"
+}
+
+test "a typed list is a list" {
+  marker = each("•", "- ", "* ", "1. ", "12) ", "(a) ")
+  expect trail("<p>Not if<p>{marker}A<p>{marker}B") == "Not if > {marker}B"
+  expect trail("<p>Not if<br>{marker}A<br> <br>{marker}B") == "Not if > {marker}B"
+}

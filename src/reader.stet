@@ -3,10 +3,13 @@
 import html
 import unicode
 import html/appearance
+import ./cues
 import ./elements
 
 pub type Level = Int where 1 <= it <= 6
-pub type Group = list | item
+
+// An `entry` is an item that needs no bullet.
+pub type Group = list | item | entry
 
 // Each `open` has a `close`. Text is trimmed and never empty, and has only single spaces in it.
 pub type Part = text(Text) | heading(Level, Text) | open(Group) | close
@@ -41,7 +44,7 @@ fn first_main_heading(parts: [Part]) -> Text {
 }
 
 // What an element does to the text around it. A `spaced` one only keeps words apart.
-type Role = inline | spaced | block | heading(Level) | group(Group) | title | unseen
+type Role = inline | spaced | line_break | block | heading(Level) | group(Group) | title | unseen
 
 fn role_of(tag: html.Tag) -> Role {
   style = appearance.read_style(tag.get("style") else "", tag.get("hidden"))
@@ -52,6 +55,7 @@ fn role_of(tag: html.Tag) -> Role {
     "script" | "style" | "template" | "noscript" | "noembed" | "noframes" | "iframe" | "svg"
       | "canvas" | "audio" | "video" | "select" | "datalist" | "textarea" => :unseen
     "del" | "s" | "strike" => :unseen  // Without its line, struck text would look current.
+    "br" => :line_break
     "h1" => :heading(1)
     "h2" => :heading(2)
     "h3" => :heading(3)
@@ -105,8 +109,9 @@ fn Reader.close(edit self) {
 fn Reader.pass_edge(edit self, role: Role) {
   match role {
     :inline | :title | :unseen => {}
-    :spaced => @line.add(" ")
-    :block => if @current.heading is none { @end_block() } else { @line.add(" ") }
+    :spaced => @line.owe(:space)
+    :line_break => @line.owe(if @current.heading is none { :line_break } else { :space })
+    :block => if @current.heading is none { @end_block() } else { @line.owe(:space) }
     :heading(_) | :group(_) => @end_block()
   }
 }
@@ -121,8 +126,10 @@ fn Reader.add(edit self, text: Str) {
 
 fn Reader.end_block(edit self) {
   text = replace(edit @line, Line {}).text
-  if text.chars.all(c => c == ' ' or unicode.is_default_ignorable(c)) { return }
-  @parts.push(if @current.heading is some(level) { :heading(level, text) } else { :text(text) })
+  for block in cues.split_lines(text) {
+    if block.chars.all(c => c == ' ' or unicode.is_default_ignorable(c)) { continue }
+    @parts.push(if @current.heading is some(level) { :heading(level, block) } else { :text(block) })
+  }
 }
 
 // Keeps a footnote's number apart from what's before it, so that £50¹ doesn't become £501.
@@ -138,15 +145,25 @@ fn raised(text: Str) -> Text {
 const raised_digits = ['⁰', '¹', '²', '³', '⁴', '⁵', '⁶', '⁷', '⁸', '⁹']
 
 // Text whose white space is collapsed as it's added. Control characters count as white space.
-type Line { text: Text = "", owes_space: Bool = false }
+type Line { text: Text = "", owed: Gap = :nothing }
+
+table Gap    | text: Str {
+  nothing    | ""
+  space      | " "
+  line_break | "\n"
+}
+
+// Of the gaps between two words, only the widest is kept.
+fn Line.owe(edit self, gap: Gap) {
+  if not @text.is_empty() and Int(gap) > Int(@owed) { @owed = gap }
+}
 
 fn Line.add(edit self, text: Str) {
   for c in text.chars {
     if c.is_space() or c is '\u{0}'..='\u{1f}' | '\u{7f}'..='\u{9f}' {
-      @owes_space = not @text.is_empty()
+      @owe(:space)
     } else {
-      if @owes_space { @text.push(' ') }
-      @owes_space = false
+      @text.add(replace(edit @owed, :nothing).text)
       @text.push_char(c)
     }
   }
