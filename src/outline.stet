@@ -28,6 +28,8 @@ type Scope {
   first: Size? = none,                 // its first block
   previous: Size? = none,              // its latest block, not counting those of inner groups
   is_leading_on: Bool = false,         // whether that ends in a colon, with nothing after it yet
+  term: Size? = none,                  // the term that the next definition belongs to
+  is_defined: Bool = false,            // whether that term has had a definition
   last_item: Size? = none,             // the start of an item that has just ended
 }
 
@@ -48,7 +50,15 @@ fn Outline.open(edit self, group: Group) {
       inner.depth += 1
     }
     :item => inner.last_item = @scope.last_item
-    :entry => {}
+    :entry => {
+      inner.base = @scope.term else inner.base
+      @scope.is_defined = true
+    }
+    :term => {
+      // Several terms in a row share their definitions.
+      if not @scope.is_defined { inner.base = @scope.term else inner.base }
+    }
+    :header_row => {}
   }
 
   @scope.is_leading_on = false
@@ -57,13 +67,20 @@ fn Outline.open(edit self, group: Group) {
 
 fn Outline.close(edit self) {
   inner = replace(edit @scope, @outer.pop() else panic("only an open group is closed"))
-  if inner.group is some(:item | :entry) { @scope.last_item = inner.first else @scope.last_item }
+  if inner.previous is none { return }
 
-  // An item such as "You cannot apply if:" introduces the items after it.
-  if inner.is_leading_on {
+  if inner.group == :term {
+    @scope.term = inner.previous
+    @scope.is_defined = false
+    @scope.last_item = inner.previous
+  } else if inner.group == :header_row or inner.is_leading_on {
+    // Like a header row, an item such as "You cannot apply if:" introduces those after it.
     @scope.previous = inner.previous
-    @scope.is_leading_on = true
+    @scope.is_leading_on = inner.is_leading_on
+    @scope.term = none
     @scope.last_item = none
+  } else if inner.group is some(:item | :entry) {
+    @scope.last_item = inner.first
   }
 }
 

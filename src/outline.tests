@@ -59,3 +59,17 @@ test "a typed list is a list" {
   expect trail("<p>Not if<p>{marker}A<p>{marker}B") == "Not if > {marker}B"
   expect trail("<p>Not if<br>{marker}A<br> <br>{marker}B") == "Not if > {marker}B"
 }
+
+test "a definition stands under its terms" {
+  expect trail("A<dl><dt>Can:<dd>b<dt>Cannot:<dd>c<dd>d") == "A > Cannot: > d"
+  expect trail("<dl><div><dt>A<dt>B<dd><ul><li>c") == "A > B > ◦ c"
+  expect trail("<dl><dt>A<dd><ul><li>b</ul><dt>C<dd>D") == "C > D"
+  expect trail("<dl><dt>A<dd>Not if:<dd>B<dd>C") == "A > Not if: > C"
+}
+
+test "a row stands under its table's introduction, caption and header" {
+  expect trail("A<table><caption>B<tr><td><th>C<th>D<tr><th>E<td>f<td>g<tr><th>H<td><td><p>i</p>")
+    == "A > B > | C | D > H | | i"
+  expect trail("<table><thead><tr><td>A<td>B<tbody><tr><td>c<td>d") == "A | B > c | d"
+  expect trail("<table><tr><th>Cannot<td><ul><li>a<li>b") == "Cannot | > ◦ b"
+}

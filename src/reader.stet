@@ -8,8 +8,9 @@ import ./elements
 
 pub type Level = Int where 1 <= it <= 6
 
-// An `entry` is an item that needs no bullet.
-pub type Group = list | item | entry
+// A table is a `list` of rows. An `entry` is an item that needs no bullet, such as a row or the
+// definition of a `term`.
+pub type Group = list | item | entry | term | header_row
 
 // Each `open` has a `close`. Text is trimmed and never empty, and has only single spaces in it.
 pub type Part = text(Text) | heading(Level, Text) | open(Group) | close
@@ -44,7 +45,16 @@ fn first_main_heading(parts: [Part]) -> Text {
 }
 
 // What an element does to the text around it. A `spaced` one only keeps words apart.
-type Role = inline | spaced | line_break | block | heading(Level) | group(Group) | title | unseen
+type Role =
+  | inline
+  | spaced
+  | line_break
+  | block
+  | cell
+  | heading(Level)
+  | group(Group)
+  | title
+  | unseen
 
 fn role_of(tag: html.Tag) -> Role {
   style = appearance.read_style(tag.get("style") else "", tag.get("hidden"))
@@ -62,8 +72,11 @@ fn role_of(tag: html.Tag) -> Role {
     "h4" => :heading(4)
     "h5" => :heading(5)
     "h6" => :heading(6)
-    "ul" | "ol" | "menu" => :group(:list)
+    "ul" | "ol" | "menu" | "dl" | "table" => :group(:list)
     "li" => :group(:item)
+    "dt" => :group(:term)
+    "dd" | "tr" => :group(:entry)
+    "td" | "th" => :cell
     else => {
       if elements.is_block(tag.name) { return :block }
       if appearance.separates_words(tag.name) or style.is_block { :spaced } else { :inline }
@@ -72,7 +85,16 @@ fn role_of(tag: html.Tag) -> Role {
 }
 
 // An open element, and what its text inherits.
-data Element { role: Role = :block, heading: Level? = none, is_raised: Bool = false }
+data Element {
+  role: Role = :block,
+  heading: Level? = none,
+  is_raised: Bool = false,
+  is_in_cell: Bool = false,
+  is_in_table_head: Bool = false,
+  row: Row? = none,  // only for the row itself
+}
+
+data Row { opened_at: Size, has_cells: Bool = false }
 
 type Reader {
   parts: List<Part> = [],
@@ -83,19 +105,37 @@ type Reader {
 }
 
 fn Reader.open(edit self, tag: html.Tag) {
-  var element = Element { ..@current, role: role_of(tag) }
+  var element = Element { ..@current, role: role_of(tag), row: none }
   if @current.role is :unseen { element.role = :unseen }
   if element.role is :title and not @title.text.is_empty() { element.role = :unseen }
   if tag.name == "sup" { element.is_raised = true }
+  if tag.name is "table" | "thead" { element.is_in_table_head = tag.name == "thead" }
 
   @pass_edge(element.role)
-  if element.role is :heading(level) { element.heading = level }
-  if element.role is :group(group) {
-    @parts.push(:open(group))
-    element.heading = none
+  match element.role {
+    :heading(level) => element.heading = level
+    :group(group) => {
+      if tag.name == "tr" { element.row = Row { opened_at: @parts.size } }
+      @parts.push(:open(group))
+      element.heading = none
+      element.is_in_cell = false
+    }
+    :cell => {
+      @start_cell(is_header: tag.name == "th" or element.is_in_table_head)
+      element.is_in_cell = true
+    }
+    else => {}
   }
 
   @ancestors.push(replace(edit @current, element))
+}
+
+// A row is one block, with bars between its cells. It's a header row if its last cell is a header.
+fn Reader.start_cell(edit self, is_header: Bool) {
+  edit row = @current.row else return
+  if row.has_cells { @line.add(" | ") }
+  row.has_cells = true
+  @parts[row.opened_at] = :open(if is_header { :header_row } else { :entry })
 }
 
 fn Reader.close(edit self) {
@@ -109,9 +149,11 @@ fn Reader.close(edit self) {
 fn Reader.pass_edge(edit self, role: Role) {
   match role {
     :inline | :title | :unseen => {}
-    :spaced => @line.owe(:space)
+    :spaced | :cell => @line.owe(:space)
     :line_break => @line.owe(if @current.heading is none { :line_break } else { :space })
-    :block => if @current.heading is none { @end_block() } else { @line.owe(:space) }
+    :block if @current.heading is not none => @line.owe(:space)
+    :block if @current.is_in_cell => @line.owe(:line_break)
+    :block => @end_block()
     :heading(_) | :group(_) => @end_block()
   }
 }
@@ -127,7 +169,7 @@ fn Reader.add(edit self, text: Str) {
 fn Reader.end_block(edit self) {
   text = replace(edit @line, Line {}).text
   for block in cues.split_lines(text) {
-    if block.chars.all(c => c == ' ' or unicode.is_default_ignorable(c)) { continue }
+    if block.chars.all(c => c is ' ' | '|' or unicode.is_default_ignorable(c)) { continue }
     @parts.push(if @current.heading is some(level) { :heading(level, block) } else { :text(block) })
   }
 }
