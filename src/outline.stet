@@ -59,9 +59,10 @@ fn Outline.open(edit self, group: Group) {
       if not @scope.is_defined { inner.base = @scope.term else inner.base }
     }
     :header_row => {}
+    :box => if not @scope.is_leading_on { inner.base = @scope.context() }
   }
 
-  @scope.is_leading_on = false
+  if group != :box { @scope.is_leading_on = false }
   @outer.push(replace(edit @scope, inner))
 }
 

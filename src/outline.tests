@@ -73,3 +73,12 @@ test "a row stands under its table's introduction, caption and header" {
   expect trail("<table><thead><tr><td>A<td>B<tbody><tr><td>c<td>d") == "A | B > c | d"
   expect trail("<table><tr><th>Cannot<td><ul><li>a<li>b") == "Cannot | > ◦ b"
 }
+
+test "a box has its own headings, and doesn't part a list from its introduction" {
+  expect trail("<h2>A</h2><details><summary>B</summary><h2>C</h2>D") == "A > B > C > D"
+  expect trail("<h2>A</h2><aside><h2>B</h2>C</aside>D") == "A > D"
+  expect trail("<p>Not if<aside>A note</aside><ul><li>a") == "Not if > • a"
+  expect trail("<p>Not if:<details><summary>A</summary></details><details><summary>B")
+    == "Not if: > B"
+  expect trail("<aside>Not if:</aside><ul><li>a") == "Not if: > • a"
+}

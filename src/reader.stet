@@ -6,11 +6,12 @@ import html/appearance
 import ./cues
 import ./elements
 
-pub type Level = Int where 1 <= it <= 6
+// Level 0 is the label of a box, which stands over any headings inside it.
+pub type Level = Int where 0 <= it <= 6
 
 // A table is a `list` of rows. An `entry` is an item that needs no bullet, such as a row or the
-// definition of a `term`.
-pub type Group = list | item | entry | term | header_row
+// definition of a `term`. A `box` is set apart from the text around it.
+pub type Group = list | item | entry | term | header_row | box
 
 // Each `open` has a `close`. Text is trimmed and never empty, and has only single spaces in it.
 pub type Part = text(Text) | heading(Level, Text) | open(Group) | close
@@ -33,15 +34,26 @@ pub fn read(source: Str) -> Document {
     reader.title.text
   }
 
-  Document { title, parts: reader.parts }
+  start = reader.main_start else return Document { title, parts: reader.parts }
+  Document {
+    title,
+    parts: main_content(reader.parts[..start], reader.parts[start..reader.main_end]),
+  }
 }
 
-fn first_main_heading(parts: [Part]) -> Text {
-  if parts.first_where(part => part is :heading(1, _)) is some(:heading(_, text)) {
-    text
-  } else {
-    ""
+// Leaves out a site's banners and footers, but not a main heading that was put among them.
+fn main_content(before: [Part], inside: [Part]) -> List<Part> {
+  if not inside.any(is_main_heading) and before.last_where(is_main_heading) is some(heading) {
+    return [heading] + inside
   }
+
+  inside
+}
+
+fn is_main_heading(part: Part) -> Bool { part is :heading(1, _) }
+
+fn first_main_heading(parts: [Part]) -> Text {
+  if parts.first_where(is_main_heading) is some(:heading(_, text)) { text } else { "" }
 }
 
 // What an element does to the text around it. A `spaced` one only keeps words apart.
@@ -51,6 +63,7 @@ type Role =
   | line_break
   | block
   | cell
+  | main
   | heading(Level)
   | group(Group)
   | title
@@ -65,6 +78,11 @@ fn role_of(tag: html.Tag) -> Role {
     "script" | "style" | "template" | "noscript" | "noembed" | "noframes" | "iframe" | "svg"
       | "canvas" | "audio" | "video" | "select" | "datalist" | "textarea" => :unseen
     "del" | "s" | "strike" => :unseen  // Without its line, struck text would look current.
+    "nav" => :unseen                   // Menus aren't guidance.
+    "dialog" if tag.get("open") is none => :unseen
+    "main" => :main
+    "aside" | "details" | "fieldset" => :group(:box)
+    "summary" | "legend" => :heading(0)
     "br" => :line_break
     "h1" => :heading(1)
     "h2" => :heading(2)
@@ -100,6 +118,8 @@ type Reader {
   parts: List<Part> = [],
   title: Line = Line {},
   line: Line = Line {},
+  main_start: Size? = none,  // where the first `main` element starts in `parts`
+  main_end: Size = 0,
   ancestors: List<Element> = [],
   current: Element = Element {},
 }
@@ -120,6 +140,7 @@ fn Reader.open(edit self, tag: html.Tag) {
       element.heading = none
       element.is_in_cell = false
     }
+    :main => if @main_start is none { @main_start = @parts.size } else { element.role = :block }
     :cell => {
       @start_cell(is_header: tag.name == "th" or element.is_in_table_head)
       element.is_in_cell = true
@@ -142,6 +163,7 @@ fn Reader.close(edit self) {
   role = @current.role
   @pass_edge(role)
   if role is :group(_) { @parts.push(:close) }
+  if role is :main { @main_end = @parts.size }
   @current = @ancestors.pop() else panic("only an open element is closed")
 }
 
@@ -154,7 +176,7 @@ fn Reader.pass_edge(edit self, role: Role) {
     :block if @current.heading is not none => @line.owe(:space)
     :block if @current.is_in_cell => @line.owe(:line_break)
     :block => @end_block()
-    :heading(_) | :group(_) => @end_block()
+    :heading(_) | :group(_) | :main => @end_block()
   }
 }
 

@@ -45,3 +45,9 @@ test "the title is the first title element, or else the main heading" {
   expect read("<title> A &amp; B </title><title>C</title><h1>D</h1>").title == "A & B"
   expect read("<title></title><h2>C</h2><h1>D</h1>").title == "D"
 }
+
+test "a site's menus, banners and footers are left out" {
+  expect read("<nav><p>A</nav><dialog>B</dialog>C").parts == [:text("C")]
+  expect read("<h1>A</h1>B<main><h1>C</h1></main><footer>D").parts == [:heading(1, "C")]
+  expect read("<h1>A</h1>B<main hidden>C</main><main>D").parts == [:heading(1, "A"), :text("D")]
+}
