@@ -1,0 +1,16 @@
+#!/bin/sh
+# Runs the built program, $PROGRAM, on long and deep pages, where slow or recursive code would fail.
+set -eu
+
+repeat() { awk -v count="$1" -v text="$2" 'BEGIN { while (count-- > 0) printf "%s", text }'; }
+
+section='<h2>Fees</h2><p>Pay online. You cannot get a refund if:<ul><li>you are late<li>it is used</ul>'
+{ repeat 100000 "$section"; echo '<h2>Rules</h2><p>Not if:<ul><li>you have a visa'; } > long.html
+timeout 60 "$PROGRAM" long.html visa refund > out
+grep -qF 'Not if:' out
+grep -qF 'you have a <mark>visa</mark></p>' out
+
+{ echo '<title>Deep</title>'; repeat 100000 '<ul><li><b>step</i>'; echo ' visa'; } > deep.html
+timeout 60 "$PROGRAM" deep.html visa | grep -qxF '<p class="excerpt title">Deep</p>'
+timeout 60 "$PROGRAM" deep.html visa --length 9223372036854775807 > out
+test "$(grep -c step out)" = 100000
