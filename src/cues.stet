@@ -19,7 +19,7 @@ pub fn is_typed_item(text: Str) -> Bool {
 
   label = (marker.strip_suffix(")") else marker.strip_suffix(".")) else return false
   bare = label.trim_prefix("(")
-  bare.parse_digits(10) is not none or (bare.size == 1 and bare[0].is_letter())
+  sentences.is_section_number(bare) or (bare.size == 1 and bare[0].is_letter())
 }
 
 // Splits text at the line breaks that start a list or an item. Others may be in the middle of a

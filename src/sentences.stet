@@ -37,8 +37,13 @@ fn ends_sentence(text: Str) -> Bool {
   stem = unspaced.strip_suffix(".") else return true
   match stem.cut_last(' ') {
     (_, some(last_word)) => not is_abbreviation(last_word)
-    (_, none) => not is_abbreviation(stem) and stem.to_int() is none  // "1." numbers a step.
+    (_, none) => not is_abbreviation(stem) and not is_section_number(stem)
   }
+}
+
+// `word` is without its last full stop, as in "1" or "3.2".
+pub fn is_section_number(word: Str) -> Bool {
+  word.split('.').all(part => part.parse_digits(10) is not none)
 }
 
 // `word` is without its last full stop, as in "Dr", "J" or "e.g".

@@ -12,6 +12,7 @@ test "a doubtful boundary doesn't split a sentence" {
     "Do not use https://example.org/?Visa=1 to apply.",
     "Do not tick ‘Employed?’ if you have a visa.",
     "1. Apply online.",
+    "3.2. Apply online.",
   )
   expect split(text) == [text]
 }
