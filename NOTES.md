@@ -17,3 +17,32 @@
 4. Words inside tags or link addresses never count as matches.
 5. If a matching passage fits, one is shown. If none does, the page's title is.
 6. Nothing on a page can put its own markup or scripts into the excerpt.
+
+## Other rules
+Matching:
+- Only whole words match, whatever their case, accents or possessive 's. "visa" doesn't find "visas".
+- A link's text can match. A web or e-mail address that's written out can't, but a name like GOV.UK can.
+
+What counts as the page's text (the rest is left out with no ellipsis):
+- Scripts, `<nav>`, struck text, pictures, and elements hidden by `hidden` or `style` don't count.
+  Style sheets aren't read.
+- If there's a `<main>`, only it counts. If it has no `<h1>`, the last one before it counts too.
+- A page that isn't UTF-8 has to declare its encoding, or it's refused.
+- The title is `<title>`, or else the first `<h1>`, or else an ellipsis. It's cut between words. A
+  page with no title and no text gives an empty paragraph.
+
+Introductions:
+- A list or a table is introduced by the block just before it, and a sublist by its item.
+- A list straight after another shares its introduction.
+- A later sentence of an item never appears without the item's start.
+- A row needs its caption and header rows, and a definition needs its term.
+- Text that ends in a colon introduces the next block, or the run of items or subheadings after it.
+  It doesn't reach a second plain paragraph.
+- A block that starts in lower case, or with "and", "or", "but" or "unless", needs the one before it.
+- A line that starts with a typed bullet or label, such as "-" or "1.", is a list item.
+- The headings in an item, an `<aside>`, a `<details>` or a `<fieldset>` end with it. A `<summary>`
+  or a `<legend>` is a heading.
+
+Output:
+- An item gets •, ◦ or ▪ by its depth, even in a numbered list. A row's cells are joined by " | ".
+- The page's links and formatting are dropped, but a raised digit stays raised, as in £50¹.
