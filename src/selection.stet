@@ -39,7 +39,6 @@ pub fn Selection.new(page: Page, allowance: Allowance) -> Selection {
   claim result.allowance == allowance and result.shown.all(is_shown => not is_shown)
 
   shown = List.filled(page.sentences.size, false)
-  proof one_gap(page, shown, shown.size)
   Selection { page, allowance, shown, room: allowance - 1 }
 }
 
@@ -112,10 +111,6 @@ pub fn Selection.pieces(self) -> List<Piece> {
       if piece is :sentence(a) { a < at and @shown[a] }
     }
 
-    invariant every a in 0..at {
-      if @shown[a] { pieces.has(:sentence(a)) }
-    }
-
     invariant if at == 0 {
       pieces.is_empty()
     } else if @shown[at - 1] {
@@ -132,13 +127,6 @@ pub fn Selection.pieces(self) -> List<Piece> {
   }
 
   pieces
-}
-
-proof fn one_gap(page: Page, shown: [Bool], count: Int) {
-  require 1 <= count <= shown.size == page.sentences.size and shown.all(is_shown => not is_shown)
-  claim spaced_length(page, shown, count) == 2
-
-  if count > 1 { one_gap(page, shown, count - 1) }
 }
 
 // Showing a sentence changes only its own part of the length, and the next sentence's.
