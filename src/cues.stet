@@ -1,4 +1,5 @@
 // Signs of structure in the text itself, for lists and introductions that aren't marked up as such.
+import unicode
 import ./sentences
 
 pub fn leads_on(text: Str) -> Bool { text.ends_with(":") or text.ends_with("：") }
@@ -6,7 +7,8 @@ pub fn leads_on(text: Str) -> Bool { text.ends_with(":") or text.ends_with("："
 // Whether a block carries on from the one before it, as "or if you" does after a list.
 pub fn carries_on(text: Str) -> Bool {
   opening = text.cut(' ').0.trim_chars(punctuation)
-  sentences.starts_in_lower_case(text) or opening.lower_ascii() is "and" | "or" | "but" | "unless"
+  is_lower_case = text.chars.first() is some(c) and unicode.is_lower(c)
+  is_lower_case or opening.lower_ascii() is "and" | "or" | "but" | "unless"
 }
 
 const punctuation = ascii_set(",:")

@@ -1,7 +1,7 @@
 // Writes an excerpt as one HTML paragraph. Page text only ever goes in as data, which Html escapes.
 import markup
-import extra/ucd/breaks
 import ./page { Page }
+import ./segments
 import ./selection { Allowance, Piece, Selection }
 import ./words { Match, Query }
 
@@ -74,7 +74,7 @@ fn shortened(text: Str, allowance: Allowance) -> Text {
   if text.char_count() <= allowance { return text }
 
   var kept = "", length = 0
-  for segment in breaks.split_word_bounds(text) {
+  for segment in segments.split(text) {
     invariant length == kept.char_count() and length < allowance
 
     length += segment.char_count()

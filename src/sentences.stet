@@ -1,7 +1,6 @@
 // Splits text into sentences. A wrong split could part "You cannot" from what follows it, and a
 // missed one only makes a passage longer, so a doubtful boundary is passed over.
 import unicode
-import extra/ucd/breaks
 
 const abbreviations: List<Text> = [
   "approx", "co", "dept", "dr", "eg", "etc", "excl", "ie", "inc", "incl", "ltd", "max", "min", "mr",
@@ -10,31 +9,29 @@ const abbreviations: List<Text> = [
 
 // `text` is trimmed, and has single spaces as its only whitespace.
 pub fn split(text: Str) -> List<Text> {
-  var sentences = List<Text>(), current = ""
-  for piece in breaks.sentences(text) {
-    if ends_sentence(current) and not starts_in_lower_case(piece) {
-      sentences.push(current.trim())
-      current.clear()
+  var sentences = List<Text>(), start = 0
+  for (at, next) in unicode.char_indices(text) {
+    if ends_sentence(text[start..at], next) {
+      sentences.push(text[start..at].trim())
+      start = at
     }
-
-    current.add(piece)
   }
 
-  if not current.is_empty() { sentences.push(current) }
+  if start < text.size { sentences.push(text[start..]) }
   sentences
 }
 
-pub fn starts_in_lower_case(text: Str) -> Bool {
-  text.chars.first() is some(c) and unicode.is_lower(c)
-}
+// Whether `text` is a whole sentence, given the character that comes next.
+fn ends_sentence(text: Str, next: Char) -> Bool {
+  if ["。", "！", "？"].any(stop => text.ends_with(stop)) { return unicode.is_letter(next) }
 
-// Whether the boundary that Unicode finds after `text` can be trusted.
-fn ends_sentence(text: Str) -> Bool {
-  if ["。", "！", "？"].any(stop => text.ends_with(stop)) { return true }
-
-  // With no space after it, the mark may be the ? in an address.
+  // With no space after it, a mark may be the ? in an address.
   unspaced = text.strip_suffix(" ") else return false
-  stem = unspaced.strip_suffix(".") else return true
+  if unicode.is_lower(next) or next is '0'..='9' | '(' | '|' | '-' | '–' | '—' { return false }
+
+  (unquoted, _) = unicode.split_suffix_where(unspaced, c => c is ')' | '"' | '\'' | '’' | '”')
+  if ["!", "?", "؟", "।"].any(stop => unquoted.ends_with(stop)) { return true }
+  stem = unquoted.strip_suffix(".") else return false
   match stem.cut_last(' ') {
     (_, some(last_word)) => not is_abbreviation(last_word)
     (_, none) => not is_abbreviation(stem) and not is_section_number(stem)

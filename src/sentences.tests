@@ -11,6 +11,9 @@ test "a doubtful boundary doesn't split a sentence" {
     "You cannot use a permit (e.g. Tier 4) or a U.S. Visa.",
     "Do not use https://example.org/?Visa=1 to apply.",
     "Do not tick ‘Employed?’ if you have a visa.",
+    "You cannot bring tools, knives etc. (or any weapon).",
+    "You cannot use Acme Corp. (or its agents).",
+    "You cannot apply after Jan. 5 with a visa.",
     "1. Apply online.",
     "3.2. Apply online.",
   )

@@ -1,7 +1,7 @@
 // Finds the search words in a page's visible text.
 import text_search
 import unicode
-import extra/ucd/breaks
+import ./segments
 
 // Each distinct search word has a number, counted from 0.
 pub type Query { numbers: Map<Text, Size> }
@@ -12,9 +12,9 @@ pub data Match { start: Size, end: Size, word: Size }
 // Returns none if `typed` has no words in it.
 pub fn Query.parse(typed: Str) -> Query? {
   var numbers = Map<Text, Size>()
-  for word in breaks.words(typed) {
+  for word in segments.split(typed).filter(segments.is_word) {
     next = numbers.size
-    _ = numbers.get_or_insert(key(word.text), next)
+    _ = numbers.get_or_insert(key(word), next)
   }
 
   if numbers.is_empty() { none } else { Query { numbers } }
@@ -25,10 +25,11 @@ pub fn Query.matches(self, text: Str) -> List<Match> {
   var found = List<Match>(), offset = 0
   for chunk in text.split(' ') {
     if not is_address(chunk) {
-      for word in breaks.words(chunk) {
-        number = @numbers.get(key(word.text)) else continue
-        start = offset + word.offset
-        found.push(Match { start, end: start + word.text.size, word: number })
+      var start = offset
+      for piece in segments.split(chunk) {
+        end = start + piece.size
+        if @numbers.get(key(piece)) is some(word) { found.push(Match { start, end, word }) }
+        start = end
       }
     }
 
