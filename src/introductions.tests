@@ -44,3 +44,119 @@ test "an introduction doesn't reach past a heading" {
     """
   expect search(body, "visa") == "… <b>Documents</b> / Bring these. / • your <mark>visa</mark>"
 }
+
+// A generated page. Each line has a word of its own, and `needs` has all that must be shown when
+// that word is found, including the line itself.
+type Draft { source: Text = "", needs: List<Set<Int>> = [] }
+
+// Writes a line in place of the # in `pattern`, and returns what a line under it would need.
+fn Draft.write(edit self, pattern: Str, above: Set<Int>) -> Set<Int> {
+  at = @needs.size
+  @source.add(pattern.replace("#", "Line{at}"))
+  @needs.push(above.union(Set.of([Int(at)])))
+  @needs[at]
+}
+
+// Each line comes after exactly what it needs, and is never shown with less, whatever is sought.
+fn Draft.check(self, allowance: Allowance) {
+  for sought, needs in @needs {
+    roomy = lines_in(search(@source, "Line{sought}", 1_000_000))
+    expect roomy.filter(line => line <= sought) == needs.keys().sorted()
+    for shown in [roomy, lines_in(search(@source, "Line{sought}", allowance))] {
+      expect shown.all(line => @needs[line].all(needed => shown.has(needed)))
+    }
+  }
+}
+
+fn lines_in(output: Str) -> List<Int> {
+  output.split_in(ascii_set(" <>:")).filter_map(word => (try word.strip_prefix("Line")).to_int())
+}
+
+type Length = Int where 1 <= it <= 60
+
+// An `introduction` ends in a colon, and a `continuation` starts with "and".
+type Step = introduction | note | continuation | heading | list(Markup) | enter(Container) | leave
+
+table Markup  | start: Str | item: Str    | end: Str   | looks_past_notes: Bool {
+  bulleted    | "<ul>"     | "<li>#"      | "</ul>"    | true
+  numbered    | "<ol>"     | "<li>#"      | "</ol>"    | true
+  typed       | ""         | "<p>- #</p>" | ""         | true
+  rows        | "<table>"  | "<tr><td>#"  | "</table>" | false
+  definitions | "<dl>"     | "<dd>#"      | "</dl>"    | false
+}
+
+type Container = item | box
+type Steps = List<Step> where it.size <= 24
+
+// The steps so far in the page, an item or a box, each with what its last line needs.
+type Written = List<(Step, Set<Int>)>
+
+fn is_text(step: Step) -> Bool { step is :introduction | :note | :continuation | :heading }
+
+// What the items of a list need, worked out by reading backward from it.
+fn list_needs(written: Written, base: Set<Int>, markup: Markup) -> Set<Int> {
+  before = written.last_where(((step, _)) => {
+    is_text(step) or (step == :list(:typed) and markup != :typed)
+  }) else return base
+
+  farther = written.last_where(((step, _)) => step is :introduction | :heading)
+  is_after_note = before.0 is :note | :continuation
+  if markup.looks_past_notes and is_after_note and farther is some((:introduction, needs)) {
+    return before.1.union(needs)
+  }
+
+  before.1
+}
+
+// Writes the steps up to a `leave`, all of which stand under `base`.
+fn Draft.write_steps(edit self, edit steps: List<Step>, base: Set<Int>) {
+  var written: Written = []
+  while steps.pop() is some(step) {
+    heading = written.find_last_where(((earlier, _)) => earlier == :heading)
+    context = if heading is some(at) { written[at].1 } else { base }
+    text_before = written.last_where(((earlier, _)) => is_text(earlier))?.1 else base
+    before = written.last_where(((earlier, _)) => earlier != :enter(:box))
+    above = if before is some((:introduction, needs)) { needs } else { context }
+
+    match step {
+      :introduction => _ = @write("<p>#:</p>", above)
+      :note => _ = @write("<p>#</p>", above)
+      :continuation => _ = @write("<p>and #</p>", text_before)
+      :heading => {
+        above_sibling = context.filter(line => line != context.keys().max())
+        _ = @write("<h2>#</h2>", if heading is none { above } else { above_sibling })
+      }
+      :list(markup) => {
+        @source.add(markup.start)
+        for _ in 0..2 { _ = @write(markup.item, list_needs(written, base, markup)) }
+        @source.add(markup.end)
+      }
+      :enter(:item) => {
+        item = @write("<ul><li><p>#</p>", list_needs(written, base, :bulleted))
+        @write_steps(edit steps, item)
+        @source.add("</li></ul>")
+      }
+      :enter(:box) => {
+        @source.add("<aside>")
+        @write_steps(edit steps, above)
+        @source.add("</aside>")
+      }
+      // A colon at the very end would introduce what's outside, which outline.tests covers.
+      :leave => if before is some((:introduction, _)) { continue } else { return }
+    }
+
+    written.push((step, @needs.last() else base))
+  }
+}
+
+test "wherever notes fall, each line is shown with exactly what it needs" (
+  steps: Steps,
+  allowance: Length,
+) {
+  var draft = Draft {}, left = steps.reversed()
+  while not left.is_empty() {
+    draft.write_steps(edit left, draft.write("<h1>#</h1>", Set()))
+  }
+
+  draft.check(allowance)
+}
