@@ -48,25 +48,73 @@ fn best_passage(chosen: Selection, wanted: [List<Size>]) -> (Size, Offer)? {
   (at, try offers[at])
 }
 
+// The positions of some hidden sentences, in page order. It stands for them and all that they need.
+type Needs = List<Size>
+
+// Adds the hidden introductions of the sentence `at`.
+fn add_introductions(edit needs: Needs, chosen: Selection, at: Size) {
+  for earlier in chosen.page.sentences[at].introductions {
+    if not chosen.shown[earlier] { needs.push_unique(earlier) }
+  }
+
+  needs.sort()
+}
+
+// The offers worked out so far, for single sentences and for several that are needed together.
+type Prices { single: List<Offer?> = [], joint: Map<Needs, Offer?> = Map() }
+
 // Returns an offer for each sentence that's hidden and would fit. An introduction comes before what
 // it introduces, so each offer builds on an earlier one, however deep the page's lists go.
 fn price_passages(chosen: Selection, wanted: [List<Size>]) -> List<Offer?> {
-  var offers = List<Offer?>()
-  for at in 0..chosen.shown.size { offers.push(price(chosen, at, wanted[at], offers)) }
-  offers
-}
-
-fn price(chosen: Selection, at: Size, words: [Size], earlier_offers: [Offer?]) -> Offer? {
-  if chosen.shown[at] { return none }
-
-  introduction = chosen.page.sentences[at].introduction
-  var offer = Offer { length: 0, charge: 0, new_words: [] }
-  if introduction is some(earlier) and not chosen.shown[earlier] {
-    offer = try earlier_offers[earlier]
-    offer.charge += chosen.page.sentences[earlier].width
+  var prices = Prices {}, needs: Needs = []
+  for at in 0..chosen.shown.size {
+    needs.clear()
+    add_introductions(edit needs, chosen, at)
+    may_fit = not chosen.shown[at] and needs.all(earlier => prices.single[earlier] is not none)
+    offer = if may_fit { prices.of(needs, chosen, wanted) } else { none }
+    prices.single.push(extended(offer, needs, chosen, at, wanted[at]))
   }
 
-  follows_shown = at > 0 and (chosen.shown[at - 1] or introduction == at - 1)
+  prices.single
+}
+
+// Two introductions can share others, such as a heading, so their offers can't just be added. This
+// sets aside the last sentence until what's left has an offer, and then puts each one back.
+fn Prices.of(edit self, needs: Needs, chosen: Selection, wanted: [List<Size>]) -> Offer? {
+  if needs.is_empty() { return Offer { length: 0, charge: 0, new_words: [] } }
+  if needs is [only] { return @single[only] }
+  if @joint.get(needs) is some(known) { return known }
+
+  var unpriced = List<Needs>(), rest = needs
+  while rest.size > 1 and not @joint.has(rest) {
+    unpriced.push(rest)
+    last = rest.remove(rest.size - 1)
+    add_introductions(edit rest, chosen, last)
+  }
+
+  var offer = @of(rest, chosen, wanted)
+  for _, more in reverse unpriced {
+    last = more[more.size - 1]
+    offer = extended(offer, rest, chosen, last, wanted[last])
+    @joint[more] = offer
+    rest = more
+  }
+
+  offer
+}
+
+// Adds the later sentence `at`, which has `words`, to the offer for `needs`, if there's room.
+fn extended(
+  take priced: Offer?,
+  needs: Needs,
+  chosen: Selection,
+  at: Size,
+  words: [Size],
+) -> Offer? {
+  var offer = try priced
+  if needs.last() is some(earlier) { offer.charge += chosen.page.sentences[earlier].width }
+
+  follows_shown = at > 0 and (chosen.shown[at - 1] or needs.last() == at - 1)
   offer.length += chosen.growth(at, follows_shown)
   if offer.length > chosen.room { return none }
   for word in words { offer.new_words.push_unique(word) }
@@ -74,10 +122,10 @@ fn price(chosen: Selection, at: Size, words: [Size], earlier_offers: [Offer?]) -
 }
 
 fn show_passage(edit chosen: Selection, at: Size) {
-  var hidden = List<Size>(), next: Size? = at
-  while next is some(needed) and not chosen.shown[needed] {
+  var hidden = List<Size>(), needs: Needs = [at]
+  while needs.pop() is some(needed) {
     hidden.push(needed)
-    next = chosen.page.sentences[needed].introduction
+    add_introductions(edit needs, chosen, needed)
   }
 
   for _, needed in reverse hidden {
@@ -90,11 +138,15 @@ fn follow_introductions(edit chosen: Selection) {
   sentences = chosen.page.sentences
   var is_followed = List.filled(sentences.size, false)
   for at, sentence in sentences {
-    if chosen.shown[at] and sentence.introduction is some(earlier) { is_followed[earlier] = true }
+    if not chosen.shown[at] { continue }
+    for earlier in sentence.introductions { is_followed[earlier] = true }
   }
 
   for at in 1..sentences.size {
     is_bare = chosen.shown[at - 1] and not is_followed[at - 1]
-    if is_bare and sentences[at].introduction == at - 1 { _ = chosen.show(at) }
+    needs = sentences[at].introductions
+    if is_bare and needs.has(at - 1) and needs.all(earlier => chosen.shown[earlier]) {
+      _ = chosen.show(at)
+    }
   }
 }

@@ -26,10 +26,10 @@ test "further passages cover the remaining words" {
 test "a passage is charged for its introduction, but only once" {
   blocks = [
     Block { text: "You cannot apply if:" },
-    Block { text: "you have a visa", kind: :item, introduction: 0 },
-    Block { text: "you owe a fee", kind: :item, introduction: 0 },
+    Block { text: "you have a visa", kind: :item, introductions: [0] },
+    Block { text: "you owe a fee", kind: :item, introductions: [0] },
     Block { text: "More", kind: :heading },
-    Block { text: "Ask about a visa.", introduction: 3 },
+    Block { text: "Ask about a visa.", introductions: [3] },
   ]
   expect chosen_texts(blocks, "visa", 100) == ["More", "Ask about a visa."]
   expect chosen_texts(blocks, "visa fee", 100)
@@ -41,10 +41,21 @@ test "a passage is charged for its introduction, but only once" {
   expect chosen_texts(blocks, "fee", 30).is_empty()
 }
 
+test "a heading that two introductions share is paid for once" {
+  blocks = [
+    Block { text: "Rules", kind: :heading },
+    Block { text: "Not if:", introductions: [0] },
+    Block { text: "Note", introductions: [0] },
+    Block { text: "a visa", kind: :item, introductions: [1, 2] },
+  ]
+  expect chosen_texts(blocks, "visa", 25) == ["Rules", "Not if:", "Note", "a visa"]
+  expect chosen_texts(blocks, "visa", 24).is_empty()
+}
+
 test "a heading that matches is shown with what follows it, if that fits" {
   blocks = [
     Block { text: "Fees", kind: :heading },
-    Block { text: "It costs £5. Pay online.", introduction: 0 },
+    Block { text: "It costs £5. Pay online.", introductions: [0] },
   ]
   expect chosen_texts(blocks, "fees", 100) == ["Fees", "It costs £5."]
   expect chosen_texts(blocks, "fees", 10) == ["Fees"]
@@ -54,12 +65,18 @@ test "a heading that matches is shown with what follows it, if that fits" {
 type Word = visa | fee | photograph | x
 type Small = Int where 0 <= it < 8
 type Length = Int where 1 <= it <= 70
-data Line { words: (Word, Word), is_heading: Bool, introduced_by: Small }
+data Line { words: (Word, Word), is_heading: Bool, introduced_by: [Small; 3] }
 
 fn Line.text(self) -> Text { "{@words.0.name} {@words.1.name}" }
 
-fn model_introduction(lines: [Line], at: Int) -> Size? {
-  if lines[at].introduced_by < at { lines[at].introduced_by } else { none }
+fn model_introductions(lines: [Line], at: Int) -> List<Size> {
+  lines[at].introduced_by.filter(earlier => earlier < at).map(earlier => Size(earlier))
+}
+
+fn model_passage(lines: [Line], at: Int) -> Set<Int> {
+  var passage = Set.of([at])
+  for earlier in model_introductions(lines, at) { passage.add_all(model_passage(lines, earlier)) }
+  passage
 }
 
 fn model_length(lines: [Line], shown: Set<Int>) -> Int {
@@ -84,11 +101,10 @@ fn model_best(lines: [Line], shown: Set<Int>, allowance: Int) -> Set<Int>? {
     var tried = copy shown
     tried.add(at)
     own_words = model_covered(lines, tried) - model_covered(lines, shown)
-    var charge = 0, next = model_introduction(lines, at)
-    while next is some(earlier) {
+    var charge = 0
+    for earlier in model_passage(lines, at) {
       if not tried.has(earlier) { charge += lines[earlier].text().size }
       tried.add(earlier)
-      next = model_introduction(lines, earlier)
     }
 
     if own_words > 0 and model_length(lines, tried) <= allowance {
@@ -106,13 +122,15 @@ test "the choice is the same as a slow model's" (lines: List<Line>, allowance: L
   for at, line in lines {
     var tried = copy shown
     tried.add(at)
-    introduction = model_introduction(lines, at)
-    if introduction == at - 1 and shown.has(at - 1) and model_length(lines, tried) <= allowance {
-      if not shown.any(other => model_introduction(lines, other) == at - 1) { shown = tried }
+    introductions = model_introductions(lines, at)
+    is_next =
+      at > 0 and introductions.has(at - 1) and introductions.all(earlier => shown.has(earlier))
+    if is_next and model_length(lines, tried) <= allowance {
+      if not shown.any(other => model_introductions(lines, other).has(at - 1)) { shown = tried }
     }
 
     kind: page.Kind = if line.is_heading { :heading } else { :paragraph }
-    blocks.push(Block { text: line.text(), kind, introduction })
+    blocks.push(Block { text: line.text(), kind, introductions })
   }
 
   source = Page.new("", blocks)

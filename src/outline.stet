@@ -23,7 +23,7 @@ type Outline { blocks: List<Block> = [], outer: List<Scope> = [], scope: Scope =
 type Scope {
   group: Group? = none,
   depth: Int = 0,                      // how many lists it's in
-  base: Size? = none,                  // what everything in it stands under
+  base: List<Size> = [],               // what everything in it stands under
   headings: List<(Level, Size)> = [],  // those still in force, outermost first
   first: Size? = none,                 // its first block
   previous: Size? = none,              // its latest block, not counting those of inner groups
@@ -34,10 +34,14 @@ type Scope {
 }
 
 // What a paragraph here stands under.
-fn Scope.context(self) -> Size? { @headings.last()?.1 else @base }
+fn Scope.context(self) -> List<Size> {
+  if @headings.last() is some((_, heading)) { [heading] } else { @base }
+}
 
 // What introduces a list that starts here.
-fn Scope.introduction(self) -> Size? { @previous else @context() }
+fn Scope.introduction(self) -> List<Size> {
+  if @previous is some(block) { [block] } else { @context() }
+}
 
 fn Scope.is_empty_item(self) -> Bool { @group is some(:item | :entry) and @first is none }
 
@@ -46,17 +50,17 @@ fn Outline.open(edit self, group: Group) {
   match group {
     :list => {
       // A sublist is often put after its item, or in an empty item, and not inside it.
-      inner.base = @scope.last_item else inner.base
+      if @scope.last_item is some(item) { inner.base = [item] }
       inner.depth += 1
     }
     :item => inner.last_item = @scope.last_item
     :entry => {
-      inner.base = @scope.term else inner.base
+      if @scope.term is some(term) { inner.base = [term] }
       @scope.is_defined = true
     }
     :term => {
       // Several terms in a row share their definitions.
-      if not @scope.is_defined { inner.base = @scope.term else inner.base }
+      if not @scope.is_defined and @scope.term is some(term) { inner.base = [term] }
     }
     :header_row => {}
     :box => if not @scope.is_leading_on { inner.base = @scope.context() }
@@ -101,23 +105,23 @@ fn Outline.add_text(edit self, text: Str) {
 
 fn Outline.add_heading(edit self, level: Level, text: Str) {
   // A colon can introduce a run of subheadings, so a heading takes over from its last sibling.
-  var introduction = if @scope.is_leading_on { @scope.previous } else { @scope.context() }
+  var introductions = if @scope.is_leading_on { @scope.introduction() } else { @scope.context() }
   while @scope.headings.last() is some((ended_level, ended)) and ended_level >= level {
-    introduction = @blocks[ended].introduction
+    introductions = @blocks[ended].introductions
     _ = @scope.headings.pop()
   }
 
-  @push(text, :heading, introduction)
+  @push(text, :heading, introductions)
   @scope.headings.push((level, @blocks.size - 1))
 }
 
-fn Outline.push(edit self, text: Str, kind: Kind, introduction: Size?) {
+fn Outline.push(edit self, text: Str, kind: Kind, take introductions: List<Size>) {
   at = @blocks.size
   marker = if @scope.group == :item and @scope.first is none { bullet(@scope.depth) } else { "" }
-  @blocks.push(Block { text: "{marker}{text}", kind, introduction })
+  @blocks.push(Block { text: "{marker}{text}", kind, introductions })
 
   // The rest of an item stands under its first block.
-  if @scope.is_empty_item() { @scope.base = at }
+  if @scope.is_empty_item() { @scope.base = [at] }
   @scope.first = @scope.first else at
   @scope.previous = at
   @scope.is_leading_on = cues.leads_on(text)

@@ -1,10 +1,11 @@
 // Returns the last block of a page, after all of the blocks that it needs.
 fn trail(source: Str) -> Text {
   all = blocks(reader.read(source).parts)
-  var texts = List<Text>(), next: Size? = all.size - 1
-  while next is some(at) {
-    texts.insert(0, all[at].text)
-    next = all[at].introduction
+  var texts = List<Text>(), needed: List<Size> = [all.size - 1]
+  for at, block in reverse all {
+    if not needed.has(at) { continue }
+    texts.insert(0, block.text)
+    needed.extend(block.introductions)
   }
 
   texts.join(" > ")

@@ -1,5 +1,5 @@
 // The sentences that an excerpt shows. Whatever chooses them, a Selection can't hold a sentence
-// without its introduction, outgrow its allowance, or hide a gap.
+// without its introductions, outgrow its allowance, or hide a gap.
 import ./page { Page }
 
 pub type Allowance = Int where it >= 1
@@ -15,7 +15,9 @@ pub type Selection {
 }
   claim @shown.size == @page.sentences.size
   claim every at, sentence in @page.sentences {
-    if @shown[at] and sentence.introduction is some(earlier) { @shown[earlier] }
+    if @shown[at] {
+      every earlier in sentence.introductions { @shown[earlier] }
+    }
   }
   claim @room >= 0 and @room == @allowance + 1 - spaced_length(@page, @shown, @shown.size)
 
@@ -50,10 +52,10 @@ pub fn Selection.growth(self, at: Size, follows_shown: Bool) -> Int {
   @page.sentences[at].width + 1 + 2 * (Int(gap_before) + Int(gap_after) - 1)
 }
 
-// Shows a hidden sentence whose introduction is shown. Returns false if there's no room for it.
+// Shows a hidden sentence whose introductions are shown. Returns false if there's no room for it.
 pub fn Selection.show(edit self, at: Size) -> Bool {
   require at < @shown.size and not @shown[at]
-  require if @page.sentences[at].introduction is some(earlier) { @shown[earlier] }
+  require every earlier in @page.sentences[at].introductions { @shown[earlier] }
   spec wanted = (old @shown).with_item_at(at, true)
   claim result == (spaced_length(@page, wanted, wanted.size) - 1 <= @allowance)
   claim @shown == if result { wanted } else { old @shown }
@@ -82,7 +84,7 @@ pub fn Selection.pieces(self) -> List<Piece> {
   // The pieces and the spaces between them fit.
   claim result.sum(piece => width(@page, piece) + 1) - 1 <= @allowance
 
-  // They're the chosen sentences, in page order, and none is without its introduction.
+  // They're the chosen sentences, in page order, and none is without its introductions.
   claim every at, is_shown in @shown { result.has(:sentence(at)) == is_shown }
   claim every i, first in result {
     every j, second in result {
@@ -91,8 +93,8 @@ pub fn Selection.pieces(self) -> List<Piece> {
   }
 
   claim every piece in result {
-    if piece is :sentence(at) and @page.sentences[at].introduction is some(earlier) {
-      result.has(:sentence(earlier))
+    if piece is :sentence(at) {
+      every earlier in @page.sentences[at].introductions { result.has(:sentence(earlier)) }
     }
   }
 
