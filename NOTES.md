@@ -11,7 +11,7 @@
   title itself is cut.
 
 ## Rules that must always hold
-1. A list item never appears without its introduction, nor any passage without its headings.
+1. A list item never appears without its introductions, nor any passage without its headings.
 2. The visible text, ellipses included, is never longer than the allowance.
 3. Wherever text is left out of an excerpt there's an ellipsis, and what's shown is in page order.
 4. Words inside tags or link addresses never count as matches.
@@ -33,6 +33,8 @@ What counts as the page's text (the rest is left out with no ellipsis):
 
 Introductions:
 - A list or a table is introduced by the block just before it, and a sublist by its item.
+- If that block is a paragraph with no colon, a list also needs the nearest earlier paragraph that
+  ends in one. README.md says how far back it looks.
 - A list straight after another shares its introduction.
 - A later sentence of an item never appears without the item's start.
 - A row needs its caption and header rows, and a definition needs its term.

@@ -32,14 +32,32 @@ stands under. Of the passages that fit, it takes the one that:
 5. comes first.
 
 It repeats that until no passage that fits adds a word. Then a heading or an introduction with
-nothing under it gets what follows, if there's room. [NOTES.md](NOTES.md) has the finer rules.
+nothing under it gets what follows, if there's room and all else that it needs is shown already.
+[NOTES.md](NOTES.md) has the finer rules.
+
+## Lists that a note interrupts
+A list needs the block just before it. If that's a paragraph that doesn't end in a colon, it may be
+only a note, so the items also need the nearest earlier paragraph that does end in one:
+
+    You cannot apply if: …
+    Ask a parent instead.
+    • you have a visa
+
+The note can still be shown without that paragraph. The rule has these limits:
+- An introduction with no colon, such as "You cannot apply if—", is lost when a note parts it from
+  its list.
+- It looks no further back than the latest heading, or the start of the item or box that the list is
+  in, and never inside earlier lists, tables or boxes.
+- It can't tell a note from a new introduction, so a list under "Bring these." is also shown with,
+  and charged for, an unrelated paragraph above that ends in a colon.
+- It's for bulleted and numbered lists, marked up or typed, and not for tables or definitions.
 
 ## What's proved and what's tested
 Proved, for every page, of the sentences and ellipses that make up an excerpt (src/selection.stet):
 - With a character between each two, they never exceed the allowance.
 - They're in page order, with an ellipsis wherever a sentence is left out, even at either end.
-- No sentence appears without the introduction that was found for it. This rests on a check, on
-  every call, that the introduction is added first.
+- No sentence appears without all of the introductions that were found for it. This rests on a
+  check, on every call, that they're added first.
 
 It's also proved that a title is cut to fit the allowance, and then ends in an ellipsis.
 

@@ -28,6 +28,7 @@ type Scope {
   first: Size? = none,                 // its first block
   previous: Size? = none,              // its latest block, not counting those of inner groups
   is_leading_on: Bool = false,         // whether that ends in a colon, with nothing after it yet
+  lead_in: Size? = none,               // its latest paragraph to end in a colon, since any heading
   term: Size? = none,                  // the term that the next definition belongs to
   is_defined: Bool = false,            // whether that term has had a definition
   last_item: Size? = none,             // the start of an item that has just ended
@@ -38,17 +39,30 @@ fn Scope.context(self) -> List<Size> {
   if @headings.last() is some((_, heading)) { [heading] } else { @base }
 }
 
-// What introduces a list that starts here.
+// What introduces a table, or text that carries on, here.
 fn Scope.introduction(self) -> List<Size> {
   if @previous is some(block) { [block] } else { @context() }
+}
+
+// What introduces a list that starts here. A paragraph with no colon may be only a note, so the
+// list also needs the latest one that has a colon.
+fn Outline.list_introductions(self) -> List<Size> {
+  previous = @scope.previous else return @scope.context()
+  may_be_note = @blocks[previous].kind == :paragraph and not cues.leads_on(@blocks[previous].text)
+  if may_be_note and @scope.lead_in is some(lead_in) { [lead_in, previous] } else { [previous] }
 }
 
 fn Scope.is_empty_item(self) -> Bool { @group is some(:item | :entry) and @first is none }
 
 fn Outline.open(edit self, group: Group) {
-  var inner = Scope { group, depth: @scope.depth, base: @scope.introduction() }
+  base = if group is :list | :item { @list_introductions() } else { @scope.introduction() }
+  @open_under(group, base)
+}
+
+fn Outline.open_under(edit self, group: Group, take base: List<Size>) {
+  var inner = Scope { group, depth: @scope.depth, base }
   match group {
-    :list => {
+    :list | :entries => {
       // A sublist is often put after its item, or in an empty item, and not inside it.
       if @scope.last_item is some(item) { inner.base = [item] }
       inner.depth += 1
@@ -93,7 +107,7 @@ fn Outline.add_text(edit self, text: Str) {
   if @scope.is_empty_item() {
     @push(text, :item, @scope.context())
   } else if cues.is_typed_item(text) {
-    @open(:entry)
+    @open_under(:entry, @list_introductions())
     @push(text, :item, @scope.context())
     @close()
   } else if @scope.is_leading_on or cues.carries_on(text) {
@@ -125,6 +139,8 @@ fn Outline.push(edit self, text: Str, kind: Kind, take introductions: List<Size>
   @scope.first = @scope.first else at
   @scope.previous = at
   @scope.is_leading_on = cues.leads_on(text)
+  if kind == :paragraph and @scope.is_leading_on { @scope.lead_in = at }
+  if kind == :heading { @scope.lead_in = none }
   @scope.last_item = none
 }
 

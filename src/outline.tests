@@ -27,6 +27,26 @@ test "a list is introduced by whatever is just before it" {
   expect trail("<ul><li>a<li>b") == "• b"
 }
 
+test "a list after a note also needs the nearest paragraph with a colon" {
+  expect trail("<p>A:<ol><li>b</ol><p>C<ol start=2><li>d") == "A: > C > • d"
+  expect trail("<p>A:<ul><li>b</ul><p>C:<ul><li>d</ul><p>E<ul><li>f") == "C: > E > • f"
+  expect trail("<p>A:<ul><li>b</ul><p>Or:<ul><li>d</ul><p>E<ul><li>f") == "A: > Or: > E > • f"
+  expect trail("<p>A:<p>1. B<p>C<p>2. D") == "A: > C > 2. D"
+  expect trail("<ul><p>A:</p><li>b</li><p>C</p><li>d") == "A: > C > • d"
+}
+
+test "the search for a colon stays out of other lists, tables and boxes" {
+  earlier = each(
+    "<ul><li>A:<li>b</ul>",
+    "<p>- A:<p>- b",
+    "<table><tr><td>A:<tr><td>b</table>",
+    "<aside><p>A:<p>B</aside>",
+  )
+  expect trail("{earlier}<p>C<ul><li>d") == "C > • d"
+  expect trail("<p>A:<ul><li>b</ul><aside><p>C<ul><li>d") == "C > • d"
+  expect trail("<p>A:<ul><li>b</ul><p>C{each("<table><tr><td>", "<dl><dt>")}D") == "C > D"
+}
+
 test "a sublist is introduced by its item" {
   expect trail("A<ul><li>b<ul><li>c<ul><li>d") == "A > • b > ◦ c > ▪ d"
   expect trail("A<ul><li>b</li><ul><li>c") == "A > • b > ◦ c"

@@ -9,9 +9,10 @@ import ./elements
 // Level 0 is the label of a box, which stands over any headings inside it.
 pub type Level = Int where 0 <= it <= 6
 
-// A table is a `list` of rows. An `entry` is an item that needs no bullet, such as a row or the
-// definition of a `term`. A `box` is set apart from the text around it.
-pub type Group = list | item | entry | term | header_row | box
+// A `list` is bulleted or numbered, and `entries` is a table or a list of definitions. An `entry`
+// is an item that needs no bullet, such as a row or the definition of a `term`. A `box` is set
+// apart from the text around it.
+pub type Group = list | entries | item | entry | term | header_row | box
 
 // Each `open` has a `close`. Text is trimmed and never empty, and has only single spaces in it.
 pub type Part = text(Text) | heading(Level, Text) | open(Group) | close
@@ -90,7 +91,8 @@ fn role_of(tag: html.Tag) -> Role {
     "h4" => :heading(4)
     "h5" => :heading(5)
     "h6" => :heading(6)
-    "ul" | "ol" | "menu" | "dl" | "table" => :group(:list)
+    "ul" | "ol" | "menu" => :group(:list)
+    "dl" | "table" => :group(:entries)
     "li" => :group(:item)
     "dt" => :group(:term)
     "dd" | "tr" => :group(:entry)

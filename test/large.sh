@@ -14,3 +14,14 @@ grep -qF 'you have a <mark>visa</mark></p>' out
 timeout 60 "$PROGRAM" deep.html visa | grep -qxF '<p class="excerpt title">Deep</p>'
 timeout 60 "$PROGRAM" deep.html visa --length 9223372036854775807 > out
 test "$(grep -c step out)" = 100000
+
+# Every list needs one long introduction, and a chain of notes that doesn't lead back to it.
+{
+  echo '<title>Notes</title><h2>Rules</h2><p>'; repeat 50000 'Read this. '
+  echo 'Not if:<ul><li>x</ul><p>A note'; repeat 50000 '<p>or this<ul><li>a visa</ul>'
+  echo '<ul><li>a fee'
+} > notes.html
+timeout 60 "$PROGRAM" notes.html visa | grep -qxF '<p class="excerpt title">Notes</p>'
+timeout 60 "$PROGRAM" notes.html visa fee --length 9223372036854775807 > out
+grep -qF 'Not if:' out
+test "$(grep -c 'or this' out)" = 50000
