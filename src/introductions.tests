@@ -45,6 +45,30 @@ test "an introduction doesn't reach past a heading" {
   expect search(body, "visa") == "… <b>Documents</b> / Bring these. / • your <mark>visa</mark>"
 }
 
+test "an item with a Roman numeral is shown with its introduction" {
+  body = "<p>You cannot apply if:</p><p>(i) You are under 18</p><p>(ii) You have a visa</p>"
+  expect search(body, "visa") == "You cannot apply if: … / (ii) You have a <mark>visa</mark>"
+}
+
+test "a typed subclause is shown with its clauses" {
+  body = """
+    <h2>Rules</h2><p>(1) A person can apply if—</p><p>(a) they live here</p>
+    <p>(2) A person cannot apply if—</p><p>(a) they are under 18</p><p>(b) they hold</p>
+    <p>(i) a permit</p><p>(ii) a visa</p><p>(3) The fee is £50.</p>
+    """
+  expect search(body, "visa")
+    == "<b>Rules</b> … / (2) A person cannot apply if— … / "
+      + "(b) they hold … / (ii) a <mark>visa</mark> …"
+}
+
+test "a typed clause with a colon introduces only its subclauses" {
+  body = """
+    <h2>Rules</h2><p>1. You cannot apply if:</p><p>(a) you are under 18</p>
+    <p>(b) you have a visa</p><p>2. The fee is £50.</p>
+    """
+  expect search(body, "fee") == "<b>Rules</b> … / 2. The <mark>fee</mark> is £50."
+}
+
 // A generated page. Each line has a word of its own, and `needs` has all that must be shown when
 // that word is found, including the line itself.
 type Draft { source: Text = "", needs: List<Set<Int>> = [] }
