@@ -184,3 +184,67 @@ test "wherever notes fall, each line is shown with exactly what it needs" (
 
   draft.check(allowance)
 }
+
+type Numbering = bullets | numbers | letters | numerals
+type Place = Int where 0 <= it < 4
+type Count = Int where 0 <= it < 39
+type Punctuation = brackets | bracket | full_stop
+
+data Clause {
+  depth: Place,
+  numbering: Place,  // if it starts a list, which of those that aren't in use it takes
+  count: Count,
+  punctuation: Punctuation,
+  is_upper_case: Bool,
+  has_colon: Bool,
+  follows_line_break: Bool,
+}
+
+type Clauses = List<Clause> where it.size <= 24
+
+// Letters stop at g, so that no label could be of two kinds. outline.tests has the rest.
+fn Clause.label(self, numbering: Numbering) -> Text {
+  number = @count + 1
+  units = ["", "i", "ii", "iii", "iv", "v", "vi", "vii", "viii", "ix"]
+  bare: Text = match numbering {
+    :bullets => return ["-", "•", "*", "–"][@count % 4]
+    :numbers => "{number}"
+    :letters => "{"abcdefg".char_list()[@count % 7]}"
+    :numerals => "x".repeat(number / 10) + units[number % 10]
+  }
+
+  cased = if @is_upper_case { bare.upper_ascii() } else { bare }
+  match @punctuation {
+    :brackets => "({cased})"
+    :bracket => "{cased})"
+    :full_stop => "{cased}."
+  }
+}
+
+// The nesting is drawn first and the labels follow from it, so the code has to find it again.
+test "however typed clauses nest, each is shown with exactly what it needs" (
+  clauses: Clauses,
+  allowance: Length,
+) {
+  var draft = Draft {}, numberings = List<Numbering>(), is_after_colon = false
+
+  // What the next clause would need at each depth.
+  var above: List<Set<Int>> = [draft.write("<p>#", Set())]
+  for clause in clauses {
+    depth = min(clause.depth, numberings.size)
+    if is_after_colon { above[depth] = above[above.size - 1] }
+    above.truncate(depth + 1)
+    numberings.truncate(depth + 1)
+    if depth == numberings.size {
+      unused = Numbering.all.filter(numbering => not numberings.has(numbering))
+      numberings.push(unused[clause.numbering % unused.size])
+    }
+
+    start = if clause.follows_line_break { "<br>" } else { "<p>" }
+    end = if clause.has_colon { ":" } else { "" }
+    above.push(draft.write("{start}{clause.label(numberings[depth])} #{end}", above[depth]))
+    is_after_colon = clause.has_colon
+  }
+
+  draft.check(allowance)
+}
