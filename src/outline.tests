@@ -95,6 +95,17 @@ test "a row stands under its table's introduction, caption and header" {
   expect trail("<table><tr><th>Cannot<td><ul><li>a<li>b") == "Cannot | > ◦ b"
 }
 
+test "a term, a caption or a header row that starts with a label still introduces" {
+  label = each("-", "•", "2.", "3.2.", "(b)", "B.", "(ii)", "II.")
+  pattern = each(
+    "<dl><dt>#<dd>B",
+    "<dl><dt>Can<dd>A<dt>#<dd>B",
+    "<table><caption>#<tr><td>A<tr><td>B",
+    "<table><tr><th>#<tr><td>A<tr><td>B",
+  )
+  expect trail(pattern.replace("#", "{label} Cannot")) == "{label} Cannot > B"
+}
+
 test "a box has its own headings, and doesn't part a list from its introduction" {
   expect trail("<h2>A</h2><details><summary>B</summary><h2>C</h2>D") == "A > B > C > D"
   expect trail("<h2>A</h2><aside><h2>B</h2>C</aside>D") == "A > D"
