@@ -41,7 +41,8 @@ Introductions:
 - Text that ends in a colon introduces the next block, or the run of items or subheadings after it.
   It doesn't reach a second plain paragraph.
 - A block that starts in lower case, or with "and", "or", "but" or "unless", needs the one before it.
-- A line that starts with a typed bullet or label, such as "-" or "1.", is a list item.
+- A line that starts with a typed bullet or label, such as "-" or "1.", is a list item, unless it
+  starts a term, a caption or a header row.
 - The headings in an item, an `<aside>`, a `<details>` or a `<fieldset>` end with it. A `<summary>`
   or a `<legend>` is a heading.
 

@@ -54,6 +54,11 @@ fn Outline.list_introductions(self) -> List<Size> {
 
 fn Scope.is_empty_item(self) -> Bool { @group is some(:item | :entry) and @first is none }
 
+// Whether text here starts a term, a header row or a caption, which is no item even with a label.
+fn Scope.starts_header(self) -> Bool {
+  @group is some(:term | :header_row | :entries) and @previous is none and @last_item is none
+}
+
 fn Outline.open(edit self, group: Group) {
   base = if group is :list | :item { @list_introductions() } else { @scope.introduction() }
   @open_under(group, base)
@@ -106,7 +111,7 @@ fn Outline.close(edit self) {
 fn Outline.add_text(edit self, text: Str) {
   if @scope.is_empty_item() {
     @push(text, :item, @scope.context())
-  } else if cues.is_typed_item(text) {
+  } else if cues.is_typed_item(text) and not @scope.starts_header() {
     @open_under(:entry, @list_introductions())
     @push(text, :item, @scope.context())
     @close()
