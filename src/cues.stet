@@ -1,6 +1,6 @@
 // Signs of structure in the text itself, for lists and introductions that aren't marked up as such.
 import unicode
-import ./sentences
+import ./labels
 
 pub fn leads_on(text: Str) -> Bool { text.ends_with(":") or text.ends_with("：") }
 
@@ -13,23 +13,12 @@ pub fn carries_on(text: Str) -> Bool {
 
 const punctuation = ascii_set(",:")
 
-// Whether text starts with a bullet, a number or a letter that its author typed.
-pub fn is_typed_item(text: Str) -> Bool {
-  if text.chars.first() is some('•' | '◦' | '▪' | '‣' | '·' | '●' | '○' | '■') { return true }
-  (marker, some(_)) = text.cut(' ') else return false
-  if marker is "-" | "*" | "–" | "—" { return true }
-
-  label = (marker.strip_suffix(")") else marker.strip_suffix(".")) else return false
-  bare = label.trim_prefix("(")
-  sentences.is_section_number(bare) or (bare.size == 1 and bare[0].is_letter())
-}
-
 // Splits text at the line breaks that start a list or an item. Others may be in the middle of a
 // sentence, so they become spaces.
 pub fn split_lines(text: Str) -> List<Text> {
   var blocks = List<Text>()
   for line in text.split('\n') {
-    if edit blocks.last() is some(block) and not leads_on(block) and not is_typed_item(line) {
+    if edit blocks.last() is some(block) and not leads_on(block) and labels.read(line) is none {
       block.add(" {line}")
     } else {
       blocks.push(line)

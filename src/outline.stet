@@ -1,5 +1,6 @@
 // Works out what introduces each block of a page.
 import ./cues
+import ./labels
 import ./page { Block, Kind }
 import ./reader { Group, Level, Part }
 
@@ -111,7 +112,7 @@ fn Outline.close(edit self) {
 fn Outline.add_text(edit self, text: Str) {
   if @scope.is_empty_item() {
     @push(text, :item, @scope.context())
-  } else if cues.is_typed_item(text) and not @scope.starts_header() {
+  } else if labels.read(text) is not none and not @scope.starts_header() {
     @open_under(:entry, @list_introductions())
     @push(text, :item, @scope.context())
     @close()

@@ -76,7 +76,7 @@ test "text that carries on keeps what it carries on from" {
 }
 
 test "a typed list is a list" {
-  marker = each("•", "- ", "* ", "1. ", "3.2. ", "12) ", "(a) ")
+  marker = each("•", "- ", "* ", "1. ", "3.2. ", "12) ", "(a) ", "(ii) ", "iv. ", "XXXIX) ")
   expect trail("<p>Not if<p>{marker}A<p>{marker}B") == "Not if > {marker}B"
   expect trail("<p>Not if<br>{marker}A<br> <br>{marker}B") == "Not if > {marker}B"
 }

@@ -1,6 +1,7 @@
 // Splits text into sentences. A wrong split could part "You cannot" from what follows it, and a
 // missed one only makes a passage longer, so a doubtful boundary is passed over.
 import unicode
+import ./labels
 
 const abbreviations: List<Text> = [
   "approx", "co", "dept", "dr", "eg", "etc", "excl", "ie", "inc", "incl", "ltd", "max", "min", "mr",
@@ -33,15 +34,16 @@ fn ends_sentence(text: Str, next: Char) -> Bool {
   if ["!", "?", "؟", "।"].any(stop => unquoted.ends_with(stop)) { return true }
   stem = unquoted.strip_suffix(".") else return false
   match stem.cut_last(' ') {
-    (_, some(last_word)) => not is_abbreviation(last_word)
-    (_, none) => not is_abbreviation(stem) and not is_section_number(stem)
+    (before, some(last_word)) => {
+      not is_abbreviation(last_word)
+        and not (labels.bullets.has(before) and is_roman_label(last_word))
+    }
+    (_, none) =>
+      not (is_abbreviation(stem) or labels.is_section_number(stem) or is_roman_label(stem))
   }
 }
 
-// `word` is without its last full stop, as in "1" or "3.2".
-pub fn is_section_number(word: Str) -> Bool {
-  word.split('.').all(part => part.parse_digits(10) is not none)
-}
+fn is_roman_label(word: Str) -> Bool { labels.is_roman_numeral(word.trim_prefix("(")) }
 
 // `word` is without its last full stop, as in "Dr", "J" or "e.g".
 fn is_abbreviation(word: Str) -> Bool {

@@ -2,6 +2,7 @@ test "text is split after each sentence" {
   expect split("Apply on GOV.UK. Is it free? No! It costs £1.50.")
     == ["Apply on GOV.UK.", "Is it free?", "No!", "It costs £1.50."]
   expect split("申请签证。不收费。") == ["申请签证。", "不收费。"]
+  expect split("• Read Part II. It is free.") == ["• Read Part II.", "It is free."]
   expect split("").is_empty()
 }
 
@@ -16,6 +17,9 @@ test "a doubtful boundary doesn't split a sentence" {
     "You cannot apply after Jan. 5 with a visa.",
     "1. Apply online.",
     "3.2. Apply online.",
+    "ii. Apply online.",
+    "XIV. Apply online.",
+    "• ii. Apply online.",
   )
   expect split(text) == [text]
 }

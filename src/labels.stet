@@ -1,0 +1,38 @@
+// The bullets, numbers, letters and Roman numerals that authors type at the start of an item.
+
+pub type Kind = bullet | number | letter | roman
+
+// `letter` is the label in lower case, if it's a lone one. An i, v or x has the kind `roman`.
+pub data Label { kind: Kind, letter: u8? = none }
+
+pub const bullets: List<Text> = ["•", "◦", "▪", "‣", "·", "●", "○", "■"]
+
+// Returns the label that text starts with.
+pub fn read(text: Str) -> Label? {
+  if bullets.any(bullet => text.starts_with(bullet)) { return Label { kind: :bullet } }
+  (marker, some(_)) = text.cut(' ') else return none
+  if marker is "-" | "*" | "–" | "—" { return Label { kind: :bullet } }
+
+  bare = (try (marker.strip_suffix(")") else marker.strip_suffix("."))).trim_prefix("(")
+  if is_section_number(bare) { return Label { kind: :number } }
+
+  letter: u8? = if bare.size == 1 and bare[0].is_letter() { bare[0].lower_ascii() } else { none }
+  if is_roman_numeral(bare) { return Label { kind: :roman, letter } }
+  Label { kind: :letter, letter: try letter }
+}
+
+// `word` is without its last full stop, as in "1" or "3.2".
+pub fn is_section_number(word: Str) -> Bool {
+  word.split('.').all(part => part.parse_digits(10) is not none)
+}
+
+// Only i to xxxix count, in either case.
+pub fn is_roman_numeral(word: Str) -> Bool {
+  tens = word.skip(0, roman_ten)
+  not word.is_empty()
+    and tens <= 3
+    and word[tens..].lower_ascii() is "" | "i" | "ii" | "iii" | "iv" | "v" | "vi" | "vii" | "viii"
+      | "ix"
+}
+
+const roman_ten = ascii_set("xX")
