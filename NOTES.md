@@ -9,6 +9,11 @@
 - **May a long sentence be shortened?** No, since the cut could drop a "not" or an "unless".
 - **Does the title need an ellipsis for the page that it replaces?** It gets one only when the
   title itself is cut.
+- **Does "or" after a typed sublist belong to it?** Yes. An item with a colon introduces only its
+  sublist, but text that carries on from that sublist keeps the item too. Otherwise (b) would lose
+  "1. You cannot apply if:" whenever a paragraph "or" came between (a) and (b).
+- **What ends a run of typed items?** A paragraph, a heading, or a box that ends in a colon. A
+  marked-up list, a table or any other box doesn't, so the subclauses after it keep their clause.
 
 ## Rules that must always hold
 1. A list item never appears without its introductions, nor any passage without its headings.
@@ -43,9 +48,12 @@ Introductions:
 - A block that starts in lower case, or with "and", "or", "but" or "unless", needs the one before it.
 - A line that starts with a typed bullet or label, such as "-" or "1.", is a list item, unless it
   starts a term, a caption or a header row.
+- An item that ends in a colon and has a sublist doesn't introduce the items after that. A marked-up
+  list straight after a typed item is its sublist.
 - The headings in an item, an `<aside>`, a `<details>` or a `<fieldset>` end with it. A `<summary>`
   or a `<legend>` is a heading.
 
 Output:
-- An item gets •, ◦ or ▪ by its depth, even in a numbered list. A row's cells are joined by " | ".
+- A marked-up item gets •, ◦ or ▪ by its depth, even in a numbered list.
+- A row's cells are joined by " | ".
 - The page's links and formatting are dropped, but a raised digit stays raised, as in £50¹.

@@ -52,6 +52,27 @@ The note can still be shown without that paragraph. The rule has these limits:
   and charged for, an unrelated paragraph above that ends in a colon.
 - It's for bulleted and numbered lists, marked up or typed, and not for tables or definitions.
 
+## Typed clauses
+A line that starts with a label is a list item, and is shown as it was typed. The four kinds of label
+are bullets, numbers, letters and Roman numerals from i to xxxix, whatever their case or punctuation.
+In a run of such items, a kind that isn't open starts a sublist of the item before it. A kind that's
+open continues its list, and ends the sublists inside it:
+
+    (2) A person cannot apply if— …
+    (b) they hold …
+    (ii) a visa …
+
+The rule has these limits:
+- Two levels of one kind, such as "1." and "(1)" or "1.1.", or "(a)" and "(A)", are read as one list,
+  so an inner item can lose the items above it. Indentation isn't read.
+- A lone i, v or x is a letter if the open list of letters has just reached h, u or w, and otherwise
+  it's Roman. So a Roman (i) under (h), or (v) under (u), is misread as the next letter.
+- A paragraph or a heading ends the run. The search for a colon doesn't look at earlier items, so a
+  note among subclauses parts the later ones from their clause. The next run takes its first label
+  as its outermost, so one that resumes at "(b)" reads "(2)" as a subclause, which an "(a)" ends.
+- A number, letter or numeral needs a ")" or a "." and then a space. So "2 Fees" has no label, and
+  "J. Smith" has one.
+
 ## What's proved and what's tested
 Proved, for every page, of the sentences and ellipses that make up an excerpt (src/selection.stet):
 - With a character between each two, they never exceed the allowance.
@@ -62,7 +83,8 @@ Proved, for every page, of the sentences and ellipses that make up an excerpt (s
 It's also proved that a title is cut to fit the allowance, and then ends in an ellipsis.
 
 Only tested:
-- Reading the HTML, and finding each sentence's headings and introductions.
+- Reading the HTML, and finding each sentence's headings and introductions. Those are compared with
+  a model on generated pages of notes, lists and typed clauses.
 - Matching words, and never matching inside tags or addresses.
 - Choosing the best passage, and the title only if none fits. That's compared with a slow model.
 - Writing the excerpt as escaped HTML. Its length, gaps and highlights are read back and checked on

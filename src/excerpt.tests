@@ -163,6 +163,8 @@ const fragments: List<Text> = [
   "if:",
   "• ",
   "1. ",
+  "<p>(h) x",
+  "<p>i. ",
   " ",
   "\n",
   "é",

@@ -2,7 +2,7 @@
 
 pub type Kind = bullet | number | letter | roman
 
-// `letter` is the label in lower case, if it's a lone one. An i, v or x has the kind `roman`.
+// `letter` is the label in lower case, if it's a lone one. An i, v or x is read as `roman`.
 pub data Label { kind: Kind, letter: u8? = none }
 
 pub const bullets: List<Text> = ["•", "◦", "▪", "‣", "·", "●", "○", "■"]
@@ -19,6 +19,11 @@ pub fn read(text: Str) -> Label? {
   letter: u8? = if bare.size == 1 and bare[0].is_letter() { bare[0].lower_ascii() } else { none }
   if is_roman_numeral(bare) { return Label { kind: :roman, letter } }
   Label { kind: :letter, letter: try letter }
+}
+
+// Whether both are lone letters, and this is the next in the alphabet.
+pub fn Label.is_letter_after(self, earlier: Label) -> Bool {
+  earlier.letter is some(letter) and @letter == letter + 1
 }
 
 // `word` is without its last full stop, as in "1" or "3.2".

@@ -1,6 +1,6 @@
 // Works out what introduces each block of a page.
 import ./cues
-import ./labels
+import ./labels { Label }
 import ./page { Block, Kind }
 import ./reader { Group, Level, Part }
 
@@ -33,6 +33,16 @@ type Scope {
   term: Size? = none,                  // the term that the next definition belongs to
   is_defined: Bool = false,            // whether that term has had a definition
   last_item: Size? = none,             // the start of an item that has just ended
+  typed_lists: List<TypedList> = [],   // those still open, outermost first
+}
+
+// A list of typed items, as of its latest one.
+type TypedList {
+  item: Size,
+  label: Label,
+  introductions: List<Size>,
+  previous: Size?,  // the scope's, before the item's colon could take its place
+  has_sublist: Bool = false,
 }
 
 // What a paragraph here stands under.
@@ -62,10 +72,6 @@ fn Scope.starts_header(self) -> Bool {
 
 fn Outline.open(edit self, group: Group) {
   base = if group is :list | :item { @list_introductions() } else { @scope.introduction() }
-  @open_under(group, base)
-}
-
-fn Outline.open_under(edit self, group: Group, take base: List<Size>) {
   var inner = Scope { group, depth: @scope.depth, base }
   match group {
     :list | :entries => {
@@ -92,7 +98,15 @@ fn Outline.open_under(edit self, group: Group, take base: List<Size>) {
 
 fn Outline.close(edit self) {
   inner = replace(edit @scope, @outer.pop() else panic("only an open group is closed"))
+  if inner.group == :list and inner.last_item is not none {
+    if edit @scope.typed_lists.last() is some(list) { list.has_sublist = true }
+  }
+
   if inner.previous is none { return }
+
+  // Typed lists stay open past what stands under their latest item, and past a box that's a note.
+  is_note = inner.group == :box and not inner.is_leading_on
+  if inner.group is not some(:list | :entries) and not is_note { @scope.typed_lists.clear() }
 
   if inner.group == :term {
     @scope.term = inner.previous
@@ -110,17 +124,50 @@ fn Outline.close(edit self) {
 }
 
 fn Outline.add_text(edit self, text: Str) {
+  typed = labels.read(text)
   if @scope.is_empty_item() {
+    at = @blocks.size
     @push(text, :item, @scope.context())
-  } else if labels.read(text) is not none and not @scope.starts_header() {
-    @open_under(:entry, @list_introductions())
-    @push(text, :item, @scope.context())
-    @close()
+
+    // A row or a definition can start with the first of several typed clauses.
+    if @scope.group == :entry and typed is some(label) {
+      @scope.typed_lists.push(TypedList { item: at, label, introductions: [at], previous: at })
+    }
+  } else if typed is some(label) and not @scope.starts_header() {
+    @add_typed_item(text, label)
   } else if @scope.is_leading_on or cues.carries_on(text) {
     @push(text, :paragraph, @scope.introduction())
   } else {
     @push(text, :paragraph, @scope.context())
   }
+}
+
+// A kind of label that's open continues its list, and any other starts a sublist.
+fn Outline.add_typed_item(edit self, text: Str, typed: Label) {
+  var lists = replace(edit @scope.typed_lists, []), label = typed
+  if lists.any(list => list.label.kind == :letter and typed.is_letter_after(list.label)) {
+    label.kind = :letter
+  }
+
+  var introductions = @list_introductions()
+  if lists.find_where(list => list.label.kind == label.kind) is some(depth) {
+    // A colon introduces the items after it, unless it was spent on a sublist.
+    list = lists[depth]
+    if list.has_sublist and not @scope.is_leading_on { @scope.previous = list.previous }
+    if @scope.previous == list.previous { introductions = list.introductions }
+    lists.truncate(depth)
+  } else if edit lists.last() is some(outer) {
+    if not @scope.is_leading_on { introductions = [outer.item] }
+    outer.has_sublist = true
+  } else if @scope.term is some(term) {
+    introductions.push_unique(term)
+  }
+
+  lists.push(TypedList { item: @blocks.size, label, introductions, previous: @scope.previous })
+  @open(:entry)
+  @push(text, :item, introductions)
+  @close()
+  @scope.typed_lists = lists
 }
 
 fn Outline.add_heading(edit self, level: Level, text: Str) {
@@ -148,6 +195,7 @@ fn Outline.push(edit self, text: Str, kind: Kind, take introductions: List<Size>
   if kind == :paragraph and @scope.is_leading_on { @scope.lead_in = at }
   if kind == :heading { @scope.lead_in = none }
   @scope.last_item = none
+  @scope.typed_lists.clear()
 }
 
 // The bullets are a browser's, so that a sublist's item isn't mistaken for one of the outer list's.

@@ -81,6 +81,42 @@ test "a typed list is a list" {
   expect trail("<p>Not if<br>{marker}A<br> <br>{marker}B") == "Not if > {marker}B"
 }
 
+test "a lone i, v or x is a letter only if the open letters have just reached h, u or w" {
+  (before, lone) = each(("h", "i"), ("u", "v"), ("W", "x"), ("h", "I"))
+  expect trail("<p>({before}) A<p>({lone}) B") == "({lone}) B"
+  expect trail("<p>({before}) A<p>1. B<p>{lone}. C") == "{lone}. C"
+  expect trail("<p>(g) A<p>({lone}) B") == "(g) A > ({lone}) B"
+  expect trail("<p>1. A<p>({before}) B<p>2. C<p>({lone}) D<p>(a) E") == "2. C > ({lone}) D > (a) E"
+}
+
+test "a paragraph or a heading ends a run of typed items" {
+  expect trail("<p>1. A<p>(a) B<p>C<p>(b) D") == "C > (b) D"
+  expect trail("<p>1. A<h2>B</h2><p>(a) C") == "B > (a) C"
+  expect trail("<p>A:<p>1. B<p>C<p>2. D:<p>(a) E<p>3. F<p>(a) G") == "A: > C > 3. F > (a) G"
+  expect trail("<ul><li>A<p>1. B<li>C<p>(a) D") == "• C > (a) D"
+}
+
+test "a run of typed items goes on past a marked-up list, a table or a box" {
+  between = each("<ul><li>x</ul>", "<table><tr><td>x</table>", "<aside><h2>X</h2>Y</aside>")
+  expect trail("<p>1. Not if—<p>(a) A</p>{between}<p>(b) B") == "1. Not if— > (b) B"
+}
+
+test "a typed item's colon reaches the items after it only if it has no sublist" {
+  expect trail("<p>- Not if:<p>- A<p>1. B<p>- C") == "- Not if: > - C"
+  expect trail("<p>- Not if:<ul></ul><p>- A") == "- Not if: > - A"
+  expect trail("<p>A<p>1. Not if:<ul><li>b</ul><p>2. C") == "A > 2. C"
+  expect trail("<p>A<p>1. Not if:<p>(a) B<p>2. C<p>and D") == "A > and D"
+}
+
+test "text that carries on from a typed sublist keeps the colon above it" {
+  expect trail("<p>1. Not if:<p>(a) A<p>or<p>(b) B") == "1. Not if: > or > (b) B"
+}
+
+test "typed clauses nest in a row or a definition that starts with one" {
+  start = each("<table><tr><td>", "<dl><dd>")
+  expect trail("{start}(1) A<p>(a) B<p>(2) Not if—<p>(a) C") == "(1) A > (2) Not if— > (a) C"
+}
+
 test "a definition stands under its terms" {
   expect trail("A<dl><dt>Can:<dd>b<dt>Cannot:<dd>c<dd>d") == "A > Cannot: > d"
   expect trail("<dl><div><dt>A<dt>B<dd><ul><li>c") == "A > B > ◦ c"

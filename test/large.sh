@@ -25,3 +25,6 @@ timeout 60 "$PROGRAM" notes.html visa | grep -qxF '<p class="excerpt title">Note
 timeout 60 "$PROGRAM" notes.html visa fee --length 9223372036854775807 > out
 grep -qF 'Not if:' out
 test "$(grep -c 'or this' out)" = 50000
+
+{ repeat 50000 '<p>(1) Can if<p>(a) you hold:<p>(i) this'; echo '<p>(2) Not if<p>(a) a visa'; } > typed.html
+timeout 60 "$PROGRAM" typed.html visa | grep -qxF '<p class="excerpt">… (2) Not if<br>'
