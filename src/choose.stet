@@ -54,14 +54,16 @@ type Needs = List<Size>
 // Adds the hidden introductions of the sentence `at`.
 fn add_introductions(edit needs: Needs, chosen: Selection, at: Size) {
   for earlier in chosen.page.sentences[at].introductions {
-    if not chosen.shown[earlier] { needs.push_unique(earlier) }
+    place = needs.partition_point(needed => needed < earlier)
+    if not chosen.shown[earlier] and needs.get(place) != earlier { needs.insert(place, earlier) }
   }
-
-  needs.sort()
 }
 
 // The offers worked out so far, for single sentences and for several that are needed together.
 type Prices { single: List<Offer?> = [], joint: Map<Needs, Offer?> = Map() }
+
+// Longer lists of needs are priced afresh, since a deep page has too many of them to keep.
+const max_joint_size = 4
 
 // Returns an offer for each sentence that's hidden and would fit. An introduction comes before what
 // it introduces, so each offer builds on an earlier one, however deep the page's lists go.
@@ -72,7 +74,7 @@ fn price_passages(chosen: Selection, wanted: [List<Size>]) -> List<Offer?> {
     add_introductions(edit needs, chosen, at)
     may_fit = not chosen.shown[at] and needs.all(earlier => prices.single[earlier] is not none)
     offer = if may_fit { prices.of(needs, chosen, wanted) } else { none }
-    prices.single.push(extended(offer, needs, chosen, at, wanted[at]))
+    prices.single.push(extended(offer, needs.last(), chosen, at, wanted[at]))
   }
 
   prices.single
@@ -85,36 +87,37 @@ fn Prices.of(edit self, needs: Needs, chosen: Selection, wanted: [List<Size>]) -
   if needs is [only] { return @single[only] }
   if @joint.get(needs) is some(known) { return known }
 
-  var unpriced = List<Needs>(), rest = needs
-  while rest.size > 1 and not @joint.has(rest) {
-    unpriced.push(rest)
-    last = rest.remove(rest.size - 1)
-    add_introductions(edit rest, chosen, last)
+  var set_aside = List<(Size, Needs?)>(), rest = copy needs
+  while rest.size > 1 and (rest.size > max_joint_size or not @joint.has(rest)) {
+    key: Needs? = if rest.size <= max_joint_size { rest } else { none }
+    at = rest.remove(rest.size - 1)
+    set_aside.push((at, key))
+    add_introductions(edit rest, chosen, at)
   }
 
-  var offer = @of(rest, chosen, wanted)
-  for _, more in reverse unpriced {
-    last = more[more.size - 1]
-    offer = extended(offer, rest, chosen, last, wanted[last])
-    @joint[more] = offer
-    rest = more
+  var offer = @of(rest, chosen, wanted), last: Size? = rest.last()
+  while set_aside.pop() is some((at, key)) {
+    offer = extended(offer, last, chosen, at, wanted[at])
+    if key is some(together) { @joint[together] = offer }
+    last = at
   }
 
   offer
 }
 
-// Adds the later sentence `at`, which has `words`, to the offer for `needs`, if there's room.
+// Adds the later sentence `at`, which has `words`, to an offer that ends at `last`, if there's
+// room.
 fn extended(
   take priced: Offer?,
-  needs: Needs,
+  last: Size?,
   chosen: Selection,
   at: Size,
   words: [Size],
 ) -> Offer? {
   var offer = try priced
-  if needs.last() is some(earlier) { offer.charge += chosen.page.sentences[earlier].width }
+  if last is some(earlier) { offer.charge += chosen.page.sentences[earlier].width }
 
-  follows_shown = at > 0 and (chosen.shown[at - 1] or needs.last() == at - 1)
+  follows_shown = at > 0 and (chosen.shown[at - 1] or last == at - 1)
   offer.length += chosen.growth(at, follows_shown)
   if offer.length > chosen.room { return none }
   for word in words { offer.new_words.push_unique(word) }

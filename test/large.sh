@@ -28,3 +28,11 @@ test "$(grep -c 'or this' out)" = 50000
 
 { repeat 50000 '<p>(1) Can if<p>(a) you hold:<p>(i) this'; echo '<p>(2) Not if<p>(a) a visa'; } > typed.html
 timeout 60 "$PROGRAM" typed.html visa | grep -qxF '<p class="excerpt">… (2) Not if<br>'
+
+# The last item needs a note and an introduction at each level of the boxes before it.
+{
+  repeat 2000 '<p>Not if:<p>One<p>Two<aside>'; echo 'See:'
+  repeat 2000 '</aside><p>A note<ul><li>this:</ul>'; echo '<p>A visa'
+} > boxes.html
+timeout 20 "$PROGRAM" boxes.html visa --length 9223372036854775807 > out
+test "$(grep -c 'Not if:' out)" = 2000
