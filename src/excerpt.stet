@@ -6,9 +6,12 @@ import ./page { Page }
 import ./reader
 import ./render
 import ./selection { Allowance }
+import ./visible
 import ./words { Query }
 
 pub fn make(source: Str, query: Query, allowance: Allowance) -> Html {
+  claim visible.fits(result.text(), allowance)
+
   guidance = read_page(source)
   match choose.choose(guidance, query, allowance) {
     some(chosen) => render.passages(chosen, query)

@@ -5,6 +5,7 @@ import system
 import extra/mime
 import ./excerpt
 import ./selection { Allowance }
+import ./visible
 import ./words { Query }
 
 // Prints a short HTML excerpt of a page, with the search words highlighted.
@@ -18,6 +19,14 @@ type Words = List<Text> where it.size > 0
 
 Options is cli.Cli { page as "PAGE", words as "WORD", length as "-n --length N" }
 
+// Whatever is printed has only an excerpt's own tags, and fits the length that was asked for.
+claim before Console.print(line) {
+  any cli.read<Options>(_, _, _, _, _) returned options { visible.fits(line, options.length) }
+}
+
+// Apart from --help, there's no other way to standard output.
+claim never uses Stdout except [Console.print, cli.read, cli.report]
+
 fn read_source(page: cli.FileOrDash) -> Text {
   bytes = io.reader_or_stdin(page.path()).read_all()
   mime.decode_web_page_strict(bytes, "")
@@ -28,6 +37,8 @@ fn report(exit_code: u8, message: Str) -> u8 {
 }
 
 fn main() -> u8 {
+  claim Console.print.calls.size <= 1
+
   options = cli.read<Options>("excerpt") catch e { return cli.report(e) }
   query =
     Query.parse(options.words.join(" ")) else return report(2, "the search has no words in it")

@@ -3,43 +3,60 @@ import markup
 import ./page { Page }
 import ./segments
 import ./selection { Allowance, Piece, Selection }
+import ./visible
 import ./words { Match, Query }
 
 pub fn passages(chosen: Selection, query: Query) -> Html {
+  claim visible.fits(result.text(), chosen.allowance)
+  claim visible.text(result.text()) == selection.wording(chosen.page, chosen.shown)
+  claim result.text().starts_with(`<p class="excerpt">`)
+
   pieces = chosen.pieces()
   var body: Html = ""
   for at, piece in pieces {
-    if at > 0 {
-      // An ellipsis at the very start shares the first line.
-      is_first_line = at == 1 and pieces[0] == :ellipsis
-      if not is_first_line and starts_line(chosen.page, pieces, at) {
-        body.add("<br>\n")
-      } else {
-        body.add(" ")
-      }
-    }
+    invariant visible.text(body.text()) is some(seen)
+      and (if at == 0 { seen } else { seen + " " }) == selection.spelled(chosen.page, pieces[..at])
 
-    match piece {
-      :ellipsis => body.add("…")
-      :sentence(position) => {
-        sentence = chosen.page.sentences[position]
-        marked = highlighted(sentence.text, query.matches(sentence.text))
-        if sentence.is_heading { body.add("<b>{marked}</b>") } else { body.add(marked) }
-      }
-    }
+    if at > 0 { append(edit body, separator(chosen.page, pieces, at)) }
+    append(edit body, written(chosen.page, piece, query))
   }
 
+  proof visible.wrapped(`<p class="excerpt">`, body.text(), "</p>")
   "<p class=\"excerpt\">{body}</p>"
 }
 
 pub fn title(text: Str, query: Query, allowance: Allowance) -> Html {
+  claim visible.fits(result.text(), allowance)
+  claim visible.text(result.text()) == shortened(text, allowance)
+  claim result.text().starts_with(`<p class="excerpt title">`)
+
   // Matches come from the whole title, since an address that's cut may no longer look like one.
   shown = shortened(text, allowance)
   body = highlighted(
     shown,
     query.matches(text).filter(found => found.end <= shown.trim_suffix("…").size),
   )
+  proof visible.wrapped(`<p class="excerpt title">`, body.text(), "</p>")
   "<p class=\"excerpt title\">{body}</p>"
+}
+
+fn written(source: Page, piece: Piece, query: Query) -> Html {
+  claim visible.text(result.text()) == selection.spelling(source, piece)
+
+  :sentence(position) = piece else return "…"
+  sentence = source.sentences[position]
+  marked = highlighted(sentence.text, query.matches(sentence.text))
+  proof visible.wrapped("<b>", marked.text(), "</b>")
+  if sentence.is_heading { "<b>{marked}</b>" } else { marked }
+}
+
+// What goes before the piece `at`.
+fn separator(source: Page, pieces: [Piece], at: Size) -> Html {
+  claim visible.text(result.text()) == " "
+
+  // An ellipsis at the very start shares the first line.
+  is_first_line = at == 1 and pieces[0] == :ellipsis
+  if not is_first_line and starts_line(source, pieces, at) { "<br>\n" } else { " " }
 }
 
 // Each block has a line. An ellipsis starts one only if the start of that block is left out.
@@ -56,14 +73,37 @@ fn starts_line(source: Page, pieces: [Piece], at: Size) -> Bool {
 }
 
 fn highlighted(text: Str, matches: [Match]) -> Html {
+  claim visible.text(result.text()) == text
+
   var html: Html = "", done = 0
   for found in matches {
-    html.add("{text[done..found.start]}<mark>{text[found.start..found.end]}</mark>")
+    invariant 0 <= done <= text.size and visible.text(html.text()) == text.bytes[..done]
+
+    append(edit html, escaped(text[done..found.start]))
+    word = escaped(text[found.start..found.end])
+    proof visible.wrapped("<mark>", word.text(), "</mark>")
+    append(edit html, "<mark>{word}</mark>")
     done = found.end
   }
 
-  html.add("{text[done..]}")
+  append(edit html, escaped(text[done..]))
   html
+}
+
+fn escaped(text: Str) -> Html {
+  claim visible.text(result.text()) == text
+
+  proof visible.escaped(text)
+  "{text}"
+}
+
+fn append(edit html: Html, more: Html) {
+  claim if visible.text((old html).text()) is some(a) and visible.text(more.text()) is some(b) {
+    visible.text(html.text()) == a + b
+  }
+
+  proof visible.joined(html.text(), more.text())
+  html.add(more)
 }
 
 // Returns all of `text` if it fits, or else as many whole words as fit beside an ellipsis.

@@ -80,7 +80,38 @@ pub spec fn width(page: Page, piece: Piece) -> Int {
   }
 }
 
+pub spec fn spelling(page: Page, piece: Piece) -> [u8] {
+  match piece {
+    :sentence(at) => if page.sentences.get(at) is some(sentence) { sentence.text.bytes } else { [] }
+    :ellipsis => "…".bytes
+  }
+}
+
+// Some pieces as text, with a space after each.
+pub spec fn spelled(page: Page, pieces: [Piece]) -> [u8] {
+  claim result.char_count() == pieces.sum(piece => width(page, piece) + 1)
+
+  last = pieces.last() else return []
+  spelled(page, pieces[..pieces.size - 1]) + spelling(page, last) + " "
+}
+
+// What an excerpt reads as: the sentences that are shown, and an ellipsis for each run of others.
+pub spec fn wording(page: Page, shown: [Bool]) -> [u8] {
+  spaced = spaced_wording(page, shown, shown.size)
+  spaced[..max(spaced.size - 1, 0)]
+}
+
+pub spec fn spaced_wording(page: Page, shown: [Bool], count: Int) -> [u8] {
+  if count <= 0 or count > shown.size or count > page.sentences.size { return [] }
+  at = count - 1
+  before = spaced_wording(page, shown, at)
+  if shown[at] { return before + page.sentences[at].text.bytes + " " }
+  if at == 0 or shown[at - 1] { before + "… " } else { before }
+}
+
 pub fn Selection.pieces(self) -> List<Piece> {
+  claim spelled(@page, result) == spaced_wording(@page, @shown, @shown.size)
+
   // The pieces and the spaces between them fit.
   claim result.sum(piece => width(@page, piece) + 1) - 1 <= @allowance
 
@@ -109,6 +140,7 @@ pub fn Selection.pieces(self) -> List<Piece> {
   var pieces = List<Piece>()
   for at, is_shown in @shown {
     invariant pieces.sum(piece => width(@page, piece) + 1) == spaced_length(@page, @shown, at)
+    invariant spelled(@page, pieces) == spaced_wording(@page, @shown, at)
     invariant every piece in pieces {
       if piece is :sentence(a) { a < at and @shown[a] }
     }
