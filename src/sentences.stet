@@ -8,22 +8,38 @@ const abbreviations: List<Text> = [
   "mrs", "ms", "mx", "no", "para", "prof", "ref", "rev", "st", "tel", "vs",
 ]
 
+// All of a text but its white space.
+pub spec fn ink(text: [u8]) -> [u8] { text.filter(byte => not byte.is_space()) }
+
 // `text` is trimmed, and has single spaces as its only whitespace.
 pub fn split(text: Str) -> List<Text> {
+  claim result.flat_map(sentence => ink(sentence)) == ink(text)
+  claim every sentence in result { not sentence.is_empty() }
+  claim result.is_empty() == text.is_empty()
+
   var sentences = List<Text>(), start = 0
   for (at, next) in unicode.char_indices(text) {
+    invariant 0 <= start <= text.size and (sentences.is_empty() == (start == 0))
+    invariant sentences.flat_map(sentence => ink(sentence)) == ink(text.bytes[..start])
+    invariant every sentence in sentences { not sentence.is_empty() }
+
     if ends_sentence(text[start..at], next) {
+      proof ink_of_trimmed(text[start..at])
+      proof ink_of_parts(text, start, at)
       sentences.push(text[start..at].trim())
       start = at
     }
   }
 
+  proof ink_of_parts(text, start, text.size)
   if start < text.size { sentences.push(text[start..]) }
   sentences
 }
 
 // Whether `text` is a whole sentence, given the character that comes next.
 fn ends_sentence(text: Str, next: Char) -> Bool {
+  claim if result { not ink(text).is_empty() }
+
   if ["。", "！", "？"].any(stop => text.ends_with(stop)) { return unicode.is_letter(next) }
 
   // With no space after it, a mark may be the ? in an address.
@@ -49,4 +65,11 @@ fn is_roman_label(word: Str) -> Bool { labels.is_roman_numeral(word.trim_prefix(
 fn is_abbreviation(word: Str) -> Bool {
   bare = word.trim_chars("(").lower_ascii()
   abbreviations.has(bare) or bare.split('.').all(part => part.size == 1 and part[0].is_letter())
+}
+
+proof fn ink_of_trimmed(text: [u8]) { claim ink(text.trim()) == ink(text) }
+
+proof fn ink_of_parts(text: [u8], start: Int, end: Int) {
+  require 0 <= start <= end <= text.size
+  claim ink(text[..end]) == ink(text[..start]) + ink(text[start..end])
 }
