@@ -1,4 +1,6 @@
 // A page as a list of sentences, each of which knows the sentences that it can't be shown without.
+part proofs/page
+
 import ./sentences
 
 // A `paragraph`'s sentences can be shown apart. Each of an `item`'s needs those before it. A
@@ -8,6 +10,7 @@ pub type Kind = heading | paragraph | item
 // One run of a page's text. Its `introductions` are the positions of earlier blocks: the heading,
 // paragraphs or outer item that it stands directly under.
 pub data Block { text: Text, kind: Kind = :paragraph, introductions: List<Size> = [] }
+  where not text.is_empty()
 
 pub type Sentence {
   pub readonly text: Text,
@@ -15,42 +18,133 @@ pub type Sentence {
   pub readonly is_heading: Bool,
   pub readonly starts_block: Bool,
   pub readonly introductions: List<Size>,  // positions of sentences, which may have their own
+  pub readonly block: ProofOnly<Size>,     // the position of the block that it came from
 }
-  claim @width == @text.char_count()
+  claim @width == @text.char_count() and @width >= 1
 
 pub type Page { pub readonly title: Text, pub readonly sentences: List<Sentence> }
   claim every at, sentence in @sentences {
     every earlier in sentence.introductions { earlier < at }
   }
 
-// No block's text may be empty.
-pub fn Page.new(take title: Text, blocks: [Block]) -> Page {
-  var introduces = List.filled(blocks.size, false)
-  for block in blocks {
-    for earlier in block.introductions { introduces[earlier] = true }
-  }
-
-  var page = Page { title, sentences: [] }, last_sentences = List<Size>()
-  for at, block in blocks {
-    // What a block introduces needs its last sentence, and through that all of the others.
-    is_chained = introduces[at] or block.kind != :paragraph
-    is_heading = block.kind == :heading
-    texts: List<Text> = if is_heading { [block.text] } else { sentences.split(block.text) }
-    var introductions = block.introductions.map(earlier => last_sentences[earlier])
-    for position, text in texts {
-      width = text.char_count()
-      page.push(Sentence { text, width, is_heading, starts_block: position == 0, introductions })
-      if is_chained { introductions = [page.sentences.size - 1] }
+// Whether no sentence that's shown is without its introductions.
+pub spec fn Page.is_introduced(self, shown: [Bool]) -> Bool {
+  shown.size == @sentences.size and every at, sentence in @sentences {
+    if shown[at] {
+      every earlier in sentence.introductions { shown[earlier] }
     }
-
-    last_sentences.push(page.sentences.size - 1)
   }
-
-  page
 }
 
-fn Page.push(edit self, take sentence: Sentence) {
-  require every earlier in sentence.introductions { earlier < @sentences.size }
+// Whether a sentence that's shown has every sentence of the blocks that introduce its own, and in
+// an item, every sentence before it.
+pub spec fn Page.keeps_blocks(self, blocks: [Block], shown: [Bool]) -> Bool {
+  shown.size == @sentences.size and every at, sentence in @sentences {
+    if shown[at] and blocks.get(sentence.block) is some(block) {
+      every other_at, other in @sentences {
+        if block.introductions.has(other.block)
+            or (block.kind == :item and other.block == sentence.block and other_at < at) {
+          shown[other_at]
+        }
+      }
+    }
+  }
+}
 
-  @sentences.push(sentence)
+// All of the text that came from one block, but its white space.
+pub spec fn ink_from(all: [Sentence], block: Int) -> [u8] {
+  all.flat_map(sentence => if sentence.block == block { sentences.ink(sentence.text) } else { [] })
+}
+
+pub fn Page.new(take title: Text, blocks: [Block]) -> Page {
+  claim result.title == title
+  claim every sentence in result.sentences { sentence.block < blocks.size }
+  claim every at, block in blocks { ink_from(result.sentences, at) == sentences.ink(block.text) }
+  claim is_linked(result.sentences, blocks)
+  claim every shown: List<Bool> {
+    if result.is_introduced(shown) { result.keeps_blocks(blocks, shown) }
+  } by {
+    blocks_are_kept(result, blocks, shown)
+  }
+
+  var introduces = List.filled(blocks.size, false)
+  for at, block in blocks {
+    invariant introduces.size == blocks.size
+    invariant every b in 0..blocks.size {
+      introduces[b] == blocks[..at].any(later => later.introductions.has(b))
+    }
+
+    for done, earlier in block.introductions {
+      invariant introduces.size == blocks.size
+      invariant every b in 0..blocks.size {
+        introduces[b]
+          == (blocks[..at].any(later => later.introductions.has(b))
+            or block.introductions[..done].has(b))
+      }
+
+      introduces[earlier] = true
+    }
+  }
+
+  var all = List<Sentence>(), last_sentences = List<Size>()
+  for at, block in blocks {
+    invariant last_sentences.size == at and ends_blocks(all, last_sentences)
+    invariant is_linked(all, blocks)
+    invariant every b in 0..at { ink_from(all, b) == sentences.ink(blocks[b].text) }
+
+    // What a block introduces needs its last sentence, and through that all of the others.
+    is_chained = introduces[at] or block.kind != :paragraph
+    introductions = block.introductions.map(earlier => last_sentences[earlier])
+    spec before = all
+    add_block(edit all, proof_only(at), block, introductions, is_chained)
+    proof still_linked(before, all, blocks, last_sentences, introductions)
+    last_sentences.push(all.size - 1)
+  }
+
+  Page { title, sentences: all }
+}
+
+fn add_block(
+  edit all: List<Sentence>,
+  at: ProofOnly<Size>,
+  block: Block,
+  introductions: List<Size>,
+  is_chained: Bool,
+) {
+  claim is_extended(old all, all, at, introductions, is_chained)
+  claim every b: Size {
+    ink_from(all, b) == ink_from(old all, b) + if b == at { sentences.ink(block.text) } else { [] }
+  }
+
+  is_heading = block.kind == :heading
+  texts: List<Text> = if is_heading { [block.text] } else { sentences.split(block.text) }
+  for position, text in texts {
+    invariant all.size == (old all).size + position
+    invariant every i in 0..(old all).size { identical(all[i], (old all)[i]) }
+    invariant every i in (old all).size..all.size {
+      all[i].block == at
+        and all[i].introductions
+          == if is_chained and i > (old all).size { [i - 1] } else { introductions }
+    }
+
+    invariant every b: Size {
+      ink_from(all, b)
+        == ink_from(old all, b)
+          + if b == at {
+            texts[..position].flat_map(sentence => sentences.ink(sentence))
+          } else {
+            []
+          }
+    }
+
+    starts_block = position == 0
+    all.push(Sentence {
+      text,
+      width: text.char_count(),
+      is_heading,
+      starts_block,
+      introductions: if is_chained and not starts_block { [all.size - 1] } else { introductions },
+      block: at,
+    })
+  }
 }
