@@ -32,6 +32,8 @@ pub fn choose(page: Page, query: Query, allowance: Allowance) -> Selection? {
 
 // Of the sentences that have a wanted word and fit, returns the earliest that ranks highest.
 fn best_passage(chosen: Selection, wanted: [List<Size>]) -> (Size, Offer)? {
+  claim if result is some((at, _)) { at < chosen.shown.size and not chosen.shown[at] }
+
   offers = price_passages(chosen, wanted)
   var best: Size? = none, best_rank = (0, 0, false, 0)
   for at, priced in offers {
@@ -51,9 +53,30 @@ fn best_passage(chosen: Selection, wanted: [List<Size>]) -> (Size, Offer)? {
 // The positions of some hidden sentences, in page order. It stands for them and all that they need.
 type Needs = List<Size>
 
+spec fn are_needs(chosen: Selection, needs: [Size]) -> Bool {
+  every i, at in needs {
+    at < chosen.shown.size and not chosen.shown[at] and every j in 0..i { needs[j] < at }
+  }
+}
+
 // Adds the hidden introductions of the sentence `at`.
 fn add_introductions(edit needs: Needs, chosen: Selection, at: Size) {
-  for earlier in chosen.page.sentences[at].introductions {
+  proved require at < chosen.shown.size and are_needs(chosen, needs)
+  spec introductions = chosen.page.sentences[at].introductions
+  claim are_needs(chosen, needs)
+  claim every other in 0..chosen.shown.size {
+    needs.has(other)
+      == ((old needs).has(other) or (introductions.has(other) and not chosen.shown[other]))
+  }
+
+  for done, earlier in chosen.page.sentences[at].introductions {
+    invariant are_needs(chosen, needs)
+    invariant every other in 0..chosen.shown.size {
+      needs.has(other)
+        == ((old needs).has(other)
+          or (introductions[..done].has(other) and not chosen.shown[other]))
+    }
+
     place = needs.partition_point(needed => needed < earlier)
     if not chosen.shown[earlier] and needs.get(place) != earlier { needs.insert(place, earlier) }
   }
@@ -68,6 +91,11 @@ const max_joint_size = 4
 // Returns an offer for each sentence that's hidden and would fit. An introduction comes before what
 // it introduces, so each offer builds on an earlier one, however deep the page's lists go.
 fn price_passages(chosen: Selection, wanted: [List<Size>]) -> List<Offer?> {
+  claim result.size == chosen.shown.size
+  claim every at, offer in result {
+    if chosen.shown[at] { offer is none }
+  }
+
   var prices = Prices {}, needs: Needs = []
   for at in 0..chosen.shown.size {
     needs.clear()
@@ -83,12 +111,17 @@ fn price_passages(chosen: Selection, wanted: [List<Size>]) -> List<Offer?> {
 // Two introductions can share others, such as a heading, so their offers can't just be added. This
 // sets aside the last sentence until what's left has an offer, and then puts each one back.
 fn Prices.of(edit self, needs: Needs, chosen: Selection, wanted: [List<Size>]) -> Offer? {
+  proved require are_needs(chosen, needs)
+  claim identical(@single, old @single)
+
   if needs.is_empty() { return Offer { length: 0, charge: 0, new_words: [] } }
   if needs is [only] { return @single[only] }
   if @joint.get(needs) is some(known) { return known }
 
   var set_aside = List<(Size, Needs?)>(), rest = copy needs
   while rest.size > 1 and (rest.size > max_joint_size or not @joint.has(rest)) {
+    invariant are_needs(chosen, rest)
+
     key: Needs? = if rest.size <= max_joint_size { rest } else { none }
     at = rest.remove(rest.size - 1)
     set_aside.push((at, key))
@@ -124,28 +157,66 @@ fn extended(
   offer
 }
 
+// Whether `after` is for the same page and allowance, and still shows all that `before` did.
+spec fn is_grown(before: Selection, after: Selection) -> Bool {
+  identical(after.page, before.page)
+    and after.allowance == before.allowance
+    and every at, is_shown in before.shown {
+      if is_shown { after.shown[at] }
+    }
+}
+
 fn show_passage(edit chosen: Selection, at: Size) {
+  proved require at < chosen.shown.size and not chosen.shown[at]
+  claim chosen.shown[at] and is_grown(old chosen, chosen)
+
   var hidden = List<Size>(), needs: Needs = [at]
   while needs.pop() is some(needed) {
+    invariant are_needs(chosen, needs) and (hidden.has(at) or needs.has(at))
+    invariant every i, later in hidden {
+      later < chosen.shown.size
+        and not chosen.shown[later]
+        and (every j in 0..i { later < hidden[j] })
+        and (every earlier in needs { earlier < later })
+        and every earlier in chosen.page.sentences[later].introductions {
+          chosen.shown[earlier] or hidden.has(earlier) or needs.has(earlier)
+        }
+    }
+
     hidden.push(needed)
     add_introductions(edit needs, chosen, needed)
   }
 
-  for _, needed in reverse hidden {
+  for left, needed in reverse hidden {
+    invariant is_grown(old chosen, chosen)
+    invariant every i, other in hidden { chosen.shown[other] == (i >= left) }
+
     if not chosen.show(needed) { panic("a passage that was priced to fit has room") }
   }
 }
 
 // A heading or an introduction says little by itself, so it gets what comes next if there's room.
 fn follow_introductions(edit chosen: Selection) {
+  claim is_grown(old chosen, chosen)
+
   sentences = chosen.page.sentences
   var is_followed = List.filled(sentences.size, false)
   for at, sentence in sentences {
+    invariant is_followed.size == sentences.size
+    invariant every later in 0..at {
+      if chosen.shown[later] {
+        every earlier in sentences[later].introductions { is_followed[earlier] }
+      }
+    }
+
     if not chosen.shown[at] { continue }
     for earlier in sentence.introductions { is_followed[earlier] = true }
   }
 
   for at in 1..sentences.size {
+    invariant is_grown(old chosen, chosen)
+    invariant every later in at..sentences.size { chosen.shown[later] == (old chosen).shown[later] }
+
     is_bare = chosen.shown[at - 1] and not is_followed[at - 1]
     needs = sentences[at].introductions
     if is_bare and needs.has(at - 1) and needs.all(earlier => chosen.shown[earlier]) {

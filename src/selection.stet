@@ -39,6 +39,7 @@ spec fn spaced_length(page: Page, shown: [Bool], count: Int) -> Int {
 pub fn Selection.new(page: Page, allowance: Allowance) -> Selection {
   require not page.sentences.is_empty()
   claim result.allowance == allowance and result.shown.all(is_shown => not is_shown)
+  claim identical(result.page, page)
 
   shown = List.filled(page.sentences.size, false)
   Selection { page, allowance, shown, room: allowance - 1 }
@@ -54,12 +55,12 @@ pub fn Selection.growth(self, at: Size, follows_shown: Bool) -> Int {
 
 // Shows a hidden sentence whose introductions are shown. Returns false if there's no room for it.
 pub fn Selection.show(edit self, at: Size) -> Bool {
-  require at < @shown.size and not @shown[at]
-  require every earlier in @page.sentences[at].introductions { @shown[earlier] }
+  proved require at < @shown.size and not @shown[at]
+  proved require every earlier in @page.sentences[at].introductions { @shown[earlier] }
   spec wanted = (old @shown).with_item_at(at, true)
   claim result == (spaced_length(@page, wanted, wanted.size) - 1 <= @allowance)
   claim @shown == if result { wanted } else { old @shown }
-  claim @allowance == old @allowance
+  claim @allowance == old @allowance and identical(@page, old @page)
 
   proof showing_one(@page, @shown, at, @shown.size)
   growth = @growth(at, follows_shown: at > 0 and @shown[at - 1])
