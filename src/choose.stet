@@ -1,7 +1,9 @@
 // Chooses the passages to show. A passage is a sentence with all of the introductions that it
 // needs.
+part proofs/choose
+
 import ./page { Page }
-import ./selection { Allowance, Selection }
+import ./selection { Allowance, Selection, spaced_length }
 import ./words { Query }
 
 // What showing a passage would add to the excerpt.
@@ -91,17 +93,22 @@ const max_joint_size = 4
 // Returns an offer for each sentence that's hidden and would fit. An introduction comes before what
 // it introduces, so each offer builds on an earlier one, however deep the page's lists go.
 fn price_passages(chosen: Selection, wanted: [List<Size>]) -> List<Offer?> {
-  claim result.size == chosen.shown.size
-  claim every at, offer in result {
-    if chosen.shown[at] { offer is none }
-  }
+  claim result.size == chosen.shown.size and are_offers(chosen, result)
 
   var prices = Prices {}, needs: Needs = []
   for at in 0..chosen.shown.size {
+    invariant prices.single.size == at and prices.are_right(chosen)
+
     needs.clear()
     add_introductions(edit needs, chosen, at)
     may_fit = not chosen.shown[at] and needs.all(earlier => prices.single[earlier] is not none)
+    prove if not chosen.shown[at] { is_step(chosen, needs, [at]) }
+    prove every earlier in needs { cost(chosen, [earlier]) <= cost(chosen, [at]) } by {
+      introduction_costs_less(chosen, at, earlier)
+    }
+
     offer = if may_fit { prices.of(needs, chosen, wanted) } else { none }
+    proof if may_fit { step_cost(chosen, needs, [at], at) }
     prices.single.push(extended(offer, needs.last(), chosen, at, wanted[at]))
   }
 
@@ -111,26 +118,48 @@ fn price_passages(chosen: Selection, wanted: [List<Size>]) -> List<Offer?> {
 // Two introductions can share others, such as a heading, so their offers can't just be added. This
 // sets aside the last sentence until what's left has an offer, and then puts each one back.
 fn Prices.of(edit self, needs: Needs, chosen: Selection, wanted: [List<Size>]) -> Offer? {
-  proved require are_needs(chosen, needs)
-  claim identical(@single, old @single)
+  proved require are_needs(chosen, needs) and @are_right(chosen)
+  claim is_price(chosen, needs, result)
+  claim identical(@single, old @single) and @are_right(chosen)
 
+  proof nothing_is_free(chosen, needs)
   if needs.is_empty() { return Offer { length: 0, charge: 0, new_words: [] } }
+  prove if needs is [only] { needs == [only] }
   if needs is [only] { return @single[only] }
   if @joint.get(needs) is some(known) { return known }
 
   var set_aside = List<(Size, Needs?)>(), rest = copy needs
+  spec var stages: List<Needs> = [needs]
   while rest.size > 1 and (rest.size > max_joint_size or not @joint.has(rest)) {
-    invariant are_needs(chosen, rest)
+    invariant are_needs(chosen, rest) and are_stages(chosen, stages, set_aside)
+    invariant stages.size == set_aside.size + 1
+      and stages[0] == needs
+      and stages[set_aside.size] == rest
 
     key: Needs? = if rest.size <= max_joint_size { rest } else { none }
+    spec before = rest
     at = rest.remove(rest.size - 1)
     set_aside.push((at, key))
+    prove every other in 0..chosen.shown.size {
+      rest.has(other) == (before.has(other) and other != at)
+    }
+
     add_introductions(edit rest, chosen, at)
+    prove is_step(chosen, rest, before)
+    spec stages = stages + [rest]
   }
 
   var offer = @of(rest, chosen, wanted), last: Size? = rest.last()
   while set_aside.pop() is some((at, key)) {
+    invariant are_stages(chosen, stages, set_aside)
+      and identical(@single, old @single)
+      and @are_right(chosen)
+    invariant is_price(chosen, stages[set_aside.size], offer)
+      and last == stages[set_aside.size].last()
+
+    proof step_cost(chosen, stages[set_aside.size + 1], stages[set_aside.size], at)
     offer = extended(offer, last, chosen, at, wanted[at])
+    prove is_price(chosen, stages[set_aside.size], offer)
     if key is some(together) { @joint[together] = offer }
     last = at
   }

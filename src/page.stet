@@ -36,6 +36,15 @@ pub spec fn Page.is_introduced(self, shown: [Bool]) -> Bool {
   }
 }
 
+// Whether the sentence `other` is the sentence `at`, or one that it can't be shown without.
+pub spec fn Page.needs(self, at: Int, other: Int) -> Bool {
+  decreases at
+  claim if result { 0 <= other <= at }
+
+  sentence = @sentences.get(at) else return false
+  at == other or any earlier in sentence.introductions { earlier < at and @needs(earlier, other) }
+}
+
 // Whether a sentence that's shown has every sentence of the blocks that introduce its own, and in
 // an item, every sentence before it.
 pub spec fn Page.keeps_blocks(self, blocks: [Block], shown: [Bool]) -> Bool {

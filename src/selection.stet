@@ -22,7 +22,7 @@ pub type Selection {
   claim @room >= 0 and @room == @allowance + 1 - spaced_length(@page, @shown, @shown.size)
 
 // The length of the pieces for the first `count` sentences, with a space after each piece.
-spec fn spaced_length(page: Page, shown: [Bool], count: Int) -> Int {
+pub spec fn spaced_length(page: Page, shown: [Bool], count: Int) -> Int {
   if count <= 0 or count > shown.size or count > page.sentences.size { return 0 }
   at = count - 1
   spaced_length(page, shown, at)
@@ -165,7 +165,7 @@ pub fn Selection.pieces(self) -> List<Piece> {
 }
 
 // Showing a sentence changes only its own part of the length, and the next sentence's.
-proof fn showing_one(page: Page, shown: [Bool], at: Int, count: Int) {
+pub proof fn showing_one(page: Page, shown: [Bool], at: Int, count: Int) {
   require 0 <= at < shown.size == page.sentences.size and not shown[at] and 0 <= count <= shown.size
   claim spaced_length(page, shown.with_item_at(at, true), count)
     == spaced_length(page, shown, count)
@@ -177,4 +177,15 @@ proof fn showing_one(page: Page, shown: [Bool], at: Int, count: Int) {
       + (if count > at + 1 and not shown[at + 1] { 2 } else { 0 })
 
   if count > 0 { showing_one(page, shown, at, count - 1) }
+}
+
+// An excerpt never gets shorter by showing more, since no sentence is shorter than an ellipsis.
+pub proof fn more_is_longer(page: Page, fewer: [Bool], more: [Bool], count: Int) {
+  require fewer.size == more.size and every at, is_shown in fewer {
+    if is_shown { more[at] }
+  }
+
+  claim spaced_length(page, fewer, count) <= spaced_length(page, more, count)
+
+  if count > 0 { more_is_longer(page, fewer, more, count - 1) }
 }

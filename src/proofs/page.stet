@@ -149,3 +149,15 @@ proof fn blocks_are_kept(page: Page, blocks: [Block], shown: [Bool]) {
     chain_is_shown(page, blocks, shown, other_at, at)
   }
 }
+
+pub proof fn needs_are_shown(page: Page, shown: [Bool], at: Int, other: Int) {
+  decreases at
+  require page.is_introduced(shown) and 0 <= at < shown.size
+  claim if shown[at] and page.needs(at, other) { shown[other] }
+
+  prove every earlier in page.sentences[at].introductions {
+    if shown[earlier] and page.needs(earlier, other) { shown[other] }
+  } by {
+    needs_are_shown(page, shown, earlier, other)
+  }
+}
