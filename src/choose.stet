@@ -13,18 +13,55 @@ data Offer {
   new_words: List<Size>,  // the search words that it or they would be the first to cover
 }
 
+// Whether any excerpt at all could show the sentence `at` with its introductions, and fit.
+pub spec fn can_fit(page: Page, at: Int, allowance: Int) -> Bool {
+  any shown: List<Bool> {
+    page.is_introduced(shown)
+      and shown.get(at) == true
+      and selection.wording(page, shown).char_count() <= allowance
+  }
+}
+
 // Returns none if no passage with a search word fits.
 pub fn choose(page: Page, query: Query, allowance: Allowance) -> Selection? {
-  claim if result is some(chosen) { chosen.allowance == allowance }
+  claim if result is some(chosen) {
+    identical(chosen.page, page)
+      and chosen.allowance == allowance
+      and any at, sentence in page.sentences {
+        chosen.shown[at] and not query.matches(sentence.text).is_empty()
+      }
+  }
+
+  claim if result is none {
+    every at, sentence in page.sentences {
+      if not query.matches(sentence.text).is_empty() { not can_fit(page, at, allowance) }
+    }
+  }
 
   if page.sentences.is_empty() { return none }
 
   // For each sentence, its search words that the excerpt doesn't cover yet.
   var wanted = page.sentences.map(sentence => query.words_in(sentence.text))
   var chosen = Selection.new(page, allowance)
+  spec first_wanted = wanted
+  spec empty = chosen
+  prove every at, sentence in page.sentences {
+    wanted[at].is_empty() == query.matches(sentence.text).is_empty()
+  }
+
   while best_passage(chosen, wanted) is some((at, offer)) {
+    invariant is_grown(empty, chosen) and wanted.size == page.sentences.size
+    invariant (wanted == first_wanted and identical(chosen, empty))
+      or any other, words in first_wanted { chosen.shown[other] and not words.is_empty() }
+
     show_passage(edit chosen, at)
     for edit words in wanted { words.retain(word => not offer.new_words.has(word)) }
+  }
+
+  prove every at in 0..page.sentences.size {
+    if can_fit(page, at, allowance) { cost(empty, [at]) <= empty.room }
+  } by {
+    passage_is_shortest(empty, at)
   }
 
   if not chosen.shown.has(true) { return none }
@@ -34,11 +71,20 @@ pub fn choose(page: Page, query: Query, allowance: Allowance) -> Selection? {
 
 // Of the sentences that have a wanted word and fit, returns the earliest that ranks highest.
 fn best_passage(chosen: Selection, wanted: [List<Size>]) -> (Size, Offer)? {
-  claim if result is some((at, _)) { at < chosen.shown.size and not chosen.shown[at] }
+  claim if result is some((at, _)) { is_candidate(chosen, wanted, at) }
+  claim if result is none {
+    every at in 0..chosen.shown.size { not is_candidate(chosen, wanted, at) }
+  }
 
   offers = price_passages(chosen, wanted)
   var best: Size? = none, best_rank = (0, 0, false, 0)
   for at, priced in offers {
+    invariant match best {
+      some(earlier) => is_candidate(chosen, wanted, earlier) and offers[earlier] is not none
+      none => best_rank == (0, 0, false, 0)
+        and every earlier in 0..at { not is_candidate(chosen, wanted, earlier) }
+    }
+
     offer = priced else continue
     is_body = not chosen.page.sentences[at].is_heading
     rank = (Int(offer.new_words.size), Int(wanted[at].size), is_body, -offer.charge)
@@ -196,12 +242,18 @@ spec fn is_grown(before: Selection, after: Selection) -> Bool {
 }
 
 fn show_passage(edit chosen: Selection, at: Size) {
-  proved require at < chosen.shown.size and not chosen.shown[at]
+  proved require at < chosen.shown.size
+    and not chosen.shown[at]
+    and cost(chosen, [at]) <= chosen.room
+  claim never panics
   claim chosen.shown[at] and is_grown(old chosen, chosen)
 
+  spec passage = with_needs(chosen, [at])
+  proof passage_is_introduced(chosen, at)
   var hidden = List<Size>(), needs: Needs = [at]
   while needs.pop() is some(needed) {
     invariant are_needs(chosen, needs) and (hidden.has(at) or needs.has(at))
+    invariant (every other in needs { passage[other] }) and every other in hidden { passage[other] }
     invariant every i, later in hidden {
       later < chosen.shown.size
         and not chosen.shown[later]
@@ -220,6 +272,16 @@ fn show_passage(edit chosen: Selection, at: Size) {
     invariant is_grown(old chosen, chosen)
     invariant every i, other in hidden { chosen.shown[other] == (i >= left) }
 
+    invariant every other, is_shown in chosen.shown {
+      if is_shown { passage[other] }
+    }
+
+    proof selection.more_is_longer(
+      chosen.page,
+      chosen.shown.with_item_at(needed, true),
+      passage,
+      passage.size,
+    )
     if not chosen.show(needed) { panic("a passage that was priced to fit has room") }
   }
 }

@@ -189,3 +189,9 @@ pub proof fn more_is_longer(page: Page, fewer: [Bool], more: [Bool], count: Int)
 
   if count > 0 { more_is_longer(page, fewer, more, count - 1) }
 }
+
+pub proof fn wording_length(page: Page, shown: [Bool], count: Int) {
+  claim spaced_wording(page, shown, count).char_count() == spaced_length(page, shown, count)
+
+  if count > 0 { wording_length(page, shown, count - 1) }
+}

@@ -41,6 +41,8 @@ pub fn Query.matches(self, text: Str) -> List<Match> {
 
 // Returns the number of each search word that's in `text`, once.
 pub fn Query.words_in(self, text: Str) -> List<Size> {
+  claim result.is_empty() == @matches(text).is_empty()
+
   Set.of(@matches(text).map(found => found.word)).keys()
 }
 

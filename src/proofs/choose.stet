@@ -59,6 +59,14 @@ spec fn are_stages(chosen: Selection, stages: [Needs], set_aside: [(Size, Needs?
   }
 }
 
+// Whether the sentence `at` is hidden, has a wanted word and would fit.
+spec fn is_candidate(chosen: Selection, wanted: [List<Size>], at: Size) -> Bool {
+  chosen.shown.get(at) == false
+    and wanted.get(at) is some(words)
+    and not words.is_empty()
+    and cost(chosen, [at]) <= chosen.room
+}
+
 proof fn nothing_is_free(chosen: Selection, needs: [Size]) {
   claim if needs.is_empty() { cost(chosen, needs) == 0 }
 
@@ -136,4 +144,39 @@ proof fn introduction_costs_less(chosen: Selection, at: Size, earlier: Size) {
     with_needs(chosen, [at]),
     chosen.shown.size,
   )
+}
+
+proof fn passage_is_introduced(chosen: Selection, at: Size) {
+  require at < chosen.shown.size
+  claim chosen.page.is_introduced(with_needs(chosen, [at])) and with_needs(chosen, [at])[at]
+
+  prove every other, sentence in chosen.page.sentences {
+    every earlier in sentence.introductions {
+      if chosen.page.needs(at, other) { chosen.page.needs(at, earlier) }
+    }
+  } by {
+    page.needs_go_on(chosen.page, at, other, earlier)
+  }
+}
+
+// If any excerpt with the sentence `at` fits, then the one with just its passage does.
+proof fn passage_is_shortest(empty: Selection, at: Size) {
+  require at < empty.shown.size and not empty.shown.has(true)
+  claim if can_fit(empty.page, at, empty.allowance) { cost(empty, [at]) <= empty.room }
+
+  prove every shown: List<Bool> {
+    if empty.page.is_introduced(shown) and shown[at] {
+      spaced_length(empty.page, with_needs(empty, [at]), shown.size) - 1
+        <= selection.wording(empty.page, shown).char_count()
+    }
+  } by {
+    prove every other in 0..shown.size {
+      if empty.page.needs(at, other) { shown[other] }
+    } by {
+      page.needs_are_shown(empty.page, shown, at, other)
+    }
+
+    selection.more_is_longer(empty.page, with_needs(empty, [at]), shown, shown.size)
+    selection.wording_length(empty.page, shown, shown.size)
+  }
 }

@@ -161,3 +161,21 @@ pub proof fn needs_are_shown(page: Page, shown: [Bool], at: Int, other: Int) {
     needs_are_shown(page, shown, earlier, other)
   }
 }
+
+pub proof fn needs_go_on(page: Page, at: Int, other: Int, next: Size) {
+  decreases at
+  require 0 <= at < page.sentences.size and 0 <= other < page.sentences.size
+  claim if page.needs(at, other) and page.sentences[other].introductions.has(next) {
+    page.needs(at, next)
+  }
+
+  prove every earlier in page.sentences[at].introductions {
+    if page.needs(earlier, other) and page.sentences[other].introductions.has(next) {
+      page.needs(earlier, next)
+    }
+  } by {
+    needs_go_on(page, earlier, other, next)
+  }
+
+  prove if page.sentences[other].introductions.has(next) { page.needs(next, next) }
+}
