@@ -10,16 +10,43 @@ import ./visible
 import ./words { Query }
 
 pub fn make(source: Str, query: Query, allowance: Allowance) -> Html {
+  spec guidance = read_page(source)
   claim visible.fits(result.text(), allowance)
 
-  guidance = read_page(source)
-  match choose.choose(guidance, query, allowance) {
-    some(chosen) => render.passages(chosen, query)
-    none => render.title(guidance.title, query, allowance)
+  // If a matching passage fits, one is shown with all that introduces it. Otherwise the title is.
+  claim if any at, sentence in guidance.sentences {
+    not query.matches(sentence.text).is_empty() and choose.can_fit(guidance, at, allowance)
+  } {
+    result.text().starts_with(`<p class="excerpt">`) and any shown: List<Bool> {
+      guidance.keeps_blocks(outline.blocks(reader.read(source).parts), shown)
+        and visible.text(result.text()) == selection.wording(guidance, shown)
+        and any at, sentence in guidance.sentences {
+          shown[at] and not query.matches(sentence.text).is_empty()
+        }
+    }
+  } else {
+    result.text().starts_with(`<p class="excerpt title">`)
+      and visible.text(result.text()) == render.shortened(guidance.title, allowance)
+  }
+
+  found = read_page(source)
+  match choose.choose(found, query, allowance) {
+    some(chosen) => {
+      proof selection.wording_length(found, chosen.shown, chosen.shown.size)
+      prove found.is_introduced(chosen.shown)
+      render.passages(chosen, query)
+    }
+    none => render.title(found.title, query, allowance)
   }
 }
 
 fn read_page(source: Str) -> Page {
+  claim every shown: List<Bool> {
+    if result.is_introduced(shown) {
+      result.keeps_blocks(outline.blocks(reader.read(source).parts), shown)
+    }
+  }
+
   document = reader.read(source)
   blocks = outline.blocks(document.parts)
 

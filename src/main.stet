@@ -24,6 +24,15 @@ claim before Console.print(line) {
   any cli.read<Options>(_, _, _, _, _) returned options { visible.fits(line, options.length) }
 }
 
+// It's the excerpt of the page that was read, with that length.
+claim before Console.print(line) {
+  any excerpt.make(source, _, allowance) returned html {
+    line == html.text()
+      and read_source(_) returned source
+      and any cli.read<Options>(_, _, _, _, _) returned options { allowance == options.length }
+  }
+}
+
 // Apart from --help, there's no other way to standard output.
 claim never uses Stdout except [Console.print, cli.read, cli.report]
 

@@ -107,14 +107,17 @@ fn append(edit html: Html, more: Html) {
 }
 
 // Returns all of `text` if it fits, or else as many whole words as fit beside an ellipsis.
-fn shortened(text: Str, allowance: Allowance) -> Text {
+pub fn shortened(text: Str, allowance: Allowance) -> Text {
   claim result.char_count() <= allowance
   claim if text.char_count() <= allowance { result == text } else { result.ends_with("…") }
+  claim text.starts_with(result.trim_suffix("…"))
 
   if text.char_count() <= allowance { return text }
 
   var kept = "", length = 0
-  for segment in segments.split(text) {
+  pieces = segments.split(text)
+  for at, segment in pieces {
+    invariant kept == pieces[..at].flat_map(piece => piece.bytes)
     invariant length == kept.char_count() and length < allowance
 
     length += segment.char_count()

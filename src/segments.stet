@@ -4,10 +4,15 @@ import unicode
 // Returns pieces that join up to `text`. Each is a whole word, or one character with its accents.
 // "can't", "1,500" and "GOV.UK" are one word each, and "full-time" is two.
 pub fn split(text: Str) -> List<Str> {
+  claim text.starts_with(result.flat_map(piece => piece.bytes))
+
   characters = unicode.graphemes(text).list()
   classes = characters.map(class_of)
   var pieces = List<Str>(), start = 0, end = 0
   for at, character in characters {
+    invariant 0 <= start <= text.size
+      and pieces.flat_map(piece => piece.bytes) == text.bytes[..start]
+
     end += character.size
     is_joined = at + 1 < classes.size and is_in_word(classes, at) and is_in_word(classes, at + 1)
     if not is_joined {
