@@ -27,6 +27,7 @@
 Matching:
 - Only whole words match, whatever their case, accents or possessive 's. "visa" doesn't find "visas".
 - A link's text can match. A web or e-mail address that's written out can't, but a name like GOV.UK can.
+- An address runs from one space or line break to the next, so a word that's joined to it can't match.
 
 What counts as the page's text (the rest is left out with no ellipsis):
 - Scripts, `<nav>`, struck text, pictures, and elements hidden by `hidden` or `style` don't count.

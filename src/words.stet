@@ -62,21 +62,49 @@ fn key(word: Str) -> Text {
   text_search.fold(plain).trim_suffix("'s")
 }
 
-// Whether text with no spaces in it is a web or e-mail address that's written out for the reader.
+// Whether text with no spaces in it has a web or e-mail address that's written out for the reader.
 fn is_address(chunk: Str) -> Bool {
-  bare = unicode.trim_where(chunk, c => c != '/' and unicode.is_punctuation_or_symbol(c))
-  if bare.contains("://") or bare.starts_with("/") { return true }
+  if chunk.find_in(address_marks) is none { return false }
 
-  (before_path, path) = bare.cut('/')
-  if before_path.cut('@').1 is some(domain) { return host_labels(domain) >= 2 }
+  // A long address often has soft hyphens or the like in it, so that it can wrap.
+  var plain = ""
+  for c in chunk.lower_ascii().chars {
+    if not unicode.is_default_ignorable(c) { plain.push_char(c) }
+  }
 
-  // A name such as GOV.UK is an ordinary word, unless a path follows it.
-  host_labels(before_path) >= if path is none { 3 } else { 2 }
+  bare = unicode.trim_where(plain, c => c != '/' and unicode.is_punctuation_or_symbol(c))
+  if bare.starts_with("/") or [":/", "../", "mailto:"].any(sign => bare.contains(sign)) {
+    return true
+  }
+
+  // The host may not come first, as in "web/post:example.org/visa".
+  parts = bare.split_in(host_ends).list()
+  for at, part in parts {
+    if has_host(part, is_followed: at < parts.size - 1) { return true }
+  }
+
+  false
 }
 
-// Returns how many dotted parts a host name has, or 0 if `text` doesn't end as one does.
+const address_marks = ascii_set("./:")
+const host_ends = ascii_set("/?#")
+
+// A name such as GOV.UK is an ordinary word, unless it's followed by a path, a query or a fragment.
+fn has_host(part: Str, is_followed: Bool) -> Bool {
+  if part.cut('@').1 is some(domain) { return host_labels(domain) >= 2 }
+  if not is_followed { return host_labels(part) >= 3 }
+  host_labels(part) >= 2 or part.split(':').any(name => name == "localhost" or is_ip_address(name))
+}
+
+fn is_ip_address(name: Str) -> Bool {
+  name.count(".") == 3 and name.split('.').all(number => number.parse_digits(10) is not none)
+}
+
+// Returns how many dotted parts `text` has, up to the last that could end a host name.
 fn host_labels(text: Str) -> Int {
-  (_, some(last)) = text.cut_last('.') else return 0
-  (ending, _) = unicode.split_prefix_where(last, c => unicode.is_letter(c))
-  if ending.char_count() >= 2 { text.count(".") + 1 } else { 0 }
+  last = text.split('.').list().find_last_where(label => {
+    unicode.split_prefix_where(label, c => unicode.is_letter(c)).0.char_count() >= 2
+  })
+
+  (last else return 0) + 1
 }

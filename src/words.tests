@@ -7,6 +7,7 @@ test "only whole words match" {
   expect found("visa", "A visa, visas, a revisal (visa).") == ["visa", "visa"]
   expect found("can", "You can't, cannot or can’t.").is_empty()
   expect found("time", "full-time and/or part/time") == ["time", "time"]
+  expect found("gov.uk", "Is it on GOV.UK? By post/GOV.UK.¹") == ["GOV.UK", "GOV.UK"]
   expect found("1,500 gov.uk", "Pay £1,500 on GOV.UK, not £500.") == ["1,500", "GOV.UK"]
 }
 
@@ -28,6 +29,15 @@ test "an address that's written out has no matches" {
     "visa@example.org",
     "mailto:visa@example.org",
     "/apply/visa",
+    "example.org?visa=1",
+    "example.org#visa",
+    "www.example.org?visa=1.5",
+    "192.0.2.1/visa",
+    "localhost:8080/visa",
+    "mailto:?subject=visa",
+    "visa@example.org.¹",
+    "Web/post:visa@example.org",
+    "www.example.\u{200b}org/visa",
   )
   expect found("visa", "See {address} for a Visa") == ["Visa"]
 }

@@ -1,0 +1,184 @@
+// Generated pages, checked from the outside for which words count as matches.
+import html
+import ./excerpt
+import ./words { Query }
+
+// In each pattern below, a * is a word that a search has to find, and a ~ is one that it mustn't.
+table Markup      | pattern: Str {
+  plain           | "*"
+  link            | `<a href="/~/~?~=~#~" title='~'>*</a>`
+  unquoted        | "<a href=https://~.example.org/~ class=~>*</a>"
+  early_bracket   | `<a title="a > ~ " href='/a>~ '>*</a>`
+  mixed_quotes    | `<a title="it's ~" href='"/> ~'>*</a>`
+  over_lines      | "<A\nHREF\n=\n'~'\n~\n>*</A ~>"
+  names           | "<~ ~ data-~=~>*</~>"
+  picture         | `<img src="~.png" alt=" ~ "/>`
+  field           | `<input name=~ value=" ~ ">`
+  comment         | "<!-- ~ > ~ <p> ~ -->"
+  bogus_comments  | "<!~><?~ ~?></ ~><![CDATA[ ~ ]]>"
+  script          | `<script src=~>if (~ < 1) write("</b> ~ ")</script>`
+  style           | "<style>a > ~ \{ color: ~ }</style>"
+  drawing         | `<svg><a href="~"><text> ~ </text></a></svg>`
+  hidden          | `<span hidden> ~ <a href="~"> ~ </a></span>`
+  like_an_address | "*/* *-* (*) *,* *:* *? #* @* 1.50/* 10:30/* GOV.UK, *"
+}
+
+table Host | pattern: Str {
+  short    | "~.org"
+  long     | "www.~.gov.uk"
+  hyphens  | "~-~.example.org"
+  port     | "~.org:8080"
+  numeric  | "192.0.2.1"
+  local    | "localhost:8080"
+  foreign  | "bücher-~.example.рф"
+}
+
+table Tail | pattern: Str {
+  path     | "/~/~"
+  file     | "/a-~.html"
+  query    | "?~=~&amp;~=1.5"
+  fragment | "#~"
+  mixed    | "/~?to=a@b.c/~#~.1"
+}
+
+table Scheme | pattern: Str {
+  omitted    | ""
+  web        | "https://"
+  relative   | "//"
+  user       | "FTP://~:~@"
+}
+
+table Other | pattern: Str {
+  host      | "~-a.example.org"
+  path      | "/~/~"
+  parent    | "../~"
+  mail      | "~-a.b+~@~-c.org"
+  mail_link | "mailto:~@example.org?subject=~.x"
+  no_name   | "MAILTO:?subject=~"
+}
+
+type Address = web(Scheme, Host, Tail) | other(Other)
+
+// What's next to an address, with no space between. The % is the address.
+table Setting | pattern: Str {
+  alone       | "%"
+  brackets    | "(%),"
+  angles      | "&lt;%&gt;"
+  quotes      | "“%”?"
+  footnote    | "%.<sup>1</sup>"
+  label       | "Web/post:%"
+  link        | "<a href='~'>%</a>"
+}
+
+// What an author or an editor puts inside a long address, so that it can wrap.
+table Joint   | pattern: Str {
+  whole       | ""
+  break_tag   | "<wbr>"
+  bold        | "<b></b>"
+  soft_hyphen | "&shy;"
+  zero_width  | "&#x200b;"
+}
+
+type Phrase = markup(Markup) | address(Address, Setting, Joint)
+
+fn Phrase.pattern(self) -> Text {
+  match self {
+    :markup(markup) => markup.pattern
+    :address(address, setting, joint) => {
+      whole: Text = match address {
+        :web(scheme, host, tail) => "{scheme.pattern}{host.pattern}{tail.pattern}"
+        :other(other) => other.pattern
+      }
+
+      var jointed = whole
+      for mark in ["/", "."] {
+        jointed = jointed.replace(mark, "{joint.pattern}{mark}{joint.pattern}")
+      }
+
+      setting.pattern.replace("%", jointed)
+    }
+  }
+}
+
+table Place | pattern: Str {
+  paragraph | "<p class=~>%</p>"
+  heading   | "<h2 id='~'>%</h2>"
+  item      | "<ul ~><li value=~>%</ul>"
+  typed     | "<p>(a) %</p>"
+  row       | "<table summary=' ~ '><tr><td>x<td headers=~>%</table>"
+  term      | "<dl><dt>%<dd>x</dl>"
+  summary   | "<details><summary>%</summary></details>"
+}
+
+// Gives each * and ~ a word of its own. Returns the text, the words for * and the words for ~.
+fn filled(pattern: Str) -> (Text, List<Text>, List<Text>) {
+  var source = "", seen = List<Text>(), unseen = List<Text>()
+  for c in pattern.chars {
+    if c is not '*' | '~' {
+      source.push_char(c)
+      continue
+    }
+
+    word = "word{seen.size + unseen.size}"
+    source.add(word)
+    if c == '*' { seen.push(word) } else { unseen.push(word) }
+  }
+
+  (source, seen, unseen)
+}
+
+// An excerpt with room for everything, of a search for all of `words`.
+fn search(source: Str, words: [Text]) -> Text {
+  query = Query.parse("absent {words.join(" ")}") else panic("there's a word")
+  excerpt.make(source, query, 1_000_000).into_text()
+}
+
+fn marks_in(output: Str) -> List<Text> {
+  var marks = List<Text>(), is_marked = false
+  for token in html.tokens(output) {
+    if is_marked and token is :text(text) { marks.push(text) }
+    is_marked = token is :start(tag) and tag.name == "mark"
+  }
+
+  marks
+}
+
+fn check(body: Str) {
+  (source, seen, unseen) =
+    filled("<!DOCTYPE ~><html ~><title>Title</title><body ~>{body}<a href='~")
+  expect search(source, unseen) == `<p class="excerpt title">Title</p>`
+  expect marks_in(search(source, seen + unseen)) == seen
+}
+
+type Phrases = List<Phrase> where it.size <= 6
+type Places = List<(Place, Phrases)> where it.size <= 6
+
+test "of all the words on a page, just those outside tags and addresses match" (places: Places) {
+  var body = ""
+  for (place, phrases) in places {
+    body.add(place.pattern.replace("%", phrases.map(phrase => phrase.pattern()).join(" ")))
+  }
+
+  check(body)
+}
+
+test "no form of address has a match, though the words beside it do" {
+  var addresses = Other.all.map(other => Address.other(other))
+  for scheme in Scheme.all {
+    for host in Host.all {
+      for tail in Tail.all { addresses.push(:web(scheme, host, tail)) }
+    }
+  }
+
+  (setting, joint) = (each(Setting.all), each(Joint.all))
+  for address in addresses {
+    check("<p>* {Phrase.address(address, setting, joint).pattern()} *")
+  }
+}
+
+test "an address in a title has no match, wherever the title is cut" {
+  query = Query.parse("visa") else panic("there's a word")
+  address = each("visa@example.org", "visa-a.example.org", "visa.org/visa", "example.org?visa=1")
+  output = excerpt.make("<title>See {address} now</title>", query, each(1..32))
+  expect marks_in(output.text()).is_empty()
+}
