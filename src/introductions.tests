@@ -69,34 +69,67 @@ test "a typed clause with a colon introduces only its subclauses" {
   expect search(body, "fee") == "<b>Rules</b> … / 2. The <mark>fee</mark> is £50."
 }
 
-// A generated page. Each line has a word of its own, and `needs` has all that must be shown when
-// that word is found, including the line itself.
-type Draft { source: Text = "", needs: List<Set<Int>> = [] }
+// A generated page. Each sentence has a word of its own, such as Line7.
+type Draft {
+  source: Text = "",
+  needs: List<Set<Int>> = [],   // for each block, all the blocks that it needs, including itself
+  owners: List<Int> = [],       // for each sentence, its block
+  wholes: Set<Int> = Set(),     // the items and headings, whose sentences don't stand alone
+  sizes: List<Sentences> = [],  // how many sentences the next blocks have, and after those one
+}
 
-// Writes a line in place of the # in `pattern`, and returns what a line under it would need.
+type Sentences = Int where 1 <= it <= 3
+
+// Writes a paragraph in place of the # in `pattern`, and returns what a block under it would need.
 fn Draft.write(edit self, pattern: Str, above: Set<Int>) -> Set<Int> {
   at = @needs.size
-  @source.add(pattern.replace("#", "Line{at}"))
+  var words = List<Text>()
+  for _ in 0..(@sizes.pop() else 1) {
+    words.push("Line{@owners.size}")
+    @owners.push(at)
+  }
+
+  @source.add(pattern.replace("#", words.join(". ")))
   @needs.push(above.union(Set.of([Int(at)])))
   @needs[at]
 }
 
+// The same for an item or a heading.
+fn Draft.write_whole(edit self, pattern: Str, above: Set<Int>) -> Set<Int> {
+  @wholes.add(@needs.size)
+  @write(pattern, above)
+}
+
+// The sentences that have to be shown with `line`, up to and including itself.
+fn Draft.lines_needed(self, line: Int) -> List<Int> {
+  block = @owners[line]
+  is_whole = @wholes.has(block) or @needs[block + 1..].any(needs => needs.has(block))
+  List.filled_by(line + 1, other => Int(other)).filter(other => {
+    if @owners[other] == block {
+      is_whole or other == line
+    } else {
+      @needs[block].has(@owners[other])
+    }
+  })
+}
+
 // Each line comes after exactly what it needs, and is never shown with less, whatever is sought.
 fn Draft.check(self, allowance: Allowance) {
-  for sought, needs in @needs {
+  needed = List.filled_by(@owners.size, line => @lines_needed(line))
+  for sought, needs in needed {
     roomy = lines_in(search(@source, "Line{sought}", 1_000_000))
-    expect roomy.filter(line => line <= sought) == needs.keys().sorted()
+    expect roomy.filter(line => line <= sought) == needs
     for shown in [roomy, lines_in(search(@source, "Line{sought}", allowance))] {
-      expect shown.all(line => @needs[line].all(needed => shown.has(needed)))
+      expect shown.all(line => needed[line].all(other => shown.has(other)))
     }
   }
 }
 
 fn lines_in(output: Str) -> List<Int> {
-  output.split_in(ascii_set(" <>:")).filter_map(word => (try word.strip_prefix("Line")).to_int())
+  output.split_in(ascii_set(" <>:.")).filter_map(word => (try word.strip_prefix("Line")).to_int())
 }
 
-type Length = Int where 1 <= it <= 60
+type Length = Int where 1 <= it <= 120
 
 // An `introduction` ends in a colon, and a `continuation` starts with "and".
 type Step = introduction | note | continuation | heading | list(Markup) | enter(Container) | leave
@@ -148,15 +181,18 @@ fn Draft.write_steps(edit self, edit steps: List<Step>, base: Set<Int>) {
       :continuation => _ = @write("<p>and #</p>", text_before)
       :heading => {
         above_sibling = context.filter(line => line != context.keys().max())
-        _ = @write("<h2>#</h2>", if heading is none { above } else { above_sibling })
+        _ = @write_whole("<h2>#</h2>", if heading is none { above } else { above_sibling })
       }
       :list(markup) => {
         @source.add(markup.start)
-        for _ in 0..2 { _ = @write(markup.item, list_needs(written, base, markup)) }
+        for _ in 0..2 {
+          _ = @write_whole(markup.item, list_needs(written, base, markup))
+        }
+
         @source.add(markup.end)
       }
       :enter(:item) => {
-        item = @write("<ul><li><p>#</p>", list_needs(written, base, :bulleted))
+        item = @write_whole("<ul><li><p>#</p>", list_needs(written, base, :bulleted))
         @write_steps(edit steps, item)
         @source.add("</li></ul>")
       }
@@ -175,11 +211,12 @@ fn Draft.write_steps(edit self, edit steps: List<Step>, base: Set<Int>) {
 
 test "wherever notes fall, each line is shown with exactly what it needs" (
   steps: Steps,
+  sizes: List<Sentences>,
   allowance: Length,
 ) {
-  var draft = Draft {}, left = steps.reversed()
+  var draft = Draft { sizes }, left = steps.reversed()
   while not left.is_empty() {
-    draft.write_steps(edit left, draft.write("<h1>#</h1>", Set()))
+    draft.write_steps(edit left, draft.write_whole("<h1>#</h1>", Set()))
   }
 
   draft.check(allowance)
@@ -224,9 +261,10 @@ fn Clause.label(self, numbering: Numbering) -> Text {
 // The nesting is drawn first and the labels follow from it, so the code has to find it again.
 test "however typed clauses nest, each is shown with exactly what it needs" (
   clauses: Clauses,
+  sizes: List<Sentences>,
   allowance: Length,
 ) {
-  var draft = Draft {}, numberings = List<Numbering>(), is_after_colon = false
+  var draft = Draft { sizes }, numberings = List<Numbering>(), is_after_colon = false
 
   // What the next clause would need at each depth.
   var above: List<Set<Int>> = [draft.write("<p>#", Set())]
@@ -242,7 +280,7 @@ test "however typed clauses nest, each is shown with exactly what it needs" (
 
     start = if clause.follows_line_break { "<br>" } else { "<p>" }
     end = if clause.has_colon { ":" } else { "" }
-    above.push(draft.write("{start}{clause.label(numberings[depth])} #{end}", above[depth]))
+    above.push(draft.write_whole("{start}{clause.label(numberings[depth])} #{end}", above[depth]))
     is_after_colon = clause.has_colon
   }
 
