@@ -132,7 +132,16 @@ fn lines_in(output: Str) -> List<Int> {
 type Length = Int where 1 <= it <= 120
 
 // An `introduction` ends in a colon, and a `continuation` starts with "and".
-type Step = introduction | note | continuation | heading | list(Markup) | enter(Container) | leave
+type Step =
+  | introduction
+  | note
+  | continuation
+  | heading
+  | list(Markup)
+  | headed_table(caption: Wording?, rows: Rows)
+  | glossary(Entries)
+  | enter(Container)
+  | leave
 
 table Markup  | start: Str | item: Str    | end: Str   | looks_past_notes: Bool {
   bulleted    | "<ul>"     | "<li>#"      | "</ul>"    | true
@@ -140,6 +149,54 @@ table Markup  | start: Str | item: Str    | end: Str   | looks_past_notes: Bool 
   typed       | ""         | "<p>- #</p>" | ""         | true
   rows        | "<table>"  | "<tr><td>#"  | "</table>" | false
   definitions | "<dl>"     | "<dd>#"      | "</dl>"    | false
+}
+
+// The ways to word a caption, a header row or a term.
+table Wording | pattern: Str {
+  plain       | "#"
+  colon       | "#:"
+  labeled     | "2. #"
+}
+
+type Row = cells | cells_with_header | header(Wording) | head(Wording)
+type Rows = List<Row> where it.size <= 4
+type Entry = term(Wording) | definition
+type Entries = List<Entry> where it.size <= 5
+
+// A row needs the caption and every header row above it.
+fn Draft.write_table(edit self, caption: Wording?, rows: [Row], base: Set<Int>) {
+  @source.add("<table>")
+  var above = copy base
+  if caption is some(wording) {
+    above = @write("<caption>{wording.pattern}</caption>", above)
+  }
+
+  for row in rows + [Row.cells] {
+    match row {
+      :cells => _ = @write_whole("<tr><td>#<td>x", above)
+      :cells_with_header => _ = @write_whole("<tr><th>X<td>#", above)
+      :header(wording) => above = @write("<tr><th>{wording.pattern}<th>X", above)
+      :head(wording) => above = @write("<thead><tr><td>{wording.pattern}</thead>", above)
+    }
+  }
+
+  @source.add("</table>")
+}
+
+// A definition needs all of the latest run of terms.
+fn Draft.write_glossary(edit self, entries: [Entry], base: Set<Int>) {
+  @source.add("<dl>")
+  var terms = copy base
+  for at, entry in entries + [Entry.definition] {
+    if entry is :term(wording) {
+      is_first = entries.get(at - 1) is not some(:term(_))
+      terms = @write("<dt>{wording.pattern}", if is_first { base } else { terms })
+    } else {
+      _ = @write_whole("<dd>#", terms)
+    }
+  }
+
+  @source.add("</dl>")
 }
 
 type Container = item | box
@@ -191,6 +248,8 @@ fn Draft.write_steps(edit self, edit steps: List<Step>, base: Set<Int>) {
 
         @source.add(markup.end)
       }
+      :headed_table(caption, rows) => @write_table(caption, rows, list_needs(written, base, :rows))
+      :glossary(entries) => @write_glossary(entries, list_needs(written, base, :definitions))
       :enter(:item) => {
         item = @write_whole("<ul><li><p>#</p>", list_needs(written, base, :bulleted))
         @write_steps(edit steps, item)
