@@ -317,19 +317,22 @@ fn Clause.label(self, numbering: Numbering) -> Text {
   }
 }
 
+// What an author puts after a clause.
+type Interlude = sublist | rows | box | note | introduction | heading
+
 // The nesting is drawn first and the labels follow from it, so the code has to find it again.
-test "however typed clauses nest, each is shown with exactly what it needs" (
-  clauses: Clauses,
-  sizes: List<Sentences>,
-  allowance: Length,
-) {
-  var draft = Draft { sizes }, numberings = List<Numbering>(), is_after_colon = false
+fn Draft.write_clauses(edit self, clauses: [(Clause, Interlude?)]) {
+  var numberings = List<Numbering>(), colon_reaches_depth: Int? = none
+  var context = Set<Int>(), above_headings: Set<Int>? = none, lead_in = Set<Int>()
 
   // What the next clause would need at each depth.
-  var above: List<Set<Int>> = [draft.write("<p>#", Set())]
-  for clause in clauses {
+  var above: List<Set<Int>> = [@write("<p>#", context)]
+  for (clause, interlude) in clauses {
     depth = min(clause.depth, numberings.size)
-    if is_after_colon { above[depth] = above[above.size - 1] }
+    if colon_reaches_depth is some(outermost) and depth >= outermost {
+      above[depth] = above[above.size - 1]
+    }
+
     above.truncate(depth + 1)
     numberings.truncate(depth + 1)
     if depth == numberings.size {
@@ -339,9 +342,58 @@ test "however typed clauses nest, each is shown with exactly what it needs" (
 
     start = if clause.follows_line_break { "<br>" } else { "<p>" }
     end = if clause.has_colon { ":" } else { "" }
-    above.push(draft.write_whole("{start}{clause.label(numberings[depth])} #{end}", above[depth]))
-    is_after_colon = clause.has_colon
-  }
+    item = @write_whole("{start}{clause.label(numberings[depth])} #{end}", above[depth])
+    above.push(item)
+    colon_reaches_depth = if clause.has_colon { 0 } else { none }
 
+    above_text = if clause.has_colon { item } else { context }
+    match interlude else continue {
+      :sublist => {
+        for pattern in ["<ul><li>#", "<li>#</ul>"] { _ = @write_whole(pattern, item) }
+        colon_reaches_depth = none
+      }
+      :rows => {
+        @write_table(:plain, [:header(:plain)], item)
+        if clause.has_colon { colon_reaches_depth = depth }
+      }
+      :box => _ = @write("<aside>#</aside>", above_text)
+      :note => above = [@write("<p>#</p>", above_text).union(lead_in)]
+      :introduction => {
+        lead_in = @write("<p>#:</p>", above_text)
+        above = [lead_in]
+      }
+      :heading => {
+        above_heading = above_headings else above_text
+        context = @write_whole("<h2>#</h2>", above_heading)
+        above_headings = above_heading
+        lead_in = Set()
+        above = [context]
+      }
+    }
+
+    // A paragraph or a heading ends the run.
+    if interlude is some(:note | :introduction | :heading) { numberings.clear() }
+  }
+}
+
+test "however typed clauses nest, each is shown with exactly what it needs" (
+  clauses: Clauses,
+  sizes: List<Sentences>,
+  allowance: Length,
+) {
+  var draft = Draft { sizes }
+  draft.write_clauses(clauses.map(clause => (clause, none)))
+  draft.check(allowance)
+}
+
+type MixedClauses = List<(Clause, Interlude?)> where it.size <= 16
+
+test "typed clauses among notes, lists, tables and boxes are shown with exactly what they need" (
+  clauses: MixedClauses,
+  sizes: List<Sentences>,
+  allowance: Length,
+) {
+  var draft = Draft { sizes }
+  draft.write_clauses(clauses)
   draft.check(allowance)
 }
