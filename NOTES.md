@@ -42,8 +42,10 @@ Introductions:
 - If that block is a paragraph with no colon, a list also needs the nearest earlier paragraph that
   ends in one. README.md says how far back it looks.
 - A list straight after another shares its introduction.
-- A later sentence of an item never appears without the item's start.
-- A row needs its caption and header rows, and a definition needs its term.
+- A later sentence of an item never appears without the item's start, even if that's a heading
+  which a later one replaces.
+- A row needs its caption and header rows, and a definition needs its term. If a heading or a
+  paragraph parts them, the definition also needs the latest of those.
 - Text that ends in a colon introduces the next block, or the run of items or subheadings after it.
   It doesn't reach a second plain paragraph.
 - A block that starts in lower case, or with "and", "or", "but" or "unless", needs the one before it.

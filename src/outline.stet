@@ -63,6 +63,11 @@ fn Outline.list_introductions(self) -> List<Size> {
   if may_be_note and @scope.lead_in is some(lead_in) { [lead_in, previous] } else { [previous] }
 }
 
+// What introduces a definition of `term`, which a heading or a paragraph may have parted from it.
+fn Scope.after_term(self, term: Size) -> List<Size> {
+  if @previous is some(block) and block > term { [term, block] } else { [term] }
+}
+
 fn Scope.is_empty_item(self) -> Bool { @group is some(:item | :entry) and @first is none }
 
 // Whether text here starts a term, a header row or a caption, which is no item even with a label.
@@ -81,12 +86,14 @@ fn Outline.open(edit self, group: Group) {
     }
     :item => inner.last_item = @scope.last_item
     :entry => {
-      if @scope.term is some(term) { inner.base = [term] }
+      if @scope.term is some(term) { inner.base = @scope.after_term(term) }
       @scope.is_defined = true
     }
     :term => {
       // Several terms in a row share their definitions.
-      if not @scope.is_defined and @scope.term is some(term) { inner.base = [term] }
+      if not @scope.is_defined and @scope.term is some(term) {
+        inner.base = @scope.after_term(term)
+      }
     }
     :header_row => {}
     :box => if not @scope.is_leading_on { inner.base = @scope.context() }
@@ -174,7 +181,8 @@ fn Outline.add_heading(edit self, level: Level, text: Str) {
   // A colon can introduce a run of subheadings, so a heading takes over from its last sibling.
   var introductions = if @scope.is_leading_on { @scope.introduction() } else { @scope.context() }
   while @scope.headings.last() is some((ended_level, ended)) and ended_level >= level {
-    introductions = @blocks[ended].introductions
+    // A heading that starts an item stays above the rest of it.
+    introductions = if @scope.base.has(ended) { [ended] } else { @blocks[ended].introductions }
     _ = @scope.headings.pop()
   }
 

@@ -57,6 +57,7 @@ test "a sublist is introduced by its item" {
 test "all of an item stands under its start, and its headings end with it" {
   expect trail("A<ul><li><p>B<p>C<p>D") == "A > • B > D"
   expect trail("<h2>A</h2>B<ul><li><h1>C</h1>D") == "A > B > • C > D"
+  expect trail("A<ul><li><h3>Not if</h3><h3>B</h3>C") == "A > • Not if > B > C"
   expect trail("<h2>A</h2>B<ul><li><h1>C</h1></ul>D") == "A > D"
 }
 
@@ -124,6 +125,12 @@ test "a definition stands under its terms" {
   expect trail("<dl><dt>A<dd>Not if:<dd>B<dd>C") == "A > Not if: > C"
 }
 
+test "a definition keeps a heading or a paragraph that parts it from its term" {
+  expect trail("<dl><dt>A</dt><h2>Not if</h2><dd>B") == "A > Not if > B"
+  expect trail("<dl><dt>A</dt><h2>Not if</h2><dt>B<dd>C") == "A > Not if > B > C"
+  expect trail("<dl><dt>A</dt><p>Not if:</p><dd>B") == "A > Not if: > B"
+}
+
 test "a row stands under its table's introduction, caption and header" {
   expect trail("A<table><caption>B<tr><td><th>C<th>D<tr><th>E<td>f<td>g<tr><th>H<td><td><p>i</p>")
     == "A > B > | C | D > H | | i"
@@ -149,4 +156,74 @@ test "a box has its own headings, and doesn't part a list from its introduction"
   expect trail("<p>Not if:<details><summary>A</summary></details><details><summary>B")
     == "Not if: > B"
   expect trail("<aside>Not if:</aside><ul><li>a") == "Not if: > • a"
+}
+
+// However badly a page is nested, a block never loses what a visitor would read it under. This says
+// nothing of the finer rules, so it can't share their mistakes.
+table Wording | text: Str {
+  plain       | "A"
+  colon       | "A:"
+  carried_on  | "or a"
+  number      | "1. A"
+  clause      | "2. A:"
+  letter      | "(a) A"
+}
+
+type Step = text(Wording) | heading(Level, has_colon: Bool) | open(Group) | close
+
+// The page or an open group, with the blocks that all that's still to come in it stands under.
+type Frame {
+  group: Group? = none,
+  before: Int? = none,  // for a list, the block just before it
+  start: Int? = none,   // for an item, its first block
+  headings: List<(Level, Int)> = [],
+}
+
+fn check_jumble(steps: [Step]) {
+  var parts = List<Part>(), frames: List<Frame> = [Frame {}], harms = List<List<Int>>()
+  for step in steps {
+    match step {
+      :open(group) => {
+        is_introduced =
+          group is :list | :entries and parts.last() is some(:text(_) | :heading(_, _))
+        frames.push(Frame { group, before: if is_introduced { harms.size - 1 } else { none } })
+        parts.push(:open(group))
+      }
+      :close => if frames.size > 1 and frames.pop() is not none { parts.push(:close) }
+      :text(wording) => parts.push(:text(wording.text))
+      :heading(level, has_colon) => {
+        frames[frames.size - 1].headings.retain(((earlier, _)) => earlier < level)
+        parts.push(:heading(level, if has_colon { "H:" } else { "H" }))
+      }
+    }
+
+    if step is :open(_) | :close { continue }
+    at = harms.size
+    var above = List<Int>()
+    for frame in frames {
+      above.extend(frame.headings.map(heading => heading.1))
+      above.extend([frame.before, frame.start].filter_map(block => block))
+    }
+
+    harms.push(above)
+    edit frame = frames[frames.size - 1]
+    if frame.group is some(:item | :entry) { frame.start = frame.start else at }
+    if step is :heading(level, _) { frame.headings.push((level, at)) }
+  }
+
+  var needs = List<Set<Int>>()
+  for at, block in blocks(parts) {
+    var all = Set.of([Int(at)])
+    for earlier in block.introductions { all.add_all(needs[earlier]) }
+    expect harms[at].filter(lost => not all.has(lost)) == []
+    needs.push(all)
+  }
+
+  expect needs.size == harms.size
+}
+
+test "in any jumble, a block keeps its headings, its items' starts and its lists' introductions" (
+  steps: List<Step>,
+) {
+  check_jumble(steps)
 }
