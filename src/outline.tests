@@ -181,6 +181,7 @@ type Frame {
 
 fn check_jumble(steps: [Step]) {
   var parts = List<Part>(), frames: List<Frame> = [Frame {}], harms = List<List<Int>>()
+  var is_after_colon = false
   for step in steps {
     match step {
       :open(group) => {
@@ -197,6 +198,8 @@ fn check_jumble(steps: [Step]) {
       }
     }
 
+    // A colon is spent on a list that has ended, even an empty one.
+    if step is :close { is_after_colon = false }
     if step is :open(_) | :close { continue }
     at = harms.size
     var above = List<Int>()
@@ -205,6 +208,8 @@ fn check_jumble(steps: [Step]) {
       above.extend([frame.before, frame.start].filter_map(block => block))
     }
 
+    if is_after_colon and step is :text(_) { above.push(at - 1) }
+    is_after_colon = step is :text(:colon | :clause) | :heading(_, true)
     harms.push(above)
     edit frame = frames[frames.size - 1]
     if frame.group is some(:item | :entry) { frame.start = frame.start else at }
@@ -222,7 +227,7 @@ fn check_jumble(steps: [Step]) {
   expect needs.size == harms.size
 }
 
-test "in any jumble, a block keeps its headings, its items' starts and its lists' introductions" (
+test "in any jumble, a block keeps its headings, its items' starts and its introductions" (
   steps: List<Step>,
 ) {
   check_jumble(steps)
