@@ -64,18 +64,44 @@ test "a heading that matches is shown with what follows it, if that fits" {
 // The model works out each passage's excerpt in full, where the code keeps running totals.
 type Word = visa | fee | photograph | x
 type Small = Int where 0 <= it < 8
-type Length = Int where 1 <= it <= 70
-data Line { words: (Word, Word), is_heading: Bool, introduced_by: [Small; 3] }
+type Length = Int where 1 <= it <= 120
+type Sentences = List<(Word, Word)> where 1 <= it.size <= 3
+data Draft { sentences: Sentences, kind: page.Kind, introduced_by: [Small; 3] }
+data Line { words: (Word, Word), is_heading: Bool, introductions: List<Size> }
 
-fn Line.text(self) -> Text { "{@words.0.name} {@words.1.name}" }
+fn Line.text(self) -> Text { "{@words.0.name.upper_ascii()} {@words.1.name}!" }
 
-fn model_introductions(lines: [Line], at: Int) -> List<Size> {
-  lines[at].introduced_by.filter(earlier => earlier < at).map(earlier => Size(earlier))
+// Returns the blocks for the code, and their sentences for the model.
+fn model_page(drafts: [Draft]) -> (List<Block>, List<Line>) {
+  var blocks = List<Block>(), lines = List<Line>(), ends = List<Size>()
+  for at, draft in drafts {
+    introductions =
+      draft.introduced_by.filter(earlier => earlier < at).map(earlier => Size(earlier))
+    is_heading = draft.kind == :heading
+    is_whole = draft.kind == :item
+      or drafts[at + 1..].any(later => later.introduced_by.any(earlier => earlier == at))
+    start = lines.size
+    for words in draft.sentences.first_items(if is_heading { 1 } else { 3 }) {
+      needs: List<Size> = if is_whole and lines.size > start {
+        [lines.size - 1]
+      } else {
+        introductions.map(earlier => ends[earlier])
+      }
+
+      lines.push(Line { words, is_heading, introductions: needs })
+    }
+
+    ends.push(lines.size - 1)
+    text = lines[start..].map(line => line.text()).join(" ")
+    blocks.push(Block { text, kind: draft.kind, introductions })
+  }
+
+  (blocks, lines)
 }
 
 fn model_passage(lines: [Line], at: Int) -> Set<Int> {
   var passage = Set.of([at])
-  for earlier in model_introductions(lines, at) { passage.add_all(model_passage(lines, earlier)) }
+  for earlier in lines[at].introductions { passage.add_all(model_passage(lines, earlier)) }
   passage
 }
 
@@ -116,24 +142,23 @@ fn model_best(lines: [Line], shown: Set<Int>, allowance: Int) -> Set<Int>? {
   (try candidates.max_by(candidate => candidate.0)).1
 }
 
-test "the choice is the same as a slow model's" (lines: List<Line>, allowance: Length) {
-  var shown = Set<Int>(), blocks = List<Block>()
+test "the choice is the same as a slow model's" (drafts: List<Draft>, allowance: Length) {
+  (blocks, lines) = model_page(drafts)
+  var shown = Set<Int>()
   while model_best(lines, shown, allowance) is some(more) { shown = more }
   for at, line in lines {
     var tried = copy shown
     tried.add(at)
-    introductions = model_introductions(lines, at)
+    introductions = line.introductions
     is_next =
       at > 0 and introductions.has(at - 1) and introductions.all(earlier => shown.has(earlier))
     if is_next and model_length(lines, tried) <= allowance {
-      if not shown.any(other => model_introductions(lines, other).has(at - 1)) { shown = tried }
+      if not shown.any(other => lines[other].introductions.has(at - 1)) { shown = tried }
     }
-
-    kind: page.Kind = if line.is_heading { :heading } else { :paragraph }
-    blocks.push(Block { text: line.text(), kind, introductions })
   }
 
   source = Page.new("", blocks)
+  expect source.sentences.size == lines.size
   query = Query.parse("visa fee photograph") else panic("there are words")
   if choose(source, query, allowance) is some(chosen) {
     expect not shown.is_empty()
