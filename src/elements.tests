@@ -22,7 +22,12 @@ test "end tags that were left out are supplied" {
 test "a stray end tag doesn't end a list" {
   expect tree("<b><ul><li>a</b></div><li>b</ul>") == "b(ul(li(a)li(b)))"
   expect tree("<li><ul><li>a</li></li><li>b") == "li(ul(li(a)li(b)))"
+  expect tree("<body><ul><li>a</body><li>b") == "ul(li(a)li(b))"
   expect tree("<ul><li>a</body><li>b") == "ul(li(a)li(b))"
+}
+
+test "an inline element ends after the blocks in it have" {
+  expect tree("<del><p>a</p></del>b") == "del(p(a))b"
 }
 
 test "empty elements close at once, and comments are dropped" {

@@ -14,6 +14,7 @@ fn trail(source: Str) -> Text {
 test "a paragraph stands under the headings above it" {
   expect trail("<h1>A</h1><h2>B</h2><h3>C</h3><p>D<p>E") == "A > B > C > E"
   expect trail("<h1>A</h1><h2>B</h2><h4>C</h4><h2>D</h2><p>E") == "A > D > E"
+  expect trail("<h4>A</h4><h5>B</h5><h6>C</h6><h6>D</h6><p>E") == "A > B > D > E"
   expect trail("<div><h2>A</h2></div><h2> </h2><div>B</div>") == "A > B"
 }
 
@@ -102,6 +103,12 @@ test "a run of typed items goes on past a marked-up list, a table or a box" {
   expect trail("<p>1. Not if—<p>(a) A</p>{between}<p>(b) B") == "1. Not if— > (b) B"
 }
 
+test "a box that ends in a colon starts afresh" {
+  expect trail("<p>1. A<p>(a) B</p><aside>Not if:</aside><p>2. C<p>3. D") == "Not if: > 3. D"
+  expect trail("<p>1. A</p><aside>Not if:</aside><p>(a) B<p>2. C") == "Not if: > (a) B > 2. C"
+  expect trail("<p>A:<p>B</p><aside>Not if:</aside><ul><li>c") == "Not if: > • c"
+}
+
 test "a typed item's colon reaches the items after it only if it has no sublist" {
   expect trail("<p>- Not if:<p>- A<p>1. B<p>- C") == "- Not if: > - C"
   expect trail("<p>- Not if:<ul></ul><p>- A") == "- Not if: > - A"
@@ -122,6 +129,8 @@ test "a definition stands under its terms" {
   expect trail("A<dl><dt>Can:<dd>b<dt>Cannot:<dd>c<dd>d") == "A > Cannot: > d"
   expect trail("<dl><div><dt>A<dt>B<dd><ul><li>c") == "A > B > ◦ c"
   expect trail("<dl><dt>A<dd><ul><li>b</ul><dt>C<dd>D") == "C > D"
+  expect trail("<dl><dt>A<dd>b<dt>Cannot<dt>C<dd>d") == "Cannot > C > d"
+  expect trail("<dl><dt>Cannot</dt><ul><li>a") == "Cannot > ◦ a"
   expect trail("<dl><dt>A<dd>Not if:<dd>B<dd>C") == "A > Not if: > C"
 }
 
@@ -136,6 +145,11 @@ test "a row stands under its table's introduction, caption and header" {
     == "A > B > | C | D > H | | i"
   expect trail("<table><thead><tr><td>A<td>B<tbody><tr><td>c<td>d") == "A | B > c | d"
   expect trail("<table><tr><th>Cannot<td><ul><li>a<li>b") == "Cannot | > ◦ b"
+}
+
+test "an empty term or header row doesn't replace the one before it" {
+  expect trail("<dl><dt>Cannot<dt><dd>A") == "Cannot > A"
+  expect trail("<table><tr><th>Cannot<tr><th><tr><td>A") == "Cannot > A"
 }
 
 test "a term, a caption or a header row that starts with a label still introduces" {

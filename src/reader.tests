@@ -51,3 +51,13 @@ test "a site's menus, banners and footers are left out" {
   expect read("<h1>A</h1>B<main><h1>C</h1></main><footer>D").parts == [:heading(1, "C")]
   expect read("<h1>A</h1>B<main hidden>C</main><main>D").parts == [:heading(1, "A"), :text("D")]
 }
+
+test "an element that stands apart keeps words apart" {
+  expect read("Not<span style='display: block'>able</span>to").parts == [:text("Not able to")]
+  expect read("<button>Yes</button><button>No</button>").parts == [:text("Yes No")]
+}
+
+test "a list in a heading or a cell has ordinary blocks" {
+  list: List<Part> = [:open(:list), :open(:item), :text("a"), :text("b"), :close, :close]
+  expect read("{each("<h2>", "<td>")}<ul><li><p>a<p>b").parts == list
+}

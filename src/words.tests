@@ -24,6 +24,7 @@ test "an address that's written out has no matches" {
     "(http://localhost/a?visa=1).",
     "www.example.org/visa",
     "example.org/visa",
+    "gov.uk/visa",
     "example.org:8080/visa",
     "visa-help.example.org",
     "visa@example.org",
