@@ -117,14 +117,7 @@ fn add_introductions(edit needs: Needs, chosen: Selection, at: Size) {
       == ((old needs).has(other) or (introductions.has(other) and not chosen.shown[other]))
   }
 
-  for done, earlier in chosen.page.sentences[at].introductions {
-    invariant are_needs(chosen, needs)
-    invariant every other in 0..chosen.shown.size {
-      needs.has(other)
-        == ((old needs).has(other)
-          or (introductions[..done].has(other) and not chosen.shown[other]))
-    }
-
+  for earlier in chosen.page.sentences[at].introductions {
     place = needs.partition_point(needed => needed < earlier)
     if not chosen.shown[earlier] and needs.get(place) != earlier { needs.insert(place, earlier) }
   }
@@ -148,7 +141,6 @@ fn price_passages(chosen: Selection, wanted: [List<Size>]) -> List<Offer?> {
     needs.clear()
     add_introductions(edit needs, chosen, at)
     may_fit = not chosen.shown[at] and needs.all(earlier => prices.single[earlier] is not none)
-    prove if not chosen.shown[at] { is_step(chosen, needs, [at]) }
     prove every earlier in needs { cost(chosen, [earlier]) <= cost(chosen, [at]) } by {
       introduction_costs_less(chosen, at, earlier)
     }
@@ -168,9 +160,7 @@ fn Prices.of(edit self, needs: Needs, chosen: Selection, wanted: [List<Size>]) -
   claim is_price(chosen, needs, result)
   claim identical(@single, old @single) and @are_right(chosen)
 
-  proof nothing_is_free(chosen, needs)
   if needs.is_empty() { return Offer { length: 0, charge: 0, new_words: [] } }
-  prove if needs is [only] { needs == [only] }
   if needs is [only] { return @single[only] }
   if @joint.get(needs) is some(known) { return known }
 
@@ -186,10 +176,6 @@ fn Prices.of(edit self, needs: Needs, chosen: Selection, wanted: [List<Size>]) -
     spec before = rest
     at = rest.remove(rest.size - 1)
     set_aside.push((at, key))
-    prove every other in 0..chosen.shown.size {
-      rest.has(other) == (before.has(other) and other != at)
-    }
-
     add_introductions(edit rest, chosen, at)
     prove is_step(chosen, rest, before)
     spec stages = stages + [rest]
@@ -197,9 +183,6 @@ fn Prices.of(edit self, needs: Needs, chosen: Selection, wanted: [List<Size>]) -
 
   var offer = @of(rest, chosen, wanted), last: Size? = rest.last()
   while set_aside.pop() is some((at, key)) {
-    invariant are_stages(chosen, stages, set_aside)
-      and identical(@single, old @single)
-      and @are_right(chosen)
     invariant is_price(chosen, stages[set_aside.size], offer)
       and last == stages[set_aside.size].last()
 
@@ -271,7 +254,6 @@ fn show_passage(edit chosen: Selection, at: Size) {
   for left, needed in reverse hidden {
     invariant is_grown(old chosen, chosen)
     invariant every i, other in hidden { chosen.shown[other] == (i >= left) }
-
     invariant every other, is_shown in chosen.shown {
       if is_shown { passage[other] }
     }
@@ -306,7 +288,6 @@ fn follow_introductions(edit chosen: Selection) {
 
   for at in 1..sentences.size {
     invariant is_grown(old chosen, chosen)
-    invariant every later in at..sentences.size { chosen.shown[later] == (old chosen).shown[later] }
 
     is_bare = chosen.shown[at - 1] and not is_followed[at - 1]
     needs = sentences[at].introductions

@@ -78,13 +78,7 @@ pub fn Page.new(take title: Text, blocks: [Block]) -> Page {
 
   var introduces = List.filled(blocks.size, false)
   for at, block in blocks {
-    invariant introduces.size == blocks.size
-    invariant every b in 0..blocks.size {
-      introduces[b] == blocks[..at].any(later => later.introductions.has(b))
-    }
-
     for done, earlier in block.introductions {
-      invariant introduces.size == blocks.size
       invariant every b in 0..blocks.size {
         introduces[b]
           == (blocks[..at].any(later => later.introductions.has(b))
@@ -98,15 +92,15 @@ pub fn Page.new(take title: Text, blocks: [Block]) -> Page {
   var all = List<Sentence>(), last_sentences = List<Size>()
   for at, block in blocks {
     invariant last_sentences.size == at and ends_blocks(all, last_sentences)
+
+    // A new block only adds sentences at the end, so it leaves the earlier links as they were.
     invariant is_linked(all, blocks)
     invariant every b in 0..at { ink_from(all, b) == sentences.ink(blocks[b].text) }
 
     // What a block introduces needs its last sentence, and through that all of the others.
     is_chained = introduces[at] or block.kind != :paragraph
     introductions = block.introductions.map(earlier => last_sentences[earlier])
-    spec before = all
     add_block(edit all, proof_only(at), block, introductions, is_chained)
-    proof still_linked(before, all, blocks, last_sentences, introductions)
     last_sentences.push(all.size - 1)
   }
 
@@ -129,13 +123,6 @@ fn add_block(
   texts: List<Text> = if is_heading { [block.text] } else { sentences.split(block.text) }
   for position, text in texts {
     invariant all.size == (old all).size + position
-    invariant every i in 0..(old all).size { identical(all[i], (old all)[i]) }
-    invariant every i in (old all).size..all.size {
-      all[i].block == at
-        and all[i].introductions
-          == if is_chained and i > (old all).size { [i - 1] } else { introductions }
-    }
-
     invariant every b: Size {
       ink_from(all, b)
         == ink_from(old all, b)

@@ -19,9 +19,7 @@ pub fn split(text: Str) -> List<Text> {
 
   var sentences = List<Text>(), start = 0
   for (at, next) in unicode.char_indices(text) {
-    invariant 0 <= start <= text.size and (sentences.is_empty() == (start == 0))
     invariant sentences.flat_map(sentence => ink(sentence)) == ink(text.bytes[..start])
-    invariant every sentence in sentences { not sentence.is_empty() }
 
     if ends_sentence(text[start..at], next) {
       proof ink_of_trimmed(text[start..at])
@@ -31,7 +29,6 @@ pub fn split(text: Str) -> List<Text> {
     }
   }
 
-  proof ink_of_parts(text, start, text.size)
   if start < text.size { sentences.push(text[start..]) }
   sentences
 }

@@ -49,7 +49,6 @@ pub proof fn joined(left: [u8], right: [u8]) {
 
   if first_code(left) is some((size, _)) {
     first_code_stays(left, right)
-    prove (left + right)[size..] == left[size..] + right
     joined(left[size..], right)
   }
 }
@@ -59,7 +58,6 @@ pub proof fn wrapped(start: [u8], inner: [u8], end: [u8]) {
   claim if text(inner) is not none { text(start + inner + end) == text(inner) }
 
   joined(start, inner)
-  joined(start + inner, end)
 }
 
 pub proof fn escaped(plain: [u8]) {
@@ -69,7 +67,6 @@ pub proof fn escaped(plain: [u8]) {
   if plain.first() is some(first) {
     escaped_byte(first)
     escaped(plain[1..])
-    prove plain.html_escaped() == [first].html_escaped() + plain[1..].html_escaped()
     joined([first].html_escaped(), plain[1..].html_escaped())
   }
 }

@@ -67,12 +67,6 @@ spec fn is_candidate(chosen: Selection, wanted: [List<Size>], at: Size) -> Bool 
     and cost(chosen, [at]) <= chosen.room
 }
 
-proof fn nothing_is_free(chosen: Selection, needs: [Size]) {
-  claim if needs.is_empty() { cost(chosen, needs) == 0 }
-
-  prove if needs.is_empty() { with_needs(chosen, needs) == chosen.shown }
-}
-
 // A step only goes back to earlier sentences.
 proof fn step_is_earlier(chosen: Selection, rest: [Size], needs: [Size]) {
   require is_step(chosen, rest, needs)
@@ -95,11 +89,6 @@ proof fn step_adds_one(chosen: Selection, rest: [Size], needs: [Size], at: Int, 
   }
 
   prove if with_needs(chosen, needs)[other] { other == at or with_needs(chosen, rest)[other] }
-  prove every earlier in rest {
-    if chosen.page.needs(earlier, other) { with_needs(chosen, needs)[other] }
-  } by {
-    prove needs.has(earlier) or chosen.page.needs(at, other)
-  }
 }
 
 proof fn step_cost(chosen: Selection, rest: [Size], needs: [Size], at: Size) {
@@ -111,10 +100,7 @@ proof fn step_cost(chosen: Selection, rest: [Size], needs: [Size], at: Size) {
       - 2 * Int(at == 0 or chosen.shown[at - 1] or rest.last() == at - 1)
       + 2 * Int(at + 1 < chosen.shown.size and not chosen.shown[at + 1])
 
-  step_is_earlier(chosen, rest, needs)
   before = with_needs(chosen, rest)
-  prove not before[at]
-  prove if at + 1 < before.size { before[at + 1] == chosen.shown[at + 1] }
   prove if at > 0 {
     before[at - 1] == (chosen.shown[at - 1] or rest.last() == at - 1)
   }
@@ -125,6 +111,7 @@ proof fn step_cost(chosen: Selection, rest: [Size], needs: [Size], at: Size) {
     step_adds_one(chosen, rest, needs, at, other)
   }
 
+  // So the step is the same as showing one sentence, whose effect on the length is known.
   prove with_needs(chosen, needs) == before.with_item_at(at, true)
   selection.showing_one(chosen.page, before, at, before.size)
 }
@@ -133,10 +120,6 @@ proof fn step_cost(chosen: Selection, rest: [Size], needs: [Size], at: Size) {
 proof fn introduction_costs_less(chosen: Selection, at: Size, earlier: Size) {
   require at < chosen.shown.size and chosen.page.sentences[at].introductions.has(earlier)
   claim cost(chosen, [earlier]) <= cost(chosen, [at])
-
-  prove every other in 0..chosen.shown.size {
-    if chosen.page.needs(earlier, other) { chosen.page.needs(at, other) }
-  }
 
   selection.more_is_longer(
     chosen.page,

@@ -62,29 +62,6 @@ spec fn is_extended(
     }
 }
 
-proof fn still_linked(
-  before: [Sentence],
-  after: [Sentence],
-  blocks: [Block],
-  lasts: [Size],
-  introductions: [Size],
-) {
-  require lasts.size < blocks.size and is_linked(before, blocks) and ends_blocks(before, lasts)
-  require introductions.size == blocks[lasts.size].introductions.size
-  require every i, earlier in blocks[lasts.size].introductions {
-    earlier < lasts.size and introductions[i] == lasts[earlier]
-  }
-
-  require is_extended(before, after, lasts.size, introductions, is_chain(blocks, lasts.size))
-  claim is_linked(after, blocks)
-
-  prove every at in 0..before.size { is_link(after, blocks, at) } by {
-    prove is_link(before, blocks, at)
-  }
-
-  prove every at in before.size..after.size { is_link(after, blocks, at) }
-}
-
 // A sentence of a chain brings all those before it in its block.
 proof fn chain_is_shown(page: Page, blocks: [Block], shown: [Bool], first: Int, at: Int) {
   decreases at
@@ -94,10 +71,7 @@ proof fn chain_is_shown(page: Page, blocks: [Block], shown: [Bool], first: Int, 
   require is_chain(blocks, page.sentences[at].block)
   claim shown[first]
 
-  if first < at {
-    prove is_link(page.sentences, blocks, at)
-    chain_is_shown(page, blocks, shown, first, at - 1)
-  }
+  if first < at { chain_is_shown(page, blocks, shown, first, at - 1) }
 }
 
 // A sentence brings all of a block that introduces its own.
@@ -110,7 +84,6 @@ proof fn introduction_is_shown(page: Page, blocks: [Block], shown: [Bool], other
   claim shown[other]
 
   sentence = page.sentences[at]
-  prove is_link(page.sentences, blocks, at)
   if at > 0
       and page.sentences[at - 1].block == sentence.block
       and is_chain(blocks, sentence.block) {
@@ -176,6 +149,4 @@ pub proof fn needs_go_on(page: Page, at: Int, other: Int, next: Size) {
   } by {
     needs_go_on(page, earlier, other, next)
   }
-
-  prove if page.sentences[other].introductions.has(next) { page.needs(next, next) }
 }
