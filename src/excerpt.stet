@@ -6,6 +6,7 @@ import ./page { Page }
 import ./reader
 import ./render
 import ./selection { Allowance }
+import ./sentences
 import ./visible
 import ./words { Query }
 
@@ -41,10 +42,15 @@ pub fn make(source: Str, query: Query, allowance: Allowance) -> Html {
 }
 
 fn read_page(source: Str) -> Page {
+  spec visible_page = reader.read(source)
+  spec outlined = outline.blocks(visible_page.parts)
+  claim if not visible_page.title.is_empty() { result.title == visible_page.title }
+  claim every at, block in outlined {
+    page.ink_from(result.sentences, at) == sentences.ink(block.text)
+  }
+
   claim every shown: List<Bool> {
-    if result.is_introduced(shown) {
-      result.keeps_blocks(outline.blocks(reader.read(source).parts), shown)
-    }
+    if result.is_introduced(shown) { result.keeps_blocks(outlined, shown) }
   }
 
   document = reader.read(source)
