@@ -14,6 +14,9 @@
   "1. You cannot apply if:" whenever a paragraph "or" came between (a) and (b).
 - **What ends a run of typed items?** A paragraph, a heading, or a box that ends in a colon. A
   marked-up list, a table or any other box doesn't, so the subclauses after it keep their clause.
+- **What counts as a written address?** Anything with `:/` or `mailto:`, a path from `/` or `../`, an
+  e-mail address, a name of three dotted parts, or a host with `/`, `?` or `#` after it. So "gov.uk"
+  alone can match, and so can what follows a line break in the middle of an address.
 
 ## Rules that must always hold
 1. A list item never appears without its introductions, nor any passage without its headings.

@@ -74,18 +74,32 @@ The rule has these limits:
   "J. Smith" has one.
 
 ## What's proved and what's tested
-Proved, for every page, of the sentences and ellipses that make up an excerpt (src/selection.stet):
-- With a character between each two, they never exceed the allowance.
-- They're in page order, with an ellipsis wherever a sentence is left out, even at either end.
-- No sentence appears without all of the introductions that were found for it. This rests on a
-  check, on every call, that they're added first.
+Proved, for every page, search and allowance, of the HTML that's printed (src/main.stet and
+src/excerpt.stet):
+- Its visible text is never longer than the allowance that was asked for.
+- It has no tags but the excerpt's own `<p>`, `<b>`, `<mark>` and `<br>`, with no other attributes.
+- If any excerpt could show a matching sentence with its introductions and fit, a matching sentence
+  is shown. Otherwise the title is, either whole or as its start and an ellipsis.
+- Passages read as whole sentences in page order, with one ellipsis for each run that's left out,
+  even at either end. Splitting a block into sentences loses nothing but white space.
+- A sentence comes with every sentence of the blocks that were found to introduce its own, and so
+  with their introductions too. In an item, it also comes with the sentences before it.
 
-It's also proved that a title is cut to fit the allowance, and then ends in an ellipsis.
+The proofs take as given the blocks, introductions, title and matches that were found. "Visible" is
+defined in src/visible.stet. They say what's printed, and not that a run always gets that far.
+
+Checked on every run, which would panic if it were false: no block is empty, an introduction comes
+before what it introduces, and the matches in a sentence are in order.
 
 Only tested:
-- Reading the HTML, and finding each sentence's headings and introductions. Those are compared with
-  a model on generated pages of notes, lists and typed clauses.
-- Matching words, and never matching inside tags or addresses.
-- Choosing the best passage, and the title only if none fits. That's compared with a slow model.
-- Writing the excerpt as escaped HTML. Its length, gaps and highlights are read back and checked on
-  generated pages.
+- Reading the HTML: which text counts, and what the title is.
+- Finding each block's headings and introductions. They're compared with models on generated pages,
+  which have blocks of several sentences, notes, lists, boxes, captions, header rows, terms and typed
+  clauses. Randomly nested pages are checked for lost headings, item starts and introductions.
+- Where a sentence ends.
+- Matching the words that were typed, and never inside tags or addresses. Generated pages hide words
+  in many forms of both. A written address is only known by its shape, so one that a space or a line
+  break interrupts can match after that.
+- Which passages are best, of those that fit. That's compared with a slow model.
+- Where the highlights, bold text and line breaks go, and how much of a long title is kept.
+- Exit codes, encodings, and finishing in good time on long and deep pages.
