@@ -23,3 +23,16 @@ test "a doubtful boundary doesn't split a sentence" {
   )
   expect split(text) == [text]
 }
+
+test "a stop in the middle of a sentence doesn't part it from its start" {
+  text = each(
+    "You cannot see “Dr. Jones” about a visa.",
+    "You cannot be a non-U.S. Citizen with a visa.",
+    "You cannot hold a Ph.D. Scholarship and a visa.",
+    "You cannot apply under Art. IV with a visa.",
+    "You cannot apply (see Part 2. It has more) with a visa.",
+    "Do not use the ‘Are you employed?’ Section if you have a visa.",
+    "You cannot apply if... You have a visa.",
+  )
+  expect split(text) == [text]
+}
