@@ -36,3 +36,64 @@ test "a stop in the middle of a sentence doesn't part it from its start" {
   )
   expect split(text) == [text]
 }
+
+// The pieces of a generated sentence. None of them ends it.
+table Abbreviation | text: Str {
+  title            | "Dr."
+  initial          | "J."
+  initials         | "U.S."
+  degree           | "B.Sc."
+  section          | "Sec."
+  month            | "Sept."
+  pause            | "if..."
+}
+
+table Prefix | text: Str {
+  space      | ""
+  hyphen     | "non-"
+  slash      | "Ms/"
+  dash       | "this—"
+}
+
+table Enclosure | pattern: Str {
+  brackets      | "(#)"
+  square        | "[#]"
+  curly_double  | "“#”"
+  curly_single  | "‘#’"
+  double        | `"#"`
+  single        | "'#'"
+  nested        | "(see (a) “#”. More)"
+}
+
+table Stop    | text: Str {
+  full_stop   | "."
+  question    | "?"
+  exclamation | "!"
+}
+
+type Phrase =
+  | word
+  | possessive
+  | abbreviated(Prefix, Abbreviation, Enclosure?)
+  | aside(Enclosure, Stop)
+
+fn Phrase.text(self) -> Text {
+  match self {
+    :word => "Visa"
+    :possessive => "Parents’ or child's"
+    :abbreviated(prefix, short, enclosure) => {
+      (enclosure?.pattern else "#").replace("#", "{prefix.text}{short.text} Name")
+    }
+    :aside(enclosure, stop) => enclosure.pattern.replace("#", "It’s one{stop.text} It's two")
+  }
+}
+
+test "a paragraph is split into just the sentences that it was written as" (
+  drawn: List<(List<Phrase>, Stop)>,
+) {
+  written = drawn.map(((phrases, stop)) => {
+    "You cannot {phrases.map(phrase => phrase.text() + " ").join("")}apply{stop.text}"
+  })
+
+  expect split(written.join(" ")) == written
+}
