@@ -40,6 +40,10 @@ What counts as the page's text (the rest is left out with no ellipsis):
 - The title is `<title>`, or else the first `<h1>`, or else an ellipsis. It's cut between words. A
   page with no title and no text gives an empty paragraph.
 
+Sentences:
+- A sentence doesn't end at "...", at an abbreviation that's in the list in src/sentences.stet or is
+  made of initials, or inside a bracket or a quotation that opened part way through it.
+
 Introductions:
 - A list or a table is introduced by the block just before it, and a sublist by its item.
 - If that block is a paragraph with no colon, a list also needs the nearest earlier paragraph that

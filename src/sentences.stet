@@ -4,8 +4,11 @@ import unicode
 import ./labels
 
 const abbreviations: List<Text> = [
-  "approx", "co", "dept", "dr", "eg", "etc", "excl", "ie", "inc", "incl", "ltd", "max", "min", "mr",
-  "mrs", "ms", "mx", "no", "para", "prof", "ref", "rev", "st", "tel", "vs",
+  "approx", "apr", "art", "aug", "ave", "cf", "ch", "co", "corp", "dec", "dept", "dr", "eg", "etc",
+  "excl", "feb", "fig", "govt", "hon", "ie", "inc", "incl", "jan", "jr", "jul", "jun", "ltd", "mar",
+  "max", "min", "mr", "mrs", "ms", "mt", "mx", "no", "nos", "nov", "oct", "para", "paras", "prof",
+  "pt", "rd", "ref", "reg", "regs", "rev", "rs", "rt", "sch", "sec", "sep", "sept", "sr", "st",
+  "tel", "vol", "vs",
 ]
 
 // All of a text but its white space.
@@ -17,20 +20,48 @@ pub fn split(text: Str) -> List<Text> {
   claim every sentence in result { not sentence.is_empty() }
   claim result.is_empty() == text.is_empty()
 
-  var sentences = List<Text>(), start = 0
+  var sentences = List<Text>(), start = 0, closers = List<Char>()
   for (at, next) in unicode.char_indices(text) {
     invariant sentences.flat_map(sentence => ink(sentence)) == ink(text.bytes[..start])
 
-    if ends_sentence(text[start..at], next) {
+    if closers.is_empty() and ends_sentence(text[start..at], next) {
       proof ink_of_trimmed(text[start..at])
       proof ink_of_parts(text, start, at)
       sentences.push(text[start..at].trim())
       start = at
     }
+
+    track_enclosures(edit closers, text[start..at], text[at..])
   }
 
   if start < text.size { sentences.push(text[start..]) }
   sentences
+}
+
+// A sentence can't end inside a bracket or a quotation that opened part way through it. `closers`
+// has the marks that would close those, and is brought up to date with the first of `rest`.
+fn track_enclosures(edit closers: List<Char>, so_far: Str, rest: Str) {
+  mark = rest.chars.first() else panic("there's a next character")
+  if closers.last() == mark {
+    is_apostrophe = mark is '\'' | '’'
+      and rest[mark.utf8_size()..].chars.first() is some(after)
+      and unicode.is_letter(after)
+    if not is_apostrophe { _ = closers.pop() }
+  } else if closer(mark, follows_space: so_far.ends_with(" ")) is some(awaited) {
+    if not so_far.is_empty() { closers.push(awaited) }
+  }
+}
+
+table closer(opener: Char, follows_space: Bool) -> Char? {
+  '('  | _    => ')'
+  '['  | _    => ']'
+  '（' | _    => '）'
+  '「' | _    => '」'
+  '“'  | true => '”'
+  '‘'  | true => '’'
+  '"'  | true => '"'
+  '\'' | true => '\''
+  _    | _    => none
 }
 
 // Whether `text` is a whole sentence, given the character that comes next.
@@ -43,9 +74,12 @@ fn ends_sentence(text: Str, next: Char) -> Bool {
   unspaced = text.strip_suffix(" ") else return false
   if unicode.is_lower(next) or next is '0'..='9' | '(' | '|' | '-' | '–' | '—' { return false }
 
+  // A question in quotation marks is often a name, such as that of a part of a form.
+  if ["!", "?", "؟"].any(stop => unspaced.ends_with(stop)) { return true }
   (unquoted, _) = unicode.split_suffix_where(unspaced, c => c is ')' | '"' | '\'' | '’' | '”')
-  if ["!", "?", "؟", "।"].any(stop => unquoted.ends_with(stop)) { return true }
+  if unquoted.ends_with("।") { return true }
   stem = unquoted.strip_suffix(".") else return false
+  if stem.ends_with("..") { return false }
   match stem.cut_last(' ') {
     (before, some(last_word)) => {
       not is_abbreviation(last_word)
@@ -58,10 +92,17 @@ fn ends_sentence(text: Str, next: Char) -> Bool {
 
 fn is_roman_label(word: Str) -> Bool { labels.is_roman_numeral(word.trim_prefix("(")) }
 
-// `word` is without its last full stop, as in "Dr", "J" or "e.g".
+// `word` is without its last full stop, as in "Dr", "J", "e.g" or "non-U.S".
 fn is_abbreviation(word: Str) -> Bool {
-  bare = word.trim_chars("(").lower_ascii()
-  abbreviations.has(bare) or bare.split('.').all(part => part.size == 1 and part[0].is_letter())
+  (_, ending) = unicode.split_suffix_where(word, c => {
+    unicode.is_letter(c) or unicode.is_digit(c) or c is '.' | '\'' | '’'
+  })
+
+  bare = ending.trim_chars("'").lower_ascii()
+  longest_part = if bare.has('.') { 2 } else { 1 }
+  abbreviations.has(bare) or bare.split('.').all(part => {
+    1 <= part.size <= longest_part and part.bytes.all(byte => byte.is_letter())
+  })
 }
 
 proof fn ink_of_trimmed(text: [u8]) { claim ink(text.trim()) == ink(text) }
