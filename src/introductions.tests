@@ -397,3 +397,12 @@ test "typed clauses among notes, lists, tables and boxes are shown with exactly 
   draft.write_clauses(clauses)
   draft.check(allowance)
 }
+
+test "an item of a list that's typed inside a paragraph is shown with its introduction" {
+  body = each(
+    "<p>You cannot apply if: 1. You are under 18. 2. You have a visa.",
+    "<p>You cannot apply if: • You are under 18. • You have a visa.",
+    "<pre>You cannot apply if\n- You are under 18.\n- You have a visa.</pre>",
+  )
+  expect search(body, "visa").starts_with("You cannot apply if")
+}
