@@ -406,3 +406,33 @@ test "an item of a list that's typed inside a paragraph is shown with its introd
   )
   expect search(body, "visa").starts_with("You cannot apply if")
 }
+
+// The ways to lay out a typed list. The # is its text, and `gap` comes before each item.
+table Layout  | pattern: Str   | gap: Str {
+  paragraphs  | "<p>#"         | "<p>"
+  line_breaks | "<p>#"         | "<br>"
+  run_in      | "<p>#"         | " "
+  source_only | "<p>#"         | "\n  "
+  pre         | "<pre>#</pre>" | "\n"
+  code        | "<pre><code>#" | "\r\n  "
+}
+
+test "however a typed list is laid out, no sentence of it is shown without its introduction" (
+  layout: Layout,
+  numbering: Numbering,
+  items: List<(Clause, Sentences)>,
+  ending: u8,
+) {
+  var text = "You cannot apply{[":", " if—", " in these cases."][ending % 3]}", count = 0
+  for (clause, size) in items.first_items(5) {
+    text.add("{layout.gap}{clause.label(numbering)}")
+    for _ in 0..size {
+      text.add(" Line{count}.")
+      count += 1
+    }
+  }
+
+  for line in 0..count {
+    expect search(layout.pattern.replace("#", text), "Line{line}", 1000).starts_with("You cannot")
+  }
+}
