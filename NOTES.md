@@ -58,6 +58,8 @@ Introductions:
 - A block that starts in lower case, or with "and", "or", "but" or "unless", needs the one before it.
 - A line that starts with a typed bullet or label, such as "-" or "1.", is a list item, unless it
   starts a term, a caption or a header row.
+- If a label follows a colon, a dash or a stop inside a paragraph, each sentence of that paragraph
+  needs those before it. The lines of a `<pre>` are read as if a `<br>` parted them.
 - An item that ends in a colon and has a sublist doesn't introduce the items after that. A marked-up
   list straight after a typed item is its sublist.
 - The headings in an item, an `<aside>`, a `<details>` or a `<fieldset>` end with it. A `<summary>`

@@ -13,6 +13,18 @@ pub fn carries_on(text: Str) -> Bool {
 
 const punctuation = ascii_set(",:")
 
+// Whether a list is typed in the run of some text, as in "Not if: 1. You are 18. 2. You work."
+pub fn has_run_in_list(text: Str) -> Bool {
+  var at = 0
+  for word in text.split(' ') {
+    at += word.size + 1
+    is_break = [":", "：", ".", ";", "–", "—"].any(mark => word.ends_with(mark))
+    if is_break and at < text.size and labels.read(text[at..]) is not none { return true }
+  }
+
+  false
+}
+
 // Splits text at the line breaks that start a list or an item. Others may be in the middle of a
 // sentence, so they become spaces.
 pub fn split_lines(text: Str) -> List<Text> {

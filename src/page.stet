@@ -1,10 +1,11 @@
 // A page as a list of sentences, each of which knows the sentences that it can't be shown without.
 part proofs/page
 
+import ./cues
 import ./sentences
 
-// A `paragraph`'s sentences can be shown apart. Each of an `item`'s needs those before it. A
-// `heading` is never split.
+// A `paragraph`'s sentences can be shown apart, unless a list is typed in it. Each of an `item`'s
+// needs those before it. A `heading` is never split.
 pub type Kind = heading | paragraph | item
 
 // One run of a page's text. Its `introductions` are the positions of earlier blocks: the heading,
@@ -98,7 +99,7 @@ pub fn Page.new(take title: Text, blocks: [Block]) -> Page {
     invariant every b in 0..at { ink_from(all, b) == sentences.ink(blocks[b].text) }
 
     // What a block introduces needs its last sentence, and through that all of the others.
-    is_chained = introduces[at] or block.kind != :paragraph
+    is_chained = introduces[at] or block.kind != :paragraph or cues.has_run_in_list(block.text)
     introductions = block.introductions.map(earlier => last_sentences[earlier])
     add_block(edit all, proof_only(at), block, introductions, is_chained)
     last_sentences.push(all.size - 1)

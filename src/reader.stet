@@ -109,6 +109,7 @@ data Element {
   role: Role = :block,
   heading: Level? = none,
   is_raised: Bool = false,
+  keeps_line_breaks: Bool = false,
   is_in_cell: Bool = false,
   is_in_table_head: Bool = false,
   row: Row? = none,  // only for the row itself
@@ -131,6 +132,7 @@ fn Reader.open(edit self, tag: html.Tag) {
   if @current.role is :unseen { element.role = :unseen }
   if element.role is :title and not @title.text.is_empty() { element.role = :unseen }
   if tag.name == "sup" { element.is_raised = true }
+  if tag.name == "pre" { element.keeps_line_breaks = true }
   if tag.name is "table" | "thead" { element.is_in_table_head = tag.name == "thead" }
 
   @pass_edge(element.role)
@@ -186,7 +188,13 @@ fn Reader.add(edit self, text: Str) {
   match @current.role {
     :unseen => {}
     :title => @title.add(text)
-    else => if @current.is_raised { @line.add(raised(text)) } else { @line.add(text) }
+    else => for at, line in text.split('\n') {
+      if at > 0 {
+        @pass_edge(if @current.keeps_line_breaks { :line_break } else { :spaced })
+      }
+
+      if @current.is_raised { @line.add(raised(line)) } else { @line.add(line) }
+    }
   }
 }
 

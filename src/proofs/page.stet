@@ -4,7 +4,9 @@ part of page
 // Whether each of a block's later sentences needs the one before it.
 spec fn is_chain(blocks: [Block], at: Int) -> Bool {
   blocks.get(at) is some(block)
-    and (block.kind != :paragraph or blocks.any(later => later.introductions.has(at)))
+    and (block.kind != :paragraph
+      or cues.has_run_in_list(block.text)
+      or blocks.any(later => later.introductions.has(at)))
 }
 
 // Whether the sentence `at` is the last that came from `block`, with another block's after it.
