@@ -48,6 +48,15 @@ test "the search for a colon stays out of other lists, tables and boxes" {
   expect trail("<p>A:<ul><li>b</ul><p>C{each("<table><tr><td>", "<dl><dt>")}D") == "C > D"
 }
 
+test "a colon counts even with a footnote, a dash or an unseen character after it" {
+  (after, seen) = each(("<sup>1</sup>", "¹"), ("-", "-"), ("&#x200b;", "\u{200b}"))
+  expect trail("<p>Not if:{after}<ul><li>a</ul><p>B<ul><li>c") == "Not if:{seen} > B > • c"
+}
+
+test "a label counts even with an unseen character before it" {
+  expect trail("<p>Not if:<p>&#x200b;- A<p>&#x200b;- B") == "Not if: > \u{200b}- B"
+}
+
 test "a sublist is introduced by its item" {
   expect trail("A<ul><li>b<ul><li>c<ul><li>d") == "A > • b > ◦ c > ▪ d"
   expect trail("A<ul><li>b</li><ul><li>c") == "A > • b > ◦ c"
