@@ -255,3 +255,18 @@ test "in any jumble, a block keeps its headings, its items' starts and its intro
 ) {
   check_jumble(steps)
 }
+
+// What authors and their editors leave at the start of a line, and after a colon.
+const unseen_marks: List<Text> = ["", "\u{200b}", "\u{feff} ", "\u{200e}\u{2060}"]
+const after_colon: List<Text> = ["¹", "[²]", " ¹⁰", "*", "†", "-", " –", "—"] + unseen_marks
+
+test "stray marks don't change what introduces a block" (lines: List<(Wording, u8, u8)>) {
+  plain = lines.map(((wording, _, _)) => Part.text(wording.text))
+  marked = lines.map(((wording, start, end)) => {
+    text = wording.text.replace(":", ":{after_colon[Int(end) % after_colon.size]}")
+    Part.text("{unseen_marks[Int(start) % unseen_marks.size]}{text}")
+  })
+
+  expect blocks(marked).map(block => (block.kind, block.introductions))
+    == blocks(plain).map(block => (block.kind, block.introductions))
+}
