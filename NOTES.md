@@ -54,7 +54,7 @@ Introductions:
 - A row needs its caption and header rows, and a definition needs its term. If a heading or a
   paragraph parts them, the definition also needs the latest of those.
 - Text that ends in a colon introduces the next block, or the run of items or subheadings after it.
-  It doesn't reach a second plain paragraph.
+  It doesn't reach a second plain paragraph. A dash or a footnote's mark may follow the colon.
 - A block that starts in lower case, or with "and", "or", "but" or "unless", needs the one before it.
 - A line that starts with a typed bullet or label, such as "-" or "1.", is a list item, unless it
   starts a term, a caption or a header row.

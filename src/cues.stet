@@ -2,10 +2,19 @@
 import unicode
 import ./labels
 
-pub fn leads_on(text: Str) -> Bool { text.ends_with(":") or text.ends_with("：") }
+// Whether text ends in a colon, which may have a dash or a footnote's mark after it.
+pub fn leads_on(text: Str) -> Bool {
+  (bare, _) = unicode.split_suffix_where(text, c => {
+    labels.is_unseen(c)
+      or c is '-' | '–' | '—' | '*' | '†' | '[' | ']' | '⁰' | '¹' | '²' | '³' | '⁴'..='⁹'
+  })
+
+  bare.ends_with(":") or bare.ends_with("：")
+}
 
 // Whether a block carries on from the one before it, as "or if you" does after a list.
-pub fn carries_on(text: Str) -> Bool {
+pub fn carries_on(block: Str) -> Bool {
+  (_, text) = unicode.split_prefix_where(block, labels.is_unseen)
   opening = text.cut(' ').0.trim_chars(punctuation)
   is_lower_case = text.chars.first() is some(c) and unicode.is_lower(c)
   is_lower_case or opening.lower_ascii() is "and" | "or" | "but" | "unless"
@@ -18,7 +27,7 @@ pub fn has_run_in_list(text: Str) -> Bool {
   var at = 0
   for word in text.split(' ') {
     at += word.size + 1
-    is_break = [":", "：", ".", ";", "–", "—"].any(mark => word.ends_with(mark))
+    is_break = leads_on(word) or [".", ";", "–", "—"].any(mark => word.ends_with(mark))
     if is_break and at < text.size and labels.read(text[at..]) is not none { return true }
   }
 
@@ -28,13 +37,15 @@ pub fn has_run_in_list(text: Str) -> Bool {
 // Splits text at the line breaks that start a list or an item. Others may be in the middle of a
 // sentence, so they become spaces.
 pub fn split_lines(text: Str) -> List<Text> {
-  var blocks = List<Text>()
+  var blocks = List<Text>(), is_after_colon = false
   for line in text.split('\n') {
-    if edit blocks.last() is some(block) and not leads_on(block) and labels.read(line) is none {
+    if edit blocks.last() is some(block) and not is_after_colon and labels.read(line) is none {
       block.add(" {line}")
     } else {
       blocks.push(line)
     }
+
+    is_after_colon = leads_on(line)
   }
 
   blocks

@@ -1,4 +1,5 @@
 // The bullets, numbers, letters and Roman numerals that authors type at the start of an item.
+import unicode
 
 pub type Kind = bullet | number | letter | roman
 
@@ -7,8 +8,12 @@ pub data Label { kind: Kind, letter: u8? = none }
 
 pub const bullets: List<Text> = ["•", "◦", "▪", "‣", "·", "●", "○", "■"]
 
-// Returns the label that text starts with.
-pub fn read(text: Str) -> Label? {
+// Editors leave such characters, like a zero-width space, at the ends of a line.
+pub fn is_unseen(c: Char) -> Bool { c == ' ' or unicode.is_default_ignorable(c) }
+
+// Returns the label that a line starts with.
+pub fn read(line: Str) -> Label? {
+  (_, text) = unicode.split_prefix_where(line, is_unseen)
   if bullets.any(bullet => text.starts_with(bullet)) { return Label { kind: :bullet } }
   (marker, some(_)) = text.cut(' ') else return none
   if marker is "-" | "*" | "–" | "—" { return Label { kind: :bullet } }

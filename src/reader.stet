@@ -1,10 +1,10 @@
 // Reads the text that a visitor would see on an HTML page, and the structure around it. Tags,
 // attributes and comments end here, so no later step can match a word in them.
 import html
-import unicode
 import html/appearance
 import ./cues
 import ./elements
+import ./labels
 
 // Level 0 is the label of a box, which stands over any headings inside it.
 pub type Level = Int where 0 <= it <= 6
@@ -201,7 +201,7 @@ fn Reader.add(edit self, text: Str) {
 fn Reader.end_block(edit self) {
   text = replace(edit @line, Line {}).text
   for block in cues.split_lines(text) {
-    if block.chars.all(c => c is ' ' | '|' or unicode.is_default_ignorable(c)) { continue }
+    if block.chars.all(c => c == '|' or labels.is_unseen(c)) { continue }
     @parts.push(if @current.heading is some(level) { :heading(level, block) } else { :text(block) })
   }
 }
