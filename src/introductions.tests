@@ -61,6 +61,16 @@ test "a typed subclause is shown with its clauses" {
       + "(b) they hold … / (ii) a <mark>visa</mark> …"
 }
 
+test "a subclause after a note is shown with its clause, and the next clause without it" {
+  body = """
+    <p>1. You cannot apply if:<p>(a) you are under 18<p>Ask a parent instead.
+    <p>(b) you have a visa<p>2. The fee is £50.
+    """
+  expect search(body, "visa")
+    == "1. You cannot apply if: … / Ask a parent instead. / (b) you have a <mark>visa</mark> …"
+  expect search(body, "fee") == "… 2. The <mark>fee</mark> is £50."
+}
+
 test "a typed clause with a colon introduces only its subclauses" {
   body = """
     <h2>Rules</h2><p>1. You cannot apply if:</p><p>(a) you are under 18</p>
