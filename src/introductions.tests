@@ -327,6 +327,11 @@ fn Clause.label(self, numbering: Numbering) -> Text {
   }
 }
 
+// A bullet doesn't show whether it starts a list, and a 1, an a or an i does start one.
+fn Clause.carries_on_count(self, numbering: Numbering) -> Bool {
+  numbering != :bullets and (if numbering == :letters { @count % 7 } else { @count }) > 0
+}
+
 // What an author puts after a clause.
 type Interlude = sublist | rows | box | note | introduction | heading
 
@@ -335,25 +340,41 @@ fn Draft.write_clauses(edit self, clauses: [(Clause, Interlude?)]) {
   var numberings = List<Numbering>(), colon_reaches_depth: Int? = none
   var context = Set<Int>(), above_headings: Set<Int>? = none, lead_in = Set<Int>()
 
+  var open_clauses = List<Set<Int>>(), note: Set<Int>? = none
+
   // What the next clause would need at each depth.
   var above: List<Set<Int>> = [@write("<p>#", context)]
   for (clause, interlude) in clauses {
-    depth = min(clause.depth, numberings.size)
+    var depth = min(clause.depth, numberings.size)
     if colon_reaches_depth is some(outermost) and depth >= outermost {
       above[depth] = above[above.size - 1]
     }
 
     above.truncate(depth + 1)
     numberings.truncate(depth + 1)
-    if depth == numberings.size {
+    is_new_list = depth == numberings.size
+    if is_new_list {
       unused = Numbering.all.filter(numbering => not numberings.has(numbering))
       numberings.push(unused[clause.numbering % unused.size])
+    }
+
+    // After a note, a label shows whether the clauses go on or a new run of them starts.
+    if note.take() is some(needs) {
+      if is_new_list or not clause.carries_on_count(numberings[depth]) {
+        numberings = [numberings[depth]]
+        depth = 0
+        above.truncate(1)
+      }
+
+      above[depth] = if depth == 0 { needs } else { needs.union(open_clauses[depth - 1]) }
     }
 
     start = if clause.follows_line_break { "<br>" } else { "<p>" }
     end = if clause.has_colon { ":" } else { "" }
     item = @write_whole("{start}{clause.label(numberings[depth])} #{end}", above[depth])
     above.push(item)
+    open_clauses.truncate(depth)
+    open_clauses.push(item)
     colon_reaches_depth = if clause.has_colon { 0 } else { none }
 
     above_text = if clause.has_colon { item } else { context }
@@ -367,7 +388,10 @@ fn Draft.write_clauses(edit self, clauses: [(Clause, Interlude?)]) {
         if clause.has_colon { colon_reaches_depth = depth }
       }
       :box => _ = @write("<aside>#</aside>", above_text)
-      :note => above = [@write("<p>#</p>", above_text).union(lead_in)]
+      :note => {
+        note = @write("<p>#</p>", above_text).union(lead_in)
+        colon_reaches_depth = none
+      }
       :introduction => {
         lead_in = @write("<p>#:</p>", above_text)
         above = [lead_in]
@@ -381,8 +405,8 @@ fn Draft.write_clauses(edit self, clauses: [(Clause, Interlude?)]) {
       }
     }
 
-    // A paragraph or a heading ends the run.
-    if interlude is some(:note | :introduction | :heading) { numberings.clear() }
+    // A new introduction or a heading ends the run.
+    if interlude is some(:introduction | :heading) { numberings.clear() }
   }
 }
 
