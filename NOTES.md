@@ -12,7 +12,8 @@
 - **Does "or" after a typed sublist belong to it?** Yes. An item with a colon introduces only its
   sublist, but text that carries on from that sublist keeps the item too. Otherwise (b) would lose
   "1. You cannot apply if:" whenever a paragraph "or" came between (a) and (b).
-- **What ends a run of typed items?** A paragraph, a heading, or a box that ends in a colon. A
+- **What ends a run of typed items?** A heading, or a paragraph or a box that ends in a colon. So
+  does any other paragraph, unless a label such as "(b)" after it shows that the run goes on. A
   marked-up list, a table or any other box doesn't, so the subclauses after it keep their clause.
 - **What counts as a written address?** Anything with `:/` or `mailto:`, a path from `/` or `../`, an
   e-mail address, a name of three dotted parts, or a host with `/`, `?` or `#` after it. So "gov.uk"

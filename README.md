@@ -67,9 +67,10 @@ The rule has these limits:
   so an inner item can lose the items above it. Indentation isn't read.
 - A lone i, v or x is a letter if the open list of letters has just reached h, u or w, and otherwise
   it's Roman. So a Roman (i) under (h), or (v) under (u), is misread as the next letter.
-- A paragraph or a heading ends the run. The search for a colon doesn't look at earlier items, so a
-  note among subclauses parts the later ones from their clause. The next run takes its first label
-  as its outermost, so one that resumes at "(b)" reads "(2)" as a subclause, which an "(a)" ends.
+- A heading or a paragraph that ends in a colon ends the run. After any other paragraph, it goes on
+  only if the next label is of a kind that's open, and isn't a bullet, 1, a or i. So a note parts a
+  clause from its first subclause, or from its later bullets. The next run takes its first label as
+  its outermost, so one that starts at "(a)" reads "(2)" as a subclause.
 - A number, letter or numeral needs a ")" or a "." and then a space. So "2 Fees" has no label, and
   "J. Smith" has one.
 

@@ -3,8 +3,11 @@ import unicode
 
 pub type Kind = bullet | number | letter | roman
 
-// `letter` is the label in lower case, if it's a lone one. An i, v or x is read as `roman`.
-pub data Label { kind: Kind, letter: u8? = none }
+pub data Label {
+  kind: Kind,
+  letter: u8? = none,      // in lower case, if it's a lone one. An i, v or x is read as `roman`
+  is_later: Bool = false,  // whether it can't be its list's first, as a bullet, 1, a or i can
+}
 
 pub const bullets: List<Text> = ["•", "◦", "▪", "‣", "·", "●", "○", "■"]
 
@@ -19,11 +22,12 @@ pub fn read(line: Str) -> Label? {
   if marker is "-" | "*" | "–" | "—" { return Label { kind: :bullet } }
 
   bare = (try (marker.strip_suffix(")") else marker.strip_suffix("."))).trim_prefix("(")
-  if is_section_number(bare) { return Label { kind: :number } }
+  is_later = bare.lower_ascii() is not "1" | "a" | "i"
+  if is_section_number(bare) { return Label { kind: :number, is_later } }
 
   letter: u8? = if bare.size == 1 and bare[0].is_letter() { bare[0].lower_ascii() } else { none }
-  if is_roman_numeral(bare) { return Label { kind: :roman, letter } }
-  Label { kind: :letter, letter: try letter }
+  if is_roman_numeral(bare) { return Label { kind: :roman, letter, is_later } }
+  Label { kind: :letter, letter: try letter, is_later }
 }
 
 // Whether both are lone letters, and this is the next in the alphabet.

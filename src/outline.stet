@@ -34,6 +34,7 @@ type Scope {
   is_defined: Bool = false,            // whether that term has had a definition
   last_item: Size? = none,             // the start of an item that has just ended
   typed_lists: List<TypedList> = [],   // those still open, outermost first
+  is_after_note: Bool = false,         // whether a paragraph has come since their latest item
 }
 
 // A list of typed items, as of its latest one.
@@ -154,10 +155,17 @@ fn Outline.add_typed_item(edit self, text: Str, typed: Label) {
   var lists = replace(edit @scope.typed_lists, []), label = typed
   if lists.any(list => list.label.kind == :letter and typed.is_letter_after(list.label)) {
     label.kind = :letter
+    label.is_later = true
   }
 
   var introductions = @list_introductions()
-  if lists.find_where(list => list.label.kind == label.kind) is some(depth) {
+  open_at = lists.find_where(list => list.label.kind == label.kind)
+  if @scope.is_after_note and not lists.is_empty() {
+    // Only its label can show that an item goes on from the lists before a note.
+    lists.truncate(if label.is_later { open_at else 0 } else { 0 })
+    if lists.last() is some(outer) { introductions.push_unique(outer.item) }
+    for edit list in lists { list.previous = @scope.previous }
+  } else if open_at is some(depth) {
     // A colon introduces the items after it, unless it was spent on a sublist.
     list = lists[depth]
     if list.has_sublist and not @scope.is_leading_on { @scope.previous = list.previous }
@@ -175,6 +183,7 @@ fn Outline.add_typed_item(edit self, text: Str, typed: Label) {
   @push(text, :item, introductions)
   @close()
   @scope.typed_lists = lists
+  @scope.is_after_note = false
 }
 
 fn Outline.add_heading(edit self, level: Level, text: Str) {
@@ -203,7 +212,8 @@ fn Outline.push(edit self, text: Str, kind: Kind, take introductions: List<Size>
   if kind == :paragraph and @scope.is_leading_on { @scope.lead_in = at }
   if kind == :heading { @scope.lead_in = none }
   @scope.last_item = none
-  @scope.typed_lists.clear()
+  @scope.is_after_note = kind == :paragraph and not @scope.is_leading_on
+  if not @scope.is_after_note { @scope.typed_lists.clear() }
 }
 
 // The bullets are a browser's, so that a sublist's item isn't mistaken for one of the outer list's.

@@ -100,8 +100,14 @@ test "a lone i, v or x is a letter only if the open letters have just reached h,
   expect trail("<p>1. A<p>({before}) B<p>2. C<p>({lone}) D<p>(a) E") == "2. C > ({lone}) D > (a) E"
 }
 
-test "a paragraph or a heading ends a run of typed items" {
-  expect trail("<p>1. A<p>(a) B<p>C<p>(b) D") == "C > (b) D"
+test "a run of typed items goes on after notes if its next label shows that" {
+  expect trail("<p>1. A<p>(a) B<p>C<p>(b) D") == "1. A > C > (b) D"
+  expect trail("<p>1. A<p>(h) B<p>C<p>D<p>(i) E<p>(j) F") == "1. A > D > (j) F"
+  expect trail("<p>1. A<p>{each("(a)", "-", "(ii)")} B<p>C<p>(a) D") == "C > (a) D"
+}
+
+test "a new introduction or a heading ends a run of typed items" {
+  expect trail("<p>1. A<p>(a) B<p>C:<p>(b) D") == "C: > (b) D"
   expect trail("<p>1. A<h2>B</h2><p>(a) C") == "B > (a) C"
   expect trail("<p>A:<p>1. B<p>C<p>2. D:<p>(a) E<p>3. F<p>(a) G") == "A: > C > 3. F > (a) G"
   expect trail("<ul><li>A<p>1. B<li>C<p>(a) D") == "• C > (a) D"
