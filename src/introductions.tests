@@ -470,3 +470,9 @@ test "however a typed list is laid out, no sentence of it is shown without its i
     expect search(layout.pattern.replace("#", text), "Line{line}", 1000).starts_with("You cannot")
   }
 }
+
+test "an item with a less usual label is shown with its introduction" {
+  (first, second) = each(("✗ ", "✗ "), ("\u{f0b7} ", "\u{f0b7} "), ("1.", "2."), ("(1) ", "(1A) "))
+  body = "<p>You cannot apply if:<p>{first}You are under 18<p>{second}You have a visa"
+  expect search(body, "visa") == "You cannot apply if: … / {second}You have a <mark>visa</mark>"
+}
