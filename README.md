@@ -71,8 +71,8 @@ The rule has these limits:
   only if the next label is of a kind that's open, and isn't a bullet, 1, a or i. So a note parts a
   clause from its first subclause, or from its later bullets. The next run takes its first label as
   its outermost, so one that starts at "(a)" reads "(2)" as a subclause.
-- A number, letter or numeral needs a ")" or a "." and then a space. So "2 Fees" has no label, and
-  "J. Smith" has one.
+- A number, letter or numeral needs a ")" or a "." after it, and is in ASCII. So "2 Fees", "2.1 Fees"
+  and "（一）" have no label, and "J. Smith" has one.
 
 ## What's proved and what's tested
 Proved, for every page, search and allowance, of the HTML that's printed (src/main.stet and

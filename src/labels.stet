@@ -18,16 +18,62 @@ pub fn is_unseen(c: Char) -> Bool { c == ' ' or unicode.is_default_ignorable(c) 
 pub fn read(line: Str) -> Label? {
   (_, text) = unicode.split_prefix_where(line, is_unseen)
   if bullets.any(bullet => text.starts_with(bullet)) { return Label { kind: :bullet } }
-  (marker, some(_)) = text.cut(' ') else return none
+  if text.chars.first() is some(c) and (is_shape(c) or is_icon(c)) {
+    return Label { kind: :bullet }
+  }
+
+  marker = try marker_of(text)
   if marker is "-" | "*" | "–" | "—" { return Label { kind: :bullet } }
 
   bare = (try (marker.strip_suffix(")") else marker.strip_suffix("."))).trim_prefix("(")
   is_later = bare.lower_ascii() is not "1" | "a" | "i"
-  if is_section_number(bare) { return Label { kind: :number, is_later } }
+  if is_section_number(bare) or is_inserted_number(bare) {
+    return Label { kind: :number, is_later }
+  }
+
+  if marker.starts_with("(") and is_inserted_letter(bare) {
+    return Label { kind: :letter, is_later }
+  }
 
   letter: u8? = if bare.size == 1 and bare[0].is_letter() { bare[0].lower_ascii() } else { none }
   if is_roman_numeral(bare) { return Label { kind: :roman, letter, is_later } }
   Label { kind: :letter, letter: try letter, is_later }
+}
+
+// Arrows, geometric shapes, and the characters of the symbol fonts that Word takes bullets from.
+fn is_shape(c: Char) -> Bool {
+  c is '⁃' | '∙' | '・' | '\u{2190}'..='\u{21ff}' | '\u{25a0}'..='\u{25ff}'
+    | '\u{f020}'..='\u{f0ff}'
+}
+
+// Ticks, crosses, stars and the like.
+pub fn is_icon(c: Char) -> Bool { c is '\u{2600}'..='\u{27bf}' | '\u{2b00}'..='\u{2bff}' }
+
+// Returns the start of `text` that could be a label, if an item follows it. The space between them
+// is often only in a style sheet, as in "(a)You" or "1.You".
+fn marker_of(text: Str) -> Str? {
+  (word, rest) = text.cut(' ')
+  size = if word.find(')') is some(bracket) {
+    bracket + 1
+  } else {
+    unicode.split_prefix_where(word, c => c is '0'..='9' | '.' | '-' | '–').0.size
+  }
+
+  is_joined = word[size..].chars.first() is some(next) and unicode.is_letter(next)
+  if is_joined and word[..size].bytes.last() is some(end) and not end.is_digit() {
+    return word[..size]
+  }
+
+  if rest is none { none } else { word }
+}
+
+// An amendment puts 1A after 1, aa after a, and za before a.
+fn is_inserted_number(bare: Str) -> Bool {
+  bare.bytes.last() is some(last) and last.is_letter() and is_section_number(bare[..bare.size - 1])
+}
+
+fn is_inserted_letter(bare: Str) -> Bool {
+  bare.lower_ascii().bytes is [first, 'a'..='c'] and first.is_letter()
 }
 
 // Whether both are lone letters, and this is the next in the alphabet.

@@ -23,9 +23,10 @@ test "other words aren't labels" {
 
 test "a shape, an arrow, a tick or a symbol font's bullet is a label" {
   (first, last) = each((0x2190, 0x21ff), (0x25a0, 0x27bf), (0x2b00, 0x2bff), (0xf020, 0xf0ff))
+  space = each(" ", "")
   for code in first..=last {
     bullet = Char.of(u32(code)) else panic("it's a character")
-    expect read("{bullet}{each(" ", "")}You")?.kind == :bullet
+    expect read("{bullet}{space}You")?.kind == :bullet
   }
 }
 

@@ -132,7 +132,7 @@ fn Outline.close(edit self) {
 }
 
 fn Outline.add_text(edit self, text: Str) {
-  typed = labels.read(text)
+  typed = cues.item_label(text)
   if @scope.is_empty_item() {
     at = @blocks.size
     @push(text, :item, @scope.context())

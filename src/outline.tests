@@ -92,6 +92,10 @@ test "a typed list is a list" {
   expect trail("<p>Not if<br>{marker}A<br> <br>{marker}B") == "Not if > {marker}B"
 }
 
+test "an icon before an introduction isn't a bullet" {
+  expect trail("<p>✅ Can if:<p>• A<p>❌ Not if:<p>• B<p>C<p>• D") == "❌ Not if: > C > • D"
+}
+
 test "a lone i, v or x is a letter only if the open letters have just reached h, u or w" {
   (before, lone) = each(("h", "i"), ("u", "v"), ("W", "x"), ("h", "I"))
   expect trail("<p>({before}) A<p>({lone}) B") == "({lone}) B"
