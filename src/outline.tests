@@ -191,6 +191,12 @@ test "a box has its own headings, and doesn't part a list from its introduction"
   expect trail("<aside>Not if:</aside><ul><li>a") == "Not if: > • a"
 }
 
+test "a list that starts a box is introduced by the block before the box" {
+  box = each("<aside>", "<fieldset>", "<aside><fieldset>")
+  expect trail("<p>Not in these cases.{box}<ul><li>a") == "Not in these cases. > • a"
+  expect trail("<p>Not if:<ul><li>a</ul>{box}<ul><li>b") == "Not if: > • b"
+}
+
 // However badly a page is nested, a block never loses what a visitor would read it under. This says
 // nothing of the finer rules, so it can't share their mistakes.
 table Wording | text: Str {
