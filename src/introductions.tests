@@ -217,11 +217,12 @@ type Written = List<(Step, Set<Int>)>
 
 fn is_text(step: Step) -> Bool { step is :introduction | :note | :continuation | :heading }
 
-// What the items of a list need, worked out by reading backward from it.
-fn list_needs(written: Written, base: Set<Int>, markup: Markup) -> Set<Int> {
+// What the items of a list need, worked out by reading backward from it. It needs `opening` if it
+// has no text before it.
+fn list_needs(written: Written, opening: Set<Int>, markup: Markup) -> Set<Int> {
   before = written.last_where(((step, _)) => {
     is_text(step) or (step == :list(:typed) and markup != :typed)
-  }) else return base
+  }) else return opening
 
   farther = written.last_where(((step, _)) => step is :introduction | :heading)
   is_after_note = before.0 is :note | :continuation
@@ -232,13 +233,14 @@ fn list_needs(written: Written, base: Set<Int>, markup: Markup) -> Set<Int> {
   before.1
 }
 
-// Writes the steps up to a `leave`, all of which stand under `base`.
-fn Draft.write_steps(edit self, edit steps: List<Step>, base: Set<Int>) {
+// Writes the steps up to a `leave`, all of which stand under `base`. In a box, `opening` is the
+// block before it.
+fn Draft.write_steps(edit self, edit steps: List<Step>, base: Set<Int>, opening: Set<Int>) {
   var written: Written = []
   while steps.pop() is some(step) {
     heading = written.find_last_where(((earlier, _)) => earlier == :heading)
     context = if heading is some(at) { written[at].1 } else { base }
-    text_before = written.last_where(((earlier, _)) => is_text(earlier))?.1 else base
+    text_before = written.last_where(((earlier, _)) => is_text(earlier))?.1 else opening
     before = written.last_where(((earlier, _)) => earlier != :enter(:box))
     above = if before is some((:introduction, needs)) { needs } else { context }
 
@@ -253,21 +255,22 @@ fn Draft.write_steps(edit self, edit steps: List<Step>, base: Set<Int>) {
       :list(markup) => {
         @source.add(markup.start)
         for _ in 0..2 {
-          _ = @write_whole(markup.item, list_needs(written, base, markup))
+          _ = @write_whole(markup.item, list_needs(written, opening, markup))
         }
 
         @source.add(markup.end)
       }
-      :headed_table(caption, rows) => @write_table(caption, rows, list_needs(written, base, :rows))
-      :glossary(entries) => @write_glossary(entries, list_needs(written, base, :definitions))
+      :headed_table(caption, rows) =>
+        @write_table(caption, rows, list_needs(written, opening, :rows))
+      :glossary(entries) => @write_glossary(entries, list_needs(written, opening, :definitions))
       :enter(:item) => {
-        item = @write_whole("<ul><li><p>#</p>", list_needs(written, base, :bulleted))
-        @write_steps(edit steps, item)
+        item = @write_whole("<ul><li><p>#</p>", list_needs(written, opening, :bulleted))
+        @write_steps(edit steps, item, item)
         @source.add("</li></ul>")
       }
       :enter(:box) => {
         @source.add("<aside>")
-        @write_steps(edit steps, above)
+        @write_steps(edit steps, above, list_needs(written, opening, :rows))
         @source.add("</aside>")
       }
       // A colon at the very end would introduce what's outside, which outline.tests covers.
@@ -285,7 +288,8 @@ test "wherever notes fall, each line is shown with exactly what it needs" (
 ) {
   var draft = Draft { sizes }, left = steps.reversed()
   while not left.is_empty() {
-    draft.write_steps(edit left, draft.write_whole("<h1>#</h1>", Set()))
+    heading = draft.write_whole("<h1>#</h1>", Set())
+    draft.write_steps(edit left, heading, heading)
   }
 
   draft.check(allowance)

@@ -224,8 +224,8 @@ fn check_jumble(steps: [Step]) {
   for step in steps {
     match step {
       :open(group) => {
-        is_introduced =
-          group is :list | :entries and parts.last() is some(:text(_) | :heading(_, _))
+        before = parts.last_where(part => part != :open(:box))
+        is_introduced = group is :list | :entries and before is some(:text(_) | :heading(_, _))
         frames.push(Frame { group, before: if is_introduced { harms.size - 1 } else { none } })
         parts.push(:open(group))
       }
