@@ -46,7 +46,8 @@ Sentences:
   made of initials, or inside a bracket or a quotation that opened part way through it.
 
 Introductions:
-- A list or a table is introduced by the block just before it, and a sublist by its item.
+- A list or a table is introduced by the block just before it, even from outside a box that it
+  starts, and a sublist by its item. A box with no colon at its end doesn't introduce what follows.
 - If that block is a paragraph with no colon, a list also needs the nearest earlier paragraph that
   ends in one. README.md says how far back it looks.
 - A list straight after another shares its introduction.

@@ -28,6 +28,7 @@ type Scope {
   headings: List<(Level, Size)> = [],  // those still in force, outermost first
   first: Size? = none,                 // its first block
   previous: Size? = none,              // its latest block, not counting those of inner groups
+  before_box: Size? = none,            // for a box, the block just before it
   is_leading_on: Bool = false,         // whether that ends in a colon, with nothing after it yet
   lead_in: Size? = none,               // its latest paragraph to end in a colon, since any heading
   term: Size? = none,                  // the term that the next definition belongs to
@@ -53,13 +54,13 @@ fn Scope.context(self) -> List<Size> {
 
 // What introduces a table, or text that carries on, here.
 fn Scope.introduction(self) -> List<Size> {
-  if @previous is some(block) { [block] } else { @context() }
+  if (@previous else @before_box) is some(block) { [block] } else { @context() }
 }
 
 // What introduces a list that starts here. A paragraph with no colon may be only a note, so the
 // list also needs the latest one that has a colon.
 fn Outline.list_introductions(self) -> List<Size> {
-  previous = @scope.previous else return @scope.context()
+  previous = @scope.previous else return @scope.introduction()
   may_be_note = @blocks[previous].kind == :paragraph and not cues.leads_on(@blocks[previous].text)
   if may_be_note and @scope.lead_in is some(lead_in) { [lead_in, previous] } else { [previous] }
 }
@@ -97,7 +98,10 @@ fn Outline.open(edit self, group: Group) {
       }
     }
     :header_row => {}
-    :box => if not @scope.is_leading_on { inner.base = @scope.context() }
+    :box => {
+      if not @scope.is_leading_on { inner.base = @scope.context() }
+      inner.before_box = @scope.last_item else @scope.previous else @scope.before_box
+    }
   }
 
   if group != :box { @scope.is_leading_on = false }
