@@ -197,6 +197,11 @@ test "a list that starts a box is introduced by the block before the box" {
   expect trail("<p>Not if:<ul><li>a</ul>{box}<ul><li>b") == "Not if: > • b"
 }
 
+test "a heading in a summary stands over all of its box" {
+  expect trail("<details><summary><h3>Not if</h3></summary><h3>A</h3>B") == "Not if > A > B"
+  expect trail("<details><summary><h3>Not if</h3> (show)</summary>A") == "Not if (show) > A"
+}
+
 // However badly a page is nested, a block never loses what a visitor would read it under. This says
 // nothing of the finer rules, so it can't share their mistakes.
 table Wording | text: Str {
