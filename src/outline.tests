@@ -202,6 +202,15 @@ test "a heading in a summary stands over all of its box" {
   expect trail("<details><summary><h3>Not if</h3> (show)</summary>A") == "Not if (show) > A"
 }
 
+test "however a box's label is marked up, all of it is above all that's in the box" {
+  (box, label) = each(("details", "summary"), ("fieldset", "legend"))
+  names = ["span", "p", "h1", "h2", "h4"]
+  (first, second, inside) = (each(names), each(names), each("p", "h2", "h3", "h4"))
+  words = "<{first}>A</{first}> <{second}>B</{second}>"
+  found = trail("<{box}><{label}>{words}</{label}><{inside}>C</{inside}><ul><li>d")
+  expect found.replace(" > ", " ") == "A B C • d"
+}
+
 // However badly a page is nested, a block never loses what a visitor would read it under. This says
 // nothing of the finer rules, so it can't share their mistakes.
 table Wording | text: Str {
