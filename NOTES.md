@@ -66,7 +66,7 @@ Introductions:
 - An item that ends in a colon and has a sublist doesn't introduce the items after that. A marked-up
   list straight after a typed item is its sublist.
 - The headings in an item, an `<aside>`, a `<details>` or a `<fieldset>` end with it. A `<summary>`
-  or a `<legend>` is a heading.
+  or a `<legend>` is one heading, whatever is in it.
 
 Output:
 - A marked-up item gets •, ◦ or ▪ by its depth, even in a numbered list.

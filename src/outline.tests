@@ -202,6 +202,11 @@ test "a heading in a summary stands over all of its box" {
   expect trail("<details><summary><h3>Not if</h3> (show)</summary>A") == "Not if (show) > A"
 }
 
+test "a summary or a legend with no box doesn't end the headings above it" {
+  label = each("summary", "legend")
+  expect trail("<h1>Not if</h1><{label}>A</{label}>B") == "Not if > A > B"
+}
+
 test "however a box's label is marked up, all of it is above all that's in the box" {
   (box, label) = each(("details", "summary"), ("fieldset", "legend"))
   names = ["span", "p", "h1", "h2", "h4"]

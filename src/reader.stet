@@ -110,6 +110,7 @@ data Element {
   heading: Level? = none,
   is_raised: Bool = false,
   keeps_line_breaks: Bool = false,
+  is_in_box: Bool = false,
   is_in_cell: Bool = false,
   is_in_table_head: Bool = false,
   row: Row? = none,  // only for the row itself
@@ -123,6 +124,7 @@ type Reader {
   line: Line = Line {},
   main_start: Size? = none,  // where the first `main` element starts in `parts`
   main_end: Size = 0,
+  is_label_main: Bool = false,  // whether the box's label that's being read has an <h1> in it
   ancestors: List<Element> = [],
   current: Element = Element {},
 }
@@ -131,6 +133,14 @@ fn Reader.open(edit self, tag: html.Tag) {
   var element = Element { ..@current, role: role_of(tag), row: none }
   if @current.role is :unseen { element.role = :unseen }
   if element.role is :title and not @title.text.is_empty() { element.role = :unseen }
+  if element.role is :heading(level) and @current.heading == 0 {
+    // A box's label is one heading, so that no part of it can end another.
+    element.role = :block
+    if level == 1 { @is_label_main = true }
+  }
+
+  // With no box of its own, a label would end every heading of the page.
+  if element.role is :heading(0) and not @current.is_in_box { element.role = :heading(6) }
   if tag.name == "sup" { element.is_raised = true }
   if tag.name == "pre" { element.keeps_line_breaks = true }
   if tag.name is "table" | "thead" { element.is_in_table_head = tag.name == "thead" }
@@ -142,6 +152,7 @@ fn Reader.open(edit self, tag: html.Tag) {
       if tag.name == "tr" { element.row = Row { opened_at: @parts.size } }
       @parts.push(:open(group))
       element.heading = none
+      element.is_in_box = group == :box
       element.is_in_cell = false
     }
     :main => if @main_start is none { @main_start = @parts.size } else { element.role = :block }
@@ -200,9 +211,10 @@ fn Reader.add(edit self, text: Str) {
 
 fn Reader.end_block(edit self) {
   text = replace(edit @line, Line {}).text
+  heading: Level? = if replace(edit @is_label_main, false) { 1 } else { @current.heading }
   for block in cues.split_lines(text) {
     if block.chars.all(c => c == '|' or labels.is_unseen(c)) { continue }
-    @parts.push(if @current.heading is some(level) { :heading(level, block) } else { :text(block) })
+    @parts.push(if heading is some(level) { :heading(level, block) } else { :text(block) })
   }
 }
 

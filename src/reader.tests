@@ -44,6 +44,7 @@ test "headings and lists keep their structure" {
 test "the title is the first title element, or else the main heading" {
   expect read("<title> A &amp; B </title><title>C</title><h1>D</h1>").title == "A & B"
   expect read("<title></title><h2>C</h2><h1>D</h1>").title == "D"
+  expect read("<fieldset><legend><h1>A</h1></legend>B").title == "A"
 }
 
 test "a site's menus, banners and footers are left out" {
