@@ -64,6 +64,11 @@ test "a sublist is introduced by its item" {
   expect trail("A<ul><li>b<ul><li>c</ul><li>d") == "A > • d"
 }
 
+test "an item's colon is spent on its sublist, even if that's put after it" {
+  sublist = each("</li><ul><li>b</ul>", "<li><ul><li>b</ul>")
+  expect trail("A<ul><li>Not if:{sublist}<li>c") == "A > • c"
+}
+
 test "all of an item stands under its start, and its headings end with it" {
   expect trail("A<ul><li><p>B<p>C<p>D") == "A > • B > D"
   expect trail("<h2>A</h2>B<ul><li><h1>C</h1>D") == "A > B > • C > D"
