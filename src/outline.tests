@@ -69,6 +69,24 @@ test "an item's colon is spent on its sublist, even if that's put after it" {
   expect trail("A<ul><li>Not if:{sublist}<li>c") == "A > • c"
 }
 
+table Placing | pattern: Str {
+  inside      | "<ul><li>b<li>c</ul></li>"
+  after       | "</li><ul><li>b<li>c</ul>"
+  empty_item  | "</li><li><ul><li>b<li>c</ul></li>"
+  two_lists   | "</li><ul><li>b</ul><ol><li>c</ol>"
+}
+
+test "it makes no difference where a sublist is put" (items: List<(Bool, Placing?)>) {
+  var placed = "A<ul>", nested = "A<ul>"
+  for (has_colon, placing) in items {
+    item = if has_colon { "<li>a:" } else { "<li>a" }
+    placed.add("{item}{placing?.pattern else ""}")
+    nested.add("{item}{if placing is none { "" } else { Placing.inside.pattern }}")
+  }
+
+  expect blocks(reader.read(placed).parts) == blocks(reader.read(nested).parts)
+}
+
 test "all of an item stands under its start, and its headings end with it" {
   expect trail("A<ul><li><p>B<p>C<p>D") == "A > • B > D"
   expect trail("<h2>A</h2>B<ul><li><h1>C</h1>D") == "A > B > • C > D"
