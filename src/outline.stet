@@ -34,9 +34,14 @@ type Scope {
   term: Size? = none,                  // the term that the next definition belongs to
   is_defined: Bool = false,            // whether that term has had a definition
   last_item: Size? = none,             // the start of an item that has just ended
+  colon_item: ColonItem? = none,       // that item, if it ended in a colon
+  has_sublist: Bool = false,           // whether a list of items has ended in it
   typed_lists: List<TypedList> = [],   // those still open, outermost first
   is_after_note: Bool = false,         // whether a paragraph has come since their latest item
 }
+
+// The block with an item's colon, and the scope's `previous` before that took its place.
+type ColonItem { block: Size, previous: Size? }
 
 // A list of typed items, as of its latest one.
 type TypedList {
@@ -71,6 +76,11 @@ fn Scope.after_term(self, term: Size) -> List<Size> {
 }
 
 fn Scope.is_empty_item(self) -> Bool { @group is some(:item | :entry) and @first is none }
+
+// Whether it's a list with items, or an item that holds nothing but one.
+fn Scope.is_sublist(self) -> Bool {
+  if @group == :list { @last_item is not none } else { @is_empty_item() and @has_sublist }
+}
 
 // Whether text here starts a term, a header row or a caption, which is no item even with a label.
 fn Scope.starts_header(self) -> Bool {
@@ -110,23 +120,34 @@ fn Outline.open(edit self, group: Group) {
 
 fn Outline.close(edit self) {
   inner = replace(edit @scope, @outer.pop() else panic("only an open group is closed"))
-  if inner.group == :list and inner.last_item is not none {
+  colon_item = @scope.colon_item.take()
+  if inner.is_sublist() {
+    // The item before it has spent its colon, if it has one.
+    @scope.has_sublist = true
     if edit @scope.typed_lists.last() is some(list) { list.has_sublist = true }
+    if colon_item is some(item) {
+      @scope.previous = item.previous
+      @scope.last_item = item.block
+    }
   }
 
-  if inner.previous is none { return }
+  latest = inner.previous else return
 
   // Typed lists stay open past what stands under their latest item, and past a box that's a note.
   is_note = inner.group == :box and not inner.is_leading_on
   if inner.group is not some(:list | :entries) and not is_note { @scope.typed_lists.clear() }
 
   if inner.group == :term {
-    @scope.term = inner.previous
+    @scope.term = latest
     @scope.is_defined = false
-    @scope.last_item = inner.previous
+    @scope.last_item = latest
   } else if inner.group == :header_row or inner.is_leading_on {
     // Like a header row, an item such as "You cannot apply if:" introduces those after it.
-    @scope.previous = inner.previous
+    if inner.group == :item {
+      @scope.colon_item = ColonItem { block: latest, previous: @scope.previous }
+    }
+
+    @scope.previous = latest
     @scope.is_leading_on = inner.is_leading_on
     @scope.term = none
     @scope.last_item = none
@@ -216,6 +237,7 @@ fn Outline.push(edit self, text: Str, kind: Kind, take introductions: List<Size>
   if kind == :paragraph and @scope.is_leading_on { @scope.lead_in = at }
   if kind == :heading { @scope.lead_in = none }
   @scope.last_item = none
+  @scope.colon_item = none
   @scope.is_after_note = kind == :paragraph and not @scope.is_leading_on
   if not @scope.is_after_note { @scope.typed_lists.clear() }
 }
