@@ -189,6 +189,10 @@ test "a row stands under its table's introduction, caption and header" {
   expect trail("<table><tr><th>Cannot<td><ul><li>a<li>b") == "Cannot | > ◦ b"
 }
 
+test "a row keeps a cell that spans it from above" {
+  expect trail("<table><tr><th rowspan=2>Cannot<td>a<tr><td>b") == "Cannot | a > b"
+}
+
 test "an empty term or header row doesn't replace the one before it" {
   expect trail("<dl><dt>Cannot<dt><dd>A") == "Cannot > A"
   expect trail("<table><tr><th>Cannot<tr><th><tr><td>A") == "Cannot > A"
