@@ -55,6 +55,7 @@ Introductions:
   which a later one replaces.
 - A row needs its caption and header rows, and a definition needs its term. If a heading or a
   paragraph parts them, the definition also needs the latest of those.
+- A row also needs each row above it that has a cell whose `rowspan` reaches it.
 - Text that ends in a colon introduces the next block, or the run of items or subheadings after it.
   It doesn't reach a second plain paragraph. A dash or a footnote's mark may follow the colon.
 - A block that starts in lower case, or with "and", "or", "but" or "unless", needs the one before it.

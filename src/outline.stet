@@ -12,6 +12,8 @@ pub fn blocks(parts: [Part]) -> List<Block> {
       :heading(level, text) => outline.add_heading(level, text)
       :open(group) => outline.open(group)
       :close => outline.close()
+      :section => outline.scope.spanning.clear()
+      :span(rows) => outline.scope.span = max(outline.scope.span, rows)
     }
   }
 
@@ -28,17 +30,23 @@ type Scope {
   headings: List<(Level, Size)> = [],  // those still in force, outermost first
   first: Size? = none,                 // its first block
   previous: Size? = none,              // its latest block, not counting those of inner groups
-  before_box: Size? = none,            // for a box, the block just before it
   is_leading_on: Bool = false,         // whether that ends in a colon, with nothing after it yet
+  before_box: Size? = none,            // for a box, the block just before it
   lead_in: Size? = none,               // its latest paragraph to end in a colon, since any heading
   term: Size? = none,                  // the term that the next definition belongs to
   is_defined: Bool = false,            // whether that term has had a definition
+  span: Size = 0,                      // for a row, how many below it share one of its cells
+  rows: Int = 0,                       // for a table, how many rows have ended
+  spanning: List<SpanningRow> = [],    // those that may still reach this far, in order
   last_item: Size? = none,             // the start of an item that has just ended
   colon_item: ColonItem? = none,       // that item, if it ended in a colon
   has_sublist: Bool = false,           // whether a list of items has ended in it
   typed_lists: List<TypedList> = [],   // those still open, outermost first
   is_after_note: Bool = false,         // whether a paragraph has come since their latest item
 }
+
+// A row with a cell that goes on down until its table has had `until` rows.
+type SpanningRow { block: Size, until: Int }
 
 // The block with an item's colon, and the scope's `previous` before that took its place.
 type ColonItem { block: Size, previous: Size? }
@@ -114,12 +122,24 @@ fn Outline.open(edit self, group: Group) {
     }
   }
 
+  if @scope.spanning.last() is some(row) { inner.base.push_unique(row.block) }
   if group != :box { @scope.is_leading_on = false }
   @outer.push(replace(edit @scope, inner))
 }
 
+// The next row only needs the latest of those that span it, which needs the others.
+fn Scope.end_row(edit self, row: Scope) {
+  @rows += 1
+  if row.previous is some(block) {
+    @spanning.push(SpanningRow { block, until: @rows + row.span })
+  }
+
+  while @spanning.last() is some(latest) and latest.until <= @rows { _ = @spanning.pop() }
+}
+
 fn Outline.close(edit self) {
   inner = replace(edit @scope, @outer.pop() else panic("only an open group is closed"))
+  if inner.group is some(:entry | :header_row) { @scope.end_row(inner) }
   colon_item = @scope.colon_item.take()
   if inner.is_sublist() {
     // The item before it has spent its colon, if it has one.

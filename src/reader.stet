@@ -14,8 +14,10 @@ pub type Level = Int where 0 <= it <= 6
 // apart from the text around it.
 pub type Group = list | entries | item | entry | term | header_row | box
 
-// Each `open` has a `close`. Text is trimmed and never empty, and has only single spaces in it.
-pub type Part = text(Text) | heading(Level, Text) | open(Group) | close
+// Each `open` has a `close`. Text is trimmed and never empty, and has only single spaces in it. A
+// `span` in a row says how many of the rows below it share one of its cells, up to the next
+// `section` of its table.
+pub type Part = text(Text) | heading(Level, Text) | open(Group) | close | span(Size) | section
 
 pub data Document { title: Text, parts: List<Part> }
 
@@ -146,6 +148,7 @@ fn Reader.open(edit self, tag: html.Tag) {
   if tag.name is "table" | "thead" { element.is_in_table_head = tag.name == "thead" }
 
   @pass_edge(element.role)
+  if tag.name is "tbody" | "tfoot" and element.role is :block { @parts.push(:section) }
   match element.role {
     :heading(level) => element.heading = level
     :group(group) => {
@@ -158,6 +161,7 @@ fn Reader.open(edit self, tag: html.Tag) {
     :main => if @main_start is none { @main_start = @parts.size } else { element.role = :block }
     :cell => {
       @start_cell(is_header: tag.name == "th" or element.is_in_table_head)
+      if @current.row is not none and rows_spanned(tag) is some(rows) { @parts.push(:span(rows)) }
       element.is_in_cell = true
     }
     else => {}
@@ -165,6 +169,14 @@ fn Reader.open(edit self, tag: html.Tag) {
 
   @ancestors.push(replace(edit @current, element))
 }
+
+// Returns how many rows a cell reaches into below its own. As in HTML, 0 stands for the most.
+fn rows_spanned(cell: html.Tag) -> Size? {
+  span = try appearance.parse_integer(try cell.get("rowspan"))
+  if span == 0 { max_row_span } else if span > 1 { min(span - 1, max_row_span) } else { none }
+}
+
+const max_row_span = 65534
 
 // A row is one block, with bars between its cells. It's a header row if its last cell is a header.
 fn Reader.start_cell(edit self, is_header: Bool) {
