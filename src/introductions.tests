@@ -79,6 +79,20 @@ test "a typed clause with a colon introduces only its subclauses" {
   expect search(body, "fee") == "<b>Rules</b> … / 2. The <mark>fee</mark> is £50."
 }
 
+test "a list or a heading can be marked up by its role" {
+  list = "<div role=list><div role=listitem>You are 18</div><div role=listitem>A visa</div></div>"
+  expect search("<p>Not if:</p>{list}", "visa") == "Not if: … / • A <mark>visa</mark>"
+  expect search("<h2>Can</h2><div role=heading aria-level=2>Cannot</div>A visa", "visa")
+    == "… <b>Cannot</b> / A <mark>visa</mark>"
+}
+
+test "text can be struck or raised by its style" {
+  expect search("A visa is <span style='text-decoration: line-through'>not</span> needed", "visa")
+    == "A <mark>visa</mark> is needed"
+  expect search("A visa is £50<span style='vertical-align: super'>1</span>", "visa")
+    == "A <mark>visa</mark> is £50¹"
+}
+
 // A generated page. Each sentence has a word of its own, such as Line7.
 type Draft {
   source: Text = "",
