@@ -62,3 +62,42 @@ test "a list in a heading or a cell has ordinary blocks" {
   list: List<Part> = [:open(:list), :open(:item), :text("a"), :text("b"), :close, :close]
   expect read("{each("<h2>", "<td>")}<ul><li><p>a<p>b").parts == list
 }
+
+// Each element beside a plain one whose attributes give it the same meaning.
+table Twin | name: Str | plain: Str | attributes: Str {
+  list     | "ul"      | "div"      | "role=list"
+  item     | "li"      | "div"      | "role=' ListItem none'"
+  h1       | "h1"      | "div"      | "role=heading aria-level=1"
+  h2       | "h2"      | "span"     | "role=heading"
+  h6       | "h6"      | "div"      | "role=heading aria-level=9"
+  grid     | "table"   | "div"      | "role=table"
+  row      | "tr"      | "div"      | "role=row"
+  cell     | "td"      | "span"     | "role=cell"
+  column   | "th"      | "span"     | "role=columnheader"
+  side     | "th"      | "div"      | "role=rowheader"
+  struck   | "del"     | "span"     | "style='text-decoration: line-through'"
+  raised   | "sup"     | "span"     | "style='vertical-align: super'"
+  lines    | "pre"     | "div"      | "style='white-space: pre-line'"
+}
+
+// Puts each element inside the one before it.
+fn nest(twins: [Twin], by_tag: Bool) -> Text {
+  twin = twins.first() else return ""
+  (name, attributes) = if by_tag { (twin.name, "") } else { (twin.plain, twin.attributes) }
+  "<{name} {attributes}>A 1\n- b{nest(twins[1..], by_tag)}c</{name}>d"
+}
+
+// Some tags can't be nested, since one ends the other.
+table ends(inner: Twin, outer: Twin) -> Bool {
+  :item                             | :item                     => true
+  :h1 or :h2 or :h6                 | :h1 or :h2 or :h6         => true
+  :row                              | :row                      => true
+  :row or :cell or :column or :side | :cell or :column or :side => true
+  _                                 | _                         => false
+}
+
+test "a role or a style means what its tag does" {
+  (outer, inner) = (each(Twin.all), each(Twin.all))
+  if ends(inner, outer) { return }
+  expect read(nest([outer, inner], by_tag: false)) == read(nest([outer, inner], by_tag: true))
+}
