@@ -35,7 +35,8 @@ Matching:
 
 What counts as the page's text (the rest is left out with no ellipsis):
 - Scripts, `<nav>`, struck text, pictures, and elements hidden by `hidden` or `style` don't count.
-  Style sheets aren't read.
+  Style sheets aren't read, but a `style` can strike or raise text, or keep its line breaks.
+- A `role` can make a plain element such as a `<div>` a heading, or a list, a table or a part of one.
 - If there's a `<main>`, only it counts. If it has no `<h1>`, the last one before it counts too.
 - A page that isn't UTF-8 has to declare its encoding, or it's refused.
 - The title is `<title>`, or else the first `<h1>`, or else an ellipsis. It's cut between words. A

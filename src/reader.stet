@@ -72,11 +72,33 @@ type Role =
   | title
   | unseen
 
-fn role_of(tag: html.Tag) -> Role {
-  style = appearance.read_style(tag.get("style") else "", tag.get("hidden"))
-  if style.is_displayed == false or style.is_invisible { return :unseen }
+// Returns the name of the element that a tag stands for, as <div role=listitem> does for <li>.
+fn name_of(tag: html.Tag, is_in_heading: Bool) -> Str {
+  if tag.name is not "div" | "span" | "p" | "section" | "article" | "a" | "b" | "strong" {
+    return tag.name
+  }
 
-  match tag.name {
+  match (tag.get("role")?.words().first() else "").lower_ascii() {
+    "heading" if not is_in_heading => {
+      level = appearance.parse_integer(tag.get("aria-level") else "") else 2
+      heading_names[level.clamp(1, 6) - 1]
+    }
+    "list" => "ul"
+    "listitem" => "li"
+    "table" => "table"
+    "row" => "tr"
+    "cell" => "td"
+    "columnheader" | "rowheader" => "th"
+    else => tag.name
+  }
+}
+
+const heading_names: List<Text> = ["h1", "h2", "h3", "h4", "h5", "h6"]
+
+fn role_of(name: Str, tag: html.Tag, style: appearance.Style) -> Role {
+  if style.is_displayed == false or style.is_invisible or style.is_struck { return :unseen }
+
+  match name {
     "title" => :title
     "script" | "style" | "template" | "noscript" | "noembed" | "noframes" | "iframe" | "svg"
       | "canvas" | "audio" | "video" | "select" | "datalist" | "textarea" => :unseen
@@ -100,8 +122,8 @@ fn role_of(tag: html.Tag) -> Role {
     "dd" | "tr" => :group(:entry)
     "td" | "th" => :cell
     else => {
-      if elements.is_block(tag.name) { return :block }
-      if appearance.separates_words(tag.name) or style.is_block { :spaced } else { :inline }
+      if elements.is_block(name) { return :block }
+      if appearance.separates_words(name) or style.is_block { :spaced } else { :inline }
     }
   }
 }
@@ -132,7 +154,9 @@ type Reader {
 }
 
 fn Reader.open(edit self, tag: html.Tag) {
-  var element = Element { ..@current, role: role_of(tag), row: none }
+  name = name_of(tag, is_in_heading: @current.heading is not none)
+  style = appearance.read_style(tag.get("style") else "", tag.get("hidden"))
+  var element = Element { ..@current, role: role_of(name, tag, style), row: none }
   if @current.role is :unseen { element.role = :unseen }
   if element.role is :title and not @title.text.is_empty() { element.role = :unseen }
   if element.role is :heading(level) and @current.heading == 0 {
@@ -143,16 +167,17 @@ fn Reader.open(edit self, tag: html.Tag) {
 
   // With no box of its own, a label would end every heading of the page.
   if element.role is :heading(0) and not @current.is_in_box { element.role = :heading(6) }
-  if tag.name == "sup" { element.is_raised = true }
-  if tag.name == "pre" { element.keeps_line_breaks = true }
-  if tag.name is "table" | "thead" { element.is_in_table_head = tag.name == "thead" }
+  if name == "sup" or style.position == :raised { element.is_raised = true }
+  if name == "pre" { element.keeps_line_breaks = true }
+  if style.keeps_line_breaks is some(keeps) { element.keeps_line_breaks = keeps }
+  if name is "table" | "thead" { element.is_in_table_head = name == "thead" }
 
   @pass_edge(element.role)
-  if tag.name is "tbody" | "tfoot" and element.role is :block { @parts.push(:section) }
+  if name is "tbody" | "tfoot" and element.role is :block { @parts.push(:section) }
   match element.role {
     :heading(level) => element.heading = level
     :group(group) => {
-      if tag.name == "tr" { element.row = Row { opened_at: @parts.size } }
+      if name == "tr" { element.row = Row { opened_at: @parts.size } }
       @parts.push(:open(group))
       element.heading = none
       element.is_in_box = group == :box
@@ -160,7 +185,7 @@ fn Reader.open(edit self, tag: html.Tag) {
     }
     :main => if @main_start is none { @main_start = @parts.size } else { element.role = :block }
     :cell => {
-      @start_cell(is_header: tag.name == "th" or element.is_in_table_head)
+      @start_cell(is_header: name == "th" or element.is_in_table_head)
       if @current.row is not none and rows_spanned(tag) is some(rows) { @parts.push(:span(rows)) }
       element.is_in_cell = true
     }
