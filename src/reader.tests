@@ -18,6 +18,10 @@ test "what a visitor can't see isn't text" {
   expect read("<p>One {unseen} two") == Document { title: "", parts: [:text("One two")] }
 }
 
+test "struck text ends at its end tag, even inside a later block" {
+  expect read("<s><p>Old</s> Not if:</p><p>A visa").parts == [:text("Not if:"), :text("A visa")]
+}
+
 test "references are decoded, and white space is collapsed" {
   expect read("<p> A&nbsp;&amp;\n\tB\u{1b}c<br>&lt;d&gt; </p><p>&nbsp;&#x200b;</p>").parts
     == [:text("A & B c <d>")]
