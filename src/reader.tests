@@ -22,6 +22,14 @@ test "struck text ends at its end tag, even inside a later block" {
   expect read("<s><p>Old</s> Not if:</p><p>A visa").parts == [:text("Not if:"), :text("A visa")]
 }
 
+test "wherever a strike ends, what's after it reads as if the struck text weren't there" {
+  name = each("s", "strike")
+  starts = ["", "<p>", "<div>", "<ul><li>", "<h2>", "<b>", "<aside>", "<div hidden>"]
+  (before, inside) = (each(starts), "{each(starts)}{each(starts)}")
+  after = "A</b></h2></p></div><li>B</ul></div></div></aside>C"
+  expect read("{before}<{name}>{inside}Old</{name}>{after}") == read("{before}{inside}{after}")
+}
+
 test "references are decoded, and white space is collapsed" {
   expect read("<p> A&nbsp;&amp;\n\tB\u{1b}c<br>&lt;d&gt; </p><p>&nbsp;&#x200b;</p>").parts
     == [:text("A & B c <d>")]
