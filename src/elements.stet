@@ -20,6 +20,11 @@ pub fn walk(source: Str, visit: fn(Event)) {
     match take token {
       :start(tag) => {
         if tag.name is "html" | "head" | "body" { continue }
+        if is_strike(tag.name) {
+          stack.strikes.push(stack.innermost("td"))
+          continue
+        }
+
         while stack.ended_by_start(tag.name) is some(depth) { stack.close_to(depth, visit) }
 
         is_foreign = tag.foreign or tag.name is "svg" | "math"
@@ -29,14 +34,21 @@ pub fn walk(source: Str, visit: fn(Event)) {
         if is_empty { visit(:close) }
       }
       :end(name) => {
-        if stack.ended_by_end(name) is some(depth) {
+        if is_strike(name) {
+          _ = stack.strikes.pop()
+        } else if stack.ended_by_end(name) is some(depth) {
           stack.close_to(depth, visit)
         } else if name is "p" | "br" {
           visit(:open(html.Tag { name }))
           visit(:close)
         }
       }
-      :text(text) => visit(:text(text))
+      :text(text) => {
+        is_struck = not stack.strikes.is_empty()
+        if is_struck { visit(:open(html.Tag { name: "s" })) }
+        visit(:text(text))
+        if is_struck { visit(:close) }
+      }
       :comment(_) => {}
     }
   }
@@ -44,11 +56,16 @@ pub fn walk(source: Str, visit: fn(Event)) {
   stack.close_to(0, visit)
 }
 
+// As in a browser, these last until their end tag or the end of their cell, whatever blocks start
+// or end first. So they aren't nested like the rest, and each text that they cover gets its own.
+fn is_strike(name: Str) -> Bool { name is "s" | "strike" }
+
 // The open elements. They're indexed by family, so that a deep page takes no longer to read.
 type Stack {
   names: List<Text> = [],
   depths: Map<Text, List<Size>> = Map(),
   block_depths: List<Size> = [],
+  strikes: List<Size?> = [],  // for each that's open, the depth of its cell
 }
 
 // Elements of one family end each other.
@@ -72,6 +89,8 @@ fn Stack.close_to(edit self, depth: Size, visit: fn(Event)) {
     if is_block(name) { _ = @block_depths.pop() }
     visit(:close)
   }
+
+  while @strikes.last() is some(some(cell)) and cell >= depth { _ = @strikes.pop() }
 }
 
 fn Stack.innermost(self, name: Str) -> Size? { try (try @depths.get(family(name))).last() }

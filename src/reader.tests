@@ -22,6 +22,11 @@ test "struck text ends at its end tag, even inside a later block" {
   expect read("<s><p>Old</s> Not if:</p><p>A visa").parts == [:text("Not if:"), :text("A visa")]
 }
 
+test "a strike goes on past the end of a paragraph, but not of a cell" {
+  expect read("<p>A <s>b</p><p>c</s> d").parts == [:text("A"), :text("d")]
+  expect read("<tr><td>A <s>b<td>c").parts == [:open(:entry), :text("A | c"), :close]
+}
+
 test "wherever a strike ends, what's after it reads as if the struck text weren't there" {
   name = each("s", "strike")
   starts = ["", "<p>", "<div>", "<ul><li>", "<h2>", "<b>", "<aside>", "<div hidden>"]
