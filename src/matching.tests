@@ -176,6 +176,16 @@ test "no form of address has a match, though the words beside it do" {
   }
 }
 
+test "a link's address has no match after a line break in it" {
+  link = `<a href="https://example.org/apply/visa">example.org/apply/<br>visa</a>`
+  expect marks_in(search("<p>See {link} now", ["visa"])).is_empty()
+}
+
+test "a word matches beside an address, in text that has no spaces" {
+  expect marks_in(search("<p>申请签证请访问https://example.org/a，费用另计。", ["签证", "费"]))
+    == ["签", "证", "费"]
+}
+
 test "an address in a title has no match, wherever the title is cut" {
   query = Query.parse("visa") else panic("there's a word")
   address = each("visa@example.org", "visa-a.example.org", "visa.org/visa", "example.org?visa=1")
