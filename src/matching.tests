@@ -68,6 +68,9 @@ table Setting | pattern: Str {
   footnote    | "%.<sup>1</sup>"
   label       | "Web/post:%"
   link        | "<a href='~'>%</a>"
+  dash        | "*—%"
+  unspaced    | "*请访问：%，*"
+  wide        | "*（%）*"
 }
 
 // What an author or an editor puts inside a long address, so that it can wrap.
@@ -184,6 +187,19 @@ test "a link's address has no match after a line break in it" {
 test "a word matches beside an address, in text that has no spaces" {
   expect marks_in(search("<p>申请签证请访问https://example.org/a，费用另计。", ["签证", "费"]))
     == ["签", "证", "费"]
+}
+
+test "a link that shows its own address has no match, wherever it wraps" {
+  address = each("https://www.one.org/two/three?four=five", "mailto:one.two@three-four.org")
+  shown = each(address, address.trim_prefix("https://www.").trim_prefix("mailto:"))
+  (at, gap) = (each(1..shown.size), each("<br>", "\n  ", " "))
+  link = "<a href='{address}'>{shown[..at]}{gap}<b>{shown[at..]}</b></a>"
+  words = "See one two three four five org now".split(' ').map(word => copy word)
+  expect marks_in(search("<p>See {link} now", words)) == ["See", "now"]
+}
+
+test "a link's words stay apart, even if they spell part of its address" {
+  expect marks_in(search("<a href='/a/visafees'>visa fees</a>", ["visa"])) == ["visa"]
 }
 
 test "an address in a title has no match, wherever the title is cut" {
