@@ -17,7 +17,7 @@
   marked-up list, a table or any other box doesn't, so the subclauses after it keep their clause.
 - **What counts as a written address?** Anything with `:/` or `mailto:`, a path from `/` or `../`, an
   e-mail address, a name of three dotted parts, or a host with `/`, `?` or `#` after it. So "gov.uk"
-  alone can match, and so can what follows a line break in the middle of an address.
+  alone can match, and so can what follows a line break in an address that isn't a link to itself.
 
 ## Rules that must always hold
 1. A list item never appears without its introductions, nor any passage without its headings.
@@ -32,6 +32,8 @@ Matching:
 - Only whole words match, whatever their case, accents or possessive 's. "visa" doesn't find "visas".
 - A link's text can match. A web or e-mail address that's written out can't, but a name like GOV.UK can.
 - An address runs from one space or line break to the next, so a word that's joined to it can't match.
+  It can also start after an em dash, "（", "：" or text such as Chinese, and end at "，", "；", "。" or "）".
+- A link that shows its own address is shown without any spaces or line breaks in that.
 
 What counts as the page's text (the rest is left out with no ellipsis):
 - Scripts, `<nav>`, struck text, pictures, and elements hidden by `hidden` or `style` don't count.

@@ -5,6 +5,7 @@ import html/appearance
 import ./cues
 import ./elements
 import ./labels
+import ./words
 
 // Level 0 is the label of a box, which stands over any headings inside it.
 pub type Level = Int where 0 <= it <= 6
@@ -132,6 +133,7 @@ fn role_of(name: Str, tag: html.Tag, style: appearance.Style) -> Role {
 data Element {
   role: Role = :block,
   heading: Level? = none,
+  is_link: Bool = false,  // only for the link itself
   is_raised: Bool = false,
   keeps_line_breaks: Bool = false,
   is_in_box: Bool = false,
@@ -156,7 +158,13 @@ type Reader {
 fn Reader.open(edit self, tag: html.Tag) {
   name = name_of(tag, is_in_heading: @current.heading is not none)
   style = appearance.read_style(tag.get("style") else "", tag.get("hidden"))
-  var element = Element { ..@current, role: role_of(name, tag, style), row: none }
+  var element = Element {
+    ..@current,
+    role: role_of(name, tag, style),
+    is_link: name == "a",
+    row: none,
+  }
+
   if @current.role is :unseen { element.role = :unseen }
   if element.role is :title and not @title.text.is_empty() { element.role = :unseen }
   if element.role is :heading(level) and @current.heading == 0 {
@@ -192,6 +200,10 @@ fn Reader.open(edit self, tag: html.Tag) {
     else => {}
   }
 
+  if element.is_link and tag.get("href") is some(address) {
+    @line.link = Link { start: @line.text.size, address }
+  }
+
   @ancestors.push(replace(edit @current, element))
 }
 
@@ -213,6 +225,7 @@ fn Reader.start_cell(edit self, is_header: Bool) {
 
 fn Reader.close(edit self) {
   role = @current.role
+  if @current.is_link { @line.end_link() }
   @pass_edge(role)
   if role is :group(_) { @parts.push(:close) }
   if role is :main { @main_end = @parts.size }
@@ -268,7 +281,22 @@ fn raised(text: Str) -> Text {
 const raised_digits = ['⁰', '¹', '²', '³', '⁴', '⁵', '⁶', '⁷', '⁸', '⁹']
 
 // Text whose white space is collapsed as it's added. Control characters count as white space.
-type Line { text: Text = "", owed: Gap = :nothing }
+type Line { text: Text = "", owed: Gap = :nothing, link: Link? = none }
+
+// A link that's open, and where its text starts in the line.
+data Link { start: Size, address: Text }
+
+// If a link shows its own address, this closes any gaps that were put in that so that it could
+// wrap.
+fn Line.end_link(edit self) {
+  link = @link.take() else return
+  shown = @text[link.start..].trim_start()
+  joined = shown.words().list().join("")
+  if link.address.contains(joined) and words.is_address(joined) {
+    @text.truncate(@text.size - shown.size)
+    @text.add(joined)
+  }
+}
 
 table Gap    | text: Str {
   nothing    | ""

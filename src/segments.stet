@@ -39,12 +39,13 @@ fn class_of(character: Str) -> Class {
     else => {
       if unicode.is_digit(c) { return :digit }
       if not unicode.is_letter(c) { return :other }
-      match unicode.script(c) {
-        :han | :hiragana | :katakana | :thai | :lao | :khmer | :myanmar => :unspaced
-        else => :letter
-      }
+      if is_unspaced(c) { :unspaced } else { :letter }
     }
   }
+}
+
+pub fn is_unspaced(c: Char) -> Bool {
+  unicode.script(c) is :han | :hiragana | :katakana | :thai | :lao | :khmer | :myanmar
 }
 
 fn is_in_word(classes: [Class], at: Size) -> Bool {

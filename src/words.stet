@@ -23,20 +23,45 @@ pub fn Query.parse(typed: Str) -> Query? {
 // Returns the matches in order. `text` has single spaces as its only whitespace.
 pub fn Query.matches(self, text: Str) -> List<Match> {
   var found = List<Match>(), offset = 0
-  for chunk in text.split(' ') {
-    if not is_address(chunk) {
-      var start = offset
-      for piece in segments.split(chunk) {
-        end = start + piece.size
-        if @numbers.get(key(piece)) is some(word) { found.push(Match { start, end, word }) }
-        start = end
+  for unspaced in text.split(' ') {
+    for_each_chunk(unspaced, chunk => {
+      if not is_address(chunk) {
+        var start = offset
+        for piece in segments.split(chunk) {
+          end = start + piece.size
+          if @numbers.get(key(piece)) is some(word) { found.push(Match { start, end, word }) }
+          start = end
+        }
       }
-    }
 
-    offset += chunk.size + 1
+      offset += chunk.size
+    })
+
+    offset += 1
   }
 
   found
+}
+
+// Splits text with no spaces in it where an address could start or end, as it does in Chinese.
+fn for_each_chunk(text: Str, visit: fn(Str)) {
+  if text.is_ascii() { return visit(text) }
+
+  var start = 0, previous = ' ', is_in_address = false
+  for (at, c) in unicode.char_indices(text) {
+    may_start = previous is '—' | '（' | '：'
+      or (c is 'a'..='z' | 'A'..='Z' | '0'..='9' and segments.is_unspaced(previous))
+    if may_start and not is_in_address { is_in_address = is_address(text[start..at]) }
+    if previous is '，' | '；' | '。' | '）' or (may_start and not is_in_address) {
+      visit(text[start..at])
+      start = at
+      is_in_address = false
+    }
+
+    previous = c
+  }
+
+  visit(text[start..])
 }
 
 // Returns the number of each search word that's in `text`, once.
@@ -63,7 +88,7 @@ fn key(word: Str) -> Text {
 }
 
 // Whether text with no spaces in it has a web or e-mail address that's written out for the reader.
-fn is_address(chunk: Str) -> Bool {
+pub fn is_address(chunk: Str) -> Bool {
   if chunk.find_in(address_marks) is none { return false }
 
   // A long address often has soft hyphens or the like in it, so that it can wrap.
