@@ -115,8 +115,12 @@ test "a typed list is a list" {
   expect trail("<p>Not if<br>{marker}A<br> <br>{marker}B") == "Not if > {marker}B"
 }
 
-test "an icon before an introduction isn't a bullet" {
-  expect trail("<p>✅ Can if:<p>• A<p>❌ Not if:<p>• B<p>C<p>• D") == "❌ Not if: > C > • D"
+test "a symbol before a colon's line is a bullet only if an open list has it too" {
+  (can, cannot) = each(("✅", "❌"), ("►", "►"), ("→", "→"))
+  expect trail("<p>{can} Can if:<p>• A<p>{cannot} Not if:<p>• B<p>C<p>• D")
+    == "{cannot} Not if: > C > • D"
+  expect trail("<p>Not if:<p>{cannot} A<p>{cannot} You hold:<p>(a) B<p>{cannot} C")
+    == "Not if: > {cannot} C"
 }
 
 test "a lone i, v or x is a letter only if the open letters have just reached h, u or w" {
