@@ -63,8 +63,8 @@ Introductions:
   It doesn't reach a second plain paragraph. A dash or a footnote's mark may follow the colon.
 - A block that starts in lower case, or with "and", "or", "but" or "unless", needs the one before it.
 - A line that starts with a typed bullet or label, such as "-" or "1.", is a list item, unless it
-  starts a term, a caption or a header row. Arrows, shapes and Word's symbols are bullets. So is an
-  icon such as ✗, unless its line ends in a colon. (1A) is a number, and (aa) is a letter.
+  starts a term, a caption or a header row. (1A) is a number, and (aa) is a letter.
+- A symbol such as ► or ✗ is a bullet, unless its line ends in a colon and no open list has it.
 - If a label follows a colon, a dash or a stop inside a paragraph, each sentence of that paragraph
   needs those before it. The lines of a `<pre>` are read as if a `<br>` parted them.
 - An item that ends in a colon and has a sublist doesn't introduce the items after that. A marked-up

@@ -12,13 +12,6 @@ pub fn leads_on(text: Str) -> Bool {
   bare.ends_with(":") or bare.ends_with("：")
 }
 
-// Returns the label that makes a block an item. An icon may only decorate an introduction, as in
-// "❌ You cannot apply if:".
-pub fn item_label(text: Str) -> labels.Label? {
-  has_icon = text.chars.first() is some(c) and labels.is_icon(c)
-  if has_icon and leads_on(text) { none } else { labels.read(text) }
-}
-
 // Whether a block carries on from the one before it, as "or if you" does after a list.
 pub fn carries_on(block: Str) -> Bool {
   (_, text) = unicode.split_prefix_where(block, labels.is_unseen)

@@ -18,9 +18,7 @@ pub fn is_unseen(c: Char) -> Bool { c == ' ' or unicode.is_default_ignorable(c) 
 pub fn read(line: Str) -> Label? {
   (_, text) = unicode.split_prefix_where(line, is_unseen)
   if bullets.any(bullet => text.starts_with(bullet)) { return Label { kind: :bullet } }
-  if text.chars.first() is some(c) and (is_shape(c) or is_icon(c)) {
-    return Label { kind: :bullet }
-  }
+  if text.chars.first() is some(c) and is_symbol(c) { return Label { kind: :bullet } }
 
   marker = try marker_of(text)
   if marker is "-" | "*" | "–" | "—" { return Label { kind: :bullet } }
@@ -40,14 +38,12 @@ pub fn read(line: Str) -> Label? {
   Label { kind: :letter, letter: try letter, is_later }
 }
 
-// Arrows, geometric shapes, and the characters of the symbol fonts that Word takes bullets from.
-fn is_shape(c: Char) -> Bool {
-  c is '⁃' | '∙' | '・' | '\u{2190}'..='\u{21ff}' | '\u{25a0}'..='\u{25ff}'
-    | '\u{f020}'..='\u{f0ff}'
+// The less usual bullets: arrows, shapes, ticks, crosses, and those from Word's symbol fonts.
+pub fn is_symbol(c: Char) -> Bool {
+  not bullets.any(bullet => bullet.chars.first() == c)
+    and c is '⁃' | '∙' | '・' | '\u{2190}'..='\u{21ff}' | '\u{25a0}'..='\u{27bf}'
+      | '\u{2b00}'..='\u{2bff}' | '\u{f020}'..='\u{f0ff}'
 }
-
-// Ticks, crosses, stars and the like.
-pub fn is_icon(c: Char) -> Bool { c is '\u{2600}'..='\u{27bf}' | '\u{2b00}'..='\u{2bff}' }
 
 // Returns the start of `text` that could be a label, if an item follows it. The space between them
 // is often only in a style sheet, as in "(a)You" or "1.You".

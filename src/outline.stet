@@ -176,8 +176,16 @@ fn Outline.close(edit self) {
   }
 }
 
+// Whether a symbol only decorates an introduction, as in "❌ You cannot apply if:".
+fn Outline.is_decorated(self, text: Str) -> Bool {
+  text.chars.first() is some(symbol)
+    and labels.is_symbol(symbol)
+    and cues.leads_on(text)
+    and not @scope.typed_lists.any(list => @blocks[list.item].text.chars.first() == symbol)
+}
+
 fn Outline.add_text(edit self, text: Str) {
-  typed = cues.item_label(text)
+  typed: Label? = if @is_decorated(text) { none } else { labels.read(text) }
   if @scope.is_empty_item() {
     at = @blocks.size
     @push(text, :item, @scope.context())
