@@ -53,26 +53,26 @@ The note can still be shown without that paragraph. The rule has these limits:
 - It's for bulleted and numbered lists, marked up or typed, and not for tables or definitions.
 
 ## Typed clauses
-A line that starts with a label is a list item, and is shown as it was typed. The four kinds of label
-are bullets, numbers, letters and Roman numerals from i to xxxix, whatever their case or punctuation.
-In a run of such items, a kind that isn't open starts a sublist of the item before it. A kind that's
-open continues its list, and ends the sublists inside it:
+A line that starts with a label is a list item, and is shown as it was typed. The four kinds of
+label are bullets, numbers, letters and Roman numerals from i to xxxix, whatever their case or
+punctuation. In a run of such items, a kind that isn't open starts a sublist of the item before it.
+A kind that's open continues its list, and ends the sublists inside it:
 
     (2) A person cannot apply if— …
     (b) they hold …
     (ii) a visa …
 
 The rule has these limits:
-- Two levels of one kind, such as "1." and "(1)" or "1.1.", or "(a)" and "(A)", are read as one list,
-  so an inner item can lose the items above it. Indentation isn't read.
+- Two levels of one kind, such as "1." and "(1)" or "1.1.", or "(a)" and "(A)", are read as one
+  list, so an inner item can lose the items above it. Indentation isn't read.
 - A lone i, v or x is a letter if the open list of letters has just reached h, u or w, and otherwise
   it's Roman. So a Roman (i) under (h), or (v) under (u), is misread as the next letter.
-- A heading or a paragraph that ends in a colon ends the run. After any other paragraph, it goes on
+- A heading ends the run, as does a paragraph ending in a colon. After any other paragraph, it goes on
   only if the next label is of a kind that's open, and isn't a bullet, 1, a or i. So a note parts a
   clause from its first subclause, or from its later bullets. The next run takes its first label as
   its outermost, so one that starts at "(a)" reads "(2)" as a subclause.
-- A number, letter or numeral needs a ")" or a "." after it, and is in ASCII. So "2 Fees", "2.1 Fees"
-  and "（一）" have no label, and "J. Smith" has one.
+- A number, letter or numeral needs a ")" or a "." after it, and is in ASCII. So "2 Fees", "2.1
+  Fees" and "（一）" have no label, and "J. Smith" has one.
 
 ## What's proved and what's tested
 Proved, for every page, search and allowance, of the HTML that's printed (src/main.stet and
@@ -81,13 +81,16 @@ src/excerpt.stet):
 - It has no tags but the excerpt's own `<p>`, `<b>`, `<mark>` and `<br>`, with no other attributes.
 - If any excerpt could show a matching sentence with its introductions and fit, a matching sentence
   is shown. Otherwise the title is, either whole or as its start and an ellipsis.
-- Passages read as whole sentences in page order, with one ellipsis for each run that's left out,
-  even at either end. Splitting a block into sentences loses nothing but white space.
+- Passages read as the sentences that were found, in page order, with one ellipsis for each run of
+  them that's left out, even at either end. Splitting a block into sentences loses nothing but white
+  space.
 - A sentence comes with every sentence of the blocks that were found to introduce its own, and so
   with their introductions too. In an item, it also comes with the sentences before it.
 
-The proofs take as given the blocks, introductions, title and matches that were found. "Visible" is
-defined in src/visible.stet. They say what's printed, and not that a run always gets that far.
+The proofs take as given the blocks, sentence ends, introductions, title and matches that were
+found. So they don't show that an item has the right introduction, or that no address is matched.
+"Visible" is defined in src/visible.stet. They say what's printed, and not that a run always gets
+that far.
 
 Checked on every run, which would panic if it were false: no block is empty, an introduction comes
 before what it introduces, and the matches in a sentence are in order.
@@ -95,12 +98,13 @@ before what it introduces, and the matches in a sentence are in order.
 Only tested:
 - Reading the HTML: which text counts, and what the title is.
 - Finding each block's headings and introductions. They're compared with models on generated pages,
-  which have blocks of several sentences, notes, lists, boxes, captions, header rows, terms and typed
-  clauses. Randomly nested pages are checked for lost headings, item starts and introductions.
-- Where a sentence ends.
+  which have blocks of several sentences, notes, lists, boxes, captions, header rows, terms and
+  typed clauses. Randomly nested pages are checked for lost headings, item starts and introductions.
+- Where a sentence ends. An abbreviation that isn't known can end one early, which can part a
+  "cannot" from the rest.
 - Matching the words that were typed, and never inside tags or addresses. Generated pages hide words
   in many forms of both. A written address is only known by its shape, so one that a space or a line
-  break interrupts can match after that.
+  break interrupts can match after that, unless it's the text of a link to itself.
 - Which passages are best, of those that fit. That's compared with a slow model.
 - Where the highlights, bold text and line breaks go, and how much of a long title is kept.
 - Exit codes, encodings, and finishing in good time on long and deep pages.
