@@ -74,6 +74,21 @@ The rule has these limits:
 - A number, letter or numeral needs a ")" or a "." after it, and is in ASCII. So "2 Fees", "2.1
   Fees" and "（一）" have no label, and "J. Smith" has one.
 
+## Where a passage can still lose what it stands under
+- **Two levels of one kind.** "2." is lost above "(1)", as "(a)" is above "(A)", "•" above "◦" and
+  "(h)" above a Roman "(i)". Labels that each have a cell or an `<li>` of their own don't nest.
+- **A note before a list.** It can part an introduction with no colon from its list, any
+  introduction from a table or from a list in a box, and a typed clause from its bullets or its
+  first lettered subclause.
+- **Several plain paragraphs after a colon.** It only reaches the first, so the second of "You are
+  18." and "You have a visa." can be shown alone.
+- **A box that introduces a list after it,** but doesn't end in a colon. It's taken for a note, and
+  the list is shown under the text before the box.
+- **A header row that ends in a `<td>`,** outside `<thead>`. It's an ordinary row, even in bold.
+- **Lists in a table's columns.** One in a "Can | Cannot" table is shown under both headers.
+- **An introduction before `<main>` or in a picture's `alt`,** or a cross that's a picture. It's
+  lost with no ellipsis.
+
 ## What's proved and what's tested
 Proved, for every page, search and allowance, of the HTML that's printed (src/main.stet and
 src/excerpt.stet):
