@@ -118,3 +118,11 @@ test "a role or a style means what its tag does" {
   if ends(inner, outer) { return }
   expect read(nest([outer, inner], by_tag: false)) == read(nest([outer, inner], by_tag: true))
 }
+
+test "ruby text isn't the page's text" {
+  source = """
+    <p>Your <ruby>visa<rp>(</rp><rt>vee-zuh</rt><rp>)</rp></ruby> has no
+    <ruby>fee<rt>fee-yuh</ruby> today.</p>
+    """
+  expect read(source).parts == [:text("Your visa has no fee today.")]
+}
