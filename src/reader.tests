@@ -126,3 +126,31 @@ test "ruby text isn't the page's text" {
     """
   expect read(source).parts == [:text("Your visa has no fee today.")]
 }
+
+table Annotation | name: Str | content: Str {
+  reading        | "rt"      | "zuh"
+  bracket        | "rp"      | "("
+  emphasized     | "rt"      | "<i>zuh</i> zuh"
+  annotated      | "rt"      | "<ruby>zuh<rp>(<rt>z</ruby>zuh"
+}
+
+// Each piece of a word has annotations, with or without their end tags.
+type Pieces = List<List<(Annotation, Bool)>>
+
+test "however a word is annotated, the page reads as if it weren't" (pieces: Pieces) {
+  var ruby = "", plain = "", is_closed = true
+  for at, annotations in pieces {
+    ruby.add(if is_closed { "v{at}" } else { "<rb>v{at}" })
+    plain.add("v{at}")
+    is_closed = true
+    for (annotation, has_end) in annotations {
+      ruby.add("<{annotation.name}>{annotation.content}")
+      if has_end { ruby.add("</{annotation.name}>") }
+      is_closed = has_end
+    }
+  }
+
+  for place in ["<p>A#b", "<h1>A # b</h1>C", "<ul><li>#<li>b", "<table><tr><td>#<td>b"] {
+    expect read(place.replace("#", "<ruby>{ruby}</ruby>")) == read(place.replace("#", plain))
+  }
+}
