@@ -27,9 +27,9 @@ Matching:
 - A link that shows its own address is shown without any spaces or line breaks in that.
 
 What counts as the page's text (the rest is left out with no ellipsis):
-- Scripts, `<nav>`, struck text, pictures and their `alt`, and elements hidden by `hidden` or
-  `style` don't count. Style sheets aren't read, but a `style` can strike or raise text, or keep its
-  line breaks.
+- Scripts, `<nav>`, struck text, ruby text (`<rt>` and `<rp>`), pictures and their `alt`, and
+  elements hidden by `hidden` or `style` don't count. Style sheets aren't read, but a `style` can
+  strike or raise text, or keep its line breaks.
 - A `role` can make a plain element such as a `<div>` a heading, or a list, a table or a part of
   one.
 - If there's a `<main>`, only it counts. If it has no `<h1>`, the last one before it counts too.

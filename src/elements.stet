@@ -74,6 +74,7 @@ table family(name: Str) -> Str {
   "dd"                                 => "dt"
   "th" or "caption"                    => "td"
   "thead" or "tfoot"                   => "tbody"
+  "rp"                                 => "rt"
   else                                 => name
 }
 
@@ -116,6 +117,11 @@ fn Stack.has_inside(self, depth: Size, names: [Str]) -> Bool {
 
 // Returns the depth of an open element that a start tag with this name ends.
 fn Stack.ended_by_start(self, name: Str) -> Size? {
+  if name is "rb" | "rp" | "rt" | "rtc" {
+    annotation = try @reachable("rt")
+    return if @has_inside(annotation, ["ruby"]) { none } else { annotation }
+  }
+
   if not is_block(name) { return none }
   if @reachable("p") is some(depth) { return depth }
 

@@ -105,6 +105,7 @@ fn role_of(name: Str, tag: html.Tag, style: appearance.Style) -> Role {
       | "canvas" | "audio" | "video" | "select" | "datalist" | "textarea" => :unseen
     "del" | "s" | "strike" => :unseen  // Without its line, struck text would look current.
     "nav" => :unseen                   // Menus aren't guidance.
+    "rt" | "rp" => :unseen             // Ruby text would run into the word that it's above.
     "dialog" if tag.get("open") is none => :unseen
     "main" => :main
     "aside" | "details" | "fieldset" => :group(:box)
