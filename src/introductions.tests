@@ -514,3 +514,9 @@ test "an item with a less usual label is shown with its introduction" {
   body = "<p>You cannot apply if:<p>{first}You are under 18<p>{second}You have a visa"
   expect search(body, "visa") == "You cannot apply if: … / {second}You have a <mark>visa</mark>"
 }
+
+test "an unclosed icon doesn't swallow an introduction" {
+  body =
+    `<div><svg><use href="#cross"><p>You cannot apply if:</p></div><ul><li>you have a visa</ul>`
+  expect search(body, "visa") == "You cannot apply if: / • you have a <mark>visa</mark>"
+}
