@@ -154,3 +154,43 @@ test "however a word is annotated, the page reads as if it weren't" (pieces: Pie
     expect read(place.replace("#", "<ruby>{ruby}</ruby>")) == read(place.replace("#", plain))
   }
 }
+
+// What's in a picture. A visitor doesn't read any of it as the page's text.
+table Drawing | source: Str {
+  shape       | "<path d='M0 0'/>"
+  open_shape  | "<use href='#cross'>"
+  label       | "<text>x</text>"
+  title       | "<title><p>x</p></title>"
+  description | "<desc><div>x</div><h2>x</h2></desc>"
+  embedded    | "<foreignObject><ul><li>x</ul><table><tr><td>x</table></foreignObject>"
+  empty       | "<foreignObject/>"
+  icon_inside | "<foreignObject><svg><g><p>x</p></foreignObject>"
+}
+
+// The # is where a picture is, just before a block starts or its paragraph ends.
+const picture_places: List<Text> = [
+  "<div>#<p>A</p></div>B",
+  "<p>A #<p>B",
+  "<p>A #</p>B<ul><li>c",
+  "<a href=x>#<div>A</div></a>B",
+  "<h2>A #<div>B</div></h2>C",
+  "#<h1>A</h1>#<h6>B</h6>",
+  "A#<ul><li>b</ul>#<ol><li>c</ol>#<menu><li>d</menu>#<dl><dt>E<dd>f</dl>",
+  "<ul>#<li><p>A#<li>B</ul>",
+  "<table><tr><td>A#<table><tr><td>b</table>C</table>",
+  "#<blockquote>A</blockquote>#<pre>B</pre>",
+]
+
+test "a picture hides just what's in it, even with no end tag" (
+  drawings: List<Drawing>,
+  is_nested: Bool,
+) {
+  content = drawings.map(drawing => drawing.source).join("")
+  depth = if is_nested { 2 } else { 1 }
+  for place in picture_places {
+    for end in ["</svg>".repeat(depth), ""] {
+      picture = "<svg>{content}".repeat(depth) + end
+      expect read(place.replace("#", picture)) == read(place.replace("#", ""))
+    }
+  }
+}
