@@ -30,6 +30,9 @@ What counts as the page's text (the rest is left out with no ellipsis):
 - Scripts, `<nav>`, struck text, ruby text (`<rt>` and `<rp>`), pictures and their `alt`, and
   elements hidden by `hidden` or `style` don't count. Style sheets aren't read, but a `style` can
   strike or raise text, or keep its line breaks.
+- An unclosed `<svg>` ends where a paragraph, a `<div>`, a heading, a list, an item, a table, a
+  `<blockquote>`, a `<pre>`, a `<center>` or an `<hr>` starts, or at a `</p>`, unless that's in its
+  `<foreignObject>`, `<title>` or `<desc>`.
 - A `role` can make a plain element such as a `<div>` a heading, or a list, a table or a part of
   one.
 - If there's a `<main>`, only it counts. If it has no `<h1>`, the last one before it counts too.

@@ -25,6 +25,7 @@ pub fn walk(source: Str, visit: fn(Event)) {
           continue
         }
 
+        if is_block(tag.name) and html.is_breakout_tag(tag) { stack.leave_pictures(visit) }
         while stack.ended_by_start(tag.name) is some(depth) { stack.close_to(depth, visit) }
 
         is_foreign = tag.foreign or tag.name is "svg" | "math"
@@ -34,6 +35,7 @@ pub fn walk(source: Str, visit: fn(Event)) {
         if is_empty { visit(:close) }
       }
       :end(name) => {
+        if name == "p" { stack.leave_pictures(visit) }
         if is_strike(name) {
           _ = stack.strikes.pop()
         } else if stack.ended_by_end(name) is some(depth) {
@@ -92,6 +94,14 @@ fn Stack.close_to(edit self, depth: Size, visit: fn(Event)) {
   }
 
   while @strikes.last() is some(some(cell)) and cell >= depth { _ = @strikes.pop() }
+}
+
+// Ends each <svg> that was left open, unless this is in a part of it that can hold HTML.
+fn Stack.leave_pictures(edit self, visit: fn(Event)) {
+  while @innermost("svg") is some(depth)
+      and not @has_inside(depth, ["foreignobject", "title", "desc"]) {
+    @close_to(depth, visit)
+  }
 }
 
 fn Stack.innermost(self, name: Str) -> Size? { try (try @depths.get(family(name))).last() }
