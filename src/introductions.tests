@@ -520,3 +520,8 @@ test "an unclosed icon doesn't swallow an introduction" {
     `<div><svg><use href="#cross"><p>You cannot apply if:</p></div><ul><li>you have a visa</ul>`
   expect search(body, "visa") == "You cannot apply if: / • you have a <mark>visa</mark>"
 }
+
+test "a quotation mark that never closes doesn't hide a match" {
+  body = "<p>Rules from the '90s no longer apply. The visa is free.</p>"
+  expect search(body, "visa", 30) == "… The <mark>visa</mark> is free."
+}
