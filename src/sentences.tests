@@ -97,3 +97,58 @@ test "a paragraph is split into just the sentences that it was written as" (
 
   expect split(written.join(" ")) == written
 }
+
+// A mark that has no partner, and the enclosure that it could be taken to open.
+table Stray    | text: Str | like: Enclosure? {
+  bracket      | "(see"    | :brackets
+  square       | "[see"    | :square
+  wide         | "（see"   | none
+  corner       | "「see"   | none
+  curly_double | "“see"    | :curly_double
+  curly_single | "‘em"     | :curly_single
+  double       | `"see`    | :double
+  single       | "'til"    | :single
+  decade       | "'90s"    | none
+  curly_decade | "‘60s"    | none
+}
+
+type Clause = plain | stray(Stray) | aside(Enclosure, Stop, Stray?) | possessive
+
+test "a mark that's never closed changes nothing about where sentences end" (
+  drawn: List<List<Clause>>,
+) {
+  // After a single quotation mark, a plural's apostrophe can't be told from its partner.
+  var written = List<Text>(), may_be_partner = false
+  for clauses in drawn {
+    var sentence = "You cannot "
+    for clause in clauses {
+      match clause {
+        :plain => sentence.add("Visa ")
+        :stray(stray) => {
+          sentence.add("{stray.text} ")
+          if stray is :single | :curly_single { may_be_partner = true }
+        }
+        :aside(enclosure, stop, inside) => {
+          stray = if inside?.like == enclosure or enclosure == :nested { none } else { inside }
+          if stray is some(:single | :curly_single) { may_be_partner = true }
+          words = "It’s {stray?.text else "just"} one{stop.text} It's two"
+          sentence.add("{enclosure.pattern.replace("#", words)} ")
+        }
+        :possessive => if not may_be_partner { sentence.add("parents' or parents’ ") }
+      }
+    }
+
+    written.push("{sentence}apply.")
+  }
+
+  expect split(written.join(" ")) == written
+}
+
+test "enclosures that cross, or hold a lone closing mark, keep just their own sentence whole" {
+  first = each(
+    "You cannot (see “Part 2) of. It” apply.",
+    "You cannot (see “a) Fees” in Part 2. It has more) apply.",
+    "You cannot say 'Stop (parents' rule). Go' here.",
+  )
+  expect split("{first} It is free.") == [first, "It is free."]
+}
