@@ -43,7 +43,8 @@ What counts as the page's text (the rest is left out with no ellipsis):
 Sentences:
 - A long sentence is never shortened, since the cut could drop a "not" or an "unless".
 - A sentence doesn't end at "...", at an abbreviation that's in the list in src/sentences.stet or is
-  made of initials, or inside a bracket or a quotation that opened part way through it.
+  made of initials, or inside a bracket or a quotation that opened part way through it and is
+  closed in its block. The mark in '90s opens no quotation, but the one in "parents'" can close one.
 
 Introductions:
 - Every heading above a passage is kept, even the `<h1>`. So is all of a paragraph that introduces

@@ -1,6 +1,7 @@
 // Splits text into sentences. A wrong split could part "You cannot" from what follows it, and a
 // missed one only makes a passage longer, so a doubtful boundary is passed over.
 import unicode
+import ./enclosures
 import ./labels
 
 const abbreviations: List<Text> = [
@@ -20,48 +21,26 @@ pub fn split(text: Str) -> List<Text> {
   claim every sentence in result { not sentence.is_empty() }
   claim result.is_empty() == text.is_empty()
 
-  var sentences = List<Text>(), start = 0, closers = List<Char>()
+  var sentences = List<Text>(), start = 0
+  var ahead = enclosures.find(text).reversed(), enclosed_until = 0
   for (at, next) in unicode.char_indices(text) {
     invariant sentences.flat_map(sentence => ink(sentence)) == ink(text.bytes[..start])
 
-    if closers.is_empty() and ends_sentence(text[start..at], next) {
+    if at >= enclosed_until and ends_sentence(text[start..at], next) {
       proof ink_of_trimmed(text[start..at])
       proof ink_of_parts(text, start, at)
       sentences.push(text[start..at].trim())
       start = at
     }
 
-    track_enclosures(edit closers, text[start..at], text[at..])
+    // A sentence can't end inside a bracket or a quotation that opened part way through it.
+    if ahead.last()?.start == at and ahead.pop() is some(enclosure) and at > start {
+      enclosed_until = max(enclosed_until, enclosure.end)
+    }
   }
 
   if start < text.size { sentences.push(text[start..]) }
   sentences
-}
-
-// A sentence can't end inside a bracket or a quotation that opened part way through it. `closers`
-// has the marks that would close those, and is brought up to date with the first of `rest`.
-fn track_enclosures(edit closers: List<Char>, so_far: Str, rest: Str) {
-  mark = rest.chars.first() else panic("there's a next character")
-  if closers.last() == mark {
-    is_apostrophe = mark is '\'' | '’'
-      and rest[mark.utf8_size()..].chars.first() is some(after)
-      and unicode.is_letter(after)
-    if not is_apostrophe { _ = closers.pop() }
-  } else if closer(mark, follows_space: so_far.ends_with(" ")) is some(awaited) {
-    if not so_far.is_empty() { closers.push(awaited) }
-  }
-}
-
-table closer(opener: Char, follows_space: Bool) -> Char? {
-  '('  | _    => ')'
-  '['  | _    => ']'
-  '（' | _    => '）'
-  '「' | _    => '」'
-  '“'  | true => '”'
-  '‘'  | true => '’'
-  '"'  | true => '"'
-  '\'' | true => '\''
-  _    | _    => none
 }
 
 // Whether `text` is a whole sentence, given the character that comes next.
