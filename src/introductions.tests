@@ -525,3 +525,24 @@ test "a quotation mark that never closes doesn't hide a match" {
   body = "<p>Rules from the '90s no longer apply. The visa is free.</p>"
   expect search(body, "visa", 30) == "… The <mark>visa</mark> is free."
 }
+
+const decimal_rules = """
+  <h2>Rules</h2><p>1. You can apply if—</p><p>1.1 You live here</p><p>2. You cannot apply if—</p>
+  <p>2.1 You are under 18</p><p>2.2 You have a visa</p><p>3. The fee is £50.</p>
+  """
+
+test "a decimal subclause is shown with its clause, and the next clause without it" {
+  expect search(decimal_rules, "visa")
+    == "<b>Rules</b> … / 2. You cannot apply if— … / 2.2 You have a <mark>visa</mark> …"
+  expect search(decimal_rules.replace("—", each("—", ":")), "fee")
+    == "<b>Rules</b> … / 3. The <mark>fee</mark> is £50."
+}
+
+test "a decimal subclause is shown with the paragraph that introduces it too" {
+  body = """
+    <p>2 Eligibility</p><p>You cannot apply if:</p><p>2.1. You are under 18</p>
+    <p>2.2. You hold—</p><p>2.2.1 A permit</p><p>2.2.2 A visa</p>
+    """
+  expect search(body, "visa")
+    == "2 Eligibility / You cannot apply if: … / 2.2. You hold— … / 2.2.2 A <mark>visa</mark>"
+}
