@@ -11,6 +11,7 @@ None.
 4. Words inside tags or link addresses never count as matches.
 5. If a matching passage fits, one is shown. If none does, the page's title is.
 6. Nothing on a page can put its own markup or scripts into the excerpt.
+7. A decimal subclause never appears without the clause that its number names.
 
 ## Other rules
 Matching:
@@ -74,6 +75,11 @@ Introductions:
   sublist needs the item too.
 - A box that ends in a colon ends a run of typed items. A marked-up list, a table or any other box
   doesn't.
+- Under a decimal subclause, a label goes on with a list of its kind that's inside the subclause.
+  With none, a bullet, 1, a or i starts one, and a later label goes on with an outer list. "3." is
+  the next clause, unless it follows "2." inside the subclause and has no subclauses of its own.
+- A subclause introduces a table or text that carries on from it, but not a lone "and" or "or". If
+  it ends in a colon, a list after a note needs it too, until the next clause or subclause.
 - The headings in an item, an `<aside>`, a `<details>` or a `<fieldset>` end with it. A `<summary>`
   or a `<legend>` is one heading, whatever is in it.
 

@@ -63,20 +63,40 @@ A kind that's open continues its list, and ends the sublists inside it:
     (ii) a visa …
 
 The rule has these limits:
-- Two levels of one kind, such as "1." and "(1)" or "1.1.", or "(a)" and "(A)", are read as one
-  list, so an inner item can lose the items above it. Indentation isn't read.
+- Two levels of one kind, such as "1." and "(1)", or "(a)" and "(A)", are read as one list, so an
+  inner item can lose the items above it. Indentation isn't read.
 - A lone i, v or x is a letter if the open list of letters has just reached h, u or w, and otherwise
   it's Roman. So a Roman (i) under (h), or (v) under (u), is misread as the next letter.
 - A heading ends the run, as does a paragraph ending in a colon. After any other paragraph, it goes on
   only if the next label is of a kind that's open, and isn't a bullet, 1, a or i. So a note parts a
   clause from its first subclause, or from its later bullets. The next run takes its first label as
   its outermost, so one that starts at "(a)" reads "(2)" as a subclause.
-- A number, letter or numeral needs a ")" or a "." after it, and is in ASCII. So "2 Fees", "2.1
-  Fees" and "（一）" have no label, and "J. Smith" has one.
+- A number, letter or numeral needs a ")" or a "." after it, and is in ASCII. So "2 Fees" and
+  "（一）" have no label, and "J. Smith" has one.
+
+## Decimal clauses
+A line that starts with a dotted number (2.1, 2.1. or 2.1.3) and a space is a subclause of the
+latest earlier line that starts with that number less its last part ("2", "2." or "2.1"). It's a
+list item, and needs that parent even across notes, as well as any paragraph that introduces it:
+
+    2 Eligibility
+    You cannot apply if: …
+    2.2. You hold— …
+    2.2.2 A visa
+
+Other typed items after it are its sublist, and a later "3." continues the list of "2.". The rule
+has these limits:
+- The parent has to be since the latest marked-up heading, and in the same item, row or box. With no
+  parent, "2.1 Fees" and "1.5 million people apply" are plain text, and "2.1. Fees" is a number.
+- A marked-up heading isn't a parent, and nor is "(2)", "2)" or "2.0". After a line break, nor is a
+  number that goes on in lower case, such as "2 years", unless it's a subclause itself.
+- Any other line with the number is taken for the parent, even "2 people must sign."
 
 ## Where a passage can still lose what it stands under
 - **Two levels of one kind.** "2." is lost above "(1)", as "(a)" is above "(A)", "•" above "◦" and
   "(h)" above a Roman "(i)". Labels that each have a cell or an `<li>` of their own don't nest.
+- **A decimal clause with no parent,** as under a marked-up heading "2 Eligibility". "2.1 You are
+  18" is then a plain paragraph, and not an item.
 - **A note before a list.** It can part an introduction with no colon from its list, any
   introduction from a table or from a list in a box, and a typed clause from its bullets or its
   first lettered subclause.

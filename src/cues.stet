@@ -20,6 +20,14 @@ pub fn carries_on(block: Str) -> Bool {
   is_lower_case or opening.lower_ascii() is "and" | "or" | "but" | "unless"
 }
 
+// Whether a block only joins two items.
+pub fn is_connective(block: Str) -> Bool {
+  block.trim_chars(punctuation).lower_ascii() is "and" | "or"
+}
+
+// Whether text has nothing to read, but perhaps the bars between empty cells.
+pub fn is_blank(text: Str) -> Bool { text.chars.all(c => c == '|' or labels.is_unseen(c)) }
+
 const punctuation = ascii_set(",:")
 
 // Whether a list is typed in the run of some text, as in "Not if: 1. You are 18. 2. You work."
@@ -35,12 +43,13 @@ pub fn has_run_in_list(text: Str) -> Bool {
 }
 
 // Splits text at the line breaks that start a list or an item. Others may be in the middle of a
-// sentence, so they become spaces.
+// sentence, so they become spaces. Those before a number are left for decimals.link to settle.
 pub fn split_lines(text: Str) -> List<Text> {
   var blocks = List<Text>(), is_after_colon = false
   for line in text.split('\n') {
     if edit blocks.last() is some(block) and not is_after_colon and labels.read(line) is none {
-      block.add(" {line}")
+      block.add(if labels.leading_number(line) is none { " " } else { "\n" })
+      block.add(line)
     } else {
       blocks.push(line)
     }

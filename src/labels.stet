@@ -1,7 +1,8 @@
 // The bullets, numbers, letters and Roman numerals that authors type at the start of an item.
 import unicode
 
-pub type Kind = bullet | number | letter | roman
+// A `decimal` such as 2.1 is only a label under its parent, so `read` never finds one.
+pub type Kind = bullet | number | letter | roman | decimal
 
 pub data Label {
   kind: Kind,
@@ -36,6 +37,16 @@ pub fn read(line: Str) -> Label? {
   letter: u8? = if bare.size == 1 and bare[0].is_letter() { bare[0].lower_ascii() } else { none }
   if is_roman_numeral(bare) { return Label { kind: :roman, letter, is_later } }
   Label { kind: :letter, letter: try letter, is_later }
+}
+
+// Returns the number that a line starts with, as in "2 Fees", "2.Fees" or "2.1. Fees", and what's
+// after that and any full stop.
+pub fn leading_number(line: Str) -> (Str, Str)? {
+  (_, text) = unicode.split_prefix_where(line, is_unseen)
+  (figures, rest) = unicode.split_prefix_where(text, c => c is '0'..='9' | '.')
+  number = figures.trim_suffix(".")
+  is_whole = figures.ends_with(".") or rest.is_empty() or rest.starts_with(" ")
+  if is_whole and is_section_number(number) { (number, rest) } else { none }
 }
 
 // The less usual bullets: arrows, shapes, ticks, crosses, and those from Word's symbol fonts.

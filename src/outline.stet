@@ -7,8 +7,13 @@ import ./reader { Group, Level, Part }
 pub fn blocks(parts: [Part]) -> List<Block> {
   var outline = Outline {}
   for part in parts {
+    if part is :subclause(_, parent) { outline.parents[parent] = [] }
+  }
+
+  for part in parts {
     match part {
       :text(text) => outline.add_text(text)
+      :subclause(text, parent) => outline.add_subclause(text, parent)
       :heading(level, text) => outline.add_heading(level, text)
       :open(group) => outline.open(group)
       :close => outline.close()
@@ -20,7 +25,15 @@ pub fn blocks(parts: [Part]) -> List<Block> {
   outline.blocks
 }
 
-type Outline { blocks: List<Block> = [], outer: List<Scope> = [], scope: Scope = Scope {} }
+type Outline {
+  blocks: List<Block> = [],
+  outer: List<Scope> = [],
+  scope: Scope = Scope {},
+
+  // For each block that has decimal subclauses, the typed lists that it was in, if it was an item.
+  // A subclause has only its own, since the rest are its parent's.
+  parents: Map<Size, List<TypedList>> = Map(),
+}
 
 // The page itself, or a group in it. Each `Size` is the position of a block.
 type Scope {
@@ -33,6 +46,7 @@ type Scope {
   is_leading_on: Bool = false,         // whether that ends in a colon, with nothing after it yet
   before_box: Size? = none,            // for a box, the block just before it
   lead_in: Size? = none,               // its latest paragraph to end in a colon, since any heading
+  colon_subclause: Size? = none,       // a decimal one since then, until its list goes on
   term: Size? = none,                  // the term that the next definition belongs to
   is_defined: Bool = false,            // whether that term has had a definition
   span: Size = 0,                      // for a row, how many below it share one of its cells
@@ -58,6 +72,7 @@ type TypedList {
   introductions: List<Size>,
   previous: Size?,  // the scope's, before the item's colon could take its place
   has_sublist: Bool = false,
+  parent: Size? = none,  // for decimal subclauses
 }
 
 // What a paragraph here stands under.
@@ -75,7 +90,8 @@ fn Scope.introduction(self) -> List<Size> {
 fn Outline.list_introductions(self) -> List<Size> {
   previous = @scope.previous else return @scope.introduction()
   may_be_note = @blocks[previous].kind == :paragraph and not cues.leads_on(@blocks[previous].text)
-  if may_be_note and @scope.lead_in is some(lead_in) { [lead_in, previous] } else { [previous] }
+  if not may_be_note { return [previous] }
+  [@scope.lead_in, @scope.colon_subclause, previous].filter_map(block => block)
 }
 
 // What introduces a definition of `term`, which a heading or a paragraph may have parted from it.
@@ -197,6 +213,10 @@ fn Outline.add_text(edit self, text: Str) {
   } else if typed is some(label) and not @scope.starts_header() {
     @add_typed_item(text, label)
   } else if @scope.is_leading_on or cues.carries_on(text) {
+    if cues.is_connective(text) and @scope.typed_lists.last() is some(list) {
+      @pass_subclause(list)
+    }
+
     @push(text, :paragraph, @scope.introduction())
   } else {
     @push(text, :paragraph, @scope.context())
@@ -211,18 +231,19 @@ fn Outline.add_typed_item(edit self, text: Str, typed: Label) {
     label.is_later = true
   }
 
+  open_at = @continued_list(lists, label, text)
+  if open_at is some(depth) and lists[depth..].any(list => list.parent is not none) {
+    @scope.colon_subclause = none
+  }
+
   var introductions = @list_introductions()
-  open_at = lists.find_where(list => list.label.kind == label.kind)
   if @scope.is_after_note and not lists.is_empty() {
     // Only its label can show that an item goes on from the lists before a note.
     lists.truncate(if label.is_later { open_at else 0 } else { 0 })
     if lists.last() is some(outer) { introductions.push_unique(outer.item) }
     for edit list in lists { list.previous = @scope.previous }
   } else if open_at is some(depth) {
-    // A colon introduces the items after it, unless it was spent on a sublist.
-    list = lists[depth]
-    if list.has_sublist and not @scope.is_leading_on { @scope.previous = list.previous }
-    if @scope.previous == list.previous { introductions = list.introductions }
+    introductions = @continue_list(lists[depth])
     lists.truncate(depth)
   } else if edit lists.last() is some(outer) {
     if not @scope.is_leading_on { introductions = [outer.item] }
@@ -232,6 +253,99 @@ fn Outline.add_typed_item(edit self, text: Str, typed: Label) {
   }
 
   lists.push(TypedList { item: @blocks.size, label, introductions, previous: @scope.previous })
+  if edit @parents.get(@blocks.size) is some(saved) { saved = copy lists }
+  @push_typed_item(text, introductions, lists)
+}
+
+// Returns which of the open lists an item belongs to. Under a decimal subclause, it's only one of
+// the outer ones if its label shows that.
+fn Outline.continued_list(self, lists: [TypedList], label: Label, text: Str) -> Size? {
+  innermost = try lists.find_last_where(list => list.label.kind == label.kind)
+  subclause = lists.find_last_where(list => list.parent is not none) else return innermost
+  if labels.leading_number(text) is some((number, _)) {
+    // "3." is the next clause, unless it's the next of some items "1." and "2." in the subclause.
+    is_next_item = labels.leading_number(@blocks[lists[innermost].item].text) is some((before, _))
+      and number.to_int() is some(count)
+      and before.to_int() == count - 1
+    if @parents.has(@blocks.size) or (label.is_later and not is_next_item) {
+      return lists.find_where(list => list.label.kind == :number)
+    }
+  }
+
+  if innermost > subclause or label.is_later { innermost } else { none }
+}
+
+// Returns what introduces the next item of a list. A colon introduces the items after it, unless it
+// was spent on a sublist.
+fn Outline.continue_list(edit self, list: TypedList) -> List<Size> {
+  if list.has_sublist and not @scope.is_leading_on { @scope.previous = list.previous }
+  @pass_subclause(list)
+  if @scope.previous == list.previous { list.introductions } else { @list_introductions() }
+}
+
+// A subclause introduces what's under it as a paragraph would, but only by a colon its siblings.
+fn Outline.pass_subclause(edit self, list: TypedList) {
+  if @scope.previous == list.item and not cues.leads_on(@blocks[list.item].text) {
+    @scope.previous = list.previous
+  }
+}
+
+fn Outline.add_subclause(edit self, text: Str, parent: Size) {
+  @scope.colon_subclause = none
+  var lists = replace(edit @scope.typed_lists, []), introductions = List<Size>()
+  if not @scope.is_after_note and lists.find_last_where(list => list.parent == parent) is some(at) {
+    introductions = @continue_list(lists[at])
+    lists.truncate(at)
+  } else {
+    // What came before its parent can only introduce it through that.
+    lists = @lists_down_to(parent)
+    if @scope.previous is some(block)
+        and block >= parent
+        and (@scope.is_leading_on or @blocks[block].kind == :paragraph) {
+      introductions = @list_introductions()
+    }
+  }
+
+  introductions.push_unique(parent)
+  item = @blocks.size
+  label = Label { kind: :decimal, is_later: true }
+  lists.push(TypedList { item, label, introductions, previous: @scope.previous, parent })
+  if edit @parents.get(item) is some(saved) { saved = copy lists.last_items(1) }
+  @push_typed_item(text, introductions, lists)
+  @scope.previous = item
+  @scope.colon_subclause = @scope.typed_lists.last_where(list => {
+    list.parent is not none and cues.leads_on(@blocks[list.item].text)
+  })?.item
+}
+
+// Reopens the lists that a parent was in, whatever has ended them since.
+fn Outline.lists_down_to(edit self, parent: Size) -> List<TypedList> {
+  if @parents[parent].is_empty() {
+    // "2 Eligibility" has no label, but a later "3." is still beside it.
+    var introductions = @scope.context()
+    for block in @blocks[parent].introductions { introductions.push_unique(block) }
+    label = Label { kind: :number }
+    @parents[parent] = [TypedList { item: parent, label, introductions, previous: parent }]
+  }
+
+  var lists = List<TypedList>(), next: Size? = parent
+  while next is some(block) {
+    for list in reverse @parents[block] {
+      lists.push(TypedList { ..list, has_sublist: true })
+      next = list.parent
+    }
+  }
+
+  lists.reverse()
+  lists
+}
+
+fn Outline.push_typed_item(
+  edit self,
+  text: Str,
+  take introductions: List<Size>,
+  take lists: List<TypedList>,
+) {
   @open(:entry)
   @push(text, :item, introductions)
   @close()
@@ -264,6 +378,7 @@ fn Outline.push(edit self, text: Str, kind: Kind, take introductions: List<Size>
   @scope.is_leading_on = cues.leads_on(text)
   if kind == :paragraph and @scope.is_leading_on { @scope.lead_in = at }
   if kind == :heading { @scope.lead_in = none }
+  if kind == :heading or @scope.lead_in == at { @scope.colon_subclause = none }
   @scope.last_item = none
   @scope.colon_item = none
   @scope.is_after_note = kind == :paragraph and not @scope.is_leading_on

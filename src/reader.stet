@@ -3,8 +3,8 @@
 import html
 import html/appearance
 import ./cues
+import ./decimals
 import ./elements
-import ./labels
 import ./words
 
 // Level 0 is the label of a box, which stands over any headings inside it.
@@ -17,8 +17,16 @@ pub type Group = list | entries | item | entry | term | header_row | box
 
 // Each `open` has a `close`. Text is trimmed and never empty, and has only single spaces in it. A
 // `span` in a row says how many of the rows below it share one of its cells, up to the next
-// `section` of its table.
-pub type Part = text(Text) | heading(Level, Text) | open(Group) | close | span(Size) | section
+// `section` of its table. Each text, subclause or heading is a block, and a `parent` is the
+// position of an earlier one among those.
+pub type Part =
+  | text(Text)
+  | subclause(Text, parent: Size)
+  | heading(Level, Text)
+  | open(Group)
+  | close
+  | span(Size)
+  | section
 
 pub data Document { title: Text, parts: List<Part> }
 
@@ -38,11 +46,9 @@ pub fn read(source: Str) -> Document {
     reader.title.text
   }
 
-  start = reader.main_start else return Document { title, parts: reader.parts }
-  Document {
-    title,
-    parts: main_content(reader.parts[..start], reader.parts[start..reader.main_end]),
-  }
+  start = reader.main_start else return Document { title, parts: decimals.link(reader.parts) }
+  content = main_content(reader.parts[..start], reader.parts[start..reader.main_end])
+  Document { title, parts: decimals.link(content) }
 }
 
 // Leaves out a site's banners and footers, but not a main heading that was put among them.
@@ -264,7 +270,7 @@ fn Reader.end_block(edit self) {
   text = replace(edit @line, Line {}).text
   heading: Level? = if replace(edit @is_label_main, false) { 1 } else { @current.heading }
   for block in cues.split_lines(text) {
-    if block.chars.all(c => c == '|' or labels.is_unseen(c)) { continue }
+    if cues.is_blank(block) { continue }
     @parts.push(if heading is some(level) { :heading(level, block) } else { :text(block) })
   }
 }
