@@ -546,3 +546,19 @@ test "a decimal subclause is shown with the paragraph that introduces it too" {
   expect search(body, "visa")
     == "2 Eligibility / You cannot apply if: … / 2.2. You hold— … / 2.2.2 A <mark>visa</mark>"
 }
+
+test "text under a bold heading is shown under it" {
+  body = """
+    <h2>Who can apply</h2><p>Adults who live here.</p><p><b>Students</b></p><p>Ask your college.</p>
+    <p><strong>Who cannot apply</strong></p><p><b>Read this with care.</b></p><p>Children.</p>
+    <p>People with a visa.</p>
+    """
+  expect search(body, "visa")
+    == "<b>Who can apply</b> … / <b>Who cannot apply</b> … / People with a <mark>visa</mark>."
+}
+
+test "a bold heading doesn't part a list from its introduction" {
+  body = "<p>You cannot apply if:<ul><li>you are under 18</ul><p><b>Also</b><ul><li>you have a visa"
+  expect search(body, "visa")
+    == "You cannot apply if: … / <b>Also</b> / • you have a <mark>visa</mark>"
+}
