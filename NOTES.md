@@ -12,6 +12,7 @@ None.
 5. If a matching passage fits, one is shown. If none does, the page's title is.
 6. Nothing on a page can put its own markup or scripts into the excerpt.
 7. A decimal subclause never appears without the clause that its number names.
+8. Bold text never costs a passage a heading or an introduction.
 
 ## Other rules
 Matching:
@@ -81,7 +82,10 @@ Introductions:
 - A subclause introduces a table or text that carries on from it, but not a lone "and" or "or". If
   it ends in a colon, a list after a note needs it too, until the next clause or subclause.
 - The headings in an item, an `<aside>`, a `<details>` or a `<fieldset>` end with it. A `<summary>`
-  or a `<legend>` is one heading, whatever is in it.
+  or a `<legend>` is one heading, whatever is in it. None of those ends a bold heading above it.
+- A full stop still keeps a bold paragraph from being a heading if a closing bracket or quotation
+  mark, or a footnote's mark, follows it. If a line break starts a list in a bold heading, only
+  what's before that is the heading.
 
 Output:
 - A marked-up item gets •, ◦ or ▪ by its depth, even in a numbered list.

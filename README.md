@@ -92,11 +92,29 @@ has these limits:
   number that goes on in lower case, such as "2 years", unless it's a subclause itself.
 - Any other line with the number is taken for the parent, even "2 people must sign."
 
+## Bold headings
+A paragraph is a bold heading if all its text is in `<b>` or `<strong>`, it's outside lists and
+tables, it has no typed label, and it doesn't end in a full stop. It's shown and ranked as a
+heading, and what follows needs it, up to the next heading of either sort or the end of its box. It
+only adds to what a passage needs, so the marked-up heading above it is shown too:
+
+    Who can apply …
+    Who cannot apply …
+    People with a visa.
+
+The rule has these limits:
+- It misses bold that comes from a style, "Who cannot apply." with its full stop, a colon that's
+  outside the bold, and bold words that start a longer paragraph, even before a line break.
+- "2. Who cannot apply" has a label, so it's an item, and plain paragraphs after it don't need it.
+- Bold headings have no levels, so each ends the one before it. So does a bold "Important!" or
+  "Note:", which is taken for one.
+
 ## Where a passage can still lose what it stands under
 - **Two levels of one kind.** "2." is lost above "(1)", as "(a)" is above "(A)", "•" above "◦" and
   "(h)" above a Roman "(i)". Labels that each have a cell or an `<li>` of their own don't nest.
 - **A decimal clause with no parent,** as under a marked-up heading "2 Eligibility". "2.1 You are
   18" is then a plain paragraph, and not an item.
+- **A bold heading that the rule above misses,** or that a bold subheading or note has ended.
 - **A note before a list.** It can part an introduction with no colon from its list, any
   introduction from a table or from a list in a box, and a typed clause from its bullets or its
   first lettered subclause.

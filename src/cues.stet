@@ -4,12 +4,22 @@ import ./labels
 
 // Whether text ends in a colon, which may have a dash or a footnote's mark after it.
 pub fn leads_on(text: Str) -> Bool {
+  (bare, _) = unicode.split_suffix_where(text, is_trailing_mark)
+  bare.ends_with(":") or bare.ends_with("：")
+}
+
+// The same for a full stop, which may also be inside a bracket or a quotation.
+pub fn ends_in_full_stop(text: Str) -> Bool {
   (bare, _) = unicode.split_suffix_where(text, c => {
-    labels.is_unseen(c)
-      or c is '-' | '–' | '—' | '*' | '†' | '[' | ']' | '⁰' | '¹' | '²' | '³' | '⁴'..='⁹'
+    is_trailing_mark(c) or c is ')' | '"' | '\'' | '’' | '”' | '）' | '」'
   })
 
-  bare.ends_with(":") or bare.ends_with("：")
+  [".", "。", "।"].any(stop => bare.ends_with(stop))
+}
+
+fn is_trailing_mark(c: Char) -> Bool {
+  labels.is_unseen(c)
+    or c is '-' | '–' | '—' | '*' | '†' | '[' | ']' | '⁰' | '¹' | '²' | '³' | '⁴'..='⁹'
 }
 
 // Whether a block carries on from the one before it, as "or if you" does after a list.

@@ -2,8 +2,8 @@
 // author leave out, and ignores stray ones, much as a browser does.
 import html
 
-// A `close` ends the latest element that's still open.
-pub type Event = open(html.Tag) | close | text(Text)
+// A `close` ends the latest element that's still open. Text is bold if it's in <b> or <strong>.
+pub type Event = open(html.Tag) | close | text(Text, is_bold: Bool)
 
 // Whether an element's text is on lines of its own, and not part of the sentence around it.
 pub fn is_block(name: Str) -> Bool {
@@ -43,12 +43,15 @@ pub fn walk(source: Str, visit: fn(Event)) {
         } else if name is "p" | "br" {
           visit(:open(html.Tag { name }))
           visit(:close)
+        } else if is_bold(name) and stack.reachable(name) is not none {
+          // It's misplaced, so the element stays open, but what follows isn't bold.
+          _ = stack.bold_depths.pop()
         }
       }
       :text(text) => {
         is_struck = not stack.strikes.is_empty()
         if is_struck { visit(:open(html.Tag { name: "s" })) }
-        visit(:text(text))
+        visit(:text(text, not stack.bold_depths.is_empty()))
         if is_struck { visit(:close) }
       }
       :comment(_) => {}
@@ -62,11 +65,14 @@ pub fn walk(source: Str, visit: fn(Event)) {
 // or end first. So they aren't nested like the rest, and each text that they cover gets its own.
 fn is_strike(name: Str) -> Bool { name is "s" | "strike" }
 
+fn is_bold(name: Str) -> Bool { name is "b" | "strong" }
+
 // The open elements. They're indexed by family, so that a deep page takes no longer to read.
 type Stack {
   names: List<Text> = [],
   depths: Map<Text, List<Size>> = Map(),
   block_depths: List<Size> = [],
+  bold_depths: List<Size> = [],
   strikes: List<Size?> = [],  // for each that's open, the depth of its cell
 }
 
@@ -83,6 +89,7 @@ table family(name: Str) -> Str {
 fn Stack.push(edit self, name: Str) {
   @depths.get_or_insert(family(name), []).push(@names.size)
   if is_block(name) { @block_depths.push(@names.size) }
+  if is_bold(name) { @bold_depths.push(@names.size) }
   @names.push(name)
 }
 
@@ -90,6 +97,7 @@ fn Stack.close_to(edit self, depth: Size, visit: fn(Event)) {
   while @names.size > depth and @names.pop() is some(name) {
     _ = @depths[family(name)].pop()
     if is_block(name) { _ = @block_depths.pop() }
+    if @bold_depths.last() == @names.size { _ = @bold_depths.pop() }
     visit(:close)
   }
 

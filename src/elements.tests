@@ -4,7 +4,7 @@ fn tree(source: Str) -> Text {
   walk(source, event => match event {
     :open(tag) => written.add("{tag.name}(")
     :close => written.add(")")
-    :text(text) => written.add(text)
+    :text(text, _) => written.add(text)
   })
 
   written

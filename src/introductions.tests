@@ -562,3 +562,9 @@ test "a bold heading doesn't part a list from its introduction" {
   expect search(body, "visa")
     == "You cannot apply if: … / <b>Also</b> / • you have a <mark>visa</mark>"
 }
+
+test "a bold heading is ranked as a heading, and gets what follows it" {
+  expect search("<p><b>Visa</b><p>It is free.", "visa") == "<b><mark>Visa</mark></b> / It is free."
+  expect search("<p><b>Visa</b><h2>Fees</h2><p>Your visa is free.", "visa")
+    == "… <b>Fees</b> / Your <mark>visa</mark> is free."
+}

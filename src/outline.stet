@@ -1,4 +1,5 @@
 // Works out what introduces each block of a page.
+import ./bold
 import ./cues
 import ./labels { Label }
 import ./page { Block, Kind }
@@ -19,9 +20,11 @@ pub fn blocks(parts: [Part]) -> List<Block> {
       :close => outline.close()
       :section => outline.scope.spanning.clear()
       :span(rows) => outline.scope.span = max(outline.scope.span, rows)
+      :bold => {}
     }
   }
 
+  bold.add_headings(edit outline.blocks, parts)
   outline.blocks
 }
 

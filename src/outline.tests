@@ -398,3 +398,33 @@ test "a subclause's colon reaches its siblings or past a note, as other colons d
 test "a lone \"or\" between subclauses doesn't tie one to the other" {
   expect trail("<p>2. Not if—<p>2.1 A<p>or<p>2.2 B") == "2. Not if— > or > 2.2 B"
 }
+
+// Whether the first block of a page is a heading.
+fn starts_with_heading(source: Str) -> Bool {
+  blocks(reader.read(source).parts)[0].kind == :heading
+}
+
+test starts_with_heading {
+  "<p><b>Who</b> <strong>cannot</strong>&#x200b;" => true
+  "<p><b>Who<br>cannot?</b><span hidden>x</span>" => true
+  "<p><b>❌ Not if:<br>- a</b>"                   => true
+  "<p><b>Who cannot</b>:"                         => false
+  "<p><b>Not if:</b><br>- a"                      => false
+  "<p><b>Note:<br>Read this.</b>"                 => false
+  "<p><b>“Read this.”<sup>1</sup>&#x200b;</b>"    => false
+  "<p><b>请注意。</b>"                            => false
+  "<p style='font-weight: bold'>Who cannot"       => false
+  "<table><caption><b>Who cannot</b>"             => false
+}
+
+test "a bold heading can be a subclause's parent, and doesn't part one from it" {
+  expect trail("<p><b>2 A</b><p><b>2.1 B</b><p>2.2 C") == "2 A > 2.2 C"
+  expect trail("<p>2. A<p>2.1 B<p><b>Not if</b><p>2.2 C") == "2. A > Not if > 2.2 C"
+  expect trail("<p>2. A<p>2.1 B<p><b>Not if</b><p>2.2 C<p>3. D") == "Not if > 3. D"
+}
+
+test "a box's headings don't end a bold heading that it's under" {
+  body = "<p><b>Not if</b><details><summary>A</summary><p><b>B</b><p>C"
+  expect trail(body) == "Not if > A > B > C"
+  expect trail("{body}</details>D") == "Not if > D"
+}

@@ -5,6 +5,7 @@ import html/appearance
 import ./cues
 import ./decimals
 import ./elements
+import ./labels
 import ./words
 
 // Level 0 is the label of a box, which stands over any headings inside it.
@@ -20,6 +21,7 @@ pub type Group = list | entries | item | entry | term | header_row | box
 // `section` of its table. Each text, subclause or heading is a block, and a `parent` is the
 // position of an earlier one among those.
 pub type Part =
+  | bold  // the next text starts a paragraph that's all bold, and has no full stop at its end
   | text(Text)
   | subclause(Text, parent: Size)
   | heading(Level, Text)
@@ -35,7 +37,7 @@ pub fn read(source: Str) -> Document {
   elements.walk(source, event => match event {
     :open(tag) => reader.open(tag)
     :close => reader.close()
-    :text(text) => reader.add(text)
+    :text(text, is_bold) => reader.add(text, is_bold)
   })
 
   reader.end_block()
@@ -252,7 +254,7 @@ fn Reader.pass_edge(edit self, role: Role) {
   }
 }
 
-fn Reader.add(edit self, text: Str) {
+fn Reader.add(edit self, text: Str, is_bold: Bool) {
   match @current.role {
     :unseen => {}
     :title => @title.add(text)
@@ -262,15 +264,20 @@ fn Reader.add(edit self, text: Str) {
       }
 
       if @current.is_raised { @line.add(raised(line)) } else { @line.add(line) }
+      if not is_bold and not line.chars.all(c => is_space(c) or labels.is_unseen(c)) {
+        @line.is_bold = false
+      }
     }
   }
 }
 
 fn Reader.end_block(edit self) {
-  text = replace(edit @line, Line {}).text
+  Line { text, is_bold, .. } = replace(edit @line, Line {})
   heading: Level? = if replace(edit @is_label_main, false) { 1 } else { @current.heading }
+  var may_head = is_bold and heading is none and not cues.ends_in_full_stop(text)
   for block in cues.split_lines(text) {
     if cues.is_blank(block) { continue }
+    if replace(edit may_head, false) { @parts.push(:bold) }
     @parts.push(if heading is some(level) { :heading(level, block) } else { :text(block) })
   }
 }
@@ -287,8 +294,13 @@ fn raised(text: Str) -> Text {
 
 const raised_digits = ['⁰', '¹', '²', '³', '⁴', '⁵', '⁶', '⁷', '⁸', '⁹']
 
-// Text whose white space is collapsed as it's added. Control characters count as white space.
-type Line { text: Text = "", owed: Gap = :nothing, link: Link? = none }
+// Text whose white space is collapsed as it's added. It's bold until it has any that isn't.
+type Line { text: Text = "", owed: Gap = :nothing, link: Link? = none, is_bold: Bool = true }
+
+// Control characters count as white space.
+fn is_space(c: Char) -> Bool {
+  c.is_space() or c is '\u{0}'..='\u{1f}' | '\u{7f}'..='\u{9f}'
+}
 
 // A link that's open, and where its text starts in the line.
 data Link { start: Size, address: Text }
@@ -318,7 +330,7 @@ fn Line.owe(edit self, gap: Gap) {
 
 fn Line.add(edit self, text: Str) {
   for c in text.chars {
-    if c.is_space() or c is '\u{0}'..='\u{1f}' | '\u{7f}'..='\u{9f}' {
+    if is_space(c) {
       @owe(:space)
     } else {
       @text.add(replace(edit @owed, :nothing).text)
