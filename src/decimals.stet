@@ -11,6 +11,8 @@ data Line { parent: Size?, is_parent: Bool = false, block: Size = 0 }
 // each line that starts with a number, which starts a block if it's a subclause or the parent of
 // one. Any other may be in the middle of a sentence, so its line break becomes a space.
 pub fn link(take parts: List<Part>) -> List<Part> {
+  if not parts.any(may_change) { return parts }
+
   var lines = find_parents(parts), next = 0, linked = List<Part>(), blocks = 0
   for part in take parts {
     :text(text) = part else {
@@ -44,6 +46,12 @@ pub fn link(take parts: List<Part>) -> List<Part> {
   }
 
   linked
+}
+
+// Most pages have no such part, and needn't be copied.
+fn may_change(part: Part) -> Bool {
+  part is :text(text)
+    and (text.has('\n') or (labels.leading_number(text) is some((number, _)) and number.has('.')))
 }
 
 fn find_parents(parts: [Part]) -> List<Line> {

@@ -36,3 +36,17 @@ timeout 60 "$PROGRAM" typed.html visa | grep -qxF '<p class="excerpt">… (2) No
 } > boxes.html
 timeout 20 "$PROGRAM" boxes.html visa --length 9223372036854775807 > out
 test "$(grep -c 'Not if:' out)" = 2000
+
+# Clauses start again without nesting ever deeper, under bold headings that replace each other.
+{
+  repeat 50000 '<p><b>Rules</b><p>1. Can if<br>1.1 you hold<br>1. this<br>2 More<br>2.1 that'
+  echo '<h2>Last</h2><p>2. Not if<p>2.1 a visa'
+} > decimal.html
+timeout 60 "$PROGRAM" decimal.html visa | grep -qxF '2. Not if<br>'
+
+# Nothing here is ever closed.
+{
+  repeat 100000 '<svg><g>'; echo '<p>'; repeat 100000 "A (b 'c “d. "
+  repeat 100000 '<ruby>e<rt>f<rb>'; echo '. A visa.'
+} > unclosed.html
+timeout 60 "$PROGRAM" unclosed.html visa | grep -qxF '<p class="excerpt">… A <mark>visa</mark>.</p>'
