@@ -1,7 +1,9 @@
 # Notes
 
 ## Open questions
-None.
+- **Should an inline tag end an unclosed `<svg>`?** It does in a browser, but the owner named only
+  blocks. So in `<svg><b>You cannot apply if:</b><ul>…`, the list is shown without its introduction.
+  Ending the picture at `<b>`, `<span>` and the like would keep it.
 
 ## Rules that must always hold
 1. A list item never appears without its introductions, nor any passage without its headings.

@@ -141,6 +141,8 @@ src/excerpt.stet):
   space.
 - A sentence comes with every sentence of the blocks that were found to introduce its own, and so
   with their introductions too. In an item, it also comes with the sentences before it.
+- The step that adds bold headings leaves each block with its text and all the introductions that
+  had been found for it (src/bold.stet).
 
 The proofs take as given the blocks, sentence ends, introductions, title and matches that were
 found. So they don't show that an item has the right introduction, or that no address is matched.
@@ -155,6 +157,10 @@ Only tested:
 - Finding each block's headings and introductions. They're compared with models on generated pages,
   which have blocks of several sentences, notes, lists, boxes, captions, header rows, terms and
   typed clauses. Randomly nested pages are checked for lost headings, item starts and introductions.
+- That a decimal subclause has its parent, on generated jumbles, and nothing that it doesn't need, on
+  generated clauses.
+- Which paragraphs are bold headings and what's under them, and that bold changes nothing else. Each
+  generated page is compared with the same page without its bold.
 - Where a sentence ends. An abbreviation that isn't known can end one early, which can part a
   "cannot" from the rest.
 - Matching the words that were typed, and never inside tags or addresses. Generated pages hide words
