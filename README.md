@@ -157,8 +157,8 @@ Only tested:
 - Finding each block's headings and introductions. They're compared with models on generated pages,
   which have blocks of several sentences, notes, lists, boxes, captions, header rows, terms and
   typed clauses. Randomly nested pages are checked for lost headings, item starts and introductions.
-- That a decimal subclause has its parent, on generated jumbles, and nothing that it doesn't need, on
-  generated clauses.
+- That a decimal subclause has its parent, on generated jumbles, and nothing that it doesn't need,
+  on generated clauses.
 - Which paragraphs are bold headings and what's under them, and that bold changes nothing else. Each
   generated page is compared with the same page without its bold.
 - Where a sentence ends. An abbreviation that isn't known can end one early, which can part a

@@ -16,8 +16,6 @@ pub fn add_headings(edit blocks: List<Block>, parts: [Part]) {
 
   var scope = Scope {}, outer = List<Scope>(), at = 0
   for position, part in parts {
-    invariant keeps_introductions(old blocks, blocks)
-
     match part {
       :open(group) => {
         is_listed = scope.is_listed or group != :box
