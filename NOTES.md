@@ -1,9 +1,9 @@
 # Notes
 
 ## Open questions
-- **Should an inline tag end an unclosed `<svg>`?** It does in a browser, but the owner named only
-  blocks. So in `<svg><b>You cannot apply if:</b><ul>…`, the list is shown without its introduction.
-  Ending the picture at `<b>`, `<span>` and the like would keep it.
+- **Should "doing" find "does"?** Both are forms of the base "doe", so with `--natural` it does, and
+  "does" is highlighted. The rule on filler was read as being about the words that are typed. No
+  other filler is a form of any base.
 
 ## Rules that must always hold
 1. A list item never appears without its introductions, nor any passage without its headings.
@@ -15,11 +15,14 @@
 6. Nothing on a page can put its own markup or scripts into the excerpt.
 7. A decimal subclause never appears without the clause that its number names.
 8. Bold text never costs a passage a heading or an introduction.
+9. With `--natural`, filler outside quotes never makes a sentence a match, unless the search has
+   nothing else.
+10. A phrase is matched and highlighted whole, or not at all.
 
 ## Other rules
 Matching:
-- Only whole words match, whatever their case, accents or possessive 's. "visa" doesn't find
-  "visas". "d'asile" is one word, as is a word with a raised letter after it.
+- Only whole words match, whatever their case, accents or possessive 's. Without `--natural`, "visa"
+  doesn't find "visas". "d'asile" is one word, as is a word with a raised letter after it.
 - A link's text can match. A web or e-mail address that's written out can't, but a name like GOV.UK
   can.
 - An address is anything with `:/` or `mailto:`, a path from `/` or `../`, an e-mail address, a name
@@ -30,13 +33,26 @@ Matching:
   "。" or "）".
 - A link that shows its own address is shown without any spaces or line breaks in that.
 
+With `--natural` (README.md has the main rules):
+- Filler and forms are judged without case, accents or 's, so "What's" is filler. Every letter but
+  a, e, i, o and u is a consonant.
+- A search word is only dropped for an earlier one that was kept, so "car cared care" searches for
+  "car" and "care". A phrase is only dropped for the same phrase, and never drops a word.
+- The quotation marks are ", “ and ”, and any two of them make a pair. One that's left over still
+  parts the words beside it.
+- The words of a written address part a phrase. Punctuation, symbols and raised digits don't, and
+  aren't words of it. A heading or a title counts as one sentence.
+- A phrase that a shortened title cuts isn't highlighted, but other matches in the part that's shown
+  are. Highlights that only touch stay apart.
+- The tie-break counts the words inside phrases, and those that were dropped.
+
 What counts as the page's text (the rest is left out with no ellipsis):
 - Scripts, `<nav>`, struck text, ruby text (`<rt>` and `<rp>`), pictures and their `alt`, and
   elements hidden by `hidden` or `style` don't count. Style sheets aren't read, but a `style` can
   strike or raise text, or keep its line breaks.
-- An unclosed `<svg>` ends where a paragraph, a `<div>`, a heading, a list, an item, a table, a
-  `<blockquote>`, a `<pre>`, a `<center>` or an `<hr>` starts, or at a `</p>`, unless that's in its
-  `<foreignObject>`, `<title>` or `<desc>`.
+- An unclosed `<svg>` ends at each tag that ends it in a browser, such as `<p>`, `</p>`, `<div>`,
+  `<li>`, `<b>`, `<span>`, `<br>` or `<img>`, unless that's in its `<foreignObject>`, `<title>` or
+  `<desc>`. An `<a>` doesn't end it.
 - A `role` can make a plain element such as a `<div>` a heading, or a list, a table or a part of
   one.
 - If there's a `<main>`, only it counts. If it has no `<h1>`, the last one before it counts too.
