@@ -126,8 +126,8 @@ The rule has these limits:
 - **Lists in a table's columns.** One in a "Can | Cannot" table is shown under both headers.
 - **An introduction before `<main>` or in a picture's `alt`,** or a cross that's a picture. It's
   lost with no ellipsis.
-- **An introduction that follows an unclosed `<svg>` in the same block,** as in `<svg><b>You cannot
-  apply if:</b>`. It's taken for part of the picture.
+- **An introduction that follows an unclosed `<svg>` with no tag to end it,** as in `<svg>You cannot
+  apply if:`. It's taken for part of the picture, as it is in a browser.
 
 ## What's proved and what's tested
 Proved, for every page, search and allowance, of the HTML that's printed (src/main.stet and

@@ -19,13 +19,13 @@ pub fn walk(source: Str, visit: fn(Event)) {
   for token in html.tokenizer(source) {
     match take token {
       :start(tag) => {
+        if html.is_breakout_tag(tag) { stack.leave_pictures(visit) }
         if tag.name is "html" | "head" | "body" { continue }
         if is_strike(tag.name) {
           stack.strikes.push(stack.innermost("td"))
           continue
         }
 
-        if is_block(tag.name) and html.is_breakout_tag(tag) { stack.leave_pictures(visit) }
         while stack.ended_by_start(tag.name) is some(depth) { stack.close_to(depth, visit) }
 
         is_foreign = tag.foreign or tag.name is "svg" | "math"
@@ -35,7 +35,7 @@ pub fn walk(source: Str, visit: fn(Event)) {
         if is_empty { visit(:close) }
       }
       :end(name) => {
-        if name == "p" { stack.leave_pictures(visit) }
+        if name is "p" | "br" { stack.leave_pictures(visit) }
         if is_strike(name) {
           _ = stack.strikes.pop()
         } else if stack.ended_by_end(name) is some(depth) {

@@ -521,6 +521,12 @@ test "an unclosed icon doesn't swallow an introduction" {
   expect search(body, "visa") == "You cannot apply if: / • you have a <mark>visa</mark>"
 }
 
+test "an unclosed icon doesn't swallow an introduction in the same block" {
+  body = `<p><svg><use href="#cross"/><span>You cannot apply if:</span></p>`
+    + "<ul><li>you have visas</li><li>you have a visa</li></ul>"
+  expect search(body, "visa") == "You cannot apply if: … / • you have a <mark>visa</mark>"
+}
+
 test "a quotation mark that never closes doesn't hide a match" {
   body = "<p>Rules from the '90s no longer apply. The visa is free.</p>"
   expect search(body, "visa", 30) == "… The <mark>visa</mark> is free."

@@ -194,3 +194,32 @@ test "a picture hides just what's in it, even with no end tag" (
     }
   }
 }
+
+// From the HTML standard's rules for tags in foreign content.
+const inline_picture_enders: List<Text> = [
+  "b", "big", "br", "code", "em", "embed", "font color=red", "font face=a", "font size=1", "i",
+  "img", "nobr", "ruby", "s", "small", "span", "strike", "strong", "sub", "sup", "tt", "u", "var",
+  "/br",
+]
+
+test "an inline tag ends an unclosed picture, as in a browser" (
+  drawings: List<Drawing>,
+  is_nested: Bool,
+) {
+  content = drawings.map(drawing => drawing.source).join("")
+  picture = "<svg>{content}".repeat(if is_nested { 2 } else { 1 })
+  for tag in inline_picture_enders {
+    rest = "<{tag}>B1</{tag.cut(' ').0}> C<ul><li>d"
+    expect read("<p>A {picture}{rest}") == read("<p>A {rest}")
+  }
+}
+
+test "no other inline tag ends a picture, nor does one in a part that holds HTML" {
+  for tag in ["a href=x", "abbr", "font", "label", "mark", "tspan"] {
+    expect read("<p>A <svg><{tag}>x</svg> B") == read("<p>A B")
+  }
+
+  (holder, tag) = (each("foreignObject", "title", "desc"), each(inline_picture_enders))
+  inside = "<{holder}><{tag}>x</{tag.cut(' ').0}></{holder}>"
+  expect read("<p>A <svg>{inside}<text>x</text></svg> B") == read("<p>A B")
+}
