@@ -1,4 +1,4 @@
-// excerpt [--length N] PAGE WORD...
+// excerpt [--natural] [--length N] PAGE WORD...
 import cli
 import io
 import system
@@ -13,6 +13,7 @@ data Options {
   page: cli.FileOrDash,     // an HTML file, or - for standard input
   words: Words,             // what to search for
   length: Allowance = 240,  // the most characters of visible text
+  natural: Bool,            // ignore filler such as "how do I"
 }
 
 type Words = List<Text> where it.size > 0
@@ -49,8 +50,9 @@ fn main() -> u8 {
   claim Console.print.calls.size <= 1
 
   options = cli.read<Options>("excerpt") catch e { return cli.report(e) }
-  query =
-    Query.parse(options.words.join(" ")) else return report(2, "the search has no words in it")
+  typed = options.words.join(" ")
+  parsed = if options.natural { Query.parse_natural(typed) } else { Query.parse(typed) }
+  query = parsed else return report(2, "the search has no words in it")
   source = read_source(options.page) catch e { return report(1, "can't read the page: {e}") }
   Console.print(excerpt.make(source, query, options.length).text())
   0

@@ -37,6 +37,17 @@ test "the title is used if nothing fits or nothing matches" with scenarios {
   })
 }
 
+test "--natural leaves out filler, and still refuses a search with no words" with scenarios {
+  with_tool(() => {
+    stdout = "<p class=\"excerpt\"><b>Eligibility</b> …<br>\nApply <mark>online</mark>.</p>\n"
+    expect run_command("--natural page.html are you online") == CommandResult { stdout }
+    expect run_command("page.html are you online").stdout.contains("<mark>are</mark>")
+    expect run_command("--natural page.html ...")
+      == CommandResult { exit_code: 2, stderr: "excerpt: the search has no words in it\n" }
+    expect run_command("--help").stdout.contains("--natural")
+  })
+}
+
 test "a page is read in the encoding that it declares" with scenarios {
   with_tool(() => {
     scenarios.write_file("old.html", concat(["<meta charset=windows-1252>Fee: ", [0xa3], "5"]))

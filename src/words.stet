@@ -1,10 +1,12 @@
 // Finds the search words in a page's visible text.
 import text_search
 import unicode
+import ./natural
 import ./segments
 
-// Each distinct search word has a number, counted from 0.
-pub type Query { numbers: Map<Text, Size> }
+// Each distinct word to look for has a number, counted from 0. They're the search words, unless
+// there's a `natural` search to say what they stand for.
+pub type Query { numbers: Map<Text, Size>, natural: natural.Search? = none }
 
 // The bytes `start..end` of a text are the search word with the number `word`.
 pub data Match { start: Size, end: Size, word: Size }
@@ -12,16 +14,32 @@ pub data Match { start: Size, end: Size, word: Size }
 // Returns none if `typed` has no words in it.
 pub fn Query.parse(typed: Str) -> Query? {
   var numbers = Map<Text, Size>()
-  for word in segments.split(typed).filter(segments.is_word) {
+  for word in keys(typed) {
     next = numbers.size
-    _ = numbers.get_or_insert(key(word), next)
+    _ = numbers.get_or_insert(word, next)
   }
 
   if numbers.is_empty() { none } else { Query { numbers } }
 }
 
+// The same for --natural. A search that's all filler is left as a plain one.
+pub fn Query.parse_natural(typed: Str) -> Query? {
+  var query = try Query.parse(typed)
+  query.natural = natural.Search.read(typed, query.numbers)
+  query
+}
+
+// Returns the key of each word in a search.
+pub fn keys(typed: Str) -> List<Text> { segments.split(typed).filter(segments.is_word).map(key) }
+
 // Returns the matches in order. `text` has single spaces as its only whitespace.
 pub fn Query.matches(self, text: Str) -> List<Match> {
+  found = @find(text)
+  if @natural is some(search) { search.matches(found) } else { found }
+}
+
+// Returns each word of `text` that has a number, in order.
+fn Query.find(self, text: Str) -> List<Match> {
   var found = List<Match>(), offset = 0
   for unspaced in text.split(' ') {
     for_each_chunk(unspaced, chunk => {
