@@ -1,5 +1,6 @@
 // Writes an excerpt as one HTML paragraph. Page text only ever goes in as data, which Html escapes.
 import markup
+import ./highlights
 import ./page { Page }
 import ./segments
 import ./selection { Allowance, Piece, Selection }
@@ -76,14 +77,14 @@ fn highlighted(text: Str, matches: [Match]) -> Html {
   claim visible.text(result.text()) == text
 
   var html: Html = "", done = 0
-  for found in matches {
+  for span in highlights.of(matches) {
     invariant 0 <= done <= text.size and visible.text(html.text()) == text.bytes[..done]
 
-    append(edit html, escaped(text[done..found.start]))
-    word = escaped(text[found.start..found.end])
-    proof visible.wrapped("<mark>", word.text(), "</mark>")
-    append(edit html, "<mark>{word}</mark>")
-    done = found.end
+    append(edit html, escaped(text[done..span.start]))
+    marked = escaped(text[span.start..span.end])
+    proof visible.wrapped("<mark>", marked.text(), "</mark>")
+    append(edit html, "<mark>{marked}</mark>")
+    done = span.end
   }
 
   append(edit html, escaped(text[done..]))
