@@ -13,7 +13,7 @@ data Options {
   page: cli.FileOrDash,     // an HTML file, or - for standard input
   words: Words,             // what to search for
   length: Allowance = 240,  // the most characters of visible text
-  natural: Bool,            // ignore filler such as "how do I"
+  natural: Bool,            // ignore filler, and match word forms
 }
 
 type Words = List<Text> where it.size > 0

@@ -4,15 +4,19 @@ import ./english
 import ./words { Match }
 
 pub type Search {
-  matched: List<List<Size>>,  // by a word's number, the search words that it matches
+  matched: Map<Size, List<Size>>,  // by a word's number, the search words that it matches
 }
 
-// `numbers` has the number of each word that was typed. Returns none if they're all filler.
-pub fn Search.read(typed: Str, numbers: Map<Text, Size>) -> Search? {
-  var matched = List.filled(numbers.size, List<Size>()), count = 0
+// `numbers` has the number of each word that was typed, and gains their other forms. Returns none,
+// and adds nothing, if they're all filler.
+pub fn Search.read(typed: Str, edit numbers: Map<Text, Size>) -> Search? {
+  var matched = Map<Size, List<Size>>(), count = 0
   for word in words.keys(typed) {
-    if english.is_filler(word) or not matched[numbers[word]].is_empty() { continue }
-    matched[numbers[word]].push(count)
+    if english.is_filler(word) or matched.has(words.number(edit numbers, word)) { continue }
+    for form in english.matching_words(word) {
+      matched.get_or_insert(words.number(edit numbers, form), []).push_unique(count)
+    }
+
     count += 1
   }
 
@@ -23,7 +27,8 @@ pub fn Search.read(typed: Str, numbers: Map<Text, Size>) -> Search? {
 pub fn Search.matches(self, found: [Match]) -> List<Match> {
   var matches = List<Match>()
   for each_found in found {
-    for word in @matched[each_found.word] { matches.push(Match { ..each_found, word }) }
+    matched = @matched.get(each_found.word) else continue
+    for word in matched { matches.push(Match { ..each_found, word }) }
   }
 
   matches

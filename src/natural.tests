@@ -46,3 +46,46 @@ test "a search that's all filler is answered as without the option" {
 test "a search needs a word" {
   expect Query.parse_natural(each("", "?!", `""`, "“ … ”")) is none
 }
+
+test "a word finds its other forms" {
+  body = "<h1>Permits</h1><p>Visas cost £50. Ask at the desk. Fees are paid online.</p>"
+  expect search(body, "visa fee paying")
+    == "<b>Permits</b> / [Visas] cost £50. … [Fees] are [paid] online."
+  expect search("<p>The CHILDREN’S cafés", "Child's cafe") == "The [CHILDREN’S] [cafés]"
+  expect search("", "permitted") == "Title: [Permits]"
+}
+
+test "a question finds its subject" {
+  body = """
+    <h1>Visitor permit</h1><p>How do I contact a person? Call us.</p>
+    <h2>Price</h2><p>The fee is £50.</p>
+    <h2>Refunds</h2><p>You can ask for a refund within 14 days.</p>
+    """
+  expect search(body, "How do I get a refund?")
+    == "<b>Visitor permit</b> … / <b>[Refunds]</b> / You can ask for a [refund] within 14 days."
+}
+
+test "a form isn't found in an address, or by another base" {
+  body = "<p>Cars are not covered. We cancelled the tax for those applying late. "
+    + "See https://example.org/notes today.</p>"
+  expect search(body, "taxes cancel applied care note")
+    == "… We [cancelled] the [tax] for those [applying] late. …"
+}
+
+test "a search word that matches an earlier one is dropped" {
+  expect search("<p>A fee. A visa.", "fee visa visas", 9) == "A [fee]. …"
+
+  // Only "cared" matches both of the others.
+  expect search("<p>Cars need care.", "cars cared") == "[Cars] need care."
+  expect search("<p>Cars need care.", "car cared care") == "[Cars] need [care]."
+}
+
+test "a word counts for every search word that it matches, and is highlighted once" {
+  expect search("<p>A car. Take care. We cared.", "car care") == "… We [cared]."
+}
+
+test "filler has no forms, and drops no search word" {
+  expect search("<p>Cans, things and having.", "can the have visa") == title
+  expect search("<p>Ask John Doe.", "does doe") == "Ask John [Doe]."
+  expect search("<p>Ask John Doe.", "does visa") == title
+}

@@ -14,19 +14,21 @@ pub data Match { start: Size, end: Size, word: Size }
 // Returns none if `typed` has no words in it.
 pub fn Query.parse(typed: Str) -> Query? {
   var numbers = Map<Text, Size>()
-  for word in keys(typed) {
-    next = numbers.size
-    _ = numbers.get_or_insert(word, next)
-  }
-
+  for word in keys(typed) { _ = number(edit numbers, word) }
   if numbers.is_empty() { none } else { Query { numbers } }
 }
 
 // The same for --natural. A search that's all filler is left as a plain one.
 pub fn Query.parse_natural(typed: Str) -> Query? {
   var query = try Query.parse(typed)
-  query.natural = natural.Search.read(typed, query.numbers)
+  query.natural = natural.Search.read(typed, edit query.numbers)
   query
+}
+
+// Returns a word's number, and gives it the next if it has none.
+pub fn number(edit numbers: Map<Text, Size>, word: Str) -> Size {
+  next = numbers.size
+  numbers.get_or_insert(word, next)
 }
 
 // Returns the key of each word in a search.
