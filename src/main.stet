@@ -13,7 +13,7 @@ data Options {
   page: cli.FileOrDash,     // an HTML file, or - for standard input
   words: Words,             // what to search for
   length: Allowance = 240,  // the most characters of visible text
-  natural: Bool,            // ignore filler, and match word forms
+  natural: Bool,            // ignore filler, and match word forms and "quoted phrases"
 }
 
 type Words = List<Text> where it.size > 0

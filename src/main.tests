@@ -48,6 +48,23 @@ test "--natural leaves out filler, and still refuses a search with no words" wit
   })
 }
 
+test "a phrase can run across arguments" with scenarios {
+  page = """
+    <title>Permits</title><p>Pay by credit card. The rule is universal. Credit is extra.</p>
+    <p>You cannot apply if:</p><ul><li>you are under 18</li>
+    <li>you get <a href="/universal-credit">Universal</a> Credit payments</li></ul>
+    """
+  stdout = """
+    <p class="excerpt">… You cannot apply if: …<br>
+    • you get <mark>Universal Credit payments</mark></p>
+
+    """
+  with_tool(() => {
+    expect run_command(`--natural - '"universal' 'credit"' '“credit payments”'`, input: page)
+      == CommandResult { stdout }
+  })
+}
+
 test "a page is read in the encoding that it declares" with scenarios {
   with_tool(() => {
     scenarios.write_file("old.html", concat(["<meta charset=windows-1252>Fee: ", [0xa3], "5"]))

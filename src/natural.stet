@@ -1,31 +1,47 @@
 // Reads a search as people type it. This builds on plain matching: that finds each word that the
 // search has a use for, and this says which search words they stand for.
+import unicode
 import ./english
+import ./phrases
 import ./words { Match }
 
 pub type Search {
-  matched: Map<Size, List<Size>>,  // by a word's number, the search words that it matches
+  matched: Map<Size, List<Size>>,  // by a word's number, the unquoted search words that it matches
+  phrases: phrases.Finder,
 }
 
-// `numbers` has the number of each word that was typed, and gains their other forms. Returns none,
-// and adds nothing, if they're all filler.
+// `numbers` has the number of each word that was typed, and gains their other forms. Returns none
+// if there's nothing but filler outside quotes.
 pub fn Search.read(typed: Str, edit numbers: Map<Text, Size>) -> Search? {
-  var matched = Map<Size, List<Size>>(), count = 0
-  for word in words.keys(typed) {
-    if english.is_filler(word) or matched.has(words.number(edit numbers, word)) { continue }
-    for form in english.matching_words(word) {
-      matched.get_or_insert(words.number(edit numbers, form), []).push_unique(count)
+  var matched = Map<Size, List<Size>>(), count = 0, quoted = Set<List<Size>>()
+  stretches = unicode.split_where(typed, c => c is '"' | '“' | '”')
+  for marks_before, stretch in stretches {
+    keys = words.keys(stretch)
+    if marks_before % 2 == 1 and marks_before < stretches.size - 1 {
+      if not keys.is_empty() {
+        quoted.add(keys.map(word => words.number(edit numbers, word)))
+      }
+
+      continue
     }
 
-    count += 1
+    for word in keys {
+      if english.is_filler(word) or matched.has(words.number(edit numbers, word)) { continue }
+      for form in english.matching_words(word) {
+        matched.get_or_insert(words.number(edit numbers, form), []).push_unique(count)
+      }
+
+      count += 1
+    }
   }
 
-  if count == 0 { none } else { Search { matched } }
+  if count == 0 and quoted.is_empty() { return none }
+  Search { matched, phrases: phrases.Finder.new(quoted.keys(), first_word: count) }
 }
 
-// Returns the matches of search words, given the words that plain matching found.
-pub fn Search.matches(self, found: [Match]) -> List<Match> {
-  var matches = List<Match>()
+// Returns the matches of search words in a sentence, given what plain matching found in it.
+pub fn Search.matches(self, text: Str, found: [Match]) -> List<Match> {
+  var matches = @phrases.matches(text, found)
   for each_found in found {
     matched = @matched.get(each_found.word) else continue
     for word in matched { matches.push(Match { ..each_found, word }) }

@@ -89,3 +89,70 @@ test "filler has no forms, and drops no search word" {
   expect search("<p>Ask John Doe.", "does doe") == "Ask John [Doe]."
   expect search("<p>Ask John Doe.", "does visa") == title
 }
+
+test "a phrase is matched whole, whatever punctuation or markup is in it" {
+  text = each("visa fee", "Visa-Fée", "visa’s (fee", "visa / fee", "visa¹ fee", "visa, — fee")
+  expect search("<p>A {text} now.", each(`"visa fee"`, "“VISA, fee”")) == "A [{text}] now."
+  expect search("<p>A <i>visa</i><br><a href=x>fee</a>.", `"visa fee"`) == "A [visa fee]."
+  expect search("<p>A visa¹ fee.", `"visa fee" 1`) == "A [visa¹ fee]."
+  expect search("<p>申请签证，证件", `"签证"`) == "申请[签证]，证件"
+}
+
+test "a phrase isn't matched in part, by forms, or across a word, a bar or a sentence" {
+  text = each(
+    "visa",
+    "fee visa",
+    "visas fee",
+    "visa fees",
+    "visa a fee",
+    "visa 2 fee",
+    "visa | fee",
+    "visa|fee",
+    "visa. Fee",
+    "visa<p>fee",
+    "visa https://example.org fee",
+    "visa fee@example.org",
+    "example.org/visa fee",
+    "<a title='visa'></a>fee",
+  )
+  expect search("<p>A {text} now.", `"visa fee"`) == title
+}
+
+test "a phrase's filler counts" {
+  body = "<p>Read how you apply. Read how to apply."
+  expect search(body, `"how to apply"`) == "… Read [how to apply]."
+  expect search(body, `how "to"`) == "… Read how [to] apply."
+}
+
+test "quotation marks pair up from the left" {
+  body = "<p>A visa fee, fees or tax."
+  expect search(body, each(`"visa fee"`, "“visa fee”", "”visa fee“", `“visa fee"`, `"visa fee" "`))
+    == "A [visa fee], fees or tax."
+  expect search(body, each(`"visa fee`, `visa"fee`, `""visa fee"`, `visa "?" fee`))
+    == "A [visa] [fee], [fees] or tax."
+  expect search(body, `"visa" fee "or taxes`) == "A [visa] [fee], [fees] or [tax]."
+}
+
+test "each different phrase counts as one search word" {
+  body = "<p>A tax. A visa fee."
+  expect search(body, `"visa fee" "Visa, fee" tax`, 14) == "A [tax]. …"
+  expect search(body, `"visa fee" fee tax`, 14) == "… A [visa fee]."
+  expect search(body, `"visa fee" "fee" tax`, 14) == "… A [visa fee]."
+}
+
+test "highlights that overlap become one" {
+  expect search("<p>One two three four.", `"one two" "two three" four two`)
+    == "[One two three] [four]."
+  expect search("<p>No no no yes.", `"no no"`) == "[No no no] yes."
+}
+
+test "a title is highlighted by whole phrases, in the part that's shown" {
+  source = """
+    <title>Your visa fee</title><p>Visa fees vary. See https://example.org/visa-fee today.</p>
+    <table><tr><td>Visa</td><td>Fee</td></tr></table>
+    """
+  expect answer(source, Query.parse_natural(`"visa fee"`), 240) == "Title: Your [visa fee]"
+  expect answer(source, Query.parse_natural(`"visa fee"`), 12) == "Title: Your visa …"
+  expect answer(source, Query.parse_natural(`"visa fee" "your visa"`), 12) == "Title: [Your visa] …"
+  expect answer(source, Query.parse_natural(`"visa fee" visas`), 12) == "Title: Your [visa] …"
+}

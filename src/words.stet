@@ -34,10 +34,11 @@ pub fn number(edit numbers: Map<Text, Size>, word: Str) -> Size {
 // Returns the key of each word in a search.
 pub fn keys(typed: Str) -> List<Text> { segments.split(typed).filter(segments.is_word).map(key) }
 
-// Returns the matches in order. `text` has single spaces as its only whitespace.
+// `text` is one sentence, with single spaces as its only whitespace. The matches of a natural
+// search may overlap, and are in no order.
 pub fn Query.matches(self, text: Str) -> List<Match> {
   found = @find(text)
-  if @natural is some(search) { search.matches(found) } else { found }
+  if @natural is some(search) { search.matches(text, found) } else { found }
 }
 
 // Returns each word of `text` that has a number, in order.
