@@ -41,15 +41,12 @@ pub fn choose(page: Page, query: Query, allowance: Allowance) -> Selection? {
   if page.sentences.is_empty() { return none }
 
   // For each sentence, its search words that the excerpt doesn't cover yet.
-  var wanted = page.sentences.map(sentence => query.words_in(sentence.text))
+  var (wanted, typed_counts) = find_words(page, query)
   var chosen = Selection.new(page, allowance)
   spec first_wanted = wanted
   spec empty = chosen
-  prove every at, sentence in page.sentences {
-    wanted[at].is_empty() == query.matches(sentence.text).is_empty()
-  }
 
-  while best_passage(chosen, wanted) is some((at, offer)) {
+  while best_passage(chosen, wanted, typed_counts) is some((at, offer)) {
     invariant is_grown(empty, chosen) and wanted.size == page.sentences.size
     invariant (wanted == first_wanted and identical(chosen, empty))
       or any other, words in first_wanted { chosen.shown[other] and not words.is_empty() }
@@ -69,25 +66,59 @@ pub fn choose(page: Page, query: Query, allowance: Allowance) -> Selection? {
   chosen
 }
 
+// Returns each sentence's search words, and how many of the typed words its passage has.
+fn find_words(page: Page, query: Query) -> (List<List<Size>>, List<Size>) {
+  claim result.0.size == page.sentences.size
+  claim every at, sentence in page.sentences {
+    result.0[at].is_empty() == query.matches(sentence.text).is_empty()
+  }
+
+  var searched = List<List<Size>>(), typed = List<(Size, Size)>()
+  for at, sentence in page.sentences {
+    (search_words, typed_words) = query.words_in(sentence.text)
+    searched.push(search_words)
+    for word in typed_words { typed.push((at, word)) }
+  }
+
+  (searched, count_in_passages(page, typed))
+}
+
+// Given pairs of a sentence and a word in it, returns how many different words each passage has. It
+// takes 64 words at a time, so that a sentence only needs one number, however long the search is.
+fn count_in_passages(page: Page, places: [(Size, Size)]) -> List<Size> {
+  var counts = List.filled(page.sentences.size, Size(0))
+  for _, batch in places.group_by(((_, word)) => word / 64) {
+    var bits = List.filled(page.sentences.size, u64(0))
+    for (at, word) in batch { bits[at] |= u64(1) << (word % 64) }
+    for at, sentence in page.sentences {
+      for earlier in sentence.introductions { bits[at] |= bits[earlier] }
+      counts[at] += bits[at].count_ones()
+    }
+  }
+
+  counts
+}
+
 // Of the sentences that have a wanted word and fit, returns the earliest that ranks highest.
-fn best_passage(chosen: Selection, wanted: [List<Size>]) -> (Size, Offer)? {
+fn best_passage(chosen: Selection, wanted: [List<Size>], typed_counts: [Size]) -> (Size, Offer)? {
   claim if result is some((at, _)) { is_candidate(chosen, wanted, at) }
   claim if result is none {
     every at in 0..chosen.shown.size { not is_candidate(chosen, wanted, at) }
   }
 
   offers = price_passages(chosen, wanted)
-  var best: Size? = none, best_rank = (0, 0, false, 0)
+  var best: Size? = none, best_rank = (0, 0, false, 0, 0)
   for at, priced in offers {
     invariant match best {
       some(earlier) => is_candidate(chosen, wanted, earlier) and offers[earlier] is not none
-      none => best_rank == (0, 0, false, 0)
+      none => best_rank == (0, 0, false, 0, 0)
         and every earlier in 0..at { not is_candidate(chosen, wanted, earlier) }
     }
 
     offer = priced else continue
     is_body = not chosen.page.sentences[at].is_heading
-    rank = (Int(offer.new_words.size), Int(wanted[at].size), is_body, -offer.charge)
+    typed = Int(typed_counts[at])
+    rank = (Int(offer.new_words.size), Int(wanted[at].size), is_body, typed, -offer.charge)
     if not wanted[at].is_empty() and rank > best_rank {
       best = at
       best_rank = rank

@@ -62,7 +62,7 @@ test "a heading that matches is shown with what follows it, if that fits" {
 }
 
 // The model works out each passage's excerpt in full, where the code keeps running totals.
-type Word = visa | fee | photograph | x
+type Word = visa | fee | photograph | x | who | can
 type Small = Int where 0 <= it < 8
 type Length = Int where 1 <= it <= 120
 type Sentences = List<(Word, Word)> where 1 <= it.size <= 3
@@ -115,14 +115,17 @@ fn model_length(lines: [Line], shown: Set<Int>) -> Int {
   parts.join(" ").char_count()
 }
 
-fn model_covered(lines: [Line], shown: Set<Int>) -> Int {
-  [Word.visa, Word.fee, Word.photograph].count(word => {
-    shown.any(at => lines[at].words.0 == word or lines[at].words.1 == word)
-  })
+fn model_has(lines: [Line], shown: Set<Int>, word: Word) -> Bool {
+  shown.any(at => lines[at].words.0 == word or lines[at].words.1 == word)
 }
 
-fn model_best(lines: [Line], shown: Set<Int>, allowance: Int) -> Set<Int>? {
-  var candidates = List<((Int, Int, Bool, Int, Int), Set<Int>)>()
+fn model_covered(lines: [Line], shown: Set<Int>) -> Int {
+  [Word.visa, Word.fee, Word.photograph].count(word => model_has(lines, shown, word))
+}
+
+// `typed` has the words that break a tie.
+fn model_best(lines: [Line], shown: Set<Int>, allowance: Int, typed: [Word]) -> Set<Int>? {
+  var candidates = List<((Int, Int, Bool, Int, Int, Int), Set<Int>)>()
   for at, line in lines {
     var tried = copy shown
     tried.add(at)
@@ -134,7 +137,8 @@ fn model_best(lines: [Line], shown: Set<Int>, allowance: Int) -> Set<Int>? {
     }
 
     if own_words > 0 and model_length(lines, tried) <= allowance {
-      rank = (model_covered(lines, tried), own_words, not line.is_heading, -charge, -at)
+      as_typed = typed.count(word => model_has(lines, model_passage(lines, at), word))
+      rank = (model_covered(lines, tried), own_words, not line.is_heading, as_typed, -charge, -at)
       candidates.push((rank, tried))
     }
   }
@@ -142,10 +146,10 @@ fn model_best(lines: [Line], shown: Set<Int>, allowance: Int) -> Set<Int>? {
   (try candidates.max_by(candidate => candidate.0)).1
 }
 
-test "the choice is the same as a slow model's" (drafts: List<Draft>, allowance: Length) {
+fn check_choice(drafts: [Draft], allowance: Length, parsed: Query?, typed: [Word]) {
   (blocks, lines) = model_page(drafts)
   var shown = Set<Int>()
-  while model_best(lines, shown, allowance) is some(more) { shown = more }
+  while model_best(lines, shown, allowance, typed) is some(more) { shown = more }
   for at, line in lines {
     var tried = copy shown
     tried.add(at)
@@ -159,11 +163,20 @@ test "the choice is the same as a slow model's" (drafts: List<Draft>, allowance:
 
   source = Page.new("", blocks)
   expect source.sentences.size == lines.size
-  query = Query.parse("visa fee photograph") else panic("there are words")
+  query = parsed else panic("there are words")
   if choose(source, query, allowance) is some(chosen) {
     expect not shown.is_empty()
     for at, is_shown in chosen.shown { expect is_shown == shown.has(at) }
   } else {
     expect shown.is_empty()
   }
+}
+
+test "the choice is the same as a slow model's" (drafts: List<Draft>, allowance: Length) {
+  check_choice(drafts, allowance, Query.parse("visa fee photograph"), typed: [])
+}
+
+test "so is the choice for a natural search" (drafts: List<Draft>, allowance: Length) {
+  query = Query.parse_natural(`who can visas "fee" photographed photograph who`)
+  check_choice(drafts, allowance, query, typed: [:who, :can, :fee, :photograph])
 }

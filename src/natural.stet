@@ -8,11 +8,13 @@ import ./words { Match }
 pub type Search {
   matched: Map<Size, List<Size>>,  // by a word's number, the unquoted search words that it matches
   phrases: phrases.Finder,
+  typed_count: Size,  // the words with lower numbers were typed, and the rest are only forms
 }
 
 // `numbers` has the number of each word that was typed, and gains their other forms. Returns none
 // if there's nothing but filler outside quotes.
 pub fn Search.read(typed: Str, edit numbers: Map<Text, Size>) -> Search? {
+  typed_count = numbers.size
   var matched = Map<Size, List<Size>>(), count = 0, quoted = Set<List<Size>>()
   stretches = unicode.split_where(typed, c => c is '"' | '“' | '”')
   for marks_before, stretch in stretches {
@@ -36,7 +38,7 @@ pub fn Search.read(typed: Str, edit numbers: Map<Text, Size>) -> Search? {
   }
 
   if count == 0 and quoted.is_empty() { return none }
-  Search { matched, phrases: phrases.Finder.new(quoted.keys(), first_word: count) }
+  Search { matched, phrases: phrases.Finder.new(quoted.keys(), first_word: count), typed_count }
 }
 
 // Returns the matches of search words in a sentence, given what plain matching found in it.
@@ -48,4 +50,9 @@ pub fn Search.matches(self, text: Str, found: [Match]) -> List<Match> {
   }
 
   matches
+}
+
+// Returns the numbers of the typed words, filler included, among what plain matching found.
+pub fn Search.typed_words(self, found: [Match]) -> List<Size> {
+  found.filter_map(each => if each.word < @typed_count { each.word } else { none })
 }

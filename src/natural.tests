@@ -134,10 +134,11 @@ test "quotation marks pair up from the left" {
 }
 
 test "each different phrase counts as one search word" {
-  body = "<p>A tax. A visa fee."
-  expect search(body, `"visa fee" "Visa, fee" tax`, 14) == "A [tax]. …"
-  expect search(body, `"visa fee" fee tax`, 14) == "… A [visa fee]."
-  expect search(body, `"visa fee" "fee" tax`, 14) == "… A [visa fee]."
+  // The first sentence wins a tie, since it has every word that's typed.
+  body = "<p>A tax fee visa. A visa fee."
+  expect search(body, `"visa fee" "Visa, fee" tax`, 17) == "A [tax] fee visa. …"
+  expect search(body, `"visa fee" "a visa" tax`, 17) == "… [A visa fee]."
+  expect search(body, `"a visa fee" "visa fee" tax`, 17) == "… [A visa fee]."
 }
 
 test "highlights that overlap become one" {
@@ -155,4 +156,38 @@ test "a title is highlighted by whole phrases, in the part that's shown" {
   expect answer(source, Query.parse_natural(`"visa fee"`), 12) == "Title: Your visa …"
   expect answer(source, Query.parse_natural(`"visa fee" "your visa"`), 12) == "Title: [Your visa] …"
   expect answer(source, Query.parse_natural(`"visa fee" visas`), 12) == "Title: Your [visa] …"
+}
+
+test "a tie goes to the passage with more of the words as they were typed" {
+  body = """
+    <h2>Who cannot apply</h2><p>Children cannot apply.</p>
+    <h2>Who can apply for a permit</h2><p>Adults may apply.</p>
+    """
+  expect search(body, "who can apply")
+    == "… <b>Who can [apply] for a permit</b> / Adults may [apply]."
+  expect search("<p>Fees vary. One fee.", "fee") == "… One [fee]."
+  expect search("<p>A fee, a fee, a fee. Is a fee due?", "is a fee") == "… Is a [fee] due?"
+  expect search("<p>A fee. A fee to go.", `fee "how to"`) == "… A [fee] to go."
+  expect search("<p>A fee. A fee at example.org/how/to now.", "how to fee") == "A [fee]. …"
+}
+
+test "typed words rank below search words and above the charge" {
+  expect search("<p>Who can apply? Applied online.", "who can apply online")
+    == "… [Applied] [online]."
+  expect search("<h2>Who can apply</h2><h2>More</h2><p>Applied.", "who can apply")
+    == "… <b>More</b> / [Applied]."
+}
+
+test "an introduction's typed words count even if it's shown already" {
+  body = "<p>A fee.<h2>Who can</h2><p>A visa or tax.<p>One fee."
+  expect search(body, "who can visa tax fee")
+    == "… <b>Who can</b> / A [visa] or [tax]. / One [fee]."
+}
+
+test "typed words are counted however many there are" {
+  before = each(0, 61, 62, 63, 64, 200)
+  var typed = "fee who"
+  for at in 0..before { typed.add(" word{at}") }
+  expect search("<p>Who has fees?<h2>Who</h2><p>It can have fees.", "{typed} can")
+    == "… <b>Who</b> / It can have [fees]."
 }

@@ -85,11 +85,18 @@ fn for_each_chunk(text: Str, visit: fn(Str)) {
   visit(text[start..])
 }
 
-// Returns the number of each search word that's in `text`, once.
-pub fn Query.words_in(self, text: Str) -> List<Size> {
-  claim result.is_empty() == @matches(text).is_empty()
+// Returns the number of each search word that's in `text`, once. For a natural search's tie-break,
+// it also returns the numbers of the words that are there just as they were typed.
+pub fn Query.words_in(self, text: Str) -> (List<Size>, List<Size>) {
+  claim result.0.is_empty() == @matches(text).is_empty()
 
-  Set.of(@matches(text).map(found => found.word)).keys()
+  found = @find(text)
+  search = @natural else return (distinct_words(found), [])
+  (distinct_words(search.matches(text, found)), search.typed_words(found))
+}
+
+fn distinct_words(matches: [Match]) -> List<Size> {
+  Set.of(matches.map(found => found.word)).keys()
 }
 
 // Two words match if they have the same key.
