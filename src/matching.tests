@@ -113,8 +113,9 @@ table Place | pattern: Str {
   summary   | "<details><summary>%</summary></details>"
 }
 
-// Gives each * and ~ a word of its own. Returns the text, the words for * and the words for ~.
-fn filled(pattern: Str) -> (Text, List<Text>, List<Text>) {
+// Gives each * and ~ a word of its own. Returns the text, the words for * and the words for ~. A
+// word has a number in it, or letters for that if it `is_spelled`, so that it has forms.
+fn filled(pattern: Str, is_spelled: Bool) -> (Text, List<Text>, List<Text>) {
   var source = "", seen = List<Text>(), unseen = List<Text>()
   for c in pattern.chars {
     if c is not '*' | '~' {
@@ -122,7 +123,11 @@ fn filled(pattern: Str) -> (Text, List<Text>, List<Text>) {
       continue
     }
 
-    word = "word{seen.size + unseen.size}"
+    var word = "word{seen.size + unseen.size}"
+    if is_spelled {
+      for digit, letter in "abcdefghij".char_list() { word = word.replace("{digit}", "{letter}") }
+    }
+
     source.add(word)
     if c == '*' { seen.push(word) } else { unseen.push(word) }
   }
@@ -147,10 +152,21 @@ fn marks_in(output: Str) -> List<Text> {
 }
 
 fn check(body: Str) {
-  (source, seen, unseen) =
-    filled("<!DOCTYPE ~><html ~><title>Title</title><body ~>{body}<a href='~")
+  page = "<!DOCTYPE ~><html ~><title>Title</title><body ~>{body}<a href='~"
+  (source, seen, unseen) = filled(page, is_spelled: false)
   expect search(source, unseen) == `<p class="excerpt title">Title</p>`
   expect marks_in(search(source, seen + unseen)) == seen
+  check_natural(page)
+}
+
+// The same goes for a natural search, for each word's plural or for the word as a phrase.
+fn check_natural(page: Str) {
+  (source, seen, unseen) = filled(page, is_spelled: true)
+  for pattern in ["%s", `"%"`] {
+    typed = (seen + unseen).map(word => pattern.replace("%", word)).join(" ")
+    query = Query.parse_natural("the absent {typed}") else panic("there's a word")
+    expect marks_in(excerpt.make(source, query, 1_000_000).text()) == seen
+  }
 }
 
 type Phrases = List<Phrase> where it.size <= 6

@@ -191,3 +191,57 @@ test "typed words are counted however many there are" {
   expect search("<p>Who has fees?<h2>Who</h2><p>It can have fees.", "{typed} can")
     == "… <b>Who</b> / It can have [fees]."
 }
+
+type Token = visa | visas | fee | paid | doe | does | the | thing | can | you | bar | stop | quote
+
+fn spelled(tokens: [Token]) -> Text {
+  tokens
+    .map(token => match token {
+      :bar => "|"
+      :stop => "."
+      :quote => `"`
+      else => token.name
+    })
+    .join(" ")
+}
+
+test "filler outside quotes never changes what matches" (
+  line: List<Token>,
+  typed: List<Token>,
+  has_phrase: Bool,
+) {
+  var rest = List<Token>(), marks = 0
+  paired_marks = typed.count(token => token == :quote) / 2 * 2
+  for token in typed {
+    if token == :quote { marks += 1 }
+    is_quoted = marks % 2 == 1 and marks < paired_marks
+    if is_quoted or token is not :does | :the | :can | :you { rest.push(token) }
+  }
+
+  start = if has_phrase { `"absent"` } else { "absent" }
+  query = Query.parse_natural("{filler} {start} {spelled(typed)}") else panic("there's a word")
+  bare = Query.parse_natural("{start} {spelled(rest)}") else panic("there's a word")
+  expect query.matches(spelled(line)) == bare.matches(spelled(line))
+}
+
+type Length = Int where 1 <= it <= 60
+
+test "a highlight is all of a phrase, in a passage or in a title of any length" (
+  line: List<Token>,
+  allowance: Length,
+) {
+  text = spelled(line + [:visa, :the, :fee] + line)
+  for source in ["<title>{text}</title>", "<p>{text}"] {
+    output = answer(source, Query.parse_natural(`"visa the fee"`), allowance)
+    rest = output.replace("[visa the fee]", "")
+    expect not rest.contains("[") and not rest.contains("visa the fee")
+  }
+}
+
+test "any search at all gets an answer, unless it has no words" (typed: Text, text: Text) {
+  for quoted in [typed, "“{typed}” {typed}"] {
+    query = Query.parse_natural(quoted)
+    expect (query is none) == (Query.parse(quoted) is none)
+    if query is not none { _ = answer("<p>{typed} {text} {typed}", query, 240) }
+  }
+}

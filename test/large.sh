@@ -50,3 +50,19 @@ timeout 60 "$PROGRAM" decimal.html visa | grep -qxF '2. Not if<br>'
   repeat 100000 '<ruby>e<rt>f<rb>'; echo '. A visa.'
 } > unclosed.html
 timeout 60 "$PROGRAM" unclosed.html visa | grep -qxF '<p class="excerpt">… A <mark>visa</mark>.</p>'
+
+timeout 60 "$PROGRAM" --natural long.html 'do I get refunds' '"have a visa"' > out
+grep -qF '<mark>refund</mark>' out
+grep -qF 'you <mark>have a visa</mark></p>' out
+
+# A long phrase nearly matches at every word, and each short one ends all of the longer ones.
+{ echo '<title>Echo</title><p>'; repeat 1000000 'no '; echo 'visa'; } > echo.html
+timeout 20 "$PROGRAM" --natural echo.html "\"$(repeat 20000 'no ') visa\"" -n 9999999 > out
+test "$(sed 's/.*<mark>//' out | wc -w)" = 20001
+nested=$(for count in $(seq 200); do printf '"%s" ' "$(repeat "$count" 'no ')"; done)
+timeout 20 "$PROGRAM" --natural echo.html "$nested" -n 9999999 > out
+test "$(grep -o '<mark>' out | wc -l)" = 1
+
+# Every sentence needs a heading with thousands of the words that were typed.
+{ echo '<title>Many</title><h1>'; seq 5000; echo '</h1>'; repeat 200000 '<p>Fees.'; } > many.html
+timeout 20 "$PROGRAM" --natural many.html fee $(seq 5000) | grep -qxF '<p class="excerpt title">Many</p>'
