@@ -74,6 +74,7 @@ fn find_words(page: Page, query: Query) -> (List<List<Size>>, List<Size>) {
   }
 
   var searched = List<List<Size>>(), typed = List<(Size, Size)>()
+  searched.reserve(page.sentences.size)
   for at, sentence in page.sentences {
     (search_words, typed_words) = query.words_in(sentence.text)
     searched.push(search_words)
