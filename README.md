@@ -16,10 +16,11 @@ If no passage fits, or nothing matches, it prints the page's title:
     $ tmp/main examples/permit.html visa --length 40
     <p class="excerpt title">Apply for a visitor permit</p>
 
-The arguments are `[--length N] PAGE WORD...`, where PAGE may be `-` for standard input. The
-allowance N is 240 unless you give it. It counts the Unicode code points of the visible text,
+The arguments are `[--natural] [--length N] PAGE WORD...`, where PAGE may be `-` for standard input.
+The allowance N is 240 unless you give it. It counts the Unicode code points of the visible text,
 including ellipses, bullets, spaces and one for each line break. The exit code is 0 for an excerpt
-or a title, 1 if the page can't be read, and 2 for a mistake in the arguments.
+or a title, 1 if the page can't be read, and 2 for a mistake in the arguments. Put `--` before a
+search that's passed on from a search box, in case it starts with a dash.
 
 ## How it chooses
 A passage is a whole sentence that has a search word, with every heading and introduction that it
@@ -28,12 +29,56 @@ stands under. Of the passages that fit, it takes the one that:
 1. covers the most search words that aren't covered yet, counting those in its introductions
 2. has the most of those in the sentence itself
 3. isn't just a heading
-4. has the smallest charge, which is the length of its introductions that aren't shown already
-5. comes first.
+4. with `--natural`, has the most of the different words that were typed, filler included and
+   without their forms, counting those in all of its introductions, even ones that are shown already
+5. has the smallest charge, which is the length of its introductions that aren't shown already
+6. comes first.
 
 It repeats that until no passage that fits adds a word. Then a heading or an introduction with
 nothing under it gets what follows, if there's room and all else that it needs is shown already.
 [NOTES.md](NOTES.md) has the finer rules.
+
+## Searches as people type them
+`--natural` leaves out filler, matches the forms of a word, and reads quoted phrases. Case, accents
+and a possessive 's are still ignored, and all the other rules still apply.
+
+    $ tmp/main --natural examples/permit.html 'What if I have visas?'
+    <p class="excerpt"><b>Visitor permits</b> …<br>
+    <b>Eligibility</b><br>
+    You cannot apply if: …<br>
+    • you have a <mark>visa</mark> …</p>
+
+**Filler** is a, about, am, an, and, are, at, be, can, do, does, for, from, get, have, how, I, if,
+in, is, it, me, my, of, on, or, the, to, what, when, where, which, who, with, you and your. Outside
+quotes it isn't searched for or highlighted, and only breaks ties, so that "who can apply" prefers
+text under "Who can apply" to text under "Who cannot apply". A search that has nothing else is
+answered as without the option.
+
+**Word forms.** Two words also match if they're forms of one base, which is any three or more
+letters a to z, except filler. A base's forms are itself and:
+- itself plus s, ed or ing, or plus es if it ends in s, x, z, ch, sh or o
+- with a final e replaced by ed or ing, or a final y by ies or ied
+- with a final consonant doubled, plus ed or ing
+- paid for pay, children for child, and lost for lose.
+
+So "applied" finds "applying", but "care" doesn't find "cars". A search word that matches an earlier
+one is dropped, and a word on the page counts for every search word that it matches.
+
+**A phrase** is the words between a pair of double quotation marks, straight or curly, even across
+arguments. Marks pair up from the left, and one that's left over is ignored, as is a pair with no
+words in it. A phrase matches where its words stand in order in one sentence, with no other word and
+no "|" between them. Its filler counts, and its words have no other forms. Each different phrase is
+one search word, and has one highlight. Highlights that overlap become one.
+
+The rules go by English spelling, with no dictionary, so they have these limits:
+- Unrelated words can match. "fee" finds "feed", "new" finds "news", "not" finds "noted", and
+  "doing" finds "does", as if both came from "doe". Quote a word to find just that form.
+- Other irregular forms are missed ("person" and "people", "send" and "sent", "repay" and "repaid"),
+  as are other endings ("apply" and "application") and other spellings ("licence" and "license").
+- Filler and words of two letters aren't bases, so "go" doesn't find "going", nor "ID" "IDs". Nor is
+  a word with a digit, a dot or another alphabet in it.
+- A dropped word's own forms go with it, so "cars cared" doesn't find "care".
+- "IT" and "WHO" are filler unless they're quoted. "not", "cannot" and "I'm" are search words.
 
 ## Lists that a note interrupts
 A list needs the block just before it. If that's a paragraph that doesn't end in a colon, it may be
@@ -143,6 +188,9 @@ src/excerpt.stet):
   with their introductions too. In an item, it also comes with the sentences before it.
 - The step that adds bold headings leaves each block with its text and all the introductions that
   had been found for it (src/bold.stet).
+- The step that joins matches into highlights puts all of each match, such as a phrase, inside one
+  of them. Each highlight starts where a match starts and ends where one ends, and none overlaps the
+  next (src/highlights.stet).
 
 The proofs take as given the blocks, sentence ends, introductions, title and matches that were
 found. So they don't show that an item has the right introduction, or that no address is matched.
@@ -150,7 +198,7 @@ found. So they don't show that an item has the right introduction, or that no ad
 that far.
 
 Checked on every run, which would panic if it were false: no block is empty, an introduction comes
-before what it introduces, and the matches in a sentence are in order.
+before what it introduces, and each highlight is inside its sentence.
 
 Only tested:
 - Reading the HTML: which text counts, and what the title is.
@@ -166,6 +214,10 @@ Only tested:
 - Matching the words that were typed, and never inside tags or addresses. Generated pages hide words
   in many forms of both. A written address is only known by its shape, so one that a space or a line
   break interrupts can match after that, unless it's the text of a link to itself.
-- Which passages are best, of those that fit. That's compared with a slow model.
+- Reading a `--natural` search. Forms and phrases are compared with slow models. Generated searches
+  check that filler outside quotes changes no match, and generated pages that a phrase is
+  highlighted whole or not at all, even in a title that's cut.
+- Which passages are best, of those that fit. That's compared with a slow model, with and without
+  `--natural`.
 - Where the highlights, bold text and line breaks go, and how much of a long title is kept.
 - Exit codes, encodings, and finishing in good time on long and deep pages.
