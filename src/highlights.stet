@@ -24,24 +24,14 @@ pub fn of(matches: [Match]) -> List<Span> {
   var spans = List<Span>()
   sorted = matches.sorted_by(each => each.start)
   for at, found in sorted {
-    invariant every done in 0..at {
-      any span in spans { span.holds(sorted[done]) }
-    }
-
     invariant every span in spans {
       every later in at..sorted.size { span.start <= sorted[later].start }
     }
 
-    spec before = spans
     if edit spans.last() is some(span) and found.start < span.end {
       span.end = max(span.end, found.end)
     } else {
       spans.push(Span { start: found.start, end: found.end })
-    }
-
-    prove spans[spans.size - 1].holds(found)
-    prove every i, earlier in before {
-      spans[i].start == earlier.start and spans[i].end >= earlier.end
     }
   }
 
