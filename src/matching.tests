@@ -126,6 +126,7 @@ fn filled(pattern: Str, is_spelled: Bool) -> (Text, List<Text>, List<Text>) {
     var word = "word{seen.size + unseen.size}"
     if is_spelled {
       for digit, letter in "abcdefghij".char_list() { word = word.replace("{digit}", "{letter}") }
+      word.add("q")  // Without this, "worded" would be a form of "worde".
     }
 
     source.add(word)
@@ -173,6 +174,27 @@ type Phrases = List<Phrase> where it.size <= 6
 type Places = List<(Place, Phrases)> where it.size <= 6
 
 test "of all the words on a page, just those outside tags and addresses match" (places: Places) {
+  check_places(places)
+}
+
+// The first match here would be "worde", and the heading would have "worded".
+test "a generated page has no word that's a form of another" {
+  check_places([
+    (:paragraph, [:address(:other(:mail_link), :dash, :soft_hyphen)]),
+    (:paragraph, [:markup(:picture), :address(:web(:omitted, :local, :mixed), :alone, :break_tag)]),
+    (
+      :heading,
+      [
+        :address(:web(:user, :port, :mixed), :link, :break_tag),
+        :markup(:like_an_address),
+        :address(:web(:web, :foreign, :fragment), :link, :bold),
+        :markup(:names),
+      ],
+    ),
+  ])
+}
+
+fn check_places(places: Places) {
   var body = ""
   for (place, phrases) in places {
     body.add(place.pattern.replace("%", phrases.map(phrase => phrase.pattern()).join(" ")))
