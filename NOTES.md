@@ -1,9 +1,9 @@
 # Notes
 
 ## Open questions
-- **Should "doing" find "does"?** Both are forms of the base "doe", so with `--natural` it does, and
-  "does" is highlighted. The rule on filler was read as being about the words that are typed. No
-  other filler is a form of any base.
+- **Should a search find an item by its number?** It doesn't, so "step 2" doesn't find the second
+  item of an `<ol>`. The number was read as standing in for the bullet. Otherwise the "a" or "I" of
+  a search would match lettered items, and a `start` or a `value` would match from inside its tag.
 
 ## Rules that must always hold
 1. A list item never appears without its introductions, nor any passage without its headings.
@@ -18,6 +18,8 @@
 9. With `--natural`, filler outside quotes never makes a sentence a match, unless the search has
    nothing else.
 10. A phrase is matched and highlighted whole, or not at all.
+11. An item's number is the same in every excerpt that shows it.
+12. Numbering changes nothing on a page with no `<ol>`.
 
 ## Other rules
 Matching:
@@ -105,7 +107,17 @@ Introductions:
   mark, or a footnote's mark, follows it. If a line break starts a list in a bold heading, only
   what's before that is the heading.
 
+Numbered items (README.md has the main rules):
+- An `<li>` belongs to the nearest list around it, even through a `<div>` or a table. An element
+  that's only an item by its `role` keeps its bullet and uses up no number, as in a browser.
+- A struck item is left out, but uses up its number, since a visitor still sees that. An item that's
+  hidden by `hidden` or `style` doesn't, and its `value` is ignored.
+- A number is never matched or highlighted, breaks no tie, and is never a sentence by itself.
+- A typed label is whatever would make an item of a paragraph, so "-" and "J. Smith" keep the
+  bullet, even in a heading. So does an "(a)" in a block of its own. "2 Fees" and "❌ Not if:" have
+  no label, and get the number.
+
 Output:
-- A marked-up item gets •, ◦ or ▪ by its depth, even in a numbered list.
+- A marked-up item with no number gets •, ◦ or ▪ by its depth, which counts numbered lists too.
 - A row's cells are joined by " | ".
 - The page's links and formatting are dropped, but a raised digit stays raised, as in £50¹.
