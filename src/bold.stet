@@ -36,7 +36,7 @@ pub fn add_headings(edit blocks: List<Block>, parts: [Part]) {
         if is_heading and is_bold { scope.own = at }
         at += 1
       }
-      :bold | :span(_) | :section => {}
+      :bold | :number(_) | :span(_) | :section => {}
     }
   }
 }

@@ -77,7 +77,7 @@ fn find_parents(parts: [Part]) -> List<Line> {
       :heading(_, _) => latest = Map()
       :open(_) => outer.push(replace(edit latest, Map()))
       :close => latest = outer.pop() else panic("only an open group is closed")
-      :subclause(_, _) | :bold | :span(_) | :section => {}
+      :subclause(_, _) | :bold | :number(_) | :span(_) | :section => {}
     }
   }
 

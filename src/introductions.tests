@@ -34,7 +34,7 @@ test "an introduction reaches past two notes" {
     <ol><li>you have a visa</li></ol>
     """
   expect search(body, "visa")
-    == "You cannot apply if: … / Read them all. / • you have a <mark>visa</mark>"
+    == "You cannot apply if: … / Read them all. / 1. you have a <mark>visa</mark>"
 }
 
 test "an introduction doesn't reach past a heading" {

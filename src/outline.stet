@@ -18,6 +18,7 @@ pub fn blocks(parts: [Part]) -> List<Block> {
       :heading(level, text) => outline.add_heading(level, text)
       :open(group) => outline.open(group)
       :close => outline.close()
+      :number(number) => outline.scope.number = number
       :section => outline.scope.spanning.clear()
       :span(rows) => outline.scope.span = max(outline.scope.span, rows)
       :bold => {}
@@ -42,6 +43,7 @@ type Outline {
 type Scope {
   group: Group? = none,
   depth: Int = 0,                      // how many lists it's in
+  number: Text? = none,                // for an item of a numbered list
   base: List<Size> = [],               // what everything in it stands under
   headings: List<(Level, Size)> = [],  // those still in force, outermost first
   first: Size? = none,                 // its first block
@@ -371,7 +373,7 @@ fn Outline.add_heading(edit self, level: Level, text: Str) {
 
 fn Outline.push(edit self, text: Str, kind: Kind, take introductions: List<Size>) {
   at = @blocks.size
-  marker = if @scope.group == :item and @scope.first is none { bullet(@scope.depth) } else { "" }
+  marker = if @scope.group == :item and @scope.first is none { @marker_for(text) } else { "" }
   @blocks.push(Block { text: "{marker}{text}", kind, introductions })
 
   // The rest of an item stands under its first block.
@@ -386,6 +388,15 @@ fn Outline.push(edit self, text: Str, kind: Kind, take introductions: List<Size>
   @scope.colon_item = none
   @scope.is_after_note = kind == :paragraph and not @scope.is_leading_on
   if not @scope.is_after_note { @scope.typed_lists.clear() }
+}
+
+// Returns what goes before an item's first block. A number would clash with a typed label.
+fn Outline.marker_for(self, text: Str) -> Text {
+  number = @scope.number else return bullet(@scope.depth)
+
+  // The space lets a label count when the rest of its item is in a later block.
+  has_label = not @is_decorated(text) and labels.read("{text} ") is not none
+  if has_label { bullet(@scope.depth) } else { number }
 }
 
 // The bullets are a browser's, so that a sublist's item isn't mistaken for one of the outer list's.

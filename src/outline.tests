@@ -20,7 +20,7 @@ test "a paragraph stands under the headings above it" {
 
 test "a list is introduced by whatever is just before it" {
   expect trail("<h2>A</h2><p>B<p>C<ul><li>d<li>e") == "A > C > • e"
-  expect trail("<p>A<h2>B</h2><ol><li>c") == "B > • c"
+  expect trail("<p>A<h2>B</h2><ol><li>c") == "B > 1. c"
   expect trail("<div>A</div><p>&nbsp;</p><div><ul><li>b") == "A > • b"
   expect trail("<p>A<ul><li>b</ul><ul><li>c") == "A > • c"
   expect trail("<p>A<ul><p>B</p><li>c") == "A > B > • c"
@@ -29,7 +29,7 @@ test "a list is introduced by whatever is just before it" {
 }
 
 test "a list after a note also needs the nearest paragraph with a colon" {
-  expect trail("<p>A:<ol><li>b</ol><p>C<ol start=2><li>d") == "A: > C > • d"
+  expect trail("<p>A:<ol><li>b</ol><p>C<ol start=2><li>d") == "A: > C > 2. d"
   expect trail("<p>A:<ul><li>b</ul><p>C:<ul><li>d</ul><p>E<ul><li>f") == "C: > E > • f"
   expect trail("<p>A:<ul><li>b</ul><p>Or:<ul><li>d</ul><p>E<ul><li>f") == "A: > Or: > E > • f"
   expect trail("<p>A:<p>1. B<p>C<p>2. D") == "A: > C > 2. D"
@@ -73,7 +73,7 @@ table Placing | pattern: Str {
   inside      | "<ul><li>b<li>c</ul></li>"
   after       | "</li><ul><li>b<li>c</ul>"
   empty_item  | "</li><li><ul><li>b<li>c</ul></li>"
-  two_lists   | "</li><ul><li>b</ul><ol><li>c</ol>"
+  two_lists   | "</li><ul><li>b</ul><ol reversed><li>c</ol>"
 }
 
 test "it makes no difference where a sublist is put" (items: List<(Bool, Placing?)>) {

@@ -6,6 +6,7 @@ import ./cues
 import ./decimals
 import ./elements
 import ./labels
+import ./numbering { Counter }
 import ./words
 
 // Level 0 is the label of a box, which stands over any headings inside it.
@@ -27,6 +28,7 @@ pub type Part =
   | heading(Level, Text)
   | open(Group)
   | close
+  | number(Text)  // that of the item that has just opened, as in "3. "
   | span(Size)
   | section
 
@@ -68,7 +70,8 @@ fn first_main_heading(parts: [Part]) -> Text {
   if parts.first_where(is_main_heading) is some(:heading(_, text)) { text } else { "" }
 }
 
-// What an element does to the text around it. A `spaced` one only keeps words apart.
+// What an element does to the text around it. A `spaced` one only keeps words apart. A `struck` one
+// is left out like an `unseen` one, since without its line it would look current.
 type Role =
   | inline
   | spaced
@@ -79,6 +82,7 @@ type Role =
   | heading(Level)
   | group(Group)
   | title
+  | struck
   | unseen
 
 // Returns the name of the element that a tag stands for, as <div role=listitem> does for <li>.
@@ -105,15 +109,15 @@ fn name_of(tag: html.Tag, is_in_heading: Bool) -> Str {
 const heading_names: List<Text> = ["h1", "h2", "h3", "h4", "h5", "h6"]
 
 fn role_of(name: Str, tag: html.Tag, style: appearance.Style) -> Role {
-  if style.is_displayed == false or style.is_invisible or style.is_struck { return :unseen }
+  if style.is_displayed == false or style.is_invisible { return :unseen }
 
   match name {
     "title" => :title
     "script" | "style" | "template" | "noscript" | "noembed" | "noframes" | "iframe" | "svg"
       | "canvas" | "audio" | "video" | "select" | "datalist" | "textarea" => :unseen
-    "del" | "s" | "strike" => :unseen  // Without its line, struck text would look current.
-    "nav" => :unseen                   // Menus aren't guidance.
-    "rt" | "rp" => :unseen             // Ruby text would run into the word that it's above.
+    "del" | "s" | "strike" => :struck
+    "nav" => :unseen        // Menus aren't guidance.
+    "rt" | "rp" => :unseen  // Ruby text would run into the word that it's above.
     "dialog" if tag.get("open") is none => :unseen
     "main" => :main
     "aside" | "details" | "fieldset" => :group(:box)
@@ -148,7 +152,8 @@ data Element {
   is_in_box: Bool = false,
   is_in_cell: Bool = false,
   is_in_table_head: Bool = false,
-  row: Row? = none,  // only for the row itself
+  row: Row? = none,       // only for the row itself
+  counter: Size? = none,  // if the nearest list is numbered, its position in `counters`
 }
 
 data Row { opened_at: Size, has_cells: Bool = false }
@@ -160,6 +165,7 @@ type Reader {
   main_start: Size? = none,  // where the first `main` element starts in `parts`
   main_end: Size = 0,
   is_label_main: Bool = false,  // whether the box's label that's being read has an <h1> in it
+  counters: List<Counter> = [],
   ancestors: List<Element> = [],
   current: Element = Element {},
 }
@@ -175,6 +181,8 @@ fn Reader.open(edit self, tag: html.Tag) {
   }
 
   if @current.role is :unseen { element.role = :unseen }
+  is_struck = style.is_struck or @current.role is :struck
+  if is_struck and element.role is not :unseen { element.role = :struck }
   if element.role is :title and not @title.text.is_empty() { element.role = :unseen }
   if element.role is :heading(level) and @current.heading == 0 {
     // A box's label is one heading, so that no part of it can end another.
@@ -209,11 +217,24 @@ fn Reader.open(edit self, tag: html.Tag) {
     else => {}
   }
 
+  if name is "ul" | "ol" | "menu" { element.counter = @start_list(tag) }
+  if tag.name == "li" and element.role is not :unseen and element.counter is some(list) {
+    // A visitor still sees a struck item's number, so that's used up.
+    number = @counters[list].count(tag)
+    if element.role is not :struck { @parts.push(:number(number)) }
+  }
+
   if element.is_link and tag.get("href") is some(address) {
     @line.link = Link { start: @line.text.size, address }
   }
 
   @ancestors.push(replace(edit @current, element))
+}
+
+// Returns the position of a list's counter, or none if it has bullets.
+fn Reader.start_list(edit self, list: html.Tag) -> Size? {
+  @counters.push(try Counter.of(list))
+  @counters.size - 1
 }
 
 // Returns how many rows a cell reaches into below its own. As in HTML, 0 stands for the most.
@@ -244,7 +265,7 @@ fn Reader.close(edit self) {
 // Separates the text on the two sides of an element's start or end.
 fn Reader.pass_edge(edit self, role: Role) {
   match role {
-    :inline | :title | :unseen => {}
+    :inline | :title | :struck | :unseen => {}
     :spaced | :cell => @line.owe(:space)
     :line_break => @line.owe(if @current.heading is none { :line_break } else { :space })
     :block if @current.heading is not none => @line.owe(:space)
@@ -256,7 +277,7 @@ fn Reader.pass_edge(edit self, role: Role) {
 
 fn Reader.add(edit self, text: Str, is_bold: Bool) {
   match @current.role {
-    :unseen => {}
+    :struck | :unseen => {}
     :title => @title.add(text)
     else => for at, line in text.split('\n') {
       if at > 0 {

@@ -1,0 +1,124 @@
+// Pages with numbered lists, checked from the outside.
+import ./excerpt
+import ./outline
+import ./reader
+import ./selection { Allowance }
+import ./words { Query }
+
+// Returns all of a page's blocks, with " / " between them.
+fn lines(source: Str) -> Text {
+  outline.blocks(reader.read(source).parts).map(block => block.text).join(" / ")
+}
+
+// Returns an excerpt's HTML without its paragraph, and with " / " between its lines.
+fn search(body: Str, typed: Str, allowance: Allowance = 240, is_natural: Bool = false) -> Text {
+  parsed = if is_natural { Query.parse_natural(typed) } else { Query.parse(typed) }
+  query = parsed else panic("the test has search words")
+  output = excerpt.make("<title>Permits</title>{body}", query, allowance).into_text()
+  output.trim_prefix(`<p class="excerpt">`).trim_suffix("</p>").replace("<br>\n", " / ")
+}
+
+const title = `<p class="excerpt title">Permits`
+
+test "a step keeps its number when those before it are left out" {
+  body = """
+    <h1>How to apply</h1><p>Do this in order:</p><ol><li>Fill in the form.</li><li>Pay online.</li>
+    <li>Send your visa, then repeat step 2.</li><li>Wait for a letter.</li></ol>
+    """
+  expect search(body, "visa")
+    == "<b>How to apply</b> / Do this in order: … / "
+      + "3. Send your <mark>visa</mark>, then repeat step 2. …"
+}
+
+test "a list counts on from its start, and from an item's value" {
+  body = """
+    <p>Then:</p><ol start="9"><li>Sign it.</li><li>Add a photo.</li><li value="20">Pay online.</li>
+    <li>Send your visa.</li></ol>
+    """
+  expect search(body, "photo visa")
+    == "Then: … / 10. Add a <mark>photo</mark>. … / 21. Send your <mark>visa</mark>."
+  expect lines("<ol start=999999><li>A<li>B<li value=000007>C<li value=0>D<li>E")
+    == "999999. A / 1000000. B / 7. C / 0. D / 1. E"
+}
+
+test "a start or a value that isn't just one to six digits is ignored" {
+  odd = each("", "two", "-3", "+3", " 3", "3 ", "3rd", "3.0", "1_0", "1000000", "0000003", "３")
+  expect lines("<ol start='{odd}'><li>A<li value='{odd}'>B<li>C") == "1. A / 2. B / 3. C"
+}
+
+test "a number counts toward the allowance" {
+  body = "<ol start=100><li>A visa"
+  expect search(body, "visa", 11) == "100. A <mark>visa</mark>"
+  expect search(body, "visa", 10) == title
+}
+
+test "an empty item uses up a number, and a hidden one doesn't" {
+  body = """
+    <p>Do this:</p><ol start="two"><li>Sign it.</li><li></li><li hidden>Post it.</li>
+    <li>Send your visa.</li></ol>
+    """
+  expect search(body, "visa") == "Do this: … / 3. Send your <mark>visa</mark>."
+
+  hidden = each(
+    "<li hidden value=9>X</li>",
+    "<li style='display: none'>X</li>",
+    "<li style='visibility: hidden'>X</li>",
+    "<div hidden><li>X</li></div>",
+    "<template><li>X</li></template>",
+    "<del><li hidden>X</li></del>",
+  )
+  expect lines("<ol><li>A</li>{hidden}<li>B") == "1. A / 2. B"
+}
+
+test "a struck item uses up its number" {
+  struck = each(
+    "<li><del>X</del></li>",
+    "<s><li>X</li></s>",
+    "<del><li>X<ol><li>Y</ol></li></del>",
+    "<li style='text-decoration: line-through'>X<ul><li>Y</ul></li>",
+  )
+  expect lines("<ol><li>A</li>{struck}<li>B") == "1. A / 3. B"
+}
+
+test "each list counts by itself, and toward the depth of bullets" {
+  expect lines("<ol><li>A<ol><li>B<li>C<ul><li>D</ul></ol><li>E</ol><ol><li>F")
+    == "1. A / 1. B / 2. C / ▪ D / 2. E / 1. F"
+  expect lines("<ol><li>A</li><ol start=5><li>B</ol><li>C</ol><li>D") == "1. A / 5. B / 2. C / • D"
+  expect lines("<ol><div><li>A</div><div><li>B") == "1. A / 2. B"
+}
+
+test "a reversed list and an item with a typed label keep their bullets" {
+  body = """
+    <p>Count down:</p><ol reversed><li>Add a photo.</li></ol>
+    <p>Then:</p><ol><li>(a) Send your visa.</li><li>Pay the fee.</li></ol>
+    """
+  expect search(body, "photo visa fee")
+    == "Count down: / • Add a <mark>photo</mark>. / Then: / "
+      + "• (a) Send your <mark>visa</mark>. / 2. Pay the <mark>fee</mark>."
+}
+
+test "a typed label is whatever would make an item of a paragraph" {
+  (start, label) = (each("", "<h2>"), each("(a)", "1.", "iv)", "-", "✗"))
+  expect lines("<ol><li>{start}{label} A<li>B") == "• {label} A / 2. B"
+  expect lines("<ol><li>{start}{label}</h2><p>A<li>B") == "• {label} / A / 2. B"
+  expect lines("<ol><li>{start}2 Fees<li>{start}✗ Not if:") == "1. 2 Fees / 2. ✗ Not if:"
+}
+
+test "every other sort of list keeps its bullets, even inside a numbered one" {
+  (name, attributes) = each(("ul", ""), ("menu", ""), ("div", "role=list"), ("ol", "reversed=no"))
+  expect lines("<ol><li>A</li><{name} start=5 {attributes}><li value=7>B</li></{name}><li>C")
+    == "1. A / ◦ B / 2. C"
+  expect lines("<ol><div role=listitem>A</div><li>B") == "• A / 1. B"
+}
+
+test "a number goes just where a bullet would" {
+  body = """
+    <p>Follow these steps:</p><ol><li><h2>Pay</h2><p>Pay online.</p></li>
+    <li><h2>Post</h2><p>Use a large envelope.</p><p>Send your visa to Leeds.</p></li></ol>
+    """
+  expect search(body, "where do I send visas", is_natural: true)
+    == "Follow these steps: … / <b>2. Post</b> … / "
+      + "<mark>Send</mark> your <mark>visa</mark> to Leeds."
+  expect lines("<ol><li><ul><li>A</ul>B<li><aside>C</aside><li>D<br>- E")
+    == "◦ A / 1. B / C / 3. D / - E"
+}
