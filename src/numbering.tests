@@ -122,3 +122,11 @@ test "a number goes just where a bullet would" {
   expect lines("<ol><li><ul><li>A</ul>B<li><aside>C</aside><li>D<br>- E")
     == "◦ A / 1. B / C / 3. D / - E"
 }
+
+test "a number is never a match" {
+  body = "<ol><li>Sign it.<li value=20>Pay 20 pounds.<li>Wait."
+  is_natural = each(false, true)
+  expect search(body, "1 21", is_natural: is_natural) == title
+  expect search(body, "20", is_natural: is_natural) == "… 20. Pay <mark>20</mark> pounds. …"
+  expect search(body, `"20 pay"`, is_natural: true) == title
+}

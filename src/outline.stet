@@ -373,8 +373,10 @@ fn Outline.add_heading(edit self, level: Level, text: Str) {
 
 fn Outline.push(edit self, text: Str, kind: Kind, take introductions: List<Size>) {
   at = @blocks.size
-  marker = if @scope.group == :item and @scope.first is none { @marker_for(text) } else { "" }
-  @blocks.push(Block { text: "{marker}{text}", kind, introductions })
+  starts_item = @scope.group == :item and @scope.first is none
+  number = if starts_item { @number_for(text) } else { "" }
+  marker = if starts_item and number.is_empty() { bullet(@scope.depth) } else { number[..] }
+  @blocks.push(Block { text: "{marker}{text}", kind, introductions, number_size: number.size })
 
   // The rest of an item stands under its first block.
   if @scope.is_empty_item() { @scope.base = [at] }
@@ -390,13 +392,13 @@ fn Outline.push(edit self, text: Str, kind: Kind, take introductions: List<Size>
   if not @scope.is_after_note { @scope.typed_lists.clear() }
 }
 
-// Returns what goes before an item's first block. A number would clash with a typed label.
-fn Outline.marker_for(self, text: Str) -> Text {
-  number = @scope.number else return bullet(@scope.depth)
+// Returns the number for an item's first block, or "" if it keeps its bullet.
+fn Outline.number_for(self, text: Str) -> Text {
+  number = @scope.number else return ""
 
   // The space lets a label count when the rest of its item is in a later block.
   has_label = not @is_decorated(text) and labels.read("{text} ") is not none
-  if has_label { bullet(@scope.depth) } else { number }
+  if has_label { "" } else { number }
 }
 
 // The bullets are a browser's, so that a sublist's item isn't mistaken for one of the outer list's.

@@ -10,18 +10,26 @@ pub type Kind = heading | paragraph | item
 
 // One run of a page's text. Its `introductions` are the positions of earlier blocks: the heading,
 // paragraphs or outer item that it stands directly under.
-pub data Block { text: Text, kind: Kind = :paragraph, introductions: List<Size> = [] }
-  where not text.is_empty()
+pub data Block {
+  text: Text,
+  kind: Kind = :paragraph,
+  introductions: List<Size> = [],
+  number_size: Size = 0,  // how many bytes at the start of `text` are an item's number, as in "3. "
+} where not text.is_empty()
 
 pub type Sentence {
   pub readonly text: Text,
   pub readonly width: Size,
+  pub readonly number_size: Size,
   pub readonly is_heading: Bool,
   pub readonly starts_block: Bool,
   pub readonly introductions: List<Size>,  // positions of sentences, which may have their own
   pub readonly block: ProofOnly<Size>,     // the position of the block that it came from
 }
   claim @width == @text.char_count() and @width >= 1
+
+// The text that's searched. An item's number only stands in for its bullet, so it's never a match.
+pub fn Sentence.unnumbered(self) -> Str { @text[@number_size..] }
 
 pub type Page { pub readonly title: Text, pub readonly sentences: List<Sentence> }
   claim every at, sentence in @sentences {
@@ -138,6 +146,7 @@ fn add_block(
     all.push(Sentence {
       text,
       width: text.char_count(),
+      number_size: if starts_block { block.number_size } else { 0 },
       is_heading,
       starts_block,
       introductions: if is_chained and not starts_block { [all.size - 1] } else { introductions },

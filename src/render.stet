@@ -46,7 +46,10 @@ fn written(source: Page, piece: Piece, query: Query) -> Html {
 
   :sentence(position) = piece else return "…"
   sentence = source.sentences[position]
-  marked = highlighted(sentence.text, query.matches(sentence.text))
+  offset = sentence.number_size
+  matches = query.matches(sentence.unnumbered())
+    .map(found => Match { ..found, start: offset + found.start, end: offset + found.end })
+  marked = highlighted(sentence.text, matches)
   proof visible.wrapped("<b>", marked.text(), "</b>")
   if sentence.is_heading { "<b>{marked}</b>" } else { marked }
 }
