@@ -130,3 +130,84 @@ test "a number is never a match" {
   expect search(body, "20", is_natural: is_natural) == "… 20. Pay <mark>20</mark> pounds. …"
   expect search(body, `"20 pay"`, is_natural: true) == title
 }
+
+test "a list's type gives letters or Roman numerals" {
+  body = """
+    <p>Bring:</p><ol type="I" start="13"><li>Your form</li><li>Your photo</li></ol>
+    <p>Send:</p><ol type="A" start="26"><li>Your card</li><li>Your visa</li></ol>
+    <p>First:</p><ol type="i" start="0"><li>Pay the fee</li></ol>
+    """
+  expect search(body, "photo visa fee")
+    == "Bring: … / XIV. Your <mark>photo</mark> / Send: … / AA. Your <mark>visa</mark> / "
+      + "First: / 0. Pay the <mark>fee</mark>"
+  expect lines("<ol type=i start=3999><li>A<li>B<li value=4>C") == "mmmcmxcix. A / 4000. B / iv. C"
+  expect lines("<ol type=a start=0><li>A<li>B<li value=999999>C") == "0. A / a. B / bdwgm. C"
+}
+
+test "any other type gives digits, as does a type that isn't the list's own" {
+  expect lines("<ol type='{each("", "1", "b", " a", "ii", "disc")}'><li>A") == "1. A"
+  expect lines("<ol type=a><li type=i>A<ol style='list-style: lower-roman'><li>B") == "a. A / 1. B"
+}
+
+test "an item is shown under the numbers of the items above it" {
+  body = """
+    <p>The rules are:</p><ol><li>Apply online.</li><li>You cannot apply if:<ol type="a">
+    <li>you are under 18</li><li>you hold:<ul><li>a visa</li></ul></li></ol></li>
+    <li>Pay the fee.</li></ol>
+    """
+  expect search(body, "visa fee")
+    == "The rules are: … / 2. You cannot apply if: … / b. you hold: / ▪ a <mark>visa</mark> / "
+      + "3. Pay the <mark>fee</mark>."
+}
+
+test "letters go on as in a dictionary, shortest first" {
+  alphabet = "abcdefghijklmnopqrstuvwxyz".char_list()
+  var number = 1, names: List<Text> = [""]
+  for _ in 0..3 {
+    names = names.flat_map(name => alphabet.map(letter => "{name}{letter}"))
+    for name in names {
+      expect written(number, :lower_letters) == name
+      expect written(number, :upper_letters) == name.upper_ascii()
+      number += 1
+    }
+  }
+}
+
+// The slow way: one stroke for each, and then a shorter sign for each run of signs.
+fn tally(number: Size) -> Text {
+  var signs = "I".repeat(number)
+  for (long, short) in [
+    ("IIIII", "V"),
+    ("VV", "X"),
+    ("XXXXX", "L"),
+    ("LL", "C"),
+    ("CCCCC", "D"),
+    ("DD", "M"),
+    ("DCCCC", "CM"),
+    ("CCCC", "CD"),
+    ("LXXXX", "XC"),
+    ("XXXX", "XL"),
+    ("VIIII", "IX"),
+    ("IIII", "IV"),
+  ] {
+    signs = signs.replace(long, short)
+  }
+
+  signs
+}
+
+test "every Roman numeral is its tally" {
+  for number in 1..=3999 {
+    expect written(number, :upper_roman) == tally(number)
+    expect written(number, :lower_roman) == tally(number).lower_ascii()
+  }
+}
+
+test "letters and numerals aren't words, nor sentences that could be shown alone" {
+  expect search("<ol type=a><li>Pay.</ol><ol type=I><li>Wait.", "can I get a refund") == title
+
+  (attributes, number) = each(("type=A start=27", "AA"), ("type=i start=40", "xl"))
+  body = "<p>Visa steps:<ol {attributes}><li>Sign it."
+  expect search(body, "visa") == "<mark>Visa</mark> steps: / {number}. Sign it."
+  expect search(body, "visa", 23) == "<mark>Visa</mark> steps: …"
+}

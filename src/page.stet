@@ -129,7 +129,12 @@ fn add_block(
   }
 
   is_heading = block.kind == :heading
-  texts: List<Text> = if is_heading { [block.text] } else { sentences.split(block.text) }
+  texts: List<Text> = if is_heading {
+    [block.text]
+  } else {
+    sentences.split(block.text, block.number_size)
+  }
+
   for position, text in texts {
     invariant all.size == (old all).size + position
     invariant every b: Size {
