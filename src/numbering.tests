@@ -1,6 +1,7 @@
 // Pages with numbered lists, checked from the outside.
 import ./excerpt
 import ./outline
+import ./page { Page }
 import ./reader
 import ./selection { Allowance }
 import ./words { Query }
@@ -210,4 +211,116 @@ test "letters and numerals aren't words, nor sentences that could be shown alone
   body = "<p>Visa steps:<ol {attributes}><li>Sign it."
   expect search(body, "visa") == "<mark>Visa</mark> steps: / {number}. Sign it."
   expect search(body, "visa", 23) == "<mark>Visa</mark> steps: …"
+}
+
+type Number = Int where 0 <= it <= 4100
+type Length = Int where 1 <= it <= 120
+type Content = text | heading | labeled | empty | hidden | struck
+
+table Sort | name: Str | attributes: Str | style: Style? {
+  digits   | "ol"      | ""              | :digits
+  letters  | "ol"      | "type=A"        | :upper_letters
+  numerals | "ol"      | "type=i"        | :lower_roman
+  reversed | "ol"      | "reversed"      | none
+  bulleted | "ul"      | "type=a"        | none
+}
+
+type Step = item(Content, value: Number?) | enter(Sort, start: Number?) | leave
+type Steps = List<Step> where it.size <= 24
+
+// A list that's being written, with the `value` of each item so far that isn't hidden.
+data OpenList { sort: Sort, start: Number?, values: List<Number?> = [] }
+
+// Counts back from the latest item to one with a value, or else to the start of the list.
+fn OpenList.latest_number(self) -> Size {
+  at = @values.find_last_where(value => value is not none) else 0
+  (@values[at] else @start else 1) + @values.size - 1 - at
+}
+
+fn attribute(name: Str, number: Number?) -> Text {
+  if number is some(given) { "{name}={given}" } else { "" }
+}
+
+// Returns a page, and how each of its lines should start. Each has a word, such as Line7.
+fn page_of(steps: [Step]) -> (Text, List<Text>) {
+  var source = "<ol>", starts = List<Text>()
+  var lists: List<OpenList> = [OpenList { sort: :digits, start: none }]
+  for step in steps {
+    match step {
+      :enter(sort, start) => {
+        source.add("<{sort.name} {sort.attributes} {attribute("start", start)}>")
+        lists.push(OpenList { sort, start })
+      }
+      :leave => if lists.size > 1 and lists.pop() is some(list) {
+        source.add("</{list.sort.name}>")
+      }
+      :item(content, value) => {
+        bullet = ["•", "◦", "▪"][min(lists.size, 3) - 1]
+        edit list = lists[lists.size - 1]
+        if content != :hidden { list.values.push(value) }
+
+        word = "Line{starts.size}"
+        li = "<li {attribute("value", value)}"
+        source.add(match content {
+          :text => "{li}>{word} first. Then more."
+          :heading => "{li}><h2>{word}</h2><p>More."
+          :labeled => "{li}>(b) {word}"
+          :empty => "{li}>"
+          :hidden => "{li} hidden>X</li>"
+          :struck => "{li} style='text-decoration: line-through'>X</li>"
+        })
+
+        if content is :empty | :hidden | :struck { continue }
+        starts.push(match list.sort.style {
+          _ if content == :labeled => "{bullet} (b) {word}"
+          some(style) => "{written(list.latest_number(), style)}. {word}"
+          none => "{bullet} {word}"
+        })
+      }
+    }
+  }
+
+  (source, starts)
+}
+
+test "an item has its number on the page in every excerpt that shows it" (
+  steps: Steps,
+  allowance: Length,
+) {
+  (source, starts) = page_of(steps)
+  for sought in 0..starts.size {
+    for room in [Int(allowance), 1_000_000] {
+      var shown: Text = search(source, "Line{sought} Line{sought / 2}", room).trim_prefix("… ")
+      for tag in ["<b>", "</b>", "<mark>", "</mark>"] { shown = shown.replace(tag, "") }
+      if room == 1_000_000 { expect shown.contains(starts[sought]) }
+      for line in shown.split_text(" / ") {
+        word = line.words().first_where(word => word.starts_with("Line")) else continue
+        at = word.trim_prefix("Line").to_int() else panic("each such word has a number")
+        expect line.starts_with(starts[at])
+      }
+    }
+  }
+}
+
+const fragments: List<Text> = [
+  "<#>", "<#><li>", "</#>", "<li>", "<li>", "</li>", "<p>", "<h2>", "<br>", "<b>", "<aside>",
+  "<table><tr><td>", "</table>", "Not if:", "A visa. ", "(See this. ", "Now) ", "or ", "2 Fees",
+  "2.1 A", "3. B", "(a) C", "- D",
+]
+
+// Returns a page's sentences without their bullets or numbers, and what each needs.
+fn unmarked(source: Str) -> List<(Text, Bool, List<Size>)> {
+  Page.new("", outline.blocks(reader.read(source).parts)).sentences.map(sentence => {
+    text = sentence.unnumbered().trim_prefix("• ").trim_prefix("◦ ").trim_prefix("▪ ")
+    (copy text, sentence.is_heading, copy sentence.introductions)
+  })
+}
+
+test "in any jumble, numbers change no sentence and no introduction" (choices: List<u8>) {
+  source = "<#><li>" + choices.map(choice => fragments[Int(choice) % fragments.size]).join("")
+  bulleted = source.replace("#", "ul")
+  expect not reader.read(bulleted).parts.any(part => part is :number(_))
+  for start in ["ol", "ol type=A start=26", "ol type=I start=39"] {
+    expect unmarked(source.replace("<#", "<{start}").replace("#", "ol")) == unmarked(bulleted)
+  }
 }

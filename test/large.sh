@@ -66,3 +66,12 @@ test "$(grep -o '<mark>' out | wc -l)" = 1
 # Every sentence needs a heading with thousands of the words that were typed.
 { echo '<title>Many</title><h1>'; seq 5000; echo '</h1>'; repeat 200000 '<p>Fees.'; } > many.html
 timeout 20 "$PROGRAM" --natural many.html fee $(seq 5000) | grep -qxF '<p class="excerpt title">Many</p>'
+
+# One list runs far past the Roman numerals, and then lists nest ever deeper.
+{
+  echo '<title>Steps</title><ol type=I>'; repeat 500000 '<li>Wait.'; echo '<li>A visa</ol>'
+  repeat 100000 '<ol type=a start=999999><li>step'; echo ' fee'
+} > steps.html
+timeout 60 "$PROGRAM" steps.html visa | grep -qxF '<p class="excerpt">… 500001. A <mark>visa</mark> …</p>'
+timeout 60 "$PROGRAM" steps.html fee --length 9223372036854775807 > out
+test "$(grep -c 'bdwgm\. step' out)" = 100000
