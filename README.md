@@ -18,9 +18,9 @@ If no passage fits, or nothing matches, it prints the page's title:
 
 The arguments are `[--natural] [--length N] PAGE WORD...`, where PAGE may be `-` for standard input.
 The allowance N is 240 unless you give it. It counts the Unicode code points of the visible text,
-including ellipses, bullets, spaces and one for each line break. The exit code is 0 for an excerpt
-or a title, 1 if the page can't be read, and 2 for a mistake in the arguments. Put `--` before a
-search that's passed on from a search box, in case it starts with a dash.
+including ellipses, bullets, items' numbers, spaces and one for each line break. The exit code is 0
+for an excerpt or a title, 1 if the page can't be read, and 2 for a mistake in the arguments. Put
+`--` before a search that's passed on from a search box, in case it starts with a dash.
 
 ## How it chooses
 A passage is a whole sentence that has a search word, with every heading and introduction that it
@@ -79,6 +79,32 @@ The rules go by English spelling, with no dictionary, so they have these limits:
   a word with a digit, a dot or another alphabet in it.
 - A dropped word's own forms go with it, so "cars cared" doesn't find "care".
 - "IT" and "WHO" are filler unless they're quoted. "not", "cannot" and "I'm" are search words.
+
+## Numbered steps
+Each `<li>` of an `<ol>` has its number in place of a bullet. It's the item's number on the page,
+whichever items the excerpt leaves out:
+
+    The rules are: …
+    2. You cannot apply if: …
+    b. you hold:
+    ▪ a visa
+
+- A list counts up from 1, or from its `start`. An item's `value` sets its number, and later items
+  count on from that. A `start` or `value` that isn't just one to six digits is ignored.
+- Each list counts by itself, nested or not. An empty or struck item uses up a number, and a hidden
+  one doesn't.
+- A list's `type` of `a` or `A` gives letters (after z come aa and ab), and `i` or `I` gives Roman
+  numerals, in that case. Any other gives digits. Zero is always in digits, as is a number above
+  3999 in a Roman list.
+- An item that starts with a typed label, such as "(a)", "1." or "-", keeps its bullet, and still
+  uses up a number.
+- A `reversed` list keeps its bullets, as does every other sort of list. Bullets go by depth, and
+  numbered lists count toward that.
+- Like a bullet, a number isn't searched or highlighted, so "2" doesn't find the second step.
+
+Numbering that comes from a style isn't read. So an `<ol>` that a `list-style` or a CSS counter
+letters, renumbers or leaves unmarked is still numbered as above, and a `<ul>` that a style numbers
+keeps its bullets.
 
 ## Lists that a note interrupts
 A list needs the block just before it. If that's a paragraph that doesn't end in a colon, it may be
@@ -192,10 +218,10 @@ src/excerpt.stet):
   of them. Each highlight starts where a match starts and ends where one ends, and none overlaps the
   next (src/highlights.stet).
 
-The proofs take as given the blocks, sentence ends, introductions, title and matches that were
-found. So they don't show that an item has the right introduction, or that no address is matched.
-"Visible" is defined in src/visible.stet. They say what's printed, and not that a run always gets
-that far.
+The proofs take as given the blocks, items' numbers, sentence ends, introductions, title and matches
+that were found. So they don't show that an item has the right introduction or number, or that no
+address is matched. "Visible" is defined in src/visible.stet. They say what's printed, and not that
+a run always gets that far.
 
 Checked on every run, which would panic if it were false: no block is empty, an introduction comes
 before what it introduces, and each highlight is inside its sentence.
@@ -209,6 +235,10 @@ Only tested:
   on generated clauses.
 - Which paragraphs are bold headings and what's under them, and that bold changes nothing else. Each
   generated page is compared with the same page without its bold.
+- That an item has its number on the page in every excerpt that shows it, on generated lists. Letters
+  up to zzz and all the Roman numerals are compared with slow models. Generated jumbles are compared
+  with the same page in bullets, to check that numbers change no sentence or introduction. That a
+  number is never matched is tested on examples.
 - Where a sentence ends. An abbreviation that isn't known can end one early, which can part a
   "cannot" from the rest.
 - Matching the words that were typed, and never inside tags or addresses. Generated pages hide words
