@@ -201,27 +201,32 @@ The rule has these limits:
   apply if:`. It's taken for part of the picture, as it is in a browser.
 
 ## What's proved and what's tested
-Proved, for every page, search and allowance, of the HTML that's printed (src/main.stet and
+Proved of the HTML that's printed, for every page, search and allowance (src/main.stet and
 src/excerpt.stet):
 - Its visible text is never longer than the allowance that was asked for.
-- It has no tags but the excerpt's own `<p>`, `<b>`, `<mark>` and `<br>`, with no other attributes.
-- If any excerpt could show a matching sentence with its introductions and fit, a matching sentence
-  is shown. Otherwise the title is, either whole or as its start and an ellipsis.
-- Passages read as the sentences that were found, in page order, with one ellipsis for each run of
-  them that's left out, even at either end. Splitting a block into sentences loses nothing but white
-  space.
-- A sentence comes with every sentence of the blocks that were found to introduce its own, and so
-  with their introductions too. In an item, it also comes with the sentences before it.
-- The step that adds bold headings leaves each block with its text and all the introductions that
-  had been found for it (src/bold.stet).
-- The step that joins matches into highlights puts all of each match, such as a phrase, inside one
-  of them. Each highlight starts where a match starts and ends where one ends, and none overlaps the
-  next (src/highlights.stet).
+- It has no tags but the excerpt's own `<p>`, `<b>`, `<mark>` and `<br>`, and no attribute but the
+  `<p>`'s class.
+- If a matching sentence can fit with its introductions, a matching sentence is shown. Otherwise the
+  title is: whole if it fits, or else as its start and an ellipsis.
+- Sentences are shown whole and in page order. Each run of them that's left out has one ellipsis,
+  even at the start or the end.
+- A sentence comes with all of each heading and introduction that was found for it, and with theirs
+  too.
+- In the paragraph that starts an item, a sentence comes with those before it. Later in the item, it
+  may come with just the item's start, and that's only tested.
 
-The proofs take as given the blocks, items' numbers, sentence ends, introductions, title and matches
-that were found. So they don't show that an item has the right introduction or number, or that no
-address is matched. "Visible" is defined in src/visible.stet. They say what's printed, and not that
-a run always gets that far.
+Proved of single steps on the way:
+- Splitting a block (a paragraph, heading, item or row) into sentences loses only white space.
+- Adding bold headings changes no block's text, and takes away none of its introductions
+  (src/bold.stet).
+- Each match, such as a phrase, is wholly inside one highlight. A highlight starts where a match
+  starts and ends where one ends, and none overlaps the next (src/highlights.stet).
+
+The proofs start from what was found on the page: its text, title, items' numbers, sentence ends,
+headings, introductions and matches. Finding those is only tested. So it isn't proved that an item
+has the right introduction or number, or that no address is matched, and text that wasn't read gets
+no ellipsis. [REVIEWS.md](REVIEWS.md) has pages where the wrong introduction is found. Nor is it
+proved that a run always gets as far as printing. "Visible" is defined in src/visible.stet.
 
 Checked on every run, which would panic if it were false: no block is empty, an introduction comes
 before what it introduces, and each highlight is inside its sentence.
