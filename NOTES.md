@@ -1,9 +1,7 @@
 # Notes
 
 ## Open questions
-- **Should a search find an item by its number?** It doesn't, so "step 2" doesn't find the second
-  item of an `<ol>`. The number was read as standing in for the bullet. Otherwise the "a" or "I" of
-  a search would match lettered items, and a `start` or a `value` would match from inside its tag.
+None.
 
 ## Rules that must always hold
 1. A list item never appears without its introductions, nor any passage without its headings.
