@@ -1,23 +1,5 @@
 // Pages of decimal clauses, checked for what each line needs.
-import ./outline
-import ./reader
-
-// Returns, for each line of a page, the lines that it needs, in order and ending with itself. Each
-// has a word of its own, such as Line7, and lines that share a block need each other.
-fn needed_lines(source: Str) -> List<List<Int>> {
-  var of_blocks = List<Set<Int>>(), of_lines = List<List<Int>>()
-  for block in outline.blocks(reader.read(source).parts) {
-    own = block.text.split_in(ascii_set(" :"))
-      .filter_map(word => { (try word.strip_prefix("Line")).to_int() })
-
-    var all = Set.of(own)
-    for earlier in block.introductions { all.add_all(of_blocks[earlier]) }
-    for _ in own { of_lines.push(all.keys().sorted()) }
-    of_blocks.push(all)
-  }
-
-  of_lines
-}
+import ./helpers { needed_lines }
 
 type Digit = Int where 1 <= it <= 2
 type Digits = List<Digit> where 1 <= it.size <= 3

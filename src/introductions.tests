@@ -1,16 +1,6 @@
 // Whole pages, checked from the outside for which introductions come with a match.
-import ./excerpt
+import ./helpers { search, title }
 import ./selection { Allowance }
-import ./words { Query }
-
-// Returns an excerpt's HTML without its paragraph, and with " / " between its lines.
-fn search(body: Str, typed: Str, allowance: Allowance = 240) -> Text {
-  query = Query.parse(typed) else panic("the test has search words")
-  output = excerpt.make("<title>Permits</title>{body}", query, allowance).into_text()
-  output.trim_prefix(`<p class="excerpt">`).trim_suffix("</p>").replace("<br>\n", " / ")
-}
-
-const title = `<p class="excerpt title">Permits`
 
 const interrupted = """
   <p>You cannot apply if:</p><ul><li>you are under 18</li></ul>

@@ -1,25 +1,13 @@
 // Pages with numbered lists, checked from the outside.
-import ./excerpt
+import ./helpers { search, title }
 import ./outline
 import ./page { Page }
 import ./reader
-import ./selection { Allowance }
-import ./words { Query }
 
 // Returns all of a page's blocks, with " / " between them.
 fn lines(source: Str) -> Text {
   outline.blocks(reader.read(source).parts).map(block => block.text).join(" / ")
 }
-
-// Returns an excerpt's HTML without its paragraph, and with " / " between its lines.
-fn search(body: Str, typed: Str, allowance: Allowance = 240, is_natural: Bool = false) -> Text {
-  parsed = if is_natural { Query.parse_natural(typed) } else { Query.parse(typed) }
-  query = parsed else panic("the test has search words")
-  output = excerpt.make("<title>Permits</title>{body}", query, allowance).into_text()
-  output.trim_prefix(`<p class="excerpt">`).trim_suffix("</p>").replace("<br>\n", " / ")
-}
-
-const title = `<p class="excerpt title">Permits`
 
 test "a step keeps its number when those before it are left out" {
   body = """
