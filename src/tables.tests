@@ -1,5 +1,5 @@
 // Pages with tables, checked from the outside for what a row is shown under.
-import ./helpers { search }
+import ./helpers { needed_lines, search }
 
 // Puts a heading in a table of its own, as old pages do to give it a background.
 fn framed(heading: Str) -> Text { "<table><tr><td>{heading}</table>" }
@@ -49,4 +49,88 @@ test "a heading that's only part of a row, or is in an item, a definition or a b
     "<ul><li>{framed("<h2>A</h2>")}</ul>",
   )
   expect search("{before}<p>Visa", "visa") == "… <mark>Visa</mark>"
+}
+
+// A generated page. Each line has a word of its own, such as Line7.
+type Draft {
+  source: Text = "",
+  needs: List<Set<Int>> = [],    // for each line, all those that it needs, including itself
+  headings: List<Heading> = [],  // those in force
+}
+
+type Level = Int where 2 <= it <= 4
+data Heading { level: Level, line: Int, is_in_row: Bool }
+
+// Writes a line in place of the # in `pattern`. It needs the headings in force, and `above`.
+fn Draft.write(edit self, pattern: Str, above: [Int]) -> Int {
+  line = Int(@needs.size)
+  var all = Set.of([line])
+  for earlier in above + @headings.map(heading => heading.line) { all.add_all(@needs[earlier]) }
+  @source.add(pattern.replace("#", "Line{line}"))
+  @needs.push(all)
+  line
+}
+
+fn Draft.write_heading(edit self, level: Level, place: Place?, above: [Int]) -> Int {
+  @headings.retain(heading => heading.level < level)
+  line = @write((place?.pattern else "#").replace("#", "<h{level}>#</h{level}>"), above)
+  @headings.push(Heading { level, line, is_in_row: place is not none })
+  line
+}
+
+// The ways for a heading to be all of a row's text.
+table Place   | pattern: Str {
+  spanning    | "<tr><td colspan=2>#"
+  first_cell  | "<tr><td><div>#</div><td>&nbsp;"
+  second_cell | "<tr><td><td>#"
+  header      | "<tr><th colspan=2>#"
+}
+
+type Row = cells | list | header | heading(Level, Place)
+type Rows = List<Row> where it.size <= 6
+
+// Each row needs what introduces its table, the caption and the header rows above it.
+fn Draft.write_table(edit self, take above: List<Int>, has_caption: Bool, rows: [Row]) {
+  @source.add("<table>")
+  if has_caption { above = [@write("<caption>#</caption>", above)] }
+  for row in rows {
+    match row {
+      :cells => _ = @write("<tr><td>#<td>x", above)
+      :list => _ = @write("<tr><td><ul><li>#</ul>", above)
+      :header => above = [@write("<tr><th>#<th>X", above)]
+      :heading(level, place) => {
+        line = @write_heading(level, place, above)
+        if place == :header { above = [line] }
+      }
+    }
+  }
+
+  @source.add("</table>")
+}
+
+type Step = paragraph | list | box | heading(Level) | frame(Level) | rows(has_caption: Bool, Rows)
+
+test "every line is under just the headings in force, whether or not they're in rows" (
+  steps: List<Step>,
+) {
+  var draft = Draft {}, before = List<Int>()
+  for step in steps {
+    match step {
+      :paragraph => before = [draft.write("<p>#</p>", [])]
+      :list => _ = draft.write("<ul><li>#</ul>", before)
+      :box => _ = draft.write("<aside><h1>#</h1></aside>", [])
+      :heading(level) => before = [draft.write_heading(level, none, [])]
+      :frame(level) => {
+        // One that ends a row's heading starts afresh, as it would with no table around it.
+        is_next = draft.headings.any(heading => heading.is_in_row and heading.level >= level)
+        draft.source.add("<table>")
+        line = draft.write_heading(level, :spanning, if is_next { [] } else { before })
+        draft.source.add("</table>")
+        if is_next { before = [line] }
+      }
+      :rows(has_caption, rows) => draft.write_table(before, has_caption, rows + [Row.cells])
+    }
+  }
+
+  expect needed_lines(draft.source) == draft.needs.map(needs => needs.keys().sorted())
 }
