@@ -1,7 +1,13 @@
 # Notes
 
 ## Open questions
-None.
+- **Should a row's heading end an earlier one that's in a header row?** It doesn't for that table's
+  rows, since they need all of their header rows. So with "Accepted" and "Not accepted" each in a
+  `<th>`, a visa is shown under both, in that order.
+- **Should a row's heading pass its table's introduction on?** It does, since it's a row. So text
+  after the table is also shown with the block before the table, and with the headings above that.
+  The exception is a table of nothing but a heading that ends another row's. That's read as if it
+  had no table, or else each section of such a page would need all of those before it.
 
 ## Rules that must always hold
 1. A list item never appears without its introductions, nor any passage without its headings.
@@ -18,6 +24,7 @@ None.
 10. A phrase is matched and highlighted whole, or not at all.
 11. An item's number is the same in every excerpt that shows it.
 12. Numbering changes nothing on a page with no `<ol>`.
+13. A row is never shown without the headings and header rows that it stands under.
 
 ## Other rules
 Matching:
@@ -80,6 +87,10 @@ Introductions:
   paragraph parts them, the definition also needs the latest of those.
 - A header row is one that's in `<thead>` or ends in a `<th>`. A row also needs each row above it
   that has a cell whose `rowspan` reaches it.
+- A marked-up heading that's all of a row's text stands over later rows and what follows the table,
+  until a heading of the same or a higher level, or the end of the item, row or box that the table
+  is in. A heading in a caption, or one that's only part of a row, doesn't end it. Nor does it part a
+  decimal subclause from its parent.
 - Text that ends in a colon introduces the next block, or the run of items or subheadings after it.
   It doesn't reach a second plain paragraph. A dash or a footnote's mark may follow the colon.
 - A block that starts in lower case, or with "and", "or", "but" or "unless", needs the one before

@@ -32,18 +32,13 @@ pub fn add_headings(edit blocks: List<Block>, parts: [Part]) {
 
         is_heading = blocks[at].kind == :heading
         if is_heading { scope.own = none }
-        if (scope.own else scope.outer) is some(heading) { put_under(edit blocks[at], heading) }
+        if (scope.own else scope.outer) is some(heading) { blocks[at].put_under(heading) }
         if is_heading and is_bold { scope.own = at }
         at += 1
       }
       :bold | :number(_) | :span(_) | :section => {}
     }
   }
-}
-
-// Any introduction since the heading is under it already.
-fn put_under(edit block: Block, heading: Size) {
-  if block.introductions.all(earlier => earlier < heading) { block.introductions.push(heading) }
 }
 
 // Whether each block still has its text and all of its introductions, and is still an item or a

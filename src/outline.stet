@@ -25,6 +25,10 @@ pub fn blocks(parts: [Part]) -> List<Block> {
     }
   }
 
+  for at, row_heading in outline.row_headings {
+    if row_heading is some(heading) { outline.blocks[at].put_under(heading) }
+  }
+
   bold.add_headings(edit outline.blocks, parts)
   outline.blocks
 }
@@ -34,6 +38,10 @@ type Outline {
   outer: List<Scope> = [],
   scope: Scope = Scope {},
 
+  // For each block, the innermost row's heading that it's under. These are added last, so that a
+  // block that takes over another's introductions doesn't get a heading that has ended.
+  row_headings: List<Size?> = [],
+
   // For each block that has decimal subclauses, the typed lists that it was in, if it was an item.
   // A subclause has only its own, since the rest are its parent's.
   parents: Map<Size, List<TypedList>> = Map(),
@@ -42,27 +50,33 @@ type Outline {
 // The page itself, or a group in it. Each `Size` is the position of a block.
 type Scope {
   group: Group? = none,
-  depth: Int = 0,                      // how many lists it's in
-  number: Text? = none,                // for an item of a numbered list
-  base: List<Size> = [],               // what everything in it stands under
-  headings: List<(Level, Size)> = [],  // those still in force, outermost first
-  first: Size? = none,                 // its first block
-  previous: Size? = none,              // its latest block, not counting those of inner groups
-  is_leading_on: Bool = false,         // whether that ends in a colon, with nothing after it yet
-  before_box: Size? = none,            // for a box, the block just before it
-  lead_in: Size? = none,               // its latest paragraph to end in a colon, since any heading
-  colon_subclause: Size? = none,       // a decimal one since then, until its list goes on
-  term: Size? = none,                  // the term that the next definition belongs to
-  is_defined: Bool = false,            // whether that term has had a definition
-  span: Size = 0,                      // for a row, how many below it share one of its cells
-  rows: Int = 0,                       // for a table, how many rows have ended
-  spanning: List<SpanningRow> = [],    // those that may still reach this far, in order
-  last_item: Size? = none,             // the start of an item that has just ended
-  colon_item: ColonItem? = none,       // that item, if it ended in a colon
-  has_sublist: Bool = false,           // whether a list of items has ended in it
-  typed_lists: List<TypedList> = [],   // those still open, outermost first
-  is_after_note: Bool = false,         // whether a paragraph has come since their latest item
+  start: Size = 0,                      // how many blocks came before it
+  depth: Int = 0,                       // how many lists it's in
+  number: Text? = none,                 // for an item of a numbered list
+  base: List<Size> = [],                // what everything in it stands under
+  headings: List<(Level, Size)> = [],   // those still in force, outermost first
+  row_headings: List<RowHeading> = [],  // the same for those that were all of a row's text
+  outer_row_heading: Size? = none,      // the innermost of those that all of it is under
+  first: Size? = none,                  // its first block
+  previous: Size? = none,               // its latest block, not counting those of inner groups
+  is_leading_on: Bool = false,          // whether that ends in a colon, with nothing after it yet
+  before_box: Size? = none,             // for a box, the block just before it
+  lead_in: Size? = none,                // its latest paragraph to end in a colon, since any heading
+  colon_subclause: Size? = none,        // a decimal one since then, until its list goes on
+  term: Size? = none,                   // the term that the next definition belongs to
+  is_defined: Bool = false,             // whether that term has had a definition
+  span: Size = 0,                       // for a row, how many below it share one of its cells
+  rows: Int = 0,                        // for a table, how many rows have ended
+  spanning: List<SpanningRow> = [],     // those that may still reach this far, in order
+  last_item: Size? = none,              // the start of an item that has just ended
+  colon_item: ColonItem? = none,        // that item, if it ended in a colon
+  has_sublist: Bool = false,            // whether a list of items has ended in it
+  typed_lists: List<TypedList> = [],    // those still open, outermost first
+  is_after_note: Bool = false,          // whether a paragraph has come since their latest item
 }
+
+// `previous` is what the table's has to be once the heading has ended, if it's still the heading.
+type RowHeading { level: Level, block: Size, previous: Size? }
 
 // A row with a cell that goes on down until its table has had `until` rows.
 type SpanningRow { block: Size, until: Int }
@@ -104,7 +118,22 @@ fn Scope.after_term(self, term: Size) -> List<Size> {
   if @previous is some(block) and block > term { [term, block] } else { [term] }
 }
 
-fn Scope.is_empty_item(self) -> Bool { @group is some(:item | :entry) and @first is none }
+// What introduces a row that starts here.
+fn Scope.row_introductions(self) -> List<Size> {
+  var introductions = @introduction()
+  if @spanning.last() is some(row) { introductions.push_unique(row.block) }
+  introductions
+}
+
+fn Scope.row_heading(self) -> Size? { @row_headings.last()?.block else @outer_row_heading }
+
+// Returns the level of the heading `block`, if that's in force here.
+fn Scope.level_of(self, block: Int) -> Level? {
+  if @headings.last() is some((level, heading)) and heading == block { return level }
+  @row_headings.last_where(heading => heading.block == block)?.level
+}
+
+fn Scope.is_empty_item(self) -> Bool { @group is some(:item | :entry | :row) and @first is none }
 
 // Whether it's a list with items, or an item that holds nothing but one.
 fn Scope.is_sublist(self) -> Bool {
@@ -118,7 +147,16 @@ fn Scope.starts_header(self) -> Bool {
 
 fn Outline.open(edit self, group: Group) {
   base = if group is :list | :item { @list_introductions() } else { @scope.introduction() }
-  var inner = Scope { group, depth: @scope.depth, base }
+  var inner = Scope { group, start: @blocks.size, depth: @scope.depth, base }
+
+  // A table's rows can end the headings of an earlier table's.
+  if group == :entries {
+    inner.row_headings = @scope.row_headings
+    inner.outer_row_heading = @scope.outer_row_heading
+  } else {
+    inner.outer_row_heading = @scope.row_heading()
+  }
+
   match group {
     :list | :entries => {
       // A sublist is often put after its item, or in an empty item, and not inside it.
@@ -136,14 +174,13 @@ fn Outline.open(edit self, group: Group) {
         inner.base = @scope.after_term(term)
       }
     }
-    :header_row => {}
+    :row | :header_row => inner.base = @scope.row_introductions()
     :box => {
       if not @scope.is_leading_on { inner.base = @scope.context() }
       inner.before_box = @scope.last_item else @scope.previous else @scope.before_box
     }
   }
 
-  if @scope.spanning.last() is some(row) { inner.base.push_unique(row.block) }
   if group != :box { @scope.is_leading_on = false }
   @outer.push(replace(edit @scope, inner))
 }
@@ -158,9 +195,51 @@ fn Scope.end_row(edit self, row: Scope) {
   while @spanning.last() is some(latest) and latest.until <= @rows { _ = @spanning.pop() }
 }
 
+// The latest block is a heading that was all of a row's text, so it goes on past its row.
+fn Outline.add_row_heading(edit self, level: Level, is_header: Bool) {
+  while @scope.row_headings.last() is some(ended) and ended.level >= level {
+    // Its colon ends with it, but a header row is still needed.
+    if @scope.previous == ended.block { @scope.previous = ended.previous }
+    _ = @scope.row_headings.pop()
+  }
+
+  block = @blocks.size - 1
+  @blocks[block].introductions = @scope.row_introductions()
+  @row_headings[block] = @scope.row_heading()
+  previous: Size? = if is_header { block } else { @scope.previous }
+  @scope.row_headings.push(RowHeading { level, block, previous })
+}
+
+// Puts what follows a table under the headings of its rows.
+fn Outline.end_table(edit self, inner: Scope) {
+  heading = inner.row_headings.last() else return
+  if heading.block < inner.start { return }
+
+  // A table that only frames the next section's heading is read as that heading. If it kept the
+  // block before it as its introduction, each section would need all of the earlier ones.
+  is_frame = @blocks.size == inner.start + 1
+    and @scope.row_headings.any(earlier => earlier.level >= heading.level)
+    and not @scope.is_empty_item()
+  if is_frame and @blocks.pop() is some(block) {
+    _ = @row_headings.pop()
+    @add_heading(heading.level, block.text)
+  }
+
+  @scope.row_headings = inner.row_headings
+  @scope.lead_in = none
+}
+
 fn Outline.close(edit self) {
   inner = replace(edit @scope, @outer.pop() else panic("only an open group is closed"))
-  if inner.group is some(:entry | :header_row) { @scope.end_row(inner) }
+  if inner.group is some(:row | :header_row) {
+    if @blocks.size == inner.start + 1 and inner.level_of(inner.start) is some(level) {
+      @add_row_heading(level, is_header: inner.group == :header_row)
+    }
+
+    @scope.end_row(inner)
+  }
+
+  if inner.group == :entries { @end_table(inner) }
   colon_item = @scope.colon_item.take()
   if inner.is_sublist() {
     // The item before it has spent its colon, if it has one.
@@ -192,7 +271,7 @@ fn Outline.close(edit self) {
     @scope.is_leading_on = inner.is_leading_on
     @scope.term = none
     @scope.last_item = none
-  } else if inner.group is some(:item | :entry) {
+  } else if inner.group is some(:item | :entry | :row) {
     @scope.last_item = inner.first
   }
 }
@@ -212,7 +291,7 @@ fn Outline.add_text(edit self, text: Str) {
     @push(text, :item, @scope.context())
 
     // A row or a definition can start with the first of several typed clauses.
-    if @scope.group == :entry and typed is some(label) {
+    if @scope.group != :item and typed is some(label) {
       @scope.typed_lists.push(TypedList { item: at, label, introductions: [at], previous: at })
     }
   } else if typed is some(label) and not @scope.starts_header() {
@@ -367,6 +446,8 @@ fn Outline.add_heading(edit self, level: Level, text: Str) {
     _ = @scope.headings.pop()
   }
 
+  // One in a caption is over only its own table, so it ends nothing from before that.
+  if @scope.group != :entries { @scope.row_headings.retain(ended => ended.level < level) }
   @push(text, :heading, introductions)
   @scope.headings.push((level, @blocks.size - 1))
 }
@@ -377,6 +458,7 @@ fn Outline.push(edit self, text: Str, kind: Kind, take introductions: List<Size>
   number = if starts_item { @number_for(text) } else { "" }
   marker = if starts_item and number.is_empty() { bullet(@scope.depth) } else { number[..] }
   @blocks.push(Block { text: "{marker}{text}", kind, introductions, number_size: number.size })
+  @row_headings.push(@scope.row_heading())
 
   // The rest of an item stands under its first block.
   if @scope.is_empty_item() { @scope.base = [at] }

@@ -303,7 +303,7 @@ fn check_jumble(steps: [Step]) {
     is_after_colon = step is :text(:colon | :clause) | :heading(_, true)
     harms.push(above)
     edit frame = frames[frames.size - 1]
-    if frame.group is some(:item | :entry) { frame.start = frame.start else at }
+    if frame.group is some(:item | :entry | :row) { frame.start = frame.start else at }
     if step is :heading(level, _) { frame.headings.push((level, at)) }
   }
 

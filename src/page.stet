@@ -17,6 +17,12 @@ pub data Block {
   number_size: Size = 0,  // how many bytes at the start of `text` are an item's number, as in "3. "
 } where not text.is_empty()
 
+// Makes it need a block that stands over all that has come since. So any introduction since that
+// block is under it already.
+pub fn Block.put_under(edit self, above: Size) {
+  if @introductions.all(earlier => earlier < above) { @introductions.push(above) }
+}
+
 pub type Sentence {
   pub readonly text: Text,
   pub readonly width: Size,

@@ -13,9 +13,9 @@ import ./words
 pub type Level = Int where 0 <= it <= 6
 
 // A `list` is bulleted or numbered, and `entries` is a table or a list of definitions. An `entry`
-// is an item that needs no bullet, such as a row or the definition of a `term`. A `box` is set
-// apart from the text around it.
-pub type Group = list | entries | item | entry | term | header_row | box
+// is an item that needs no bullet, such as the definition of a `term`, and so is a `row`. A `box`
+// is set apart from the text around it.
+pub type Group = list | entries | item | entry | term | row | header_row | box
 
 // Each `open` has a `close`. Text is trimmed and never empty, and has only single spaces in it. A
 // `span` in a row says how many of the rows below it share one of its cells, up to the next
@@ -133,7 +133,8 @@ fn role_of(name: Str, tag: html.Tag, style: appearance.Style) -> Role {
     "dl" | "table" => :group(:entries)
     "li" => :group(:item)
     "dt" => :group(:term)
-    "dd" | "tr" => :group(:entry)
+    "dd" => :group(:entry)
+    "tr" => :group(:row)
     "td" | "th" => :cell
     else => {
       if elements.is_block(name) { return :block }
@@ -250,7 +251,7 @@ fn Reader.start_cell(edit self, is_header: Bool) {
   edit row = @current.row else return
   if row.has_cells { @line.add(" | ") }
   row.has_cells = true
-  @parts[row.opened_at] = :open(if is_header { :header_row } else { :entry })
+  @parts[row.opened_at] = :open(if is_header { :header_row } else { :row })
 }
 
 fn Reader.close(edit self) {

@@ -24,7 +24,7 @@ test "struck text ends at its end tag, even inside a later block" {
 
 test "a strike goes on past the end of a paragraph, but not of a cell" {
   expect read("<p>A <s>b</p><p>c</s> d").parts == [:text("A"), :text("d")]
-  expect read("<tr><td>A <s>b<td>c").parts == [:open(:entry), :text("A | c"), :close]
+  expect read("<tr><td>A <s>b<td>c").parts == [:open(:row), :text("A | c"), :close]
 }
 
 test "wherever a strike ends, what's after it reads as if the struck text weren't there" {
