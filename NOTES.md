@@ -25,6 +25,8 @@
 11. An item's number is the same in every excerpt that shows it.
 12. Numbering changes nothing on a page with no `<ol>`.
 13. A row is never shown without the headings and header rows that it stands under.
+14. Each cell that's shown is in its own column, unless its row would gain more than 20 empty cells.
+    README.md names the gap for a cell that starts a line of its own.
 
 ## Other rules
 Matching:
@@ -128,5 +130,8 @@ Numbered items (README.md has the main rules):
 
 Output:
 - A marked-up item with no number gets •, ◦ or ▪ by its depth, which counts numbered lists too.
-- A row's cells are joined by " | ".
+- A row's cells are joined by " | ", even if they're in a `<form>` or have no `<tr>`.
+- A struck or invisible cell before a visible one is shown as an empty cell, which doesn't count
+  toward the 20 that a row can gain. A row or a cell that's hidden by `hidden` or `display` has no
+  place, and covers none.
 - The page's links and formatting are dropped, but a raised digit stays raised, as in £50¹.

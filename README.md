@@ -106,6 +106,18 @@ Numbering that comes from a style isn't read. So an `<ol>` that a `list-style` o
 letters, renumbers or leaves unmarked is still numbered as above, and a `<ul>` that a style numbers
 keeps its bullets.
 
+## Tables
+A row is shown as if an empty cell filled each place before its last cell that a `rowspan` or a
+`colspan` covers. Here "Adult" spans two rows, and "Child" two columns:
+
+    Who | Accepted | Refused
+    Adult | Card | Bill
+    | Pass | Visa
+    Child | | Photo
+
+A row gains 20 such cells at most, from the left, so any cell after those is shown too far left. As
+in a browser, a `rowspan` stops at the end of its `<thead>`, `<tbody>` or `<tfoot>`.
+
 ## Lists that a note interrupts
 A list needs the block just before it. If that's a paragraph that doesn't end in a colon, it may be
 only a note, so the items also need the nearest earlier paragraph that does end in one:

@@ -1,5 +1,5 @@
-// Turns HTML's tokens into properly nested elements. It supplies the end tags that HTML lets an
-// author leave out, and ignores stray ones, much as a browser does.
+// Turns HTML's tokens into properly nested elements. It supplies the end tags and rows that an
+// author may leave out, and ignores stray ones, much as a browser does.
 import html
 
 // A `close` ends the latest element that's still open. Text is bold if it's in <b> or <strong>.
@@ -27,6 +27,10 @@ pub fn walk(source: Str, visit: fn(Event)) {
         }
 
         while stack.ended_by_start(tag.name) is some(depth) { stack.close_to(depth, visit) }
+        if tag.name is "td" | "th" and stack.lacks_row() {
+          stack.push("tr")
+          visit(:open(html.Tag { name: "tr" }))
+        }
 
         is_foreign = tag.foreign or tag.name is "svg" | "math"
         is_empty = html.is_void(tag.name) or (is_foreign and tag.is_self_closing)
@@ -128,6 +132,8 @@ fn Stack.reachable(self, name: Str) -> Size? {
 
   if is_shielded { none } else { depth }
 }
+
+fn Stack.lacks_row(self) -> Bool { @reachable("tr") is none and @reachable("table") is not none }
 
 fn Stack.has_inside(self, depth: Size, names: [Str]) -> Bool {
   names.any(name => @innermost(name) is some(inner) and inner > depth)

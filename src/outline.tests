@@ -194,8 +194,8 @@ test "a row stands under its table's introduction, caption and header" {
 }
 
 test "a row keeps a cell that spans it from above" {
-  expect trail("<table><tr><th rowspan=2>Cannot<td>a<tr><td>b") == "Cannot | a > b"
-  expect trail("<table><tr><th rowspan=2>Cannot<td>a<tr><th>b") == "Cannot | a > b"
+  expect trail("<table><tr><th rowspan=2>Cannot<td>a<tr><td>b") == "Cannot | a > | b"
+  expect trail("<table><tr><th rowspan=2>Cannot<td>a<tr><th>b") == "Cannot | a > | b"
   expect trail("<table><tbody><tr><th rowspan=0>Cannot<td>a<tbody><tr><td>b") == "b"
 }
 

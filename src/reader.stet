@@ -5,6 +5,7 @@ import html/appearance
 import ./cues
 import ./decimals
 import ./elements
+import ./grid { Grid }
 import ./labels
 import ./numbering { Counter }
 import ./words
@@ -109,7 +110,7 @@ fn name_of(tag: html.Tag, is_in_heading: Bool) -> Str {
 const heading_names: List<Text> = ["h1", "h2", "h3", "h4", "h5", "h6"]
 
 fn role_of(name: Str, tag: html.Tag, style: appearance.Style) -> Role {
-  if style.is_displayed == false or style.is_invisible { return :unseen }
+  if style.is_displayed == false { return :unseen }
 
   match name {
     "title" => :title
@@ -153,11 +154,28 @@ data Element {
   is_in_box: Bool = false,
   is_in_cell: Bool = false,
   is_in_table_head: Bool = false,
-  row: Row? = none,       // only for the row itself
+  is_in_row: Bool = false,  // and not yet in one of its cells
+  is_removed: Bool = false,  // whether it takes up no room, as a struck or invisible one still does
+  table_part: TablePart? = none,  // only for the element itself, unless it's removed
   counter: Size? = none,  // if the nearest list is numbered, its position in `counters`
 }
 
-data Row { opened_at: Size, has_cells: Bool = false }
+type TablePart = whole | section | row | cell
+
+table table_part_of(name: Str, is_in_row: Bool) -> TablePart? {
+  "table"                       | _    => :whole
+  "thead" or "tbody" or "tfoot" | _    => :section
+  "tr"                          | _    => :row
+  "td" or "th"                  | true => :cell
+  _                             | _    => none
+}
+
+data Row {
+  opened_at: Size,
+  places: grid.Row,
+  unshown_cells: Size = 0,  // those since its latest visible one
+  has_cells: Bool = false,  // whether it has had a visible one
+}
 
 type Reader {
   parts: List<Part> = [],
@@ -167,6 +185,9 @@ type Reader {
   main_end: Size = 0,
   is_label_main: Bool = false,  // whether the box's label that's being read has an <h1> in it
   counters: List<Counter> = [],
+  grid: Grid = Grid.new(),
+  outer_grids: List<Grid> = [],
+  rows: List<Row> = [],  // those that are open
   ancestors: List<Element> = [],
   current: Element = Element {},
 }
@@ -174,14 +195,17 @@ type Reader {
 fn Reader.open(edit self, tag: html.Tag) {
   name = name_of(tag, is_in_heading: @current.heading is not none)
   style = appearance.read_style(tag.get("style") else "", tag.get("hidden"))
-  var element = Element {
-    ..@current,
-    role: role_of(name, tag, style),
-    is_link: name == "a",
-    row: none,
+  var element = Element { ..@current, role: role_of(name, tag, style), is_link: name == "a" }
+  if element.role is :unseen { element.is_removed = true }
+  element.table_part = if element.is_removed {
+    none
+  } else {
+    table_part_of(name, @current.is_in_row)
   }
 
-  if @current.role is :unseen { element.role = :unseen }
+  if element.role is :group(_) | :cell { element.is_in_row = element.table_part == :row }
+
+  if style.is_invisible or @current.role is :unseen { element.role = :unseen }
   is_struck = style.is_struck or @current.role is :struck
   if is_struck and element.role is not :unseen { element.role = :struck }
   if element.role is :title and not @title.text.is_empty() { element.role = :unseen }
@@ -200,21 +224,25 @@ fn Reader.open(edit self, tag: html.Tag) {
 
   @pass_edge(element.role)
   if name is "tbody" | "tfoot" and element.role is :block { @parts.push(:section) }
+  match element.table_part {
+    some(:whole) => @outer_grids.push(replace(edit @grid, Grid.new()))
+    some(:section) => @grid = Grid.new()
+    some(:row) => @rows.push(Row { opened_at: @parts.size, places: @grid.next_row() })
+    some(:cell) =>
+      @start_cell(tag, element.role, is_header: name == "th" or element.is_in_table_head)
+    none => {}
+  }
+
   match element.role {
     :heading(level) => element.heading = level
     :group(group) => {
-      if name == "tr" { element.row = Row { opened_at: @parts.size } }
       @parts.push(:open(group))
       element.heading = none
       element.is_in_box = group == :box
       element.is_in_cell = false
     }
     :main => if @main_start is none { @main_start = @parts.size } else { element.role = :block }
-    :cell => {
-      @start_cell(is_header: name == "th" or element.is_in_table_head)
-      if @current.row is not none and rows_spanned(tag) is some(rows) { @parts.push(:span(rows)) }
-      element.is_in_cell = true
-    }
+    :cell => element.is_in_cell = true
     else => {}
   }
 
@@ -238,20 +266,19 @@ fn Reader.start_list(edit self, list: html.Tag) -> Size? {
   @counters.size - 1
 }
 
-// Returns how many rows a cell reaches into below its own. As in HTML, 0 stands for the most.
-fn rows_spanned(cell: html.Tag) -> Size? {
-  span = try appearance.parse_integer(try cell.get("rowspan"))
-  if span == 0 { max_row_span } else if span > 1 { min(span - 1, max_row_span) } else { none }
-}
-
-const max_row_span = 65534
-
 // A row is one block, with bars between its cells. It's a header row if its last cell is a header.
-fn Reader.start_cell(edit self, is_header: Bool) {
-  edit row = @current.row else return
-  if row.has_cells { @line.add(" | ") }
+fn Reader.start_cell(edit self, cell: html.Tag, role: Role, is_header: Bool) {
+  edit row = @rows[@rows.size - 1]
+  row.unshown_cells += @grid.place(edit row.places, cell)
+  if role is not :cell {
+    row.unshown_cells += 1
+    return
+  }
+
+  for _ in 0..replace(edit row.unshown_cells, 0) + Int(row.has_cells) { @line.add(" | ") }
   row.has_cells = true
   @parts[row.opened_at] = :open(if is_header { :header_row } else { :row })
+  if grid.rows_below(cell) is some(rows) { @parts.push(:span(rows)) }
 }
 
 fn Reader.close(edit self) {
@@ -260,6 +287,13 @@ fn Reader.close(edit self) {
   @pass_edge(role)
   if role is :group(_) { @parts.push(:close) }
   if role is :main { @main_end = @parts.size }
+  match @current.table_part {
+    some(:whole) => @grid = @outer_grids.pop() else panic("only an open table is closed")
+    some(:section) => @grid = Grid.new()
+    some(:row) => _ = @rows.pop()
+    some(:cell) | none => {}
+  }
+
   @current = @ancestors.pop() else panic("only an open element is closed")
 }
 
@@ -271,6 +305,7 @@ fn Reader.pass_edge(edit self, role: Role) {
     :line_break => @line.owe(if @current.heading is none { :line_break } else { :space })
     :block if @current.heading is not none => @line.owe(:space)
     :block if @current.is_in_cell => @line.owe(:line_break)
+    :block if @current.is_in_row and @rows[@rows.size - 1].has_cells => @line.owe(:space)
     :block => @end_block()
     :heading(_) | :group(_) | :main => @end_block()
   }

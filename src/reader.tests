@@ -116,6 +116,9 @@ table ends(inner: Twin, outer: Twin) -> Bool {
 test "a role or a style means what its tag does" {
   (outer, inner) = (each(Twin.all), each(Twin.all))
   if ends(inner, outer) { return }
+
+  // HTML supplies the row that's missing between these tags, but a role has to have its own.
+  if outer == :grid and inner is :cell | :column | :side { return }
   expect read(nest([outer, inner], by_tag: false)) == read(nest([outer, inner], by_tag: true))
 }
 
