@@ -1,5 +1,6 @@
 // Pages with tables, checked from the outside for what a row is shown under.
 import ./helpers { needed_lines, search }
+import ./reader
 
 // Puts a heading in a table of its own, as old pages do to give it a background.
 fn framed(heading: Str) -> Text { "<table><tr><td>{heading}</table>" }
@@ -49,6 +50,31 @@ test "a heading that's only part of a row, or is in an item, a definition or a b
     "<ul><li>{framed("<h2>A</h2>")}</ul>",
   )
   expect search("{before}<p>Visa", "visa") == "… <mark>Visa</mark>"
+}
+
+test "a header row's headings are plain text if it has text in several cells" {
+  body = """
+    <table><tr><th><h3>Refused</h3></th><th><h3>Accepted</h3></th></tr>
+    <tr><td>Bill</td><td>Card</td></tr><tr><td>Visa</td><td>Passport</td></tr></table>
+    """
+  expect search(body, "visa") == "Refused | Accepted … / <mark>Visa</mark> | Passport"
+}
+
+test "a row is shown with all of a header row that has a list in it" {
+  expect search("<table><tr><th>Accepted<br>- originals<th>Refused<tr><td>Card<td>Visa", "visa")
+    == "Accepted / - originals | Refused / Card | <mark>Visa</mark>"
+  expect search("<table><tr><th><ul><li>Not<li>these</ul><tr><td>Visa", "visa")
+    == "◦ Not / ◦ these / <mark>Visa</mark>"
+}
+
+test "a late caption doesn't part a row from its header row" {
+  expect search("<table><thead><tr><th>Refused</thead><caption>Proof<tr><td>Visa", "visa")
+    == "Refused / Proof / <mark>Visa</mark>"
+}
+
+test "an <h1> that's read as plain text is still the page's title and main heading" {
+  banner = "<table><tr><th>Logo<th><h1>Permits</h1></table>"
+  expect reader.read("{banner}<main>A") == reader.read("<h1>Permits</h1><main>A")
 }
 
 // A generated page. Each line has a word of its own, such as Line7.
