@@ -160,3 +160,65 @@ test "every line is under just the headings in force, whether or not they're in 
 
   expect needed_lines(draft.source) == draft.needs.map(needs => needs.keys().sorted())
 }
+
+// What can be in a header cell. Each # is a line.
+table Content | pattern: Str {
+  blank       | "&nbsp;"
+  hidden      | "<p hidden>X</p>"
+  plain       | "#"
+  colon       | "<p>#:</p>"
+  heading     | "<h3>#</h3>"
+  broken      | "<h2>#:<br>#</h2>"
+  typed       | "<p>- #</p>"
+  list        | "<ul><li><h3>#</h3><li>#</ul>"
+  steps       | "<ol><li><aside>#</aside></ol>"
+  box         | "<aside><h3>#</h3>#</aside>"
+  inner_table | "<table><tr><td><h3>#</h3><tr><td><h3>#</h3></table>"
+}
+
+type Contents = List<Content> where it.size <= 3
+type Cells = List<Contents> where 1 <= it.size <= 3
+
+// What an author leaves between the rows of a table.
+table Stray | pattern: Str {
+  row       | "<tr><td>#</tr>"
+  caption   | "<caption>#</caption>"
+  text      | "#"
+  heading   | "<h2>#</h2>"
+  box       | "<aside>#:</aside>"
+}
+
+// Gives each # in `pattern` a word of its own, and returns the lines.
+fn Draft.write_all(edit self, pattern: Str) -> List<Int> {
+  (start, rest) = pattern.cut('#')
+  @source.add(start)
+  (rest else return []).split('#').map(after => @write("#{after}", []))
+}
+
+test "a row needs all of the text of its header rows, whatever they hold" (
+  rows: List<(Cells, Stray?)>,
+) {
+  var draft = Draft { source: "<table>" }, headers = List<Int>()
+  for (cells, stray) in rows {
+    draft.source.add("<tr>")
+    for cell in cells {
+      draft.source.add("<th>")
+      for content in cell { headers.extend(draft.write_all(content.pattern)) }
+    }
+
+    _ = draft.write_all("</tr>{stray?.pattern else ""}")
+  }
+
+  last = draft.write("<tr><td>#", [])
+  needs = needed_lines(draft.source)[last]
+  expect headers.filter(line => not needs.has(line)) == []
+}
+
+test "headings change nothing in a header row with text in several cells" (cells: Cells) {
+  row = cells.map(cell => "<th>{cell.map(content => content.pattern).join("")}").join("")
+  var plain = copy row
+  for tag in ["<h2>", "</h2>", "<h3>", "</h3>"] { plain = plain.replace(tag, " ") }
+
+  has_several = cells.count(cell => cell.any(content => content.pattern.has('#'))) > 1
+  expect (reader.read("<tr>{row}") == reader.read("<tr>{plain}")) == (has_several or row == plain)
+}
