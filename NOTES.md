@@ -89,6 +89,9 @@ Introductions:
   paragraph parts them, the definition also needs the latest of those.
 - A header row is one that's in `<thead>` or ends in a `<th>`. A row also needs each row above it
   that has a cell whose `rowspan` reaches it.
+- A row needs all the text of its header rows, even their lists and boxes, and each line of a header
+  row needs those before it. If one has text in several cells, its headings are plain text, though
+  an `<h1>` can still be the title.
 - A marked-up heading that's all of a row's text stands over later rows and what follows the table,
   until a heading of the same or a higher level, or the end of the item, row or box that the table
   is in. A heading in a caption, or one that's only part of a row, doesn't end it. Nor does it part a

@@ -65,6 +65,8 @@ type Scope {
   colon_subclause: Size? = none,        // a decimal one since then, until its list goes on
   term: Size? = none,                   // the term that the next definition belongs to
   is_defined: Bool = false,             // whether that term has had a definition
+  is_in_header: Bool = false,           // whether it's a header row, or in one
+  header: Size? = none,                 // for a table, the last block of its latest header row
   span: Size = 0,                       // for a row, how many below it share one of its cells
   rows: Int = 0,                        // for a table, how many rows have ended
   spanning: List<SpanningRow> = [],     // those that may still reach this far, in order
@@ -121,6 +123,7 @@ fn Scope.after_term(self, term: Size) -> List<Size> {
 // What introduces a row that starts here.
 fn Scope.row_introductions(self) -> List<Size> {
   var introductions = @introduction()
+  if @header is some(block) { introductions.push_unique(block) }
   if @spanning.last() is some(row) { introductions.push_unique(row.block) }
   introductions
 }
@@ -148,6 +151,7 @@ fn Scope.starts_header(self) -> Bool {
 fn Outline.open(edit self, group: Group) {
   base = if group is :list | :item { @list_introductions() } else { @scope.introduction() }
   var inner = Scope { group, start: @blocks.size, depth: @scope.depth, base }
+  inner.is_in_header = @scope.is_in_header or group == :header_row
 
   // A table's rows can end the headings of an earlier table's.
   if group == :entries {
@@ -229,13 +233,25 @@ fn Outline.end_table(edit self, inner: Scope) {
   @scope.lead_in = none
 }
 
+// A row needs all of a header row, so each block of one needs the one before it. Returns the last.
+fn Outline.end_header(edit self, start: Size) -> Size? {
+  if @blocks.size == start { return none }
+  if not @scope.is_in_header {
+    for at in start + 1..@blocks.size { @blocks[at].introductions.push_unique(at - 1) }
+  }
+
+  if @scope.group == :entries { @scope.header = @blocks.size - 1 }
+  @blocks.size - 1
+}
+
 fn Outline.close(edit self) {
-  inner = replace(edit @scope, @outer.pop() else panic("only an open group is closed"))
+  var inner = replace(edit @scope, @outer.pop() else panic("only an open group is closed"))
   if inner.group is some(:row | :header_row) {
     if @blocks.size == inner.start + 1 and inner.level_of(inner.start) is some(level) {
       @add_row_heading(level, is_header: inner.group == :header_row)
     }
 
+    if inner.group == :header_row { inner.previous = @end_header(inner.start) }
     @scope.end_row(inner)
   }
 

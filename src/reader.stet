@@ -36,7 +36,24 @@ pub type Part =
 pub data Document { title: Text, parts: List<Part> }
 
 pub fn read(source: Str) -> Document {
-  var reader = Reader {}
+  var reader = scan(source, plain_rows: Set())
+  title = if reader.title.text.is_empty() {
+    first_main_heading(reader.parts)
+  } else {
+    reader.title.text
+  }
+
+  main_heading = reader.heading_before_main()
+
+  // Only a row's end shows whether its headings are plain text, so a few pages are read twice.
+  if not reader.plain_rows.is_empty() { reader = scan(source, reader.plain_rows) }
+
+  start = reader.main_start else return Document { title, parts: decimals.link(reader.parts) }
+  Document { title, parts: decimals.link(main_heading + reader.parts[start..reader.main_end]) }
+}
+
+fn scan(source: Str, take plain_rows: Set<Size>) -> Reader {
+  var reader = Reader { plain_rows }
   elements.walk(source, event => match event {
     :open(tag) => reader.open(tag)
     :close => reader.close()
@@ -44,25 +61,14 @@ pub fn read(source: Str) -> Document {
   })
 
   reader.end_block()
-
-  title = if reader.title.text.is_empty() {
-    first_main_heading(reader.parts)
-  } else {
-    reader.title.text
-  }
-
-  start = reader.main_start else return Document { title, parts: decimals.link(reader.parts) }
-  content = main_content(reader.parts[..start], reader.parts[start..reader.main_end])
-  Document { title, parts: decimals.link(content) }
+  reader
 }
 
-// Leaves out a site's banners and footers, but not a main heading that was put among them.
-fn main_content(before: [Part], inside: [Part]) -> List<Part> {
-  if not inside.any(is_main_heading) and before.last_where(is_main_heading) is some(heading) {
-    return [heading] + inside
-  }
-
-  inside
+// A site's banners and footers are left out, but not a main heading that was put among them.
+fn Reader.heading_before_main(self) -> List<Part> {
+  start = @main_start else return []
+  if @parts[start..@main_end].any(is_main_heading) { return [] }
+  if @parts[..start].last_where(is_main_heading) is some(heading) { [heading] } else { [] }
 }
 
 fn is_main_heading(part: Part) -> Bool { part is :heading(1, _) }
@@ -154,6 +160,7 @@ data Element {
   is_in_box: Bool = false,
   is_in_cell: Bool = false,
   is_in_table_head: Bool = false,
+  is_in_plain_row: Bool = false,
   is_in_row: Bool = false,  // and not yet in one of its cells
   is_removed: Bool = false,  // whether it takes up no room, as a struck or invisible one still does
   table_part: TablePart? = none,  // only for the element itself, unless it's removed
@@ -172,10 +179,17 @@ table table_part_of(name: Str, is_in_row: Bool) -> TablePart? {
 
 data Row {
   opened_at: Size,
+  number: Size,  // how many of the page's rows came before it
   places: grid.Row,
   unshown_cells: Size = 0,  // those since its latest visible one
   has_cells: Bool = false,  // whether it has had a visible one
+  cells_with_text: Size = 0,
+  headings_before: Size,
+  texts_before_cell: Size = 0,
 }
+
+// How many of each a page has had so far. A blank text doesn't count.
+data Counts { rows: Size = 0, headings: Size = 0, texts: Size = 0 }
 
 type Reader {
   parts: List<Part> = [],
@@ -187,7 +201,9 @@ type Reader {
   counters: List<Counter> = [],
   grid: Grid = Grid.new(),
   outer_grids: List<Grid> = [],
-  rows: List<Row> = [],  // those that are open
+  rows: List<Row> = [],   // those that are open
+  plain_rows: Set<Size>,  // the numbers of those whose headings are plain text
+  seen: Counts = Counts {},
   ancestors: List<Element> = [],
   current: Element = Element {},
 }
@@ -209,6 +225,7 @@ fn Reader.open(edit self, tag: html.Tag) {
   is_struck = style.is_struck or @current.role is :struck
   if is_struck and element.role is not :unseen { element.role = :struck }
   if element.role is :title and not @title.text.is_empty() { element.role = :unseen }
+  if element.role is :heading(_) and element.is_in_plain_row { element.role = :spaced }
   if element.role is :heading(level) and @current.heading == 0 {
     // A box's label is one heading, so that no part of it can end another.
     element.role = :block
@@ -227,14 +244,20 @@ fn Reader.open(edit self, tag: html.Tag) {
   match element.table_part {
     some(:whole) => @outer_grids.push(replace(edit @grid, Grid.new()))
     some(:section) => @grid = Grid.new()
-    some(:row) => @rows.push(Row { opened_at: @parts.size, places: @grid.next_row() })
+    some(:row) => {
+      if @plain_rows.has(@seen.rows) { element.is_in_plain_row = true }
+      @start_row()
+    }
     some(:cell) =>
       @start_cell(tag, element.role, is_header: name == "th" or element.is_in_table_head)
     none => {}
   }
 
   match element.role {
-    :heading(level) => element.heading = level
+    :heading(level) => {
+      element.heading = level
+      @seen.headings += 1
+    }
     :group(group) => {
       @parts.push(:open(group))
       element.heading = none
@@ -266,9 +289,21 @@ fn Reader.start_list(edit self, list: html.Tag) -> Size? {
   @counters.size - 1
 }
 
+fn Reader.start_row(edit self) {
+  @rows.push(Row {
+    opened_at: @parts.size,
+    number: @seen.rows,
+    places: @grid.next_row(),
+    headings_before: @seen.headings,
+  })
+
+  @seen.rows += 1
+}
+
 // A row is one block, with bars between its cells. It's a header row if its last cell is a header.
 fn Reader.start_cell(edit self, cell: html.Tag, role: Role, is_header: Bool) {
   edit row = @rows[@rows.size - 1]
+  row.texts_before_cell = @seen.texts
   row.unshown_cells += @grid.place(edit row.places, cell)
   if role is not :cell {
     row.unshown_cells += 1
@@ -281,6 +316,21 @@ fn Reader.start_cell(edit self, cell: html.Tag, role: Role, is_header: Bool) {
   if grid.rows_below(cell) is some(rows) { @parts.push(:span(rows)) }
 }
 
+fn Reader.end_cell(edit self) {
+  edit row = @rows[@rows.size - 1]
+  if @seen.texts > row.texts_before_cell { row.cells_with_text += 1 }
+}
+
+// In a header row with text in several cells, a heading is only over its own column.
+fn Reader.end_row(edit self) {
+  row = @rows.pop() else panic("only an open row is closed")
+  if row.cells_with_text > 1
+      and @seen.headings > row.headings_before
+      and @parts[row.opened_at] == :open(:header_row) {
+    @plain_rows.add(row.number)
+  }
+}
+
 fn Reader.close(edit self) {
   role = @current.role
   if @current.is_link { @line.end_link() }
@@ -290,8 +340,9 @@ fn Reader.close(edit self) {
   match @current.table_part {
     some(:whole) => @grid = @outer_grids.pop() else panic("only an open table is closed")
     some(:section) => @grid = Grid.new()
-    some(:row) => _ = @rows.pop()
-    some(:cell) | none => {}
+    some(:row) => @end_row()
+    some(:cell) => @end_cell()
+    none => {}
   }
 
   @current = @ancestors.pop() else panic("only an open element is closed")
@@ -321,8 +372,9 @@ fn Reader.add(edit self, text: Str, is_bold: Bool) {
       }
 
       if @current.is_raised { @line.add(raised(line)) } else { @line.add(line) }
-      if not is_bold and not line.chars.all(c => is_space(c) or labels.is_unseen(c)) {
-        @line.is_bold = false
+      if not line.chars.all(c => is_space(c) or labels.is_unseen(c)) {
+        @seen.texts += 1
+        if not is_bold { @line.is_bold = false }
       }
     }
   }

@@ -165,7 +165,7 @@ test "every line is under just the headings in force, whether or not they're in 
 table Content | pattern: Str {
   blank       | "&nbsp;"
   hidden      | "<p hidden>X</p>"
-  plain       | "#"
+  plain       | " # "
   colon       | "<p>#:</p>"
   heading     | "<h3>#</h3>"
   broken      | "<h2>#:<br>#</h2>"
