@@ -1,5 +1,5 @@
 // Pages with a paragraph for each line, as those made from PDFs have.
-import ./helpers { search }
+import ./helpers { needed_lines, search }
 
 test "text that carries on from an item is shown with it, and the next item without that text" {
   body = """
@@ -37,4 +37,67 @@ test "text that carries on still introduces a new list, or the items after its c
 
 test "an item's colon still reaches the next item" {
   expect search("<p>- Not if:<p>more<p>- A visa", "visa") == "- Not if: … / - A <mark>visa</mark>"
+}
+
+type Layout = typed | bulleted | decimal | marked_up
+type Depth = Int where 0 <= it <= 2
+type Count = Int where 0 <= it <= 3
+
+// `wraps` is how many paragraphs carry on from it.
+data Item { depth: Depth, wraps: Count, has_colon: Bool }
+type Items = List<Item> where it.size <= 7
+
+// `counts` has the item's number in each list that it's in.
+fn label(layout: Layout, counts: [Int]) -> Text {
+  count = counts[counts.size - 1]
+  match (layout, counts.size) {
+    (:decimal, _) => "{counts.map(each => "{each}").join(".")}."
+    (:bulleted, 1) => "-"
+    (_, 1) => "{count}."
+    (_, 2) => "({["a", "b", "c", "d", "e", "f", "g"][count - 1]})"
+    else => "({["i", "ii", "iii", "iv", "v", "vi", "vii"][count - 1]})"
+  }
+}
+
+test "however items wrap, each line needs just its item's earlier lines and all of the items above" (
+  layout: Layout,
+  items: Items,
+) {
+  var source = "<p>Line0:</p>", needs: List<List<Int>> = [[0]], counts = List<Int>()
+
+  // What an item needs at each depth.
+  var above: List<List<Int>> = [[0]]
+  for at, item in items {
+    depth = min(item.depth, counts.size)
+    if layout == :marked_up {
+      source.add(
+        if depth == counts.size { "<ul>" } else { "</ul>".repeat(counts.size - 1 - depth) }
+      )
+    }
+
+    counts.grow_to(depth + 1, 0)
+    counts.truncate(depth + 1)
+    counts[depth] += 1
+    above.truncate(depth + 1)
+
+    var so_far = copy above[depth]
+    for line in 0..=item.wraps {
+      // A colon is only put before a sublist.
+      is_parent = line == item.wraps and items.get(at + 1) is some(next) and next.depth > depth
+      words = "Line{needs.size}{if is_parent and item.has_colon { ":" } else { "" }}"
+      source.add(match line {
+        0 if layout == :marked_up => "<li>{words}</li>"
+        0 => "<p>{label(layout, counts)} {words}"
+        2 => "<p>or {words}</p>"
+        else => "<p>a {words}</p>"
+      })
+
+      so_far.push(needs.size)
+      needs.push(so_far)
+    }
+
+    above.push(so_far)
+  }
+
+  expect needed_lines(source) == needs
 }
