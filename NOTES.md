@@ -99,7 +99,12 @@ Introductions:
 - Text that ends in a colon introduces the next block, or the run of items or subheadings after it.
   It doesn't reach a second plain paragraph. A dash or a footnote's mark may follow the colon.
 - A block that starts in lower case, or with "and", "or", "but" or "unless", needs the one before
-  it.
+  it. Straight after an item, one that starts with one of those words may be about the whole list,
+  so it needs the list's introduction instead. After a row or a definition, they all do.
+- Any other paragraph in lower case that's straight after an item, and each in lower case straight
+  after that, is the rest of the item. A sublist needs it, and the list's next item doesn't, unless
+  it comes straight after a colon. A new marked-up list needs it, as does a label that starts again
+  at 1, a or i.
 - A line that starts with a typed bullet or label, such as "-" or "1.", is a list item, unless it
   starts a term, a caption or a header row. (1A) is a number, and (aa) is a letter.
 - A symbol such as ► or ✗ is a bullet, unless its line ends in a colon and no open list has it.

@@ -26,9 +26,17 @@ fn is_trailing_mark(c: Char) -> Bool {
 pub fn carries_on(block: Str) -> Bool {
   (_, text) = unicode.split_prefix_where(block, labels.is_unseen)
   opening = text.cut(' ').0.trim_chars(punctuation)
-  is_lower_case = text.chars.first() is some(c) and unicode.is_lower(c)
-  is_lower_case or opening.lower_ascii() is "and" | "or" | "but" | "unless"
+  lower_case_word(text) is not none or is_conjunction(opening.lower_ascii())
 }
+
+// Returns a block's first word, if it starts in lower case.
+pub fn lower_case_word(block: Str) -> Str? {
+  (_, text) = unicode.split_prefix_where(block, labels.is_unseen)
+  if not unicode.is_lower(try text.chars.first()) { return none }
+  unicode.split_prefix_where(text, c => unicode.is_letter(c)).0
+}
+
+pub fn is_conjunction(word: Str) -> Bool { word is "and" | "or" | "but" | "unless" }
 
 // Whether a block only joins two items.
 pub fn is_connective(block: Str) -> Bool {

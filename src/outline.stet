@@ -50,31 +50,33 @@ type Outline {
 // The page itself, or a group in it. Each `Size` is the position of a block.
 type Scope {
   group: Group? = none,
-  start: Size = 0,                      // how many blocks came before it
-  depth: Int = 0,                       // how many lists it's in
-  number: Text? = none,                 // for an item of a numbered list
-  base: List<Size> = [],                // what everything in it stands under
-  headings: List<(Level, Size)> = [],   // those still in force, outermost first
+  start: Size = 0,  // how many blocks came before it
+  depth: Int = 0,  // how many lists it's in
+  number: Text? = none,  // for an item of a numbered list
+  base: List<Size> = [],  // what everything in it stands under
+  headings: List<(Level, Size)> = [],  // those still in force, outermost first
   row_headings: List<RowHeading> = [],  // the same for those that were all of a row's text
-  outer_row_heading: Size? = none,      // the innermost of those that all of it is under
-  first: Size? = none,                  // its first block
-  previous: Size? = none,               // its latest block, not counting those of inner groups
-  is_leading_on: Bool = false,          // whether that ends in a colon, with nothing after it yet
-  before_box: Size? = none,             // for a box, the block just before it
-  lead_in: Size? = none,                // its latest paragraph to end in a colon, since any heading
-  colon_subclause: Size? = none,        // a decimal one since then, until its list goes on
-  term: Size? = none,                   // the term that the next definition belongs to
-  is_defined: Bool = false,             // whether that term has had a definition
-  is_in_header: Bool = false,           // whether it's a header row, or in one
-  header: Size? = none,                 // for a table, the last block of its latest header row
-  span: Size = 0,                       // for a row, how many below it share one of its cells
-  rows: Int = 0,                        // for a table, how many rows have ended
-  spanning: List<SpanningRow> = [],     // those that may still reach this far, in order
-  last_item: Size? = none,              // the start of an item that has just ended
-  colon_item: ColonItem? = none,        // that item, if it ended in a colon
-  has_sublist: Bool = false,            // whether a list of items has ended in it
-  typed_lists: List<TypedList> = [],    // those still open, outermost first
-  is_after_note: Bool = false,          // whether a paragraph has come since their latest item
+  outer_row_heading: Size? = none,  // the innermost of those that all of it is under
+  first: Size? = none,  // its first block
+  previous: Size? = none,  // its latest block, not counting those of inner groups
+  is_leading_on: Bool = false,  // whether that ends in a colon, with nothing after it yet
+  before_box: Size? = none,  // for a box, the block just before it
+  lead_in: Size? = none,  // its latest paragraph to end in a colon, since any heading
+  colon_subclause: Size? = none,  // a decimal one since then, until its list goes on
+  term: Size? = none,  // the term that the next definition belongs to
+  is_defined: Bool = false,  // whether that term has had a definition
+  is_in_header: Bool = false,  // whether it's a header row, or in one
+  header: Size? = none,  // for a table, the last block of its latest header row
+  span: Size = 0,  // for a row, how many below it share one of its cells
+  rows: Int = 0,  // for a table, how many rows have ended
+  spanning: List<SpanningRow> = [],  // those that may still reach this far, in order
+  last_item: Size? = none,  // the start of an item that has just ended
+  item_end: Size? = none,  // the last block of a list's item, if nothing has come since
+  wrap: Wrap? = none,  // the latest text to carry on from one, until the next item
+  colon_item: ColonItem? = none,  // that item, if it ended in a colon
+  has_sublist: Bool = false,  // whether a list of items has ended in it
+  typed_lists: List<TypedList> = [],  // those still open, outermost first
+  is_after_note: Bool = false,  // whether a paragraph has come since their latest item
 }
 
 // `previous` is what the table's has to be once the heading has ended, if it's still the heading.
@@ -86,9 +88,13 @@ type SpanningRow { block: Size, until: Int }
 // The block with an item's colon, and the scope's `previous` before that took its place.
 type ColonItem { block: Size, previous: Size? }
 
+// The last of some paragraphs that carry on from an item, and the scope's `previous` before them.
+type Wrap { block: Size, previous: Size? }
+
 // A list of typed items, as of its latest one.
 type TypedList {
   item: Size,
+  wrap: Size? = none,  // the last paragraph that carries on from the item
   label: Label,
   introductions: List<Size>,
   previous: Size?,  // the scope's, before the item's colon could take its place
@@ -110,7 +116,9 @@ fn Scope.introduction(self) -> List<Size> {
 // list also needs the latest one that has a colon.
 fn Outline.list_introductions(self) -> List<Size> {
   previous = @scope.previous else return @scope.introduction()
-  may_be_note = @blocks[previous].kind == :paragraph and not cues.leads_on(@blocks[previous].text)
+  may_be_note = @blocks[previous].kind == :paragraph
+    and not cues.leads_on(@blocks[previous].text)
+    and not @scope.follows_wrap()
   if not may_be_note { return [previous] }
   [@scope.lead_in, @scope.colon_subclause, previous].filter_map(block => block)
 }
@@ -118,6 +126,14 @@ fn Outline.list_introductions(self) -> List<Size> {
 // What introduces a definition of `term`, which a heading or a paragraph may have parted from it.
 fn Scope.after_term(self, term: Size) -> List<Size> {
   if @previous is some(block) and block > term { [term, block] } else { [term] }
+}
+
+fn Scope.follows_wrap(self) -> Bool { @wrap is some(wrap) and @previous == wrap.block }
+
+// Text that carries on from an item introduces the next of its list only by a colon.
+fn Scope.pass_wrap(edit self) {
+  if @follows_wrap() and not @is_leading_on { @previous = @wrap?.previous }
+  @wrap = none
 }
 
 // What introduces a row that starts here.
@@ -149,6 +165,7 @@ fn Scope.starts_header(self) -> Bool {
 }
 
 fn Outline.open(edit self, group: Group) {
+  if group == :item and @scope.typed_lists.is_empty() { @scope.pass_wrap() }
   base = if group is :list | :item { @list_introductions() } else { @scope.introduction() }
   var inner = Scope { group, start: @blocks.size, depth: @scope.depth, base }
   inner.is_in_header = @scope.is_in_header or group == :header_row
@@ -256,6 +273,14 @@ fn Outline.close(edit self) {
   }
 
   if inner.group == :entries { @end_table(inner) }
+  if @blocks.size > inner.start {
+    @scope.item_end = match inner.group {
+      some(:item) => inner.item_end else inner.previous
+      some(:list) => inner.item_end
+      else => none
+    }
+  }
+
   colon_item = @scope.colon_item.take()
   if inner.is_sublist() {
     // The item before it has spent its colon, if it has one.
@@ -309,9 +334,12 @@ fn Outline.add_text(edit self, text: Str) {
     // A row or a definition can start with the first of several typed clauses.
     if @scope.group != :item and typed is some(label) {
       @scope.typed_lists.push(TypedList { item: at, label, introductions: [at], previous: at })
+      @scope.item_end = at
     }
   } else if typed is some(label) and not @scope.starts_header() {
     @add_typed_item(text, label)
+  } else if @scope.item_end is some(end) and @scope.is_wrap(text, end) {
+    @add_wrap(text, end)
   } else if @scope.is_leading_on or cues.carries_on(text) {
     if cues.is_connective(text) and @scope.typed_lists.last() is some(list) {
       @pass_subclause(list)
@@ -321,6 +349,29 @@ fn Outline.add_text(edit self, text: Str) {
   } else {
     @push(text, :paragraph, @scope.context())
   }
+}
+
+// Whether text carries on from the block `end` of an item. Straight after the item itself, "or" and
+// the like may be about the whole list.
+fn Scope.is_wrap(self, text: Str, end: Size) -> Bool {
+  cues.lower_case_word(text) is some(word)
+    and (@wrap?.block == end or not cues.is_conjunction(word))
+}
+
+// The paragraph is the rest of its item, so it's no note, and the item's lists stay open.
+fn Outline.add_wrap(edit self, text: Str, end: Size) {
+  block = @blocks.size
+  previous = if @scope.follows_wrap() { @scope.wrap?.previous } else { @scope.previous }
+  is_after_note = @scope.is_after_note
+  var lists = replace(edit @scope.typed_lists, [])
+  if not is_after_note and edit lists.last() is some(list) { list.wrap = block }
+
+  @push(text, :paragraph, [end])
+  @scope.typed_lists = lists
+  @scope.is_after_note = is_after_note
+  @scope.wrap = Wrap { block, previous }
+  @scope.last_item = block
+  @scope.item_end = block
 }
 
 // A kind of label that's open continues its list, and any other starts a sublist.
@@ -336,17 +387,21 @@ fn Outline.add_typed_item(edit self, text: Str, typed: Label) {
     @scope.colon_subclause = none
   }
 
+  // A 1, a or i can't be the next of its list, so the text before it may introduce a new one.
+  starts_again = open_at is not none and label.kind != :bullet and not label.is_later
+  if starts_again and @scope.follows_wrap() { @scope.is_after_note = true }
+
   var introductions = @list_introductions()
   if @scope.is_after_note and not lists.is_empty() {
     // Only its label can show that an item goes on from the lists before a note.
     lists.truncate(if label.is_later { open_at else 0 } else { 0 })
-    if lists.last() is some(outer) { introductions.push_unique(outer.item) }
+    if lists.last() is some(outer) { introductions.push_unique(outer.wrap else outer.item) }
     for edit list in lists { list.previous = @scope.previous }
   } else if open_at is some(depth) {
     introductions = @continue_list(lists[depth])
     lists.truncate(depth)
   } else if edit lists.last() is some(outer) {
-    if not @scope.is_leading_on { introductions = [outer.item] }
+    if not @scope.is_leading_on { introductions = [outer.wrap else outer.item] }
     outer.has_sublist = true
   } else if @scope.term is some(term) {
     introductions.push_unique(term)
@@ -378,6 +433,7 @@ fn Outline.continued_list(self, lists: [TypedList], label: Label, text: Str) -> 
 // Returns what introduces the next item of a list. A colon introduces the items after it, unless it
 // was spent on a sublist.
 fn Outline.continue_list(edit self, list: TypedList) -> List<Size> {
+  @scope.pass_wrap()
   if list.has_sublist and not @scope.is_leading_on { @scope.previous = list.previous }
   @pass_subclause(list)
   if @scope.previous == list.previous { list.introductions } else { @list_introductions() }
@@ -449,6 +505,8 @@ fn Outline.push_typed_item(
   @open(:entry)
   @push(text, :item, introductions)
   @close()
+  @scope.item_end = @blocks.size - 1
+  @scope.wrap = none
   @scope.typed_lists = lists
   @scope.is_after_note = false
 }
@@ -485,6 +543,7 @@ fn Outline.push(edit self, text: Str, kind: Kind, take introductions: List<Size>
   if kind == :heading { @scope.lead_in = none }
   if kind == :heading or @scope.lead_in == at { @scope.colon_subclause = none }
   @scope.last_item = none
+  @scope.item_end = none
   @scope.colon_item = none
   @scope.is_after_note = kind == :paragraph and not @scope.is_leading_on
   if not @scope.is_after_note { @scope.typed_lists.clear() }
