@@ -1,5 +1,7 @@
 // Pages whose bullets are emoji, checked from the outside.
 import ./helpers { search }
+import ./outline
+import ./reader
 
 test "an item with an emoji for a bullet is shown with its introduction" {
   body = """
@@ -29,4 +31,35 @@ test "bold text doesn't cost a list with emoji its introduction" {
   (introduction, first) = (each("Not if:", "Not if—"), each("🚫 A", "<b>🚫 A</b>", "<b>👶 A</b>"))
   expect search("<p>{introduction}<p>{first}<p><b>🚫 A visa</b>", "visa")
     == "{introduction} … / <b>🚫 A <mark>visa</mark></b>"
+}
+
+// Each # is a bullet.
+const fragments: List<Text> = [
+  "<p># A", "<p>#A", "<p># A:", "<br># A", " A. # B", "<p><b># A.</b>", "<p>Not if:", "<p>A note",
+  "<p>(b) A", "<p>- A", "<p>or a", "<h2># A</h2>", "<ul><li># A", "<ul><li><b># A</b>", "</ul>",
+  "<aside>", "</aside>", "<table><tr><td># A", "</table>",
+]
+
+type Emoji = u32 where 0x1f300 <= it <= 0x1faff
+
+test "outside steps and bold headings, an emoji does just what a cross does" (
+  code: Emoji,
+  choices: List<u8>,
+) {
+  emoji = "{Char.of(code) else panic("it's a character")}"
+  source = choices.map(choice => fragments[Int(choice) % fragments.size]).join("")
+  (pictured, crossed) = (source.replace("#", emoji), source.replace("#", "❌"))
+  expect outline.blocks(reader.read(pictured).parts).map(block => {
+    (block.text.replace(emoji, "❌"), block.kind, copy block.introductions)
+  })
+    == outline.blocks(reader.read(crossed).parts)
+      .map(block => { (copy block.text, block.kind, copy block.introductions) })
+}
+
+test "each character from U+1F300 to U+1FAFF is a bullet, and those on either side aren't" {
+  for code in 0x1f2ff..=0x1fb00 {
+    bullet = Char.of(u32(code)) else panic("it's a character")
+    expect search("<p>Not if:<p>{bullet} A<p>{bullet} Visa", "visa").starts_with("Not if:")
+      == (0x1f300 <= code <= 0x1faff)
+  }
 }
