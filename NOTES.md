@@ -8,6 +8,10 @@
   after the table is also shown with the block before the table, and with the headings above that.
   The exception is a table of nothing but a heading that ends another row's. That's read as if it
   had no table, or else each section of such a page would need all of those before it.
+- **Is a bold line that starts with an emoji a heading or an item?** It's always a heading, and only
+  an item too where the text before it shows that it's in a list. So bold "🚫 Under 18" doesn't need
+  "You cannot apply in these cases.", though it would without the bold. Reading every one as an item
+  would make each such section need the end of the one before it.
 
 ## Rules that must always hold
 1. A list item never appears without its introductions, nor any passage without its headings.
@@ -107,7 +111,11 @@ Introductions:
   at 1, a or i.
 - A line that starts with a typed bullet or label, such as "-" or "1.", is a list item, unless it
   starts a term, a caption or a header row. (1A) is a number, and (aa) is a letter.
-- A symbol such as ► or ✗ is a bullet, unless its line ends in a colon and no open list has it.
+- A symbol such as ► or ✗ is a bullet, unless its line ends in a colon and no open list has it. So
+  is an emoji from U+1F300 to U+1FAFF, but with one of those a bold heading is still a heading, and
+  an `<ol>`'s item still has its number.
+- Such a heading is an item too, and needs its list's introduction, if it comes straight after a
+  colon, a dash, an item with the same emoji, or another such item.
 - If a label follows a colon, a dash or a stop inside a paragraph, each sentence of that paragraph
   needs those before it. The lines of a `<pre>` are read as if a `<br>` parted them.
 - An item that ends in a colon and has a sublist doesn't introduce the items after that. A marked-up

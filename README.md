@@ -97,7 +97,7 @@ whichever items the excerpt leaves out:
   numerals, in that case. Any other gives digits. Zero is always in digits, as is a number above
   3999 in a Roman list.
 - An item that starts with a typed label, such as "(a)", "1." or "-", keeps its bullet, and still
-  uses up a number.
+  uses up a number. One that starts with an emoji, such as 💳, has its number.
 - A `reversed` list keeps its bullets, as does every other sort of list. Bullets go by depth, and
   numbered lists count toward that.
 - Like a bullet, a number isn't searched or highlighted, so "2" doesn't find the second step.
@@ -177,9 +177,9 @@ has these limits:
 
 ## Bold headings
 A paragraph is a bold heading if all its text is in `<b>` or `<strong>`, it's outside lists and
-tables, it has no typed label, and it doesn't end in a full stop. It's shown and ranked as a
-heading, and what follows needs it, up to the next heading of either sort or the end of its box. It
-only adds to what a passage needs, so the marked-up heading above it is shown too:
+tables, it has no typed label but perhaps an emoji, and it doesn't end in a full stop. It's shown
+and ranked as a heading, and what follows needs it, up to the next heading of either sort or the end
+of its box. It only adds to what a passage needs, so the marked-up heading above it is shown too:
 
     Who can apply …
     Who cannot apply …
@@ -189,6 +189,8 @@ The rule has these limits:
 - It misses bold that comes from a style, "Who cannot apply." with its full stop, a colon that's
   outside the bold, and bold words that start a longer paragraph, even before a line break.
 - "2. Who cannot apply" has a label, so it's an item, and plain paragraphs after it don't need it.
+- A list of bold lines with emoji bullets is read as headings, so it loses an introduction that
+  doesn't end in a colon or a dash.
 - Bold headings have no levels, so each ends the one before it. So does a bold "Important!" or
   "Note:", which is taken for one.
 

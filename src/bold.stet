@@ -24,7 +24,7 @@ pub fn add_headings(edit blocks: List<Block>, parts: [Part]) {
       }
       :close => scope = outer.pop() else panic("only an open group is closed")
       :text(_) | :subclause(_, _) | :heading(_, _) => {
-        // A paragraph with a typed label is an item.
+        // A paragraph with a typed label is an item, unless the outline took that for decoration.
         is_bold = parts.get(position - 1) is some(:bold)
         if is_bold and blocks[at].kind == :paragraph and not scope.is_listed {
           blocks[at].kind = :heading

@@ -17,6 +17,9 @@ pub fn ends_in_full_stop(text: Str) -> Bool {
   [".", "。", "।"].any(stop => bare.ends_with(stop))
 }
 
+// A dash may introduce a list, but reaches no further than that.
+pub fn ends_in_dash(text: Str) -> Bool { ["—", "–", "-"].any(dash => text.ends_with(dash)) }
+
 fn is_trailing_mark(c: Char) -> Bool {
   labels.is_unseen(c)
     or c is '-' | '–' | '—' | '*' | '†' | '[' | ']' | '⁰' | '¹' | '²' | '³' | '⁴'..='⁹'

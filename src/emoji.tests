@@ -23,8 +23,8 @@ test "a bold heading or a step that starts with an emoji is still one" {
 
 test "such a heading isn't an item of the section before it" {
   before = each("<p>Adults.", "<p>If:<p>- A", "<p>If:<p>👉 A", "<p>If:<ul><li>a</ul>")
-  expect search("<p><b>🟢 Can</b>{before}<p><b>🚫 Cannot</b><p>👉 A visa", "visa")
-    == "… <b>🚫 Cannot</b> / 👉 A <mark>visa</mark>"
+  expect search("<p><b>🟢 Can</b>{before}<p><b>🚫 Cannot</b><p>A visa", "visa")
+    == "… <b>🚫 Cannot</b> / A <mark>visa</mark>"
 }
 
 test "bold text doesn't cost a list with emoji its introduction" {

@@ -49,11 +49,20 @@ pub fn leading_number(line: Str) -> (Str, Str)? {
   if is_whole and is_section_number(number) { (number, rest) } else { none }
 }
 
-// The less usual bullets: arrows, shapes, ticks, crosses, and those from Word's symbol fonts.
+// The less usual bullets: arrows, shapes, ticks, crosses, emoji, and Word's symbol fonts.
 pub fn is_symbol(c: Char) -> Bool {
+  if is_emoji(c) { return true }
   not bullets.any(bullet => bullet.chars.first() == c)
     and c is '⁃' | '∙' | '・' | '\u{2190}'..='\u{21ff}' | '\u{25a0}'..='\u{27bf}'
       | '\u{2b00}'..='\u{2bff}' | '\u{f020}'..='\u{f0ff}'
+}
+
+fn is_emoji(c: Char) -> Bool { c is '\u{1f300}'..='\u{1faff}' }
+
+// Unlike other bullets, an emoji often just decorates a heading or a step.
+pub fn leading_emoji(line: Str) -> Char? {
+  c = try unicode.split_prefix_where(line, is_unseen).1.chars.first()
+  if is_emoji(c) { c } else { none }
 }
 
 // Returns the start of `text` that could be a label, if an item follows it. The space between them

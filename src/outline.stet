@@ -11,9 +11,9 @@ pub fn blocks(parts: [Part]) -> List<Block> {
     if part is :subclause(_, parent) { outline.parents[parent] = [] }
   }
 
-  for part in parts {
+  for at, part in parts {
     match part {
-      :text(text) => outline.add_text(text)
+      :text(text) => outline.add_text(text, is_bold: parts.get(at - 1) is some(:bold))
       :subclause(text, parent) => outline.add_subclause(text, parent)
       :heading(level, text) => outline.add_heading(level, text)
       :open(group) => outline.open(group)
@@ -52,6 +52,7 @@ type Scope {
   group: Group? = none,
   start: Size = 0,  // how many blocks came before it
   depth: Int = 0,  // how many lists it's in
+  is_listed: Bool = false,  // whether it's in a list or a table, or a part of one
   number: Text? = none,  // for an item of a numbered list
   base: List<Size> = [],  // what everything in it stands under
   headings: List<(Level, Size)> = [],  // those still in force, outermost first
@@ -168,6 +169,7 @@ fn Outline.open(edit self, group: Group) {
   if group == :item and @scope.typed_lists.is_empty() { @scope.pass_wrap() }
   base = if group is :list | :item { @list_introductions() } else { @scope.introduction() }
   var inner = Scope { group, start: @blocks.size, depth: @scope.depth, base }
+  inner.is_listed = @scope.is_listed or group != :box
   inner.is_in_header = @scope.is_in_header or group == :header_row
 
   // A table's rows can end the headings of an earlier table's.
@@ -325,8 +327,21 @@ fn Outline.is_decorated(self, text: Str) -> Bool {
     and not @scope.typed_lists.any(list => @blocks[list.item].text.chars.first() == symbol)
 }
 
-fn Outline.add_text(edit self, text: Str) {
-  typed: Label? = if @is_decorated(text) { none } else { labels.read(text) }
+// Whether a bold heading that starts with `emoji` is also an item, of a list that has just been
+// introduced or of a run of others like it. Otherwise the text before it is another section's.
+fn Outline.is_heading_listed(self, emoji: Char) -> Bool {
+  if @scope.is_leading_on { return true }
+  if @scope.is_after_note { return cues.ends_in_dash(@blocks[@blocks.size - 1].text) }
+  @scope.typed_lists.any(list => {
+    item = @blocks[list.item]
+    item.kind == :heading or labels.leading_emoji(item.text) == emoji
+  })
+}
+
+fn Outline.add_text(edit self, text: Str, is_bold: Bool) {
+  heading_emoji = if is_bold and not @scope.is_listed { labels.leading_emoji(text) } else { none }
+  is_only_heading = heading_emoji is some(emoji) and not @is_heading_listed(emoji)
+  typed: Label? = if is_only_heading or @is_decorated(text) { none } else { labels.read(text) }
   if @scope.is_empty_item() {
     at = @blocks.size
     @push(text, :item, @scope.context())
@@ -338,6 +353,7 @@ fn Outline.add_text(edit self, text: Str) {
     }
   } else if typed is some(label) and not @scope.starts_header() {
     @add_typed_item(text, label)
+    if heading_emoji is not none { @blocks[@blocks.size - 1].kind = :heading }
   } else if @scope.item_end is some(end) and @scope.is_wrap(text, end) {
     @add_wrap(text, end)
   } else if @scope.is_leading_on or cues.carries_on(text) {
@@ -554,7 +570,9 @@ fn Outline.number_for(self, text: Str) -> Text {
   number = @scope.number else return ""
 
   // The space lets a label count when the rest of its item is in a later block.
-  has_label = not @is_decorated(text) and labels.read("{text} ") is not none
+  has_label = labels.read("{text} ") is not none
+    and labels.leading_emoji(text) is none
+    and not @is_decorated(text)
   if has_label { "" } else { number }
 }
 
