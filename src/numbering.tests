@@ -93,6 +93,11 @@ test "a typed label is whatever would make an item of a paragraph" {
   expect lines("<ol><li>{start}2 Fees<li>{start}✗ Not if:") == "1. 2 Fees / 2. ✗ Not if:"
 }
 
+test "a typed number isn't shown without the sentence after it" {
+  body = "<p>To get a visa:</p><ol><li>1. Fill in the form.</li><li>2. Pay the fee.</li></ol>"
+  expect search(body, "visa", 30) == "To get a <mark>visa</mark>: …"
+}
+
 test "every other sort of list keeps its bullets, even inside a numbered one" {
   (name, attributes) = each(("ul", ""), ("menu", ""), ("div", "role=list"), ("ol", "reversed=no"))
   expect lines("<ol><li>A</li><{name} start=5 {attributes}><li value=7>B</li></{name}><li>C")
