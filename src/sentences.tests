@@ -152,3 +152,10 @@ test "enclosures that cross, or hold a lone closing mark, keep just their own se
   )
   expect split("{first} It is free.") == [first, "It is free."]
 }
+
+test "a label is in the sentence after it, whatever its punctuation and whatever marks precede it" {
+  before = each("", "• ", "◦ ", "▪ ", "• - ", "🚫 ", "| ", "• \u{200b}")
+  label = each("1", "12", "3.2", "1A", "12b", "b", "B", "iv", "XIV")
+  first = "{before}{each("#.", "#)", "(#)", "(#).").replace("#", label)} Fill in Part 2."
+  expect split("{first} Pay.") == [first, "Pay."]
+}
