@@ -78,6 +78,7 @@ Sentences:
 - A sentence doesn't end at "...", at an abbreviation that's in the list in src/sentences.stet or is
   made of initials, or inside a bracket or a quotation that opened part way through it and is
   closed in its block. The mark in '90s opens no quotation, but the one in "parents'" can close one.
+- A typed label such as "1." belongs to the sentence after it, even after a bullet or an empty cell.
 
 Introductions:
 - Every heading above a passage is kept, even the `<h1>`. So is all of a paragraph that introduces

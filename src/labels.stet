@@ -10,7 +10,10 @@ pub data Label {
   is_later: Bool = false,  // whether it can't be its list's first, as a bullet, 1, a or i can
 }
 
-pub const bullets: List<Text> = ["•", "◦", "▪", "‣", "·", "●", "○", "■"]
+const bullets = ['•', '◦', '▪', '‣', '·', '●', '○', '■']
+
+// Whether a character is a bullet even with no space after it, as a dash or a star isn't.
+pub fn is_bullet(c: Char) -> Bool { bullets.has(c) or is_symbol(c) }
 
 // Editors leave such characters, like a zero-width space, at the ends of a line.
 pub fn is_unseen(c: Char) -> Bool { c == ' ' or unicode.is_default_ignorable(c) }
@@ -18,8 +21,7 @@ pub fn is_unseen(c: Char) -> Bool { c == ' ' or unicode.is_default_ignorable(c) 
 // Returns the label that a line starts with.
 pub fn read(line: Str) -> Label? {
   (_, text) = unicode.split_prefix_where(line, is_unseen)
-  if bullets.any(bullet => text.starts_with(bullet)) { return Label { kind: :bullet } }
-  if text.chars.first() is some(c) and is_symbol(c) { return Label { kind: :bullet } }
+  if text.chars.first() is some(c) and is_bullet(c) { return Label { kind: :bullet } }
 
   marker = try marker_of(text)
   if marker is "-" | "*" | "–" | "—" { return Label { kind: :bullet } }
@@ -52,7 +54,7 @@ pub fn leading_number(line: Str) -> (Str, Str)? {
 // The less usual bullets: arrows, shapes, ticks, crosses, emoji, and Word's symbol fonts.
 pub fn is_symbol(c: Char) -> Bool {
   if is_emoji(c) { return true }
-  not bullets.any(bullet => bullet.chars.first() == c)
+  not bullets.has(c)
     and c is '⁃' | '∙' | '・' | '\u{2190}'..='\u{21ff}' | '\u{25a0}'..='\u{27bf}'
       | '\u{2b00}'..='\u{2bff}' | '\u{f020}'..='\u{f0ff}'
 }
@@ -83,6 +85,12 @@ fn marker_of(text: Str) -> Str? {
   if rest is none { none } else { word }
 }
 
+// Whether a word is the number, letter or numeral of a label, without its punctuation.
+pub fn is_ordinal(bare: Str) -> Bool {
+  is_letter = bare.bytes is [only] and only.is_letter()
+  is_letter or is_section_number(bare) or is_inserted_number(bare) or is_roman_numeral(bare)
+}
+
 // An amendment puts 1A after 1, aa after a, and za before a.
 fn is_inserted_number(bare: Str) -> Bool {
   bare.bytes.last() is some(last) and last.is_letter() and is_section_number(bare[..bare.size - 1])
@@ -98,12 +106,12 @@ pub fn Label.is_letter_after(self, earlier: Label) -> Bool {
 }
 
 // `word` is without its last full stop, as in "1" or "3.2".
-pub fn is_section_number(word: Str) -> Bool {
+fn is_section_number(word: Str) -> Bool {
   word.split('.').all(part => part.parse_digits(10) is not none)
 }
 
 // Only i to xxxix count, in either case.
-pub fn is_roman_numeral(word: Str) -> Bool {
+fn is_roman_numeral(word: Str) -> Bool {
   tens = word.skip(0, roman_ten)
   not word.is_empty()
     and tens <= 3

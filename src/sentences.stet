@@ -60,17 +60,18 @@ fn ends_sentence(text: Str, next: Char) -> Bool {
   if unquoted.ends_with("।") { return true }
   stem = unquoted.strip_suffix(".") else return false
   if stem.ends_with("..") { return false }
-  match stem.cut_last(' ') {
-    (before, some(last_word)) => {
-      not is_abbreviation(last_word)
-        and not (labels.bullets.has(before) and is_roman_label(last_word))
-    }
-    (_, none) =>
-      not (is_abbreviation(stem) or labels.is_section_number(stem) or is_roman_label(stem))
-  }
+  (before, last_word) = stem.cut_last(' ')
+  not is_abbreviation(last_word else before) and not is_label(stem)
 }
 
-fn is_roman_label(word: Str) -> Bool { labels.is_roman_numeral(word.trim_prefix("(")) }
+// Whether text that a full stop follows is just an item's label, after any bullets or empty cells.
+fn is_label(stem: Str) -> Bool {
+  (_, label) = unicode.split_prefix_where(stem, c => {
+    labels.is_unseen(c) or labels.is_bullet(c) or c is '-' | '*' | '–' | '—' | '|'
+  })
+
+  labels.is_ordinal(label.trim_prefix("(").trim_suffix(")"))
+}
 
 // `word` is without its last full stop, as in "Dr", "J", "e.g" or "non-U.S".
 fn is_abbreviation(word: Str) -> Bool {
