@@ -154,6 +154,34 @@ test "an item is shown under the numbers of the items above it" {
       + "3. Pay the <mark>fee</mark>."
 }
 
+test "a step that starts with a sublist has its number on a line of its own" {
+  body = """
+    <h1>Rules</h1><ol><li>You can apply if you are 18.</li><li><ol type="a">
+    <li>You cannot apply from abroad.</li><li>You cannot apply with a visa.</li></ol></li></ol>
+    """
+  expect search(body, "visa")
+    == "<b>Rules</b> / 1. You can apply if you are 18. / 2. … / "
+      + "b. You cannot apply with a <mark>visa</mark>."
+  expect search(body, "2") == title
+}
+
+test "so does one that starts with a table or a box, and its later text has no second number" {
+  start = each("<table><tr><td>(a) A</table>", "<dl><dt>(a) A</dl>", "<aside>(a) A</aside>")
+  expect lines("<ol><li>{start}B<li>C") == "1. / (a) A / B / 2. C"
+  expect lines("<ul><li>{start}B<li>C") == "(a) A / • B / • C"
+}
+
+test "a sublist with no text gives its step no line" {
+  empty = each("<ul><li></ul>", "<table><tr><td><td></table>", "<aside hidden>X</aside>")
+  expect lines("<ol><li>{empty}<li>{empty}A") == "2. A"
+}
+
+test "an introduction gets a number's line only with the text after it" {
+  body = "<p>Visa steps:<ol><li><ol type=a><li><aside>Sign it.</aside><li>Pay."
+  expect search(body, "visa", 28) == "<mark>Visa</mark> steps: / 1. / a. / Sign it. …"
+  expect search(body, "visa", 27) == "<mark>Visa</mark> steps: …"
+}
+
 test "letters go on as in a dictionary, shortest first" {
   alphabet = "abcdefghijklmnopqrstuvwxyz".char_list()
   var number = 1, names: List<Text> = [""]
