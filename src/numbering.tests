@@ -345,3 +345,66 @@ test "in any jumble, numbers change no sentence and no introduction" (choices: L
     expect unmarked(source.replace("<#", "<{start}").replace("#", "ol")) == unmarked(bulleted)
   }
 }
+
+table Container | start: Str        | end: Str {
+  steps         | "<ol><li>"        | "</ol>"
+  bullets       | "<ul><li>"        | "</ul>"
+  rows          | "<table><tr><td>" | "</table>"
+  header        | "<table><tr><th>" | "</table>"
+  definitions   | "<dl><dt>"        | "</dl>"
+  box           | "<aside>"         | "</aside>"
+}
+
+table Writing | pattern: Str {
+  paragraph   | "<p># </p>"
+  colon       | "<p>#:</p>"
+  carried_on  | "<p>a # </p>"
+  heading     | "<h2># </h2>"
+  frame       | "<table><tr><td><h2># </h2></table>"
+  clauses     | "<p>5 # <br>5.1 # </p>"
+}
+
+type Move = write(Writing) | enter(Container) | next_step | leave
+type Moves = List<Move> where it.size <= 16
+
+// Each step has a number of its own, from 100 on.
+test "nothing in a step is shown without its number, nor a number without some of its step" (
+  moves: Moves,
+  allowance: Length,
+) {
+  var source = "<p>Line0:<ol><li value=100>", count = 100
+  var open: List<(Container, Int?)> = [(:steps, 100)]
+
+  // For each line, the numbers of the steps that it's in.
+  var steps_of: List<List<Int>> = [[]]
+  for move in moves {
+    if move is :write(writing) {
+      source.add(writing.pattern.replace("#", "Line{steps_of.size}"))
+      steps_of.push(open.filter_map(((_, number)) => number))
+    } else if move is :enter(container) {
+      count += 1
+      source.add(container.start.replace("<li>", "<li value={count}>"))
+      open.push((container, if container == :steps { count } else { none }))
+    } else if move == :next_step and edit open.last() is some((:steps, number)) {
+      count += 1
+      source.add("</li><li value={count}>")
+      number = count
+    } else if open.size > 1 and open.pop() is some((container, _)) {
+      source.add(container.end)
+    }
+  }
+
+  for sought in 0..steps_of.size {
+    for room in [Int(allowance), 1_000_000] {
+      shown =
+        search(source, "Line{sought} Line{sought / 2}", room).split_in(ascii_set(" <>:")).list()
+      numbers = shown.filter_map(word => (try word.strip_suffix(".")).to_int())
+      expected = shown
+        .filter_map(word => (try word.strip_prefix("Line")).to_int())
+        .flat_map(line => steps_of[line])
+
+      expect expected.all(number => numbers.has(number))
+      expect numbers.all(number => expected.has(number))
+    }
+  }
+}
