@@ -31,6 +31,8 @@
 13. A row is never shown without the headings and header rows that it stands under.
 14. Each cell that's shown is in its own column, unless its row would gain more than 20 empty cells.
     README.md names the gap for a cell that starts a line of its own.
+15. Nothing in a step that has a number is shown without that number, and a number is never shown
+    with nothing else of its step.
 
 ## Other rules
 Matching:
@@ -140,7 +142,9 @@ Numbered items (README.md has the main rules):
   that's only an item by its `role` keeps its bullet and uses up no number, as in a browser.
 - A struck item is left out, but uses up its number, since a visitor still sees that. An item that's
   hidden by `hidden` or `style` doesn't, and its `value` is ignored.
-- A number is never matched or highlighted, breaks no tie, and is never a sentence by itself.
+- A number is never matched or highlighted, and breaks no tie.
+- A number that has a line of its own needs what the step does, and isn't repeated before the step's
+  later text. A bare introduction only gets that line if the sentence after it fits too.
 - A typed label is whatever would make an item of a paragraph, so "-" and "J. Smith" keep the
   bullet, even in a heading. So does an "(a)" in a block of its own. "2 Fees" and "❌ Not if:" have
   no label, and get the number.

@@ -98,6 +98,8 @@ whichever items the excerpt leaves out:
   3999 in a Roman list.
 - An item that starts with a typed label, such as "(a)", "1." or "-", keeps its bullet, and still
   uses up a number. One that starts with an emoji, such as 💳, has its number.
+- An item that starts with a sublist, a table or a box has its number as a line by itself, "2.",
+  which everything in the item needs. One with no text anywhere in it shows nothing.
 - A `reversed` list keeps its bullets, as does every other sort of list. Bullets go by depth, and
   numbered lists count toward that.
 - Like a bullet, a number isn't searched or highlighted, so "2" doesn't find the second step.

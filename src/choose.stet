@@ -322,9 +322,28 @@ fn follow_introductions(edit chosen: Selection) {
     invariant is_grown(old chosen, chosen)
 
     is_bare = chosen.shown[at - 1] and not is_followed[at - 1]
-    needs = sentences[at].introductions
-    if is_bare and needs.has(at - 1) and needs.all(earlier => chosen.shown[earlier]) {
-      _ = chosen.show(at)
-    }
+    if is_bare and sentences[at].introductions.has(at - 1) { show_next(edit chosen, at) }
+  }
+}
+
+// Shows the sentence after one that's shown, if it fits and needs nothing else that's hidden. A
+// step's number says nothing alone, so that only comes with the first sentence of the step.
+fn show_next(edit chosen: Selection, first: Size) {
+  claim is_grown(old chosen, chosen)
+
+  sentences = chosen.page.sentences
+  last =
+    first + (sentences[first..].find_where(sentence => not sentence.is_number_line()) else return)
+  var growth = 0
+  for at in first..=last {
+    is_introduced =
+      sentences[at].introductions.all(earlier => earlier >= first or chosen.shown[earlier])
+    if chosen.shown[at] or not is_introduced { return }
+    growth += chosen.growth(at, follows_shown: true)
+  }
+
+  if growth > chosen.room { return }
+  for at in first..=last {
+    if not chosen.show(at) { panic("sentences that fit together have room") }
   }
 }

@@ -1,5 +1,6 @@
 // Counts the items of a numbered list, and writes their numbers.
 import html
+import ./reader { Part }
 
 // One <ol>, as of its latest item.
 pub type Counter { next: Size, style: Style }
@@ -25,6 +26,29 @@ pub fn Counter.count(edit self, item: html.Tag) -> Text {
   number = read_number(item.get("value")) else @next
   @next = number + 1
   "{written(number, @style)}. "
+}
+
+// Gives a step's number a line of its own if the step's first text is in a sublist, table or box.
+pub fn add_number_lines(take parts: List<Part>) -> List<Part> {
+  // For each open step with no text yet, its depth, and the position and text of its number.
+  var waiting = List<(Int, Size, Text)>(), depth = 0, marked = take parts
+  for at in 0..marked.size {
+    match marked[at] {
+      :open(_) => depth += 1
+      :close => {
+        if waiting.last()?.0 == depth { _ = waiting.pop() }
+        depth -= 1
+      }
+      :number(number) => waiting.push((depth, at, number))
+      :text(_) | :subclause(_, _) | :heading(_, _) => while waiting.pop() is some(step) {
+        (step_depth, position, number) = step
+        if step_depth < depth { marked[position] = :number_line(number.trim()) }
+      }
+      :bold | :number_line(_) | :span(_) | :section => {}
+    }
+  }
+
+  marked
 }
 
 const max_digits = 6

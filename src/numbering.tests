@@ -1,7 +1,7 @@
 // Pages with numbered lists, checked from the outside.
 import ./helpers { search, title }
 import ./outline
-import ./page { Page }
+import ./page { Block, Page }
 import ./reader
 
 // Returns all of a page's blocks, with " / " between them.
@@ -105,7 +105,7 @@ test "every other sort of list keeps its bullets, even inside a numbered one" {
   expect lines("<ol><div role=listitem>A</div><li>B") == "• A / 1. B"
 }
 
-test "a number goes just where a bullet would" {
+test "a number goes where a bullet would, or else on a line before the step" {
   body = """
     <p>Follow these steps:</p><ol><li><h2>Pay</h2><p>Pay online.</p></li>
     <li><h2>Post</h2><p>Use a large envelope.</p><p>Send your visa to Leeds.</p></li></ol>
@@ -114,7 +114,7 @@ test "a number goes just where a bullet would" {
     == "Follow these steps: … / <b>2. Post</b> … / "
       + "<mark>Send</mark> your <mark>visa</mark> to Leeds."
   expect lines("<ol><li><ul><li>A</ul>B<li><aside>C</aside><li>D<br>- E")
-    == "◦ A / 1. B / C / 3. D / - E"
+    == "1. / ◦ A / B / 2. / C / 3. D / - E"
 }
 
 test "a number is never a match" {
@@ -329,20 +329,44 @@ const fragments: List<Text> = [
   "2.1 A", "3. B", "(a) C", "- D",
 ]
 
-// Returns a page's sentences without their bullets or numbers, and what each needs.
-fn unmarked(source: Str) -> List<(Text, Bool, List<Size>)> {
-  Page.new("", outline.blocks(reader.read(source).parts)).sentences.map(sentence => {
-    text = sentence.unnumbered().trim_prefix("• ").trim_prefix("◦ ").trim_prefix("▪ ")
-    (copy text, sentence.is_heading, copy sentence.introductions)
-  })
+fn unbulleted(text: Str) -> Str { text.trim_prefix("• ").trim_prefix("◦ ").trim_prefix("▪ ") }
+
+// Returns a page's sentences without their bullets or numbers, each with its own introductions and
+// with all that it needs. The numbers' own lines are left out.
+fn unmarked(blocks: [Block]) -> List<(Text, Bool, List<Size>, Set<Size>)> {
+  var kept = List<(Text, Bool, List<Size>, Set<Size>)>()
+  var places = List<Size?>(), needs = List<Set<Size>>()
+  for sentence in Page.new("", blocks).sentences {
+    own = sentence.introductions.filter_map(earlier => places[earlier])
+    var all = Set.of(own)
+    for earlier in sentence.introductions { all.add_all(needs[earlier]) }
+    needs.push(all)
+
+    text = unbulleted(sentence.unnumbered())
+    places.push(if text.is_empty() { none } else { kept.size })
+    if not text.is_empty() { kept.push((text, sentence.is_heading, own, all)) }
+  }
+
+  kept
 }
 
-test "in any jumble, numbers change no sentence and no introduction" (choices: List<u8>) {
+test "in any jumble, numbers add only their own lines to the sentences and introductions" (
+  choices: List<u8>,
+) {
   source = "<#><li>" + choices.map(choice => fragments[Int(choice) % fragments.size]).join("")
   bulleted = source.replace("#", "ul")
-  expect not reader.read(bulleted).parts.any(part => part is :number(_))
+  expect not reader.read(bulleted).parts.any(part => part is :number(_) | :number_line(_))
   for start in ["ol", "ol type=A start=26", "ol type=I start=39"] {
-    expect unmarked(source.replace("<#", "<{start}").replace("#", "ol")) == unmarked(bulleted)
+    numbered =
+      outline.blocks(reader.read(source.replace("<#", "<{start}").replace("#", "ol")).parts)
+
+    // After a number's own line, a step's text has no marker, so a bracket can open its sentence.
+    var expected = outline.blocks(reader.read(bulleted).parts)
+    for at, block in numbered.filter(block => block.number_size < block.text.size) {
+      if unbulleted(expected[at].text) == block.text { expected[at].text = block.text }
+    }
+
+    expect unmarked(numbered) == unmarked(expected)
   }
 }
 

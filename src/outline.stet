@@ -19,6 +19,7 @@ pub fn blocks(parts: [Part]) -> List<Block> {
       :open(group) => outline.open(group)
       :close => outline.close()
       :number(number) => outline.scope.number = number
+      :number_line(number) => outline.add_number_line(number)
       :section => outline.scope.spanning.clear()
       :span(rows) => outline.scope.span = max(outline.scope.span, rows)
       :bold => {}
@@ -54,6 +55,7 @@ type Scope {
   depth: Int = 0,  // how many lists it's in
   is_listed: Bool = false,  // whether it's in a list or a table, or a part of one
   number: Text? = none,  // for an item of a numbered list
+  number_line: Size? = none,  // that of the innermost step with one that it is, or is in
   base: List<Size> = [],  // what everything in it stands under
   headings: List<(Level, Size)> = [],  // those still in force, outermost first
   row_headings: List<RowHeading> = [],  // the same for those that were all of a row's text
@@ -170,6 +172,7 @@ fn Outline.open(edit self, group: Group) {
   base = if group is :list | :item { @list_introductions() } else { @scope.introduction() }
   var inner = Scope { group, start: @blocks.size, depth: @scope.depth, base }
   inner.is_listed = @scope.is_listed or group != :box
+  inner.number_line = @scope.number_line
   inner.is_in_header = @scope.is_in_header or group == :header_row
 
   // A table's rows can end the headings of an earlier table's.
@@ -228,6 +231,7 @@ fn Outline.add_row_heading(edit self, level: Level, is_header: Bool) {
 
   block = @blocks.size - 1
   @blocks[block].introductions = @scope.row_introductions()
+  @put_in_step()
   @row_headings[block] = @scope.row_heading()
   previous: Size? = if is_header { block } else { @scope.previous }
   @scope.row_headings.push(RowHeading { level, block, previous })
@@ -542,13 +546,31 @@ fn Outline.add_heading(edit self, level: Level, text: Str) {
   @scope.headings.push((level, @blocks.size - 1))
 }
 
+// The line only adds to what the step's blocks need, so it doesn't count as the step's first.
+fn Outline.add_number_line(edit self, number: Str) {
+  introductions = @scope.context()
+  @add_block(Block { text: number, kind: :item, introductions, number_size: number.size })
+  @scope.number_line = @blocks.size - 1
+}
+
+fn Outline.add_block(edit self, take block: Block) {
+  @blocks.push(block)
+  @put_in_step()
+  @row_headings.push(@scope.row_heading())
+}
+
+// Makes the latest block need its step's number, if that has a line of its own.
+fn Outline.put_in_step(edit self) {
+  if @scope.number_line is some(line) { @blocks[@blocks.size - 1].put_under(line) }
+}
+
 fn Outline.push(edit self, text: Str, kind: Kind, take introductions: List<Size>) {
   at = @blocks.size
-  starts_item = @scope.group == :item and @scope.first is none
+  starts_item =
+    @scope.group == :item and @scope.first is none and @scope.number_line != @scope.start
   number = if starts_item { @number_for(text) } else { "" }
   marker = if starts_item and number.is_empty() { bullet(@scope.depth) } else { number[..] }
-  @blocks.push(Block { text: "{marker}{text}", kind, introductions, number_size: number.size })
-  @row_headings.push(@scope.row_heading())
+  @add_block(Block { text: "{marker}{text}", kind, introductions, number_size: number.size })
 
   // The rest of an item stands under its first block.
   if @scope.is_empty_item() { @scope.base = [at] }

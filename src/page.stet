@@ -37,6 +37,9 @@ pub type Sentence {
 // The text that's searched. An item's number only stands in for its bullet, so it's never a match.
 pub fn Sentence.unnumbered(self) -> Str { @text[@number_size..] }
 
+// Whether it's just the number of a step that starts with a sublist, a table or a box.
+pub fn Sentence.is_number_line(self) -> Bool { @number_size == @text.size }
+
 pub type Page { pub readonly title: Text, pub readonly sentences: List<Sentence> }
   claim every at, sentence in @sentences {
     every earlier in sentence.introductions { earlier < at }

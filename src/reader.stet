@@ -20,8 +20,8 @@ pub type Group = list | entries | item | entry | term | row | header_row | box
 
 // Each `open` has a `close`. Text is trimmed and never empty, and has only single spaces in it. A
 // `span` in a row says how many of the rows below it share one of its cells, up to the next
-// `section` of its table. Each text, subclause or heading is a block, and a `parent` is the
-// position of an earlier one among those.
+// `section` of its table. Each text, subclause, heading or number line is a block, and a `parent`
+// is the position of an earlier one among those.
 pub type Part =
   | bold  // the next text starts a paragraph that's all bold, and has no full stop at its end
   | text(Text)
@@ -29,7 +29,8 @@ pub type Part =
   | heading(Level, Text)
   | open(Group)
   | close
-  | number(Text)  // that of the item that has just opened, as in "3. "
+  | number(Text)       // that of the item that has just opened, as in "3. "
+  | number_line(Text)  // the same for one whose first text is in an inner group, as in "3."
   | span(Size)
   | section
 
@@ -48,8 +49,13 @@ pub fn read(source: Str) -> Document {
   // Only a row's end shows whether its headings are plain text, so a few pages are read twice.
   if not reader.plain_rows.is_empty() { reader = scan(source, reader.plain_rows) }
 
-  start = reader.main_start else return Document { title, parts: decimals.link(reader.parts) }
-  Document { title, parts: decimals.link(main_heading + reader.parts[start..reader.main_end]) }
+  content = if reader.main_start is some(start) {
+    main_heading + reader.parts[start..reader.main_end]
+  } else {
+    take reader.parts
+  }
+
+  Document { title, parts: decimals.link(numbering.add_number_lines(content)) }
 }
 
 fn scan(source: Str, take plain_rows: Set<Size>) -> Reader {
