@@ -101,8 +101,8 @@ Introductions:
   an `<h1>` can still be the title.
 - A marked-up heading that's all of a row's text stands over later rows and what follows the table,
   until a heading of the same or a higher level, or the end of the item, row or box that the table
-  is in. A heading in a caption, or one that's only part of a row, doesn't end it. Nor does it part a
-  decimal subclause from its parent.
+  is in. A heading in a caption, or one that's only part of a row, doesn't end it. It parts no later
+  item from its introduction, nor a decimal subclause from its parent.
 - Text that ends in a colon introduces the next block, or the run of items or subheadings after it.
   It doesn't reach a second plain paragraph. A dash or a footnote's mark may follow the colon.
 - A block that starts in lower case, or with "and", "or", "but" or "unless", needs the one before

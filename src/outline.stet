@@ -253,7 +253,6 @@ fn Outline.end_table(edit self, inner: Scope) {
   }
 
   @scope.row_headings = inner.row_headings
-  @scope.lead_in = none
 }
 
 // A row needs all of a header row, so each block of one needs the one before it. Returns the last.

@@ -32,11 +32,10 @@ test "a page whose headings each have a table isn't one long section" {
   expect search(body, "visa") == "… <b>Cannot</b> / • a <mark>visa</mark>"
 }
 
-test "a list after a row's heading doesn't look past it for a colon" {
-  body =
-    "<h2>A</h2><p>Can if:<p>Ask.<p>Wait.</p>" + "{framed("<h3>Cannot</h3>")}<p>These.<ul><li>a visa"
-  expect search(body, "visa")
-    == "<b>A</b> … / Wait. / <b>Cannot</b> / These. / • a <mark>visa</mark>"
+test "a table's headings don't part a list from its introduction" {
+  body = "<p>Not if:<p>(a) A<p>See this.<p>Fees</p><table><tr><td><h3>Adults</h3><tr><td>£5</table>"
+  expect search("{body}<p>(b) A visa", "visa")
+    == "Not if: … / Fees / <b>Adults</b> … / (b) A <mark>visa</mark>"
 }
 
 test "a heading that's only part of a row, or is in an item, a definition or a box, ends there" {
