@@ -332,18 +332,28 @@ fn show_next(edit chosen: Selection, first: Size) {
   claim is_grown(old chosen, chosen)
 
   sentences = chosen.page.sentences
-  last =
-    first + (sentences[first..].find_where(sentence => not sentence.is_number_line()) else return)
+  numbers = sentences[first..].find_where(sentence => not sentence.is_number_line()) else return
+  end = first + numbers + 1
+
   var growth = 0
-  for at in first..=last {
-    is_introduced =
-      sentences[at].introductions.all(earlier => earlier >= first or chosen.shown[earlier])
-    if chosen.shown[at] or not is_introduced { return }
+  for at in first..end {
+    invariant every done in first..at { is_next(chosen, first, done) }
+
+    if not is_next(chosen, first, at) { return }
     growth += chosen.growth(at, follows_shown: true)
   }
 
   if growth > chosen.room { return }
-  for at in first..=last {
+  for at in first..end {
+    invariant is_grown(old chosen, chosen)
+    invariant every other in first..end { chosen.shown[other] == (other < at) }
+
     if not chosen.show(at) { panic("sentences that fit together have room") }
   }
+}
+
+// Whether the sentence `at` is hidden, and needs nothing hidden from before `first`.
+fn is_next(chosen: Selection, first: Size, at: Size) -> Bool {
+  needs = chosen.page.sentences[at].introductions
+  not chosen.shown[at] and needs.all(earlier => earlier >= first or chosen.shown[earlier])
 }
