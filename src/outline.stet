@@ -51,38 +51,42 @@ type Outline {
 // The page itself, or a group in it. Each `Size` is the position of a block.
 type Scope {
   group: Group? = none,
-  start: Size = 0,  // how many blocks came before it
-  depth: Int = 0,  // how many lists it's in
-  is_listed: Bool = false,  // whether it's in a list or a table, or a part of one
-  number: Text? = none,  // for an item of a numbered list
-  number_line: Size? = none,  // that of the innermost step with one that it is, or is in
-  base: List<Size> = [],  // what everything in it stands under
-  headings: List<(Level, Size)> = [],  // those still in force, outermost first
+  start: Size = 0,             // how many blocks came before it
+  depth: Int = 0,              // how many lists it's in
+  is_listed: Bool = false,     // whether it's in a list or a table, or is one
+  is_in_header: Bool = false,  // the same for a header row
+  number: Text? = none,        // for an item of a numbered list
+  number_line: Size? = none,   // that of the innermost step around it to have one
+
+  base: List<Size> = [],                // what everything in it stands under
+  headings: List<(Level, Size)> = [],   // those still in force, outermost first
   row_headings: List<RowHeading> = [],  // the same for those that were all of a row's text
-  outer_row_heading: Size? = none,  // the innermost of those that all of it is under
-  first: Size? = none,  // its first block
-  previous: Size? = none,  // its latest block, not counting those of inner groups
-  is_leading_on: Bool = false,  // whether that ends in a colon, with nothing after it yet
-  before_box: Size? = none,  // for a box, the block just before it
-  lead_in: Size? = none,  // its latest paragraph to end in a colon, since any heading
+  outer_row_heading: Size? = none,      // the innermost of those that all of it is under
+
+  first: Size? = none,            // its first block
+  previous: Size? = none,         // its latest block, not counting those of inner groups
+  is_leading_on: Bool = false,    // whether that ends in a colon, with nothing after it yet
+  before_box: Size? = none,       // for a box, the block just before it
+  lead_in: Size? = none,          // its latest paragraph to end in a colon, since any heading
   colon_subclause: Size? = none,  // a decimal one since then, until its list goes on
-  term: Size? = none,  // the term that the next definition belongs to
-  is_defined: Bool = false,  // whether that term has had a definition
-  is_in_header: Bool = false,  // whether it's a header row, or in one
-  header: Size? = none,  // for a table, the last block of its latest header row
-  span: Size = 0,  // for a row, how many below it share one of its cells
-  rows: Int = 0,  // for a table, how many rows have ended
+
+  term: Size? = none,                // the term that the next definition belongs to
+  is_defined: Bool = false,          // whether that term has had a definition
+  header: Size? = none,              // for a table, the last block of its latest header row
+  span: Size = 0,                    // for a row, how many below it share one of its cells
+  rows: Int = 0,                     // for a table, how many rows have ended
   spanning: List<SpanningRow> = [],  // those that may still reach this far, in order
-  last_item: Size? = none,  // the start of an item that has just ended
-  item_end: Size? = none,  // the last block of a list's item, if nothing has come since
-  wrap: Wrap? = none,  // the latest text to carry on from one, until the next item
-  colon_item: ColonItem? = none,  // that item, if it ended in a colon
-  has_sublist: Bool = false,  // whether a list of items has ended in it
+
+  last_item: Size? = none,            // the start of an item that has just ended
+  colon_item: ColonItem? = none,      // that item, if it ended in a colon
+  item_end: Size? = none,             // its last block, if it's a list's and nothing has come since
+  wrap: Wrap? = none,                 // the latest text to carry on from one, until the next item
+  has_sublist: Bool = false,          // whether a list of items has ended in it
   typed_lists: List<TypedList> = [],  // those still open, outermost first
-  is_after_note: Bool = false,  // whether a paragraph has come since their latest item
+  is_after_note: Bool = false,        // whether a paragraph has come since their latest item
 }
 
-// `previous` is what the table's has to be once the heading has ended, if it's still the heading.
+// A heading that was all of a row's text, and the table's `previous` to go back to when it ends.
 type RowHeading { level: Level, block: Size, previous: Size? }
 
 // A row with a cell that goes on down until its table has had `until` rows.
@@ -170,10 +174,15 @@ fn Scope.starts_header(self) -> Bool {
 fn Outline.open(edit self, group: Group) {
   if group == :item and @scope.typed_lists.is_empty() { @scope.pass_wrap() }
   base = if group is :list | :item { @list_introductions() } else { @scope.introduction() }
-  var inner = Scope { group, start: @blocks.size, depth: @scope.depth, base }
-  inner.is_listed = @scope.is_listed or group != :box
-  inner.number_line = @scope.number_line
-  inner.is_in_header = @scope.is_in_header or group == :header_row
+  var inner = Scope {
+    group,
+    start: @blocks.size,
+    depth: @scope.depth,
+    is_listed: @scope.is_listed or group != :box,
+    is_in_header: @scope.is_in_header or group == :header_row,
+    number_line: @scope.number_line,
+    base,
+  }
 
   // A table's rows can end the headings of an earlier table's.
   if group == :entries {
