@@ -75,3 +75,33 @@ timeout 20 "$PROGRAM" --natural many.html fee $(seq 5000) | grep -qxF '<p class=
 timeout 60 "$PROGRAM" steps.html visa | grep -qxF '<p class="excerpt">… 500001. A <mark>visa</mark> …</p>'
 timeout 60 "$PROGRAM" steps.html fee --length 9223372036854775807 > out
 test "$(grep -c 'bdwgm\. step' out)" = 100000
+
+# Every row passes 50,000 merged cells, and a staircase of them grows by one in each row.
+{
+  echo '<title>Wide</title><table><tr>'; repeat 50000 '<td rowspan=0 colspan=1000>'
+  repeat 60000 '<tr><td rowspan=0></td>'; echo '<tr><td>A visa'
+} > merged.html
+timeout 20 "$PROGRAM" merged.html visa > out
+grep -qF "$(repeat 20 '| ')A <mark>visa</mark></p>" out
+test "$(tr -cd '|' < out | wc -c)" = 20
+
+# Each section's heading has a table of its own, and the last table has a very long header row.
+{
+  repeat 50000 '<table><tr><td><h2>Can</h2></table><p>Adults.</p>'
+  echo '<table><tr><td><h2>Cannot</h2></table><p>A visa<table><tr><th><h3>A</h3><th><ul>'
+  repeat 50000 '<li>this'; echo '</ul>'; repeat 50000 '<tr><td><h3>B</h3><tr><td>C'; echo ' fee'
+} > rows.html
+timeout 20 "$PROGRAM" rows.html visa | grep -qxF '<p class="excerpt">… <b>Cannot</b><br>'
+timeout 20 "$PROGRAM" rows.html fee --length 9223372036854775807 > out
+test "$(grep -c this out)" = 50000
+test "$(grep -c '<b>B</b>' out)" = 1
+
+# One item goes on for many paragraphs, and then each step starts with another.
+{
+  echo '<p>Not if:<p>(a) you'; repeat 100000 '<p>go on'; echo '<p>(b) a visa<h2>Steps</h2>'
+  repeat 100000 '<ol><li>'; echo 'Pay.'
+} > wrapped.html
+timeout 20 "$PROGRAM" wrapped.html visa | grep -qxF '<p class="excerpt">Not if: …<br>'
+timeout 20 "$PROGRAM" wrapped.html steps | grep -qxF '<p class="excerpt">… <b><mark>Steps</mark></b> …</p>'
+timeout 20 "$PROGRAM" wrapped.html steps --length 9223372036854775807 > out
+test "$(grep -cxF '1.<br>' out)" = 99999
