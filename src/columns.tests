@@ -30,6 +30,16 @@ test "cells keep their columns in a form, or with no <tr>" {
     == "Type | | Fee … / <mark>Visa</mark>"
 }
 
+test "a row that starts with a list or a heading keeps the empty cells before that" {
+  (content, shown) = each(
+    ("<p>- Pass</p>", "| / - Pass"),
+    ("<h3>Pass</h3>", "| / <b>Pass</b> /"),
+    ("<ul><li>Pass</ul>", "| … /"),
+  )
+  expect search("<table><tr><td rowspan=2>Adult<tr><td>{content}<td>Visa", "visa")
+    == "Adult / {shown} | <mark>Visa</mark>"
+}
+
 // A row or a cell takes up room on the page unless it's `removed`.
 table Showing | attribute: Str {
   shown       | ""
