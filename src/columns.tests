@@ -1,5 +1,6 @@
 // Tables with merged or missing cells, checked from the outside for which column a value is in.
 import ./helpers { search }
+import ./outline
 import ./reader
 
 test "a place that a merged cell covers is shown as an empty cell" {
@@ -117,4 +118,20 @@ test "a table reads as if it had an empty cell in each place that's covered or l
 
 fn texts(source: Str) -> List<Text> {
   reader.read(source).parts.filter_map(part => if part is :text(text) { text } else { none })
+}
+
+table Content | html: Str {
+  text        | "A"
+  paragraph   | "<p>A</p>"
+  typed       | "<p>1. A</p>"
+  heading     | "<h3>A</h3>"
+  list        | "<ul><li>A</ul>"
+  box         | "<aside>A</aside>"
+}
+
+test "whatever a row's first text is in, it has a bar for each empty cell before it" {
+  (empty, first, second) = (each(0..3), each(Content.all), each(Content.all))
+  row = "<table><tr>{"<td>".repeat(empty)}<td>{first.html}<td>{second.html}"
+  shown = outline.blocks(reader.read(row).parts).map(block => block.text).join(" ")
+  expect shown.cut('A').0.count("|") == empty
 }
