@@ -152,6 +152,8 @@ Numbered items (README.md has the main rules):
 Output:
 - A marked-up item with no number gets •, ◦ or ▪ by its depth, which counts numbered lists too.
 - A row's cells are joined by " | ", even if they're in a `<form>` or have no `<tr>`.
+- If a row has text in several cells, and the first is in a list, a box or a heading, the bars of any
+  empty cells before that are a line by themselves, which the rest of the row needs.
 - A struck or invisible cell before a visible one is shown as an empty cell, which doesn't count
   toward the 20 that a row can gain. A row or a cell that's hidden by `hidden` or `display` has no
   place, and covers none.

@@ -10,7 +10,7 @@ data Scope {
   own: Size? = none,        // its latest, unless a marked-up heading has come since
 }
 
-// `blocks` has one block for each text, subclause, heading or number line of `parts`.
+// `blocks` has one block for each text, subclause, heading or marker line of `parts`.
 pub fn add_headings(edit blocks: List<Block>, parts: [Part]) {
   claim keeps_introductions(old blocks, blocks)
 
@@ -23,7 +23,7 @@ pub fn add_headings(edit blocks: List<Block>, parts: [Part]) {
         outer.push(replace(edit scope, inner))
       }
       :close => scope = outer.pop() else panic("only an open group is closed")
-      :text(_) | :subclause(_, _) | :heading(_, _) | :number_line(_) => {
+      :text(_) | :subclause(_, _) | :heading(_, _) | :marker_line(_) => {
         // A paragraph with a typed label is an item, unless the outline took that for decoration.
         is_bold = parts.get(position - 1) is some(:bold)
         if is_bold and blocks[at].kind == :paragraph and not scope.is_listed {

@@ -327,13 +327,13 @@ fn follow_introductions(edit chosen: Selection) {
 }
 
 // Shows the sentence after one that's shown, if it fits and needs nothing else that's hidden. A
-// step's number says nothing alone, so that only comes with the first sentence of the step.
+// line such as a step's number says nothing alone, so it only comes with the sentence after it.
 fn show_next(edit chosen: Selection, first: Size) {
   claim is_grown(old chosen, chosen)
 
   sentences = chosen.page.sentences
-  numbers = sentences[first..].find_where(sentence => not sentence.is_number_line()) else return
-  end = first + numbers + 1
+  markers = sentences[first..].find_where(sentence => not sentence.is_marker_line()) else return
+  end = first + markers + 1
 
   var growth = 0
   for at in first..end {

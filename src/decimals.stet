@@ -16,7 +16,7 @@ pub fn link(take parts: List<Part>) -> List<Part> {
   var lines = find_parents(parts), next = 0, linked = List<Part>(), blocks = 0
   for part in take parts {
     :text(text) = part else {
-      if part is :heading(_, _) | :number_line(_) { blocks += 1 }
+      if part is :heading(_, _) | :marker_line(_) { blocks += 1 }
       linked.push(part)
       continue
     }
@@ -77,7 +77,7 @@ fn find_parents(parts: [Part]) -> List<Line> {
       :heading(_, _) => latest = Map()
       :open(_) => outer.push(replace(edit latest, Map()))
       :close => latest = outer.pop() else panic("only an open group is closed")
-      :subclause(_, _) | :bold | :number(_) | :number_line(_) | :span(_) | :section => {}
+      :subclause(_, _) | :bold | :number(_) | :marker_line(_) | :span(_) | :section => {}
     }
   }
 

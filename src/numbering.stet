@@ -42,9 +42,9 @@ pub fn add_number_lines(take parts: List<Part>) -> List<Part> {
       :number(number) => waiting.push((depth, at, number))
       :text(_) | :subclause(_, _) | :heading(_, _) => while waiting.pop() is some(step) {
         (step_depth, position, number) = step
-        if step_depth < depth { marked[position] = :number_line(number.trim()) }
+        if step_depth < depth { marked[position] = :marker_line(number.trim()) }
       }
-      :bold | :number_line(_) | :span(_) | :section => {}
+      :bold | :marker_line(_) | :span(_) | :section => {}
     }
   }
 

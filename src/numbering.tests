@@ -355,7 +355,7 @@ test "in any jumble, numbers add only their own lines to the sentences and intro
 ) {
   source = "<#><li>" + choices.map(choice => fragments[Int(choice) % fragments.size]).join("")
   bulleted = source.replace("#", "ul")
-  expect not reader.read(bulleted).parts.any(part => part is :number(_) | :number_line(_))
+  expect not reader.read(bulleted).parts.any(part => part is :number(_) | :marker_line(_))
   for start in ["ol", "ol type=A start=26", "ol type=I start=39"] {
     numbered =
       outline.blocks(reader.read(source.replace("<#", "<{start}").replace("#", "ol")).parts)

@@ -19,7 +19,7 @@ pub fn blocks(parts: [Part]) -> List<Block> {
       :open(group) => outline.open(group)
       :close => outline.close()
       :number(number) => outline.scope.number = number
-      :number_line(number) => outline.add_number_line(number)
+      :marker_line(marker) => outline.add_marker_line(marker)
       :section => outline.scope.spanning.clear()
       :span(rows) => outline.scope.span = max(outline.scope.span, rows)
       :bold => {}
@@ -56,7 +56,7 @@ type Scope {
   is_listed: Bool = false,     // whether it's in a list or a table, or is one
   is_in_header: Bool = false,  // the same for a header row
   number: Text? = none,        // for an item of a numbered list
-  number_line: Size? = none,   // that of the innermost step around it to have one
+  marker_line: Size? = none,   // that of the innermost step or row around it to have one
 
   base: List<Size> = [],                // what everything in it stands under
   headings: List<(Level, Size)> = [],   // those still in force, outermost first
@@ -180,7 +180,7 @@ fn Outline.open(edit self, group: Group) {
     depth: @scope.depth,
     is_listed: @scope.is_listed or group != :box,
     is_in_header: @scope.is_in_header or group == :header_row,
-    number_line: @scope.number_line,
+    marker_line: @scope.marker_line,
     base,
   }
 
@@ -240,7 +240,7 @@ fn Outline.add_row_heading(edit self, level: Level, is_header: Bool) {
 
   block = @blocks.size - 1
   @blocks[block].introductions = @scope.row_introductions()
-  @put_in_step()
+  @put_under_marker()
   @row_headings[block] = @scope.row_heading()
   previous: Size? = if is_header { block } else { @scope.previous }
   @scope.row_headings.push(RowHeading { level, block, previous })
@@ -554,28 +554,28 @@ fn Outline.add_heading(edit self, level: Level, text: Str) {
   @scope.headings.push((level, @blocks.size - 1))
 }
 
-// The line only adds to what the step's blocks need, so it doesn't count as the step's first.
-fn Outline.add_number_line(edit self, number: Str) {
+// The line only adds to what its step's or row's blocks need, so it doesn't count as their first.
+fn Outline.add_marker_line(edit self, marker: Str) {
   introductions = @scope.context()
-  @add_block(Block { text: number, kind: :item, introductions, number_size: number.size })
-  @scope.number_line = @blocks.size - 1
+  @add_block(Block { text: marker, kind: :item, introductions, number_size: marker.size })
+  @scope.marker_line = @blocks.size - 1
 }
 
 fn Outline.add_block(edit self, take block: Block) {
   @blocks.push(block)
-  @put_in_step()
+  @put_under_marker()
   @row_headings.push(@scope.row_heading())
 }
 
-// Makes the latest block need its step's number, if that has a line of its own.
-fn Outline.put_in_step(edit self) {
-  if @scope.number_line is some(line) { @blocks[@blocks.size - 1].put_under(line) }
+// Makes the latest block need its step's number or its row's bars, if those have a line.
+fn Outline.put_under_marker(edit self) {
+  if @scope.marker_line is some(line) { @blocks[@blocks.size - 1].put_under(line) }
 }
 
 fn Outline.push(edit self, text: Str, kind: Kind, take introductions: List<Size>) {
   at = @blocks.size
   starts_item =
-    @scope.group == :item and @scope.first is none and @scope.number_line != @scope.start
+    @scope.group == :item and @scope.first is none and @scope.marker_line != @scope.start
   number = if starts_item { @number_for(text) } else { "" }
   marker = if starts_item and number.is_empty() { bullet(@scope.depth) } else { number[..] }
   @add_block(Block { text: "{marker}{text}", kind, introductions, number_size: number.size })

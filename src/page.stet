@@ -37,8 +37,8 @@ pub type Sentence {
 // The text that's searched. An item's number only stands in for its bullet, so it's never a match.
 pub fn Sentence.unnumbered(self) -> Str { @text[@number_size..] }
 
-// Whether it's just the number of a step that starts with a sublist, a table or a box.
-pub fn Sentence.is_number_line(self) -> Bool { @number_size == @text.size }
+// Whether it's just a step's number, or the bars of a row's empty first cells, which count as one.
+pub fn Sentence.is_marker_line(self) -> Bool { @number_size == @text.size }
 
 pub type Page { pub readonly title: Text, pub readonly sentences: List<Sentence> }
   claim every at, sentence in @sentences {

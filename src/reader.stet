@@ -20,7 +20,7 @@ pub type Group = list | entries | item | entry | term | row | header_row | box
 
 // Each `open` has a `close`. Text is trimmed and never empty, and has only single spaces in it. A
 // `span` in a row says how many of the rows below it share one of its cells, up to the next
-// `section` of its table. Each text, subclause, heading or number line is a block, and a `parent`
+// `section` of its table. Each text, subclause, heading or marker line is a block, and a `parent`
 // is the position of an earlier one among those.
 pub type Part =
   | bold  // the next text starts a paragraph that's all bold, and has no full stop at its end
@@ -30,14 +30,14 @@ pub type Part =
   | open(Group)
   | close
   | number(Text)       // that of the item that has just opened, as in "3. "
-  | number_line(Text)  // the same for one whose first text is in an inner group, as in "3."
+  | marker_line(Text)  // such a number, or a row's first bars, with no text on its line
   | span(Size)
   | section
 
 pub data Document { title: Text, parts: List<Part> }
 
 pub fn read(source: Str) -> Document {
-  var reader = scan(source, plain_rows: Set())
+  var reader = scan(source, Hindsight {})
   title = if reader.title.text.is_empty() {
     first_main_heading(reader.parts)
   } else {
@@ -46,8 +46,7 @@ pub fn read(source: Str) -> Document {
 
   main_heading = reader.heading_before_main()
 
-  // Only a row's end shows whether its headings are plain text, so a few pages are read twice.
-  if not reader.plain_rows.is_empty() { reader = scan(source, reader.plain_rows) }
+  if reader.hindsight != Hindsight {} { reader = scan(source, reader.hindsight) }
 
   content = if reader.main_start is some(start) {
     main_heading + reader.parts[start..reader.main_end]
@@ -58,8 +57,15 @@ pub fn read(source: Str) -> Document {
   Document { title, parts: decimals.link(numbering.add_number_lines(content)) }
 }
 
-fn scan(source: Str, take plain_rows: Set<Size>) -> Reader {
-  var reader = Reader { plain_rows }
+// What only a row's end can show about how to read it, so that a few pages are read twice. Each set
+// has some rows with text in several cells, by how many of the page's rows come before them.
+data Hindsight {
+  plain_rows: Set<Size> = Set(),   // header rows, whose headings are only over their own columns
+  barred_rows: Set<Size> = Set(),  // rows whose empty first cells make a line by themselves
+}
+
+fn scan(source: Str, take hindsight: Hindsight) -> Reader {
+  var reader = Reader { hindsight }
   elements.walk(source, event => match event {
     :open(tag) => reader.open(tag)
     :close => reader.close()
@@ -185,17 +191,17 @@ table table_part_of(name: Str, is_in_row: Bool) -> TablePart? {
 
 data Row {
   opened_at: Size,
-  number: Size,  // how many of the page's rows came before it
+  before: Counts,
   places: grid.Row,
   unshown_cells: Size = 0,  // those since its latest visible one
   has_cells: Bool = false,  // whether it has had a visible one
   cells_with_text: Size = 0,
-  headings_before: Size,
+  starts_with_bars: Bool = false,
   texts_before_cell: Size = 0,
 }
 
-// How many of each a page has had so far. A blank text doesn't count.
-data Counts { rows: Size = 0, headings: Size = 0, texts: Size = 0 }
+// How many of each a page has had so far. A blank block or text doesn't count.
+data Counts { rows: Size = 0, blocks: Size = 0, headings: Size = 0, texts: Size = 0 }
 
 type Reader {
   parts: List<Part> = [],
@@ -207,8 +213,8 @@ type Reader {
   counters: List<Counter> = [],
   grid: Grid = Grid.new(),
   outer_grids: List<Grid> = [],
-  rows: List<Row> = [],   // those that are open
-  plain_rows: Set<Size>,  // the numbers of those whose headings are plain text
+  rows: List<Row> = [],  // those that are open
+  hindsight: Hindsight,
   seen: Counts = Counts {},
   ancestors: List<Element> = [],
   current: Element = Element {},
@@ -251,7 +257,7 @@ fn Reader.open(edit self, tag: html.Tag) {
     some(:whole) => @outer_grids.push(replace(edit @grid, Grid.new()))
     some(:section) => @grid = Grid.new()
     some(:row) => {
-      if @plain_rows.has(@seen.rows) { element.is_in_plain_row = true }
+      if @hindsight.plain_rows.has(@seen.rows) { element.is_in_plain_row = true }
       @start_row()
     }
     some(:cell) =>
@@ -296,12 +302,7 @@ fn Reader.start_list(edit self, list: html.Tag) -> Size? {
 }
 
 fn Reader.start_row(edit self) {
-  @rows.push(Row {
-    opened_at: @parts.size,
-    number: @seen.rows,
-    places: @grid.next_row(),
-    headings_before: @seen.headings,
-  })
+  @rows.push(Row { opened_at: @parts.size, before: @seen, places: @grid.next_row() })
 
   @seen.rows += 1
 }
@@ -327,13 +328,12 @@ fn Reader.end_cell(edit self) {
   if @seen.texts > row.texts_before_cell { row.cells_with_text += 1 }
 }
 
-// In a header row with text in several cells, a heading is only over its own column.
 fn Reader.end_row(edit self) {
   row = @rows.pop() else panic("only an open row is closed")
-  if row.cells_with_text > 1
-      and @seen.headings > row.headings_before
-      and @parts[row.opened_at] == :open(:header_row) {
-    @plain_rows.add(row.number)
+  if row.cells_with_text < 2 { return }
+  if row.starts_with_bars { @hindsight.barred_rows.add(row.before.rows) }
+  if @seen.headings > row.before.headings and @parts[row.opened_at] == :open(:header_row) {
+    @hindsight.plain_rows.add(row.before.rows)
   }
 }
 
@@ -391,10 +391,23 @@ fn Reader.end_block(edit self) {
   heading: Level? = if replace(edit @is_label_main, false) { 1 } else { @current.heading }
   var may_head = is_bold and heading is none and not cues.ends_in_full_stop(text)
   for block in cues.split_lines(text) {
-    if cues.is_blank(block) { continue }
+    if cues.is_blank(block) {
+      if block.has('|') { @add_bars(block) }
+      continue
+    }
+
+    @seen.blocks += 1
     if replace(edit may_head, false) { @parts.push(:bold) }
     @parts.push(if heading is some(level) { :heading(level, block) } else { :text(block) })
   }
+}
+
+// A line of nothing but bars is only kept at the start of a row, so that its cells don't move left.
+fn Reader.add_bars(edit self, bars: Str) {
+  edit row = @rows.last() else return
+  if @seen.blocks > row.before.blocks or not (@current.is_in_cell or @current.is_in_row) { return }
+  row.starts_with_bars = true
+  if @hindsight.barred_rows.has(row.before.rows) { @parts.push(:marker_line(bars)) }
 }
 
 // Keeps a footnote's number apart from what's before it, so that £50¹ doesn't become £501.
