@@ -12,6 +12,9 @@
   an item too where the text before it shows that it's in a list. So bold "🚫 Under 18" doesn't need
   "You cannot apply in these cases.", though it would without the bold. Reading every one as an item
   would make each such section need the end of the one before it.
+- **How should a list or a heading in a cell show its column?** It starts a line of its own, as it
+  always has, and the bars between two such cells are left out. Showing every column would make a
+  match need all of the row's earlier lists, which often wouldn't fit.
 
 ## Rules that must always hold
 1. A list item never appears without its introductions, nor any passage without its headings.
@@ -30,7 +33,7 @@
 12. Numbering changes nothing on a page with no `<ol>`.
 13. A row is never shown without the headings and header rows that it stands under.
 14. Each cell that's shown is in its own column, unless its row would gain more than 20 empty cells.
-    README.md names the gap for a cell that starts a line of its own.
+    README.md names the gap for a row with a list or a heading in it.
 15. Nothing in a step that has a number is shown without that number, and a number is never shown
     with nothing else of its step.
 
@@ -152,8 +155,8 @@ Numbered items (README.md has the main rules):
 Output:
 - A marked-up item with no number gets •, ◦ or ▪ by its depth, which counts numbered lists too.
 - A row's cells are joined by " | ", even if they're in a `<form>` or have no `<tr>`.
-- If a row has text in several cells, and the first is in a list, a box or a heading, the bars of any
-  empty cells before that are a line by themselves, which the rest of the row needs.
+- If a row has text in several cells, and the first is in a list, a box or a heading, the bars of
+  any empty cells before that are a line by themselves, which the rest of the row needs.
 - A struck or invisible cell before a visible one is shown as an empty cell, which doesn't count
   toward the 20 that a row can gain. A row or a cell that's hidden by `hidden` or `display` has no
   place, and covers none.

@@ -120,6 +120,17 @@ A row is shown as if an empty cell filled each place before its last cell that a
 A row gains 20 such cells at most, from the left, so any cell after those is shown too far left. As
 in a browser, a `rowspan` stops at the end of its `<thead>`, `<tbody>` or `<tfoot>`.
 
+A row needs its table's introduction, its caption and all the text of its header rows. In a header
+row with text in several cells, headings are read as plain text. A marked-up heading that's all of a
+row's text stands over later rows and what follows the table, until a heading of the same or a
+higher level:
+
+    Type | Age …
+    Not accepted
+    Visa | Any
+
+Such a heading is still a row, so whatever is under it is also shown with what that row needs.
+
 ## Lists that a note interrupts
 A list needs the block just before it. If that's a paragraph that doesn't end in a colon, it may be
 only a note, so the items also need the nearest earlier paragraph that does end in one:
@@ -152,12 +163,25 @@ The rule has these limits:
   inner item can lose the items above it. Indentation isn't read.
 - A lone i, v or x is a letter if the open list of letters has just reached h, u or w, and otherwise
   it's Roman. So a Roman (i) under (h), or (v) under (u), is misread as the next letter.
-- A heading ends the run, as does a paragraph ending in a colon. After any other paragraph, it goes on
-  only if the next label is of a kind that's open, and isn't a bullet, 1, a or i. So a note parts a
-  clause from its first subclause, or from its later bullets. The next run takes its first label as
-  its outermost, so one that starts at "(a)" reads "(2)" as a subclause.
+- A heading ends the run, as does a paragraph ending in a colon. After any other paragraph, it goes
+  on only if the next label is of a kind that's open, and isn't a bullet, 1, a or i. So a note parts
+  a clause from its first subclause, or from its later bullets. The next run takes its first label
+  as its outermost, so one that starts at "(a)" reads "(2)" as a subclause.
 - A number, letter or numeral needs a ")" or a "." after it, and is in ASCII. So "2 Fees" and
   "（一）" have no label, and "J. Smith" has one.
+
+## Items that go on in another paragraph
+A page made from a PDF often has a paragraph for each line. One that starts in lower case, straight
+after an item or another such paragraph, needs that, and the list's next item doesn't need it:
+
+    You can apply if: …
+    (b) you have never been refused
+    a visa
+
+It's part of the item, so it isn't a note and doesn't end a run of typed items. Straight after the
+item itself, one that starts with "and", "or", "but" or "unless" may be about the whole list, so it
+needs only the list's introduction. A line that goes on with a capital or a digit is taken for a new
+paragraph.
 
 ## Decimal clauses
 A line that starts with a dotted number (2.1, 2.1. or 2.1.3) and a space is a subclause of the
@@ -210,7 +234,12 @@ The rule has these limits:
 - **A box that introduces a list after it,** but doesn't end in a colon. It's taken for a note, and
   the list is shown under the text before the box.
 - **A header row that ends in a `<td>`,** outside `<thead>`. It's an ordinary row, even in bold.
-- **Lists in a table's columns.** One in a "Can | Cannot" table is shown under both headers.
+- **Lists and headings in a table's columns.** Each starts a line of its own, which doesn't show its
+  column, so a list in a "Can | Cannot" table is shown under both headers. The bars before a later
+  cell can then be left out too.
+- **A sublist that's put after its step,** if the step holds only a sublist, a table or a box. It's
+  shown under the step before that.
+- **A heading that shares its row with other text,** outside a header row. It ends with the row.
 - **An introduction before `<main>` or in a picture's `alt`,** or a cross that's a picture. It's
   lost with no ellipsis.
 - **An introduction that follows an unclosed `<svg>` with no tag to end it,** as in `<svg>You cannot
@@ -252,13 +281,18 @@ Only tested:
 - Finding each block's headings and introductions. They're compared with models on generated pages,
   which have blocks of several sentences, notes, lists, boxes, captions, header rows, terms and
   typed clauses. Randomly nested pages are checked for lost headings, item starts and introductions.
+- That a row has just the headings in force and all of its header rows, on generated tables. Its
+  columns are compared with a slow model, which lays out every place.
+- That text which carries on from an item needs just that item, on generated lists, and that an
+  emoji does what a cross does, on generated jumbles.
 - That a decimal subclause has its parent, on generated jumbles, and nothing that it doesn't need,
   on generated clauses.
 - Which paragraphs are bold headings and what's under them, and that bold changes nothing else. Each
   generated page is compared with the same page without its bold.
 - That an item has its number on the page in every excerpt that shows it, on generated lists. Letters
   up to zzz and all the Roman numerals are compared with slow models. Generated jumbles are compared
-  with the same page in bullets, to check that numbers change no sentence or introduction. That a
+  with the same page in bullets, to check that numbers add only their own lines. That nothing in a
+  step is shown without its number, nor a number by itself, is tested on generated nestings. That a
   number is never matched is tested on examples.
 - Where a sentence ends. An abbreviation that isn't known can end one early, which can part a
   "cannot" from the rest.

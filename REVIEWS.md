@@ -1,4 +1,7 @@
 # Reviews
+These are kept as they were written. Since then, bugs 2 and 3 of the first review have been mended,
+as have its cases of merged cells and of a step with no number. So have bugs 1, 6 and 9 of the
+second, and the shifted cells of its bug 5.
 
 ## 2027-01-09, at ce583ad
 Tried on the built program:
