@@ -289,11 +289,11 @@ Only tested:
   on generated clauses.
 - Which paragraphs are bold headings and what's under them, and that bold changes nothing else. Each
   generated page is compared with the same page without its bold.
-- That an item has its number on the page in every excerpt that shows it, on generated lists. Letters
-  up to zzz and all the Roman numerals are compared with slow models. Generated jumbles are compared
-  with the same page in bullets, to check that numbers add only their own lines. That nothing in a
-  step is shown without its number, nor a number by itself, is tested on generated nestings. That a
-  number is never matched is tested on examples.
+- That an item has its number on the page in every excerpt that shows it, on generated lists.
+  Letters up to zzz and all the Roman numerals are compared with slow models. Generated jumbles are
+  compared with the same page in bullets, to check that numbers add only their own lines. That
+  nothing in a step is shown without its number, nor a number by itself, is tested on generated
+  nestings. That a number is never matched is tested on examples.
 - Where a sentence ends. An abbreviation that isn't known can end one early, which can part a
   "cannot" from the rest.
 - Matching the words that were typed, and never inside tags or addresses. Generated pages hide words
