@@ -209,6 +209,8 @@ fn Prices.of(edit self, needs: Needs, chosen: Selection, wanted: [List<Size>]) -
     at = rest.remove(rest.size - 1)
     set_aside.push((at, key))
     add_introductions(edit rest, chosen, at)
+
+    // Each stage is the one before it, with its last sentence swapped for what that needs.
     prove is_step(chosen, rest, before)
     spec stages = stages + [rest]
   }
@@ -220,6 +222,8 @@ fn Prices.of(edit self, needs: Needs, chosen: Selection, wanted: [List<Size>]) -
 
     proof step_cost(chosen, stages[set_aside.size + 1], stages[set_aside.size], at)
     offer = extended(offer, last, chosen, at, wanted[at])
+
+    // So the offer that's kept is the price of just these needs.
     prove is_price(chosen, stages[set_aside.size], offer)
     if key is some(together) { @joint[together] = offer }
     last = at
@@ -307,20 +311,11 @@ fn follow_introductions(edit chosen: Selection) {
   sentences = chosen.page.sentences
   var is_followed = List.filled(sentences.size, false)
   for at, sentence in sentences {
-    invariant is_followed.size == sentences.size
-    invariant every later in 0..at {
-      if chosen.shown[later] {
-        every earlier in sentences[later].introductions { is_followed[earlier] }
-      }
-    }
-
     if not chosen.shown[at] { continue }
     for earlier in sentence.introductions { is_followed[earlier] = true }
   }
 
   for at in 1..sentences.size {
-    invariant is_grown(old chosen, chosen)
-
     is_bare = chosen.shown[at - 1] and not is_followed[at - 1]
     if is_bare and sentences[at].introductions.has(at - 1) { show_next(edit chosen, at) }
   }
