@@ -135,3 +135,12 @@ test "whatever a row's first text is in, it has a bar for each empty cell before
   shown = outline.blocks(reader.read(row).parts).map(block => block.text).join(" ")
   expect shown.cut('A').0.count("|") == empty
 }
+
+test "a row keeps both its empty first cell and a struck one, around a typed item" {
+  body = """
+    <table><tr><th>Who</th><th>Proof</th><th>Fee</th><th>Refund</th></tr><tr><td></td>
+    <td><p>- Visa</p></td><td style="text-decoration: line-through">£50</td><td>£10</td></tr>
+    </table>
+    """
+  expect search(body, "visa") == "Who | Proof | Fee | Refund / | / - <mark>Visa</mark> | | £10"
+}

@@ -33,6 +33,23 @@ test "bold text doesn't cost a list with emoji its introduction" {
     == "{introduction} … / <b>🚫 A <mark>visa</mark></b>"
 }
 
+test "a run of bold lines with emoji has the introduction that a colon gives it" {
+  body = "<p>You cannot apply if:</p><p><b>🚫 You are 17</b></p><p><b>🚫 You have a visa</b></p>"
+  expect search(body, "visa") == "You cannot apply if: … / <b>🚫 You have a <mark>visa</mark></b>"
+}
+
+test "a bold line with an emoji is no item after a full stop, though a plain one is" {
+  introduction = "You cannot apply in these cases."
+  expect search("<p>{introduction}<p><b>🚫 A visa</b>", "visa") == "… <b>🚫 A <mark>visa</mark></b>"
+  expect search("<p>{introduction}<p>🚫 A visa", "visa")
+    == "{introduction} / 🚫 A <mark>visa</mark>"
+}
+
+test "a tip with an emoji is read as an item of the list before it" {
+  expect search("<p>Not if:<ul><li>you are 17</ul><p>💡 You can renew online.", "renew")
+    == "Not if: … / 💡 You can <mark>renew</mark> online."
+}
+
 // Each # is a bullet.
 const fragments: List<Text> = [
   "<p># A", "<p>#A", "<p># A:", "<br># A", " A. # B", "<p><b># A.</b>", "<p>Not if:", "<p>A note",

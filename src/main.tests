@@ -37,6 +37,35 @@ test "the title is used if nothing fits or nothing matches" with scenarios {
   })
 }
 
+test "a definition comes with its term, its box's label and the main heading" with scenarios {
+  page = """
+    <h1>Permits</h1><nav>Visa</nav><main><details><summary>Fees &amp; refunds</summary><dl>
+    <dt>Adults</dt><dd>A card is £5.</dd><dt>Under 18</dt><dd>A visa is £50<sup>1</sup></dd>
+    </dl></details></main><footer>Visa</footer>
+    """
+  stdout = """
+    <p class="excerpt"><b>Permits</b><br>
+    <b>Fees &amp; refunds</b> …<br>
+    Under 18<br>
+    A <mark>visa</mark> is £50¹</p>
+
+    """
+  with_tool(() => {
+    expect run_command("- visa", input: page) == CommandResult { stdout }
+  })
+}
+
+test "a shortened title is highlighted, if only addresses have the word" with scenarios {
+  page = """
+    <title>Apply for a visitor visa online</title><p>See <a href="/visa">this</a>.</p>
+    <p>Try a.example.org/visa</p>
+    """
+  stdout = "<p class=\"excerpt title\">Apply for a visitor <mark>visa</mark> …</p>\n"
+  with_tool(() => {
+    expect run_command("- visa --length 26", input: page) == CommandResult { stdout }
+  })
+}
+
 test "--natural leaves out filler, and still refuses a search with no words" with scenarios {
   with_tool(() => {
     stdout = "<p class=\"excerpt\"><b>Eligibility</b> …<br>\nApply <mark>online</mark>.</p>\n"
@@ -80,8 +109,11 @@ test "mistakes are reported" with scenarios {
   with_tool(() => {
     stderr = "excerpt: can't read the page: \"x\": no such file or folder\n"
     expect run_command("x visa") == CommandResult { exit_code: 1, stderr }
-    expect run_command("page.html ...")
-      == CommandResult { exit_code: 2, stderr: "excerpt: the search has no words in it\n" }
+    for search in ["...", "'?!'"] {
+      expect run_command("page.html {search}")
+        == CommandResult { exit_code: 2, stderr: "excerpt: the search has no words in it\n" }
+    }
+
     for arguments in ["page.html", "page.html visa -n 0", "page.html visa -n many"] {
       expect run_command(arguments).exit_code == 2
     }

@@ -30,6 +30,12 @@ test "a row's heading ends at the next of its level, even if it has a colon" {
 test "a page whose headings each have a table isn't one long section" {
   body = "{framed("<h2>Can</h2>")}<p>Adults.</p>{framed("<h2>Cannot</h2>")}<ul><li>a visa"
   expect search(body, "visa") == "… <b>Cannot</b> / • a <mark>visa</mark>"
+
+  closed = """
+    <table><tr><td><h2>Who can apply</h2></td></tr></table><p>Adults.</p>
+    <table><tr><td><h2>Who cannot apply</h2></td></tr></table><ul><li>people with a visa</li></ul>
+    """
+  expect search(closed, "visa") == "… <b>Who cannot apply</b> / • people with a <mark>visa</mark>"
 }
 
 test "a table's headings don't part a list from its introduction" {
@@ -220,4 +226,12 @@ test "headings change nothing in a header row with text in several cells" (cells
 
   has_several = cells.count(cell => cell.any(content => content.pattern.has('#'))) > 1
   expect (reader.read("<tr>{row}") == reader.read("<tr>{plain}")) == (has_several or row == plain)
+}
+
+test "a heading in a header row stays above the rows under a later one" {
+  body = """
+    <table><tr><th colspan="2"><h3>Accepted</h3></th></tr><tr><td>Passport</td><td>Any</td></tr>
+    <tr><th colspan="2"><h3>Not accepted</h3></th></tr><tr><td>Visa</td><td>Any</td></tr></table>
+    """
+  expect search(body, "visa") == "<b>Accepted</b> … / <b>Not accepted</b> / <mark>Visa</mark> | Any"
 }

@@ -25,6 +25,11 @@ test "and, or, but and unless pass over an item, but not over text that carries 
     == "If: / - A / order / {word} a <mark>visa</mark>"
 }
 
+test "\"unless\" straight after a lettered item needs only the list's introduction" {
+  body = "<p>You cannot apply if:</p><p>(a) you are 17</p><p>unless you have a visa</p>"
+  expect search(body, "visa") == "You cannot apply if: … / unless you have a <mark>visa</mark>"
+}
+
 test "text doesn't carry on from a row, a definition or an item in a box" {
   before = each("<table><tr><td>A</table>", "<dl><dd>A</dl>", "<aside><p>- A</aside>")
   expect search("<p>If</p>{before}<p>a visa", "visa") == "If … / a <mark>visa</mark>"
