@@ -1,31 +1,5 @@
 // Generated pages, checked from the outside: each test reads only the excerpt's HTML.
-import html
-
-fn excerpt_of(source: Str, typed: Str, allowance: Allowance) -> Text {
-  make(source, Query.parse(typed) else panic("the test has search words"), allowance).into_text()
-}
-
-// Returns an excerpt's visible text and its highlights, and expects only the tags that we write.
-fn read_back(output: Str) -> (Text, List<Text>) {
-  var visible = "", marks = List<Text>(), is_marked = false
-  for token in html.tokens(output) {
-    match token {
-      :start(tag) => {
-        expect tag.name is "p" | "b" | "br" | "mark"
-        expect tag.attributes.all(((name, _)) => name == "class")
-        is_marked = tag.name == "mark"
-      }
-      :end(_) => is_marked = false
-      :text(text) => {
-        visible.add(text)
-        if is_marked { marks.push(text) }
-      }
-      :comment(_) => panic("an excerpt has no comments")
-    }
-  }
-
-  (visible, marks)
-}
+import ./helpers { Reading, excerpt_of, read_back }
 
 type Length = Int where 1 <= it <= 200
 type Step = heading | subheading | paragraph | list | item | end_list
@@ -97,7 +71,7 @@ test "an excerpt keeps introductions, shows each gap and marks only real matches
 ) {
   (source, lines) = generated_page(steps)
   output = excerpt_of(source, "visa fee", allowance)
-  (visible, marks) = read_back(output)
+  Reading { visible, marks } = read_back(output)
   expect visible.char_count() <= allowance
 
   if output.contains("excerpt title") {
@@ -182,7 +156,7 @@ test "any jumble of markup gives a safe excerpt that fits" (
   allowance: Length,
 ) {
   source = choices.map(choice => fragments[Int(choice) % fragments.size]).join("") + noise
-  (visible, marks) = read_back(excerpt_of(source, "visa", allowance))
+  Reading { visible, marks } = read_back(excerpt_of(source, "visa", allowance))
   expect visible.char_count() <= allowance
   expect marks.all(mark => mark.lower_ascii().starts_with("visa"))
 }

@@ -1,7 +1,5 @@
 // Generated pages, checked from the outside for which words count as matches.
-import html
-import ./excerpt
-import ./words { Query }
+import ./helpers { excerpt_of, read_back }
 
 // In each pattern below, a * is a word that a search has to find, and a ~ is one that it mustn't.
 table Markup      | pattern: Str {
@@ -136,27 +134,15 @@ fn filled(pattern: Str, is_spelled: Bool) -> (Text, List<Text>, List<Text>) {
   (source, seen, unseen)
 }
 
-// An excerpt with room for everything, of a search for all of `words`.
-fn search(source: Str, words: [Text]) -> Text {
-  query = Query.parse("absent {words.join(" ")}") else panic("there's a word")
-  excerpt.make(source, query, 1_000_000).into_text()
-}
-
-fn marks_in(output: Str) -> List<Text> {
-  var marks = List<Text>(), is_marked = false
-  for token in html.tokens(output) {
-    if is_marked and token is :text(text) { marks.push(text) }
-    is_marked = token is :start(tag) and tag.name == "mark"
-  }
-
-  marks
-}
+// An allowance with room for everything.
+const roomy = 1_000_000
 
 fn check(body: Str) {
   page = "<!DOCTYPE ~><html ~><title>Title</title><body ~>{body}<a href='~"
   (source, seen, unseen) = filled(page, is_spelled: false)
-  expect search(source, unseen) == `<p class="excerpt title">Title</p>`
-  expect marks_in(search(source, seen + unseen)) == seen
+  expect excerpt_of(source, "absent {unseen.join(" ")}", roomy)
+    == `<p class="excerpt title">Title</p>`
+  expect read_back(excerpt_of(source, "absent {(seen + unseen).join(" ")}", roomy)).marks == seen
   check_natural(page)
 }
 
@@ -165,8 +151,8 @@ fn check_natural(page: Str) {
   (source, seen, unseen) = filled(page, is_spelled: true)
   for pattern in ["%s", `"%"`] {
     typed = (seen + unseen).map(word => pattern.replace("%", word)).join(" ")
-    query = Query.parse_natural("the absent {typed}") else panic("there's a word")
-    expect marks_in(excerpt.make(source, query, 1_000_000).text()) == seen
+    output = excerpt_of(source, "the absent {typed}", roomy, is_natural: true)
+    expect read_back(output).marks == seen
   }
 }
 
@@ -219,12 +205,12 @@ test "no form of address has a match, though the words beside it do" {
 
 test "a link's address has no match after a line break in it" {
   link = `<a href="https://example.org/apply/visa">example.org/apply/<br>visa</a>`
-  expect marks_in(search("<p>See {link} now", ["visa"])).is_empty()
+  expect read_back(excerpt_of("<p>See {link} now", "visa", roomy)).marks.is_empty()
 }
 
 test "a word matches beside an address, in text that has no spaces" {
-  expect marks_in(search("<p>申请签证请访问https://example.org/a，费用另计。", ["签证", "费"]))
-    == ["签", "证", "费"]
+  output = excerpt_of("<p>申请签证请访问https://example.org/a，费用另计。", "签证 费", roomy)
+  expect read_back(output).marks == ["签", "证", "费"]
 }
 
 test "a link that shows its own address has no match, wherever it wraps" {
@@ -232,17 +218,17 @@ test "a link that shows its own address has no match, wherever it wraps" {
   shown = each(address, address.trim_prefix("https://www.").trim_prefix("mailto:"))
   (at, gap) = (each(1..shown.size), each("<br>", "\n  ", " "))
   link = "<a href='{address}'>{shown[..at]}{gap}<b>{shown[at..]}</b></a>"
-  words = "See one two three four five org now".split(' ').map(word => copy word)
-  expect marks_in(search("<p>See {link} now", words)) == ["See", "now"]
+  output = excerpt_of("<p>See {link} now", "See one two three four five org now", roomy)
+  expect read_back(output).marks == ["See", "now"]
 }
 
 test "a link's words stay apart, even if they spell part of its address" {
-  expect marks_in(search("<a href='/a/visafees'>visa fees</a>", ["visa"])) == ["visa"]
+  expect read_back(excerpt_of("<a href='/a/visafees'>visa fees</a>", "visa", roomy)).marks
+    == ["visa"]
 }
 
 test "an address in a title has no match, wherever the title is cut" {
-  query = Query.parse("visa") else panic("there's a word")
   address = each("visa@example.org", "visa-a.example.org", "visa.org/visa", "example.org?visa=1")
-  output = excerpt.make("<title>See {address} now</title>", query, each(1..32))
-  expect marks_in(output.text()).is_empty()
+  output = excerpt_of("<title>See {address} now</title>", "visa", each(1..32))
+  expect read_back(output).marks.is_empty()
 }
