@@ -1,19 +1,5 @@
 // Pages with bold text, compared with the same pages without it.
-import ./outline
-import ./page { Block }
-import ./reader
-
-// Returns each block's needs, including itself.
-fn all_needs(blocks: [Block]) -> List<Set<Int>> {
-  var needs = List<Set<Int>>()
-  for at, block in blocks {
-    var all = Set.of([Int(at)])
-    for earlier in block.introductions { all.add_all(needs[earlier]) }
-    needs.push(all)
-  }
-
-  needs
-}
+import ./helpers { all_needs, blocks_of }
 
 table Wording | text: Str | can_head: Bool {
   plain       | "A"       | true
@@ -91,8 +77,7 @@ test "a block needs what it would without bold text, and the bold headings above
   }
 
   unbolded = source.replace("<b>", "").replace("</b>", "").replace("strong>", "span>")
-  (bold, plain) =
-    (outline.blocks(reader.read(source).parts), outline.blocks(reader.read(unbolded).parts))
+  (bold, plain) = (blocks_of(source), blocks_of(unbolded))
   expect bold.map(block => block.text) == plain.map(block => block.text)
 
   (needs, plain_needs) = (all_needs(bold), all_needs(plain))

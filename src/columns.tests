@@ -1,6 +1,5 @@
 // Tables with merged or missing cells, checked from the outside for which column a value is in.
-import ./helpers { search }
-import ./outline
+import ./helpers { blocks_of, search }
 import ./reader
 
 test "a place that a merged cell covers is shown as an empty cell" {
@@ -132,7 +131,7 @@ table Content | html: Str {
 test "whatever a row's first text is in, it has a bar for each empty cell before it" {
   (empty, first, second) = (each(0..3), each(Content.all), each(Content.all))
   row = "<table><tr>{"<td>".repeat(empty)}<td>{first.html}<td>{second.html}"
-  shown = outline.blocks(reader.read(row).parts).map(block => block.text).join(" ")
+  shown = blocks_of(row).map(block => block.text).join(" ")
   expect shown.cut('A').0.count("|") == empty
 }
 

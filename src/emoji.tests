@@ -1,7 +1,5 @@
 // Pages whose bullets are emoji, checked from the outside.
-import ./helpers { search }
-import ./outline
-import ./reader
+import ./helpers { blocks_of, search }
 
 test "an item with an emoji for a bullet is shown with its introduction" {
   body = """
@@ -66,11 +64,9 @@ test "outside steps and bold headings, an emoji does just what a cross does" (
   emoji = "{Char.of(code) else panic("it's a character")}"
   source = choices.map(choice => fragments[Int(choice) % fragments.size]).join("")
   (pictured, crossed) = (source.replace("#", emoji), source.replace("#", "❌"))
-  expect outline.blocks(reader.read(pictured).parts).map(block => {
+  expect blocks_of(pictured).map(block => {
     (block.text.replace(emoji, "❌"), block.kind, copy block.introductions)
-  })
-    == outline.blocks(reader.read(crossed).parts)
-      .map(block => { (copy block.text, block.kind, copy block.introductions) })
+  }) == blocks_of(crossed).map(block => { (copy block.text, block.kind, copy block.introductions) })
 }
 
 test "each character from U+1F300 to U+1FAFF is a bullet, and those on either side aren't" {

@@ -2,6 +2,7 @@
 import html
 import ./excerpt
 import ./outline
+import ./page { Block }
 import ./reader
 import ./selection { Allowance }
 import ./words { Query }
@@ -52,18 +53,39 @@ pub fn read_back(output: Str) -> Reading {
   Reading { visible, marks }
 }
 
-// Returns, for each line of a page, the lines that it needs, in order and ending with itself. Each
-// has a word of its own, such as Line7, and lines that share a block need each other.
-pub fn needed_lines(source: Str) -> List<List<Int>> {
-  var of_blocks = List<Set<Int>>(), of_lines = List<List<Int>>()
-  for block in outline.blocks(reader.read(source).parts) {
-    own = block.text.split_in(ascii_set(" :"))
-      .filter_map(word => { (try word.strip_prefix("Line")).to_int() })
+pub fn blocks_of(source: Str) -> List<Block> { outline.blocks(reader.read(source).parts) }
 
-    var all = Set.of(own)
-    for earlier in block.introductions { all.add_all(of_blocks[earlier]) }
-    for _ in own { of_lines.push(all.keys().sorted()) }
-    of_blocks.push(all)
+// Returns, for each block, all the blocks that it needs, including itself.
+pub fn all_needs(blocks: [Block]) -> List<Set<Int>> {
+  var needs = List<Set<Int>>()
+  for at, block in blocks {
+    var all = Set.of([Int(at)])
+    for earlier in block.introductions { all.add_all(needs[earlier]) }
+    needs.push(all)
+  }
+
+  needs
+}
+
+// Returns the last block of a page, after all of the blocks that it needs.
+pub fn trail(source: Str) -> Text {
+  blocks = blocks_of(source)
+  all_needs(blocks)[blocks.size - 1].keys().sorted().map(at => copy blocks[at].text).join(" > ")
+}
+
+// Generated pages give each line a word of its own, such as Line7. Returns the numbers of those.
+pub fn lines_in(text: Str) -> List<Int> {
+  text.split_in(ascii_set(" <>:.")).filter_map(word => (try word.strip_prefix("Line")).to_int())
+}
+
+// Returns, for each such line of a page, the lines that it needs, in order and including itself.
+// Lines that share a block need each other.
+pub fn needed_lines(source: Str) -> List<List<Int>> {
+  blocks = blocks_of(source)
+  var of_lines = List<List<Int>>()
+  for at, needs in all_needs(blocks) {
+    lines = needs.keys().flat_map(block => lines_in(blocks[block].text)).sorted()
+    for _ in lines_in(blocks[at].text) { of_lines.push(lines) }
   }
 
   of_lines

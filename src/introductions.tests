@@ -1,5 +1,5 @@
 // Whole pages, checked from the outside for which introductions come with a match.
-import ./helpers { search, title }
+import ./helpers { lines_in, search, title }
 import ./selection { Allowance }
 
 const interrupted = """
@@ -137,10 +137,6 @@ fn Draft.check(self, allowance: Allowance) {
       expect shown.all(line => needed[line].all(other => shown.has(other)))
     }
   }
-}
-
-fn lines_in(output: Str) -> List<Int> {
-  output.split_in(ascii_set(" <>:.")).filter_map(word => (try word.strip_prefix("Line")).to_int())
 }
 
 type Length = Int where 1 <= it <= 120

@@ -1,13 +1,10 @@
 // Pages with numbered lists, checked from the outside.
-import ./helpers { search, title }
-import ./outline
+import ./helpers { blocks_of, lines_in, search, title }
 import ./page { Block, Page }
 import ./reader
 
 // Returns all of a page's blocks, with " / " between them.
-fn lines(source: Str) -> Text {
-  outline.blocks(reader.read(source).parts).map(block => block.text).join(" / ")
-}
+fn lines(source: Str) -> Text { blocks_of(source).map(block => block.text).join(" / ") }
 
 test "a step keeps its number when those before it are left out" {
   body = """
@@ -357,11 +354,10 @@ test "in any jumble, numbers add only their own lines to the sentences and intro
   bulleted = source.replace("#", "ul")
   expect not reader.read(bulleted).parts.any(part => part is :number(_) | :marker_line(_))
   for start in ["ol", "ol type=A start=26", "ol type=I start=39"] {
-    numbered =
-      outline.blocks(reader.read(source.replace("<#", "<{start}").replace("#", "ol")).parts)
+    numbered = blocks_of(source.replace("<#", "<{start}").replace("#", "ol"))
 
     // After a number's own line, a step's text has no marker, so a bracket can open its sentence.
-    var expected = outline.blocks(reader.read(bulleted).parts)
+    var expected = blocks_of(bulleted)
     for at, block in numbered.filter(block => block.number_size < block.text.size) {
       if unbulleted(expected[at].text) == block.text { expected[at].text = block.text }
     }
@@ -420,12 +416,10 @@ test "nothing in a step is shown without its number, nor a number without some o
 
   for sought in 0..steps_of.size {
     for room in [Int(allowance), 1_000_000] {
-      shown =
-        search(source, "Line{sought} Line{sought / 2}", room).split_in(ascii_set(" <>:")).list()
-      numbers = shown.filter_map(word => (try word.strip_suffix(".")).to_int())
-      expected = shown
-        .filter_map(word => (try word.strip_prefix("Line")).to_int())
-        .flat_map(line => steps_of[line])
+      shown = search(source, "Line{sought} Line{sought / 2}", room)
+      numbers =
+        shown.split_in(ascii_set(" <>:")).filter_map(word => (try word.strip_suffix(".")).to_int())
+      expected = lines_in(shown).flat_map(line => steps_of[line])
 
       expect expected.all(number => numbers.has(number))
       expect numbers.all(number => expected.has(number))

@@ -1,15 +1,4 @@
-// Returns the last block of a page, after all of the blocks that it needs.
-fn trail(source: Str) -> Text {
-  all = blocks(reader.read(source).parts)
-  var texts = List<Text>(), needed: List<Size> = [all.size - 1]
-  for at, block in reverse all {
-    if not needed.has(at) { continue }
-    texts.insert(0, block.text)
-    needed.extend(block.introductions)
-  }
-
-  texts.join(" > ")
-}
+import ./helpers { all_needs, blocks_of, trail }
 
 test "a paragraph stands under the headings above it" {
   expect trail("<h1>A</h1><h2>B</h2><h3>C</h3><p>D<p>E") == "A > B > C > E"
@@ -84,7 +73,7 @@ test "it makes no difference where a sublist is put" (items: List<(Bool, Placing
     nested.add("{item}{if placing is none { "" } else { Placing.inside.pattern }}")
   }
 
-  expect blocks(reader.read(placed).parts) == blocks(reader.read(nested).parts)
+  expect blocks_of(placed) == blocks_of(nested)
 }
 
 test "all of an item stands under its start, and its headings end with it" {
@@ -307,15 +296,9 @@ fn check_jumble(steps: [Step]) {
     if step is :heading(level, _) { frame.headings.push((level, at)) }
   }
 
-  var needs = List<Set<Int>>()
-  for at, block in blocks(parts) {
-    var all = Set.of([Int(at)])
-    for earlier in block.introductions { all.add_all(needs[earlier]) }
-    expect harms[at].filter(lost => not all.has(lost)) == []
-    needs.push(all)
-  }
-
+  needs = all_needs(blocks(parts))
   expect needs.size == harms.size
+  for at, above in harms { expect above.filter(lost => not needs[at].has(lost)) == [] }
 }
 
 test "in any jumble, a block keeps its headings, its items' starts and its introductions" (
@@ -400,9 +383,7 @@ test "a lone \"or\" between subclauses doesn't tie one to the other" {
 }
 
 // Whether the first block of a page is a heading.
-fn starts_with_heading(source: Str) -> Bool {
-  blocks(reader.read(source).parts)[0].kind == :heading
-}
+fn starts_with_heading(source: Str) -> Bool { blocks_of(source)[0].kind == :heading }
 
 test starts_with_heading {
   "<p><b>Who</b> <strong>cannot</strong>&#x200b;" => true
