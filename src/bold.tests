@@ -1,4 +1,5 @@
 // Pages with bold text, compared with the same pages without it.
+import ./drafts { Container }
 import ./helpers { all_needs, blocks_of }
 
 table Wording | text: Str | can_head: Bool {
@@ -24,14 +25,9 @@ table Weight | pattern: Str                                  | is_bold: Bool {
   misnested  | "<b><p>#</b></p>"                             | true
 }
 
-table Container | start: Str        | end: Str {
-  box           | "<aside>"         | "</aside>"
-  item          | "<ul><li>"        | "</ul>"
-  term          | "<dl><dt>"        | "</dl>"
-  row           | "<table><tr><td>" | "</table>"
-}
-
-type Step = paragraph(Wording, Weight) | heading(is_main: Bool) | enter(Container) | leave
+// A step's number can be a block of its own, and this test expects one for each paragraph.
+type Unnumbered = Container where it != :step
+type Step = paragraph(Wording, Weight) | heading(is_main: Bool) | enter(Unnumbered) | leave
 
 // The page or an open container, with its bold heading that's in force.
 data Frame { container: Container?, bold_heading: Int? = none }

@@ -66,22 +66,22 @@ type Word = visa | fee | photograph | x | who | can
 type Small = Int where 0 <= it < 8
 type Length = Int where 1 <= it <= 120
 type Sentences = List<(Word, Word)> where 1 <= it.size <= 3
-data Draft { sentences: Sentences, kind: page.Kind, introduced_by: [Small; 3] }
+data Drawn { sentences: Sentences, kind: page.Kind, introduced_by: [Small; 3] }
 data Line { words: (Word, Word), is_heading: Bool, introductions: List<Size> }
 
 fn Line.text(self) -> Text { "{@words.0.name.upper_ascii()} {@words.1.name}!" }
 
 // Returns the blocks for the code, and their sentences for the model.
-fn model_page(drafts: [Draft]) -> (List<Block>, List<Line>) {
+fn model_page(drawn: [Drawn]) -> (List<Block>, List<Line>) {
   var blocks = List<Block>(), lines = List<Line>(), ends = List<Size>()
-  for at, draft in drafts {
+  for at, block in drawn {
     introductions =
-      draft.introduced_by.filter(earlier => earlier < at).map(earlier => Size(earlier))
-    is_heading = draft.kind == :heading
-    is_whole = draft.kind == :item
-      or drafts[at + 1..].any(later => later.introduced_by.any(earlier => earlier == at))
+      block.introduced_by.filter(earlier => earlier < at).map(earlier => Size(earlier))
+    is_heading = block.kind == :heading
+    is_whole = block.kind == :item
+      or drawn[at + 1..].any(later => later.introduced_by.any(earlier => earlier == at))
     start = lines.size
-    for words in draft.sentences.first_items(if is_heading { 1 } else { 3 }) {
+    for words in block.sentences.first_items(if is_heading { 1 } else { 3 }) {
       needs: List<Size> = if is_whole and lines.size > start {
         [lines.size - 1]
       } else {
@@ -93,7 +93,7 @@ fn model_page(drafts: [Draft]) -> (List<Block>, List<Line>) {
 
     ends.push(lines.size - 1)
     text = lines[start..].map(line => line.text()).join(" ")
-    blocks.push(Block { text, kind: draft.kind, introductions })
+    blocks.push(Block { text, kind: block.kind, introductions })
   }
 
   (blocks, lines)
@@ -146,8 +146,8 @@ fn model_best(lines: [Line], shown: Set<Int>, allowance: Int, typed: [Word]) -> 
   (try candidates.max_by(candidate => candidate.0)).1
 }
 
-fn check_choice(drafts: [Draft], allowance: Length, parsed: Query?, typed: [Word]) {
-  (blocks, lines) = model_page(drafts)
+fn check_choice(drawn: [Drawn], allowance: Length, parsed: Query?, typed: [Word]) {
+  (blocks, lines) = model_page(drawn)
   var shown = Set<Int>()
   while model_best(lines, shown, allowance, typed) is some(more) { shown = more }
   for at, line in lines {
@@ -172,11 +172,11 @@ fn check_choice(drafts: [Draft], allowance: Length, parsed: Query?, typed: [Word
   }
 }
 
-test "the choice is the same as a slow model's" (drafts: List<Draft>, allowance: Length) {
-  check_choice(drafts, allowance, Query.parse("visa fee photograph"), typed: [])
+test "the choice is the same as a slow model's" (drawn: List<Drawn>, allowance: Length) {
+  check_choice(drawn, allowance, Query.parse("visa fee photograph"), typed: [])
 }
 
-test "so is the choice for a natural search" (drafts: List<Draft>, allowance: Length) {
+test "so is the choice for a natural search" (drawn: List<Drawn>, allowance: Length) {
   query = Query.parse_natural(`who can visas "fee" photographed photograph who`)
-  check_choice(drafts, allowance, query, typed: [:who, :can, :fee, :photograph])
+  check_choice(drawn, allowance, query, typed: [:who, :can, :fee, :photograph])
 }

@@ -1,4 +1,5 @@
 // Pages of decimal clauses, checked for what each line needs.
+import ./drafts { Container }
 import ./helpers { needed_lines }
 
 type Digit = Int where 1 <= it <= 2
@@ -16,13 +17,6 @@ table Other    | pattern: Str {
   lone_item    | "<li>#:</li>"
   rows         | "<table><tr><td>#</table>"
   bold         | "<p><b>#</b>"
-}
-
-table Container | start: Str        | end: Str {
-  box           | "<aside>"         | "</aside>"
-  item          | "<ol><li>"        | "</ol>"
-  definition    | "<dl><dd>"        | "</dl>"
-  row           | "<table><tr><td>" | "</table>"
 }
 
 data Style { has_stop: Bool, has_colon: Bool, follows_line_break: Bool }

@@ -1,6 +1,6 @@
 // Whole pages, checked from the outside for which introductions come with a match.
+import ./drafts { Draft, Sentences }
 import ./helpers { lines_in, search, title }
-import ./selection { Allowance }
 
 const interrupted = """
   <p>You cannot apply if:</p><ul><li>you are under 18</li></ul>
@@ -83,62 +83,6 @@ test "text can be struck or raised by its style" {
     == "A <mark>visa</mark> is £50¹"
 }
 
-// A generated page. Each sentence has a word of its own, such as Line7.
-type Draft {
-  source: Text = "",
-  needs: List<Set<Int>> = [],   // for each block, all the blocks that it needs, including itself
-  owners: List<Int> = [],       // for each sentence, its block
-  wholes: Set<Int> = Set(),     // the items and headings, whose sentences don't stand alone
-  sizes: List<Sentences> = [],  // how many sentences the next blocks have, and after those one
-}
-
-type Sentences = Int where 1 <= it <= 3
-
-// Writes a paragraph in place of the # in `pattern`, and returns what a block under it would need.
-fn Draft.write(edit self, pattern: Str, above: Set<Int>) -> Set<Int> {
-  at = @needs.size
-  var words = List<Text>()
-  for _ in 0..(@sizes.pop() else 1) {
-    words.push("Line{@owners.size}")
-    @owners.push(at)
-  }
-
-  @source.add(pattern.replace("#", words.join(". ")))
-  @needs.push(above.union(Set.of([Int(at)])))
-  @needs[at]
-}
-
-// The same for an item or a heading.
-fn Draft.write_whole(edit self, pattern: Str, above: Set<Int>) -> Set<Int> {
-  @wholes.add(@needs.size)
-  @write(pattern, above)
-}
-
-// The sentences that have to be shown with `line`, up to and including itself.
-fn Draft.lines_needed(self, line: Int) -> List<Int> {
-  block = @owners[line]
-  is_whole = @wholes.has(block) or @needs[block + 1..].any(needs => needs.has(block))
-  List.filled_by(line + 1, other => Int(other)).filter(other => {
-    if @owners[other] == block {
-      is_whole or other == line
-    } else {
-      @needs[block].has(@owners[other])
-    }
-  })
-}
-
-// Each line comes after exactly what it needs, and is never shown with less, whatever is sought.
-fn Draft.check(self, allowance: Allowance) {
-  needed = List.filled_by(@owners.size, line => @lines_needed(line))
-  for sought, needs in needed {
-    roomy = lines_in(search(@source, "Line{sought}", 1_000_000))
-    expect roomy.filter(line => line <= sought) == needs
-    for shown in [roomy, lines_in(search(@source, "Line{sought}", allowance))] {
-      expect shown.all(line => needed[line].all(other => shown.has(other)))
-    }
-  }
-}
-
 type Length = Int where 1 <= it <= 120
 
 // An `introduction` ends in a colon, and a `continuation` starts with "and".
@@ -150,7 +94,8 @@ type Step =
   | list(Markup)
   | headed_table(caption: Wording?, rows: Rows)
   | glossary(Entries)
-  | enter(Container)
+  | enter_item
+  | enter_box
   | leave
 
 table Markup  | start: Str | item: Str    | end: Str   | looks_past_notes: Bool {
@@ -209,7 +154,6 @@ fn Draft.write_glossary(edit self, entries: [Entry], base: Set<Int>) {
   @source.add("</dl>")
 }
 
-type Container = item | box
 type Steps = List<Step> where it.size <= 24
 
 // The steps so far in the page, an item or a box, each with what its last line needs.
@@ -241,7 +185,7 @@ fn Draft.write_steps(edit self, edit steps: List<Step>, base: Set<Int>, opening:
     heading = written.find_last_where(((earlier, _)) => earlier == :heading)
     context = if heading is some(at) { written[at].1 } else { base }
     text_before = written.last_where(((earlier, _)) => is_text(earlier))?.1 else opening
-    before = written.last_where(((earlier, _)) => earlier != :enter(:box))
+    before = written.last_where(((earlier, _)) => earlier != :enter_box)
     above = if before is some((:introduction, needs)) { needs } else { context }
 
     match step {
@@ -263,12 +207,12 @@ fn Draft.write_steps(edit self, edit steps: List<Step>, base: Set<Int>, opening:
       :headed_table(caption, rows) =>
         @write_table(caption, rows, list_needs(written, opening, :rows))
       :glossary(entries) => @write_glossary(entries, list_needs(written, opening, :definitions))
-      :enter(:item) => {
+      :enter_item => {
         item = @write_whole("<ul><li><p>#</p>", list_needs(written, opening, :bulleted))
         @write_steps(edit steps, item, item)
         @source.add("</li></ul>")
       }
-      :enter(:box) => {
+      :enter_box => {
         @source.add("<aside>")
         @write_steps(edit steps, above, list_needs(written, opening, :rows))
         @source.add("</aside>")

@@ -1,4 +1,5 @@
 // Pages with numbered lists, checked from the outside.
+import ./drafts { Container }
 import ./helpers { blocks_of, lines_in, search, title }
 import ./page { Block, Page }
 import ./reader
@@ -366,15 +367,6 @@ test "in any jumble, numbers add only their own lines to the sentences and intro
   }
 }
 
-table Container | start: Str        | end: Str {
-  steps         | "<ol><li>"        | "</ol>"
-  bullets       | "<ul><li>"        | "</ul>"
-  rows          | "<table><tr><td>" | "</table>"
-  header        | "<table><tr><th>" | "</table>"
-  definitions   | "<dl><dt>"        | "</dl>"
-  box           | "<aside>"         | "</aside>"
-}
-
 table Writing | pattern: Str {
   paragraph   | "<p># </p>"
   colon       | "<p>#:</p>"
@@ -393,7 +385,7 @@ test "nothing in a step is shown without its number, nor a number without some o
   allowance: Length,
 ) {
   var source = "<p>Line0:<ol><li value=100>", count = 100
-  var open: List<(Container, Int?)> = [(:steps, 100)]
+  var open: List<(Container, Int?)> = [(:step, 100)]
 
   // For each line, the numbers of the steps that it's in.
   var steps_of: List<List<Int>> = [[]]
@@ -404,8 +396,8 @@ test "nothing in a step is shown without its number, nor a number without some o
     } else if move is :enter(container) {
       count += 1
       source.add(container.start.replace("<li>", "<li value={count}>"))
-      open.push((container, if container == :steps { count } else { none }))
-    } else if move == :next_step and edit open.last() is some((:steps, number)) {
+      open.push((container, if container == :step { count } else { none }))
+    } else if move == :next_step and edit open.last() is some((:step, number)) {
       count += 1
       source.add("</li><li value={count}>")
       number = count

@@ -1,4 +1,5 @@
 // Pages with tables, checked from the outside for what a row is shown under.
+import ./drafts { Draft }
 import ./helpers { needed_lines, search }
 import ./reader
 
@@ -82,31 +83,23 @@ test "an <h1> that's read as plain text is still the page's title and main headi
   expect reader.read("{banner}<main>A") == reader.read("<h1>Permits</h1><main>A")
 }
 
-// A generated page. Each line has a word of its own, such as Line7.
-type Draft {
-  source: Text = "",
-  needs: List<Set<Int>> = [],    // for each line, all those that it needs, including itself
-  headings: List<Heading> = [],  // those in force
-}
-
 type Level = Int where 2 <= it <= 4
-data Heading { level: Level, line: Int, is_in_row: Bool }
+data Heading { level: Level, needs: Set<Int>, is_in_row: Bool }
 
-// Writes a line in place of the # in `pattern`. It needs the headings in force, and `above`.
-fn Draft.write(edit self, pattern: Str, above: [Int]) -> Int {
-  line = Int(@needs.size)
-  var all = Set.of([line])
-  for earlier in above + @headings.map(heading => heading.line) { all.add_all(@needs[earlier]) }
-  @source.add(pattern.replace("#", "Line{line}"))
-  @needs.push(all)
-  line
+// A generated page, with the headings that are in force at its end.
+type Sections { draft: Draft = Draft {}, headings: List<Heading> = [] }
+
+// Writes a line that needs those headings, as well as `above`.
+fn Sections.write(edit self, pattern: Str, take above: Set<Int>) -> Set<Int> {
+  for heading in @headings { above.add_all(heading.needs) }
+  @draft.write(pattern, above)
 }
 
-fn Draft.write_heading(edit self, level: Level, place: Place?, above: [Int]) -> Int {
+fn Sections.write_heading(edit self, level: Level, place: Place?, above: Set<Int>) -> Set<Int> {
   @headings.retain(heading => heading.level < level)
-  line = @write((place?.pattern else "#").replace("#", "<h{level}>#</h{level}>"), above)
-  @headings.push(Heading { level, line, is_in_row: place is not none })
-  line
+  needs = @write((place?.pattern else "#").replace("#", "<h{level}>#</h{level}>"), above)
+  @headings.push(Heading { level, needs, is_in_row: place is not none })
+  needs
 }
 
 // The ways for a heading to be all of a row's text.
@@ -121,22 +114,22 @@ type Row = cells | list | header | heading(Level, Place)
 type Rows = List<Row> where it.size <= 6
 
 // Each row needs what introduces its table, the caption and the header rows above it.
-fn Draft.write_table(edit self, take above: List<Int>, has_caption: Bool, rows: [Row]) {
-  @source.add("<table>")
-  if has_caption { above = [@write("<caption>#</caption>", above)] }
+fn Sections.write_table(edit self, take above: Set<Int>, has_caption: Bool, rows: [Row]) {
+  @draft.source.add("<table>")
+  if has_caption { above = @write("<caption>#</caption>", above) }
   for row in rows {
     match row {
       :cells => _ = @write("<tr><td>#<td>x", above)
       :list => _ = @write("<tr><td><ul><li>#</ul>", above)
-      :header => above = [@write("<tr><th>#<th>X", above)]
+      :header => above = @write("<tr><th>#<th>X", above)
       :heading(level, place) => {
-        line = @write_heading(level, place, above)
-        if place == :header { above = [line] }
+        needs = @write_heading(level, place, above)
+        if place == :header { above = needs }
       }
     }
   }
 
-  @source.add("</table>")
+  @draft.source.add("</table>")
 }
 
 type Step = paragraph | list | box | heading(Level) | frame(Level) | rows(has_caption: Bool, Rows)
@@ -144,26 +137,26 @@ type Step = paragraph | list | box | heading(Level) | frame(Level) | rows(has_ca
 test "every line is under just the headings in force, whether or not they're in rows" (
   steps: List<Step>,
 ) {
-  var draft = Draft {}, before = List<Int>()
+  var page = Sections {}, before = Set<Int>()
   for step in steps {
     match step {
-      :paragraph => before = [draft.write("<p>#</p>", [])]
-      :list => _ = draft.write("<ul><li>#</ul>", before)
-      :box => _ = draft.write("<aside><h1>#</h1></aside>", [])
-      :heading(level) => before = [draft.write_heading(level, none, [])]
+      :paragraph => before = page.write("<p>#</p>", Set())
+      :list => _ = page.write("<ul><li>#</ul>", before)
+      :box => _ = page.write("<aside><h1>#</h1></aside>", Set())
+      :heading(level) => before = page.write_heading(level, none, Set())
       :frame(level) => {
         // One that ends a row's heading starts afresh, as it would with no table around it.
-        is_next = draft.headings.any(heading => heading.is_in_row and heading.level >= level)
-        draft.source.add("<table>")
-        line = draft.write_heading(level, :spanning, if is_next { [] } else { before })
-        draft.source.add("</table>")
-        if is_next { before = [line] }
+        is_next = page.headings.any(heading => heading.is_in_row and heading.level >= level)
+        page.draft.source.add("<table>")
+        needs = page.write_heading(level, :spanning, if is_next { Set() } else { before })
+        page.draft.source.add("</table>")
+        if is_next { before = needs }
       }
-      :rows(has_caption, rows) => draft.write_table(before, has_caption, rows + [Row.cells])
+      :rows(has_caption, rows) => page.write_table(before, has_caption, rows + [Row.cells])
     }
   }
 
-  expect needed_lines(draft.source) == draft.needs.map(needs => needs.keys().sorted())
+  expect needed_lines(page.draft.source) == page.draft.needs.map(needs => needs.keys().sorted())
 }
 
 // What can be in a header cell. Each # is a line.
@@ -197,7 +190,7 @@ table Stray | pattern: Str {
 fn Draft.write_all(edit self, pattern: Str) -> List<Int> {
   (start, rest) = pattern.cut('#')
   @source.add(start)
-  (rest else return []).split('#').map(after => @write("#{after}", []))
+  (rest else return []).split('#').list().flat_map(after => @write("#{after}", Set()).keys())
 }
 
 test "a row needs all of the text of its header rows, whatever they hold" (
@@ -214,8 +207,8 @@ test "a row needs all of the text of its header rows, whatever they hold" (
     _ = draft.write_all("</tr>{stray?.pattern else ""}")
   }
 
-  last = draft.write("<tr><td>#", [])
-  needs = needed_lines(draft.source)[last]
+  _ = draft.write("<tr><td>#", Set())
+  needs = needed_lines(draft.source)[draft.needs.size - 1]
   expect headers.filter(line => not needs.has(line)) == []
 }
 
