@@ -27,14 +27,14 @@ fn is_trailing_mark(c: Char) -> Bool {
 
 // Whether a block carries on from the one before it, as "or if you" does after a list.
 pub fn carries_on(block: Str) -> Bool {
-  (_, text) = unicode.split_prefix_where(block, labels.is_unseen)
+  text = labels.skip_unseen(block)
   opening = text.cut(' ').0.trim_chars(punctuation)
   lower_case_word(text) is not none or is_conjunction(opening.lower_ascii())
 }
 
 // Returns a block's first word, if it starts in lower case.
 pub fn lower_case_word(block: Str) -> Str? {
-  (_, text) = unicode.split_prefix_where(block, labels.is_unseen)
+  text = labels.skip_unseen(block)
   if not unicode.is_lower(try text.chars.first()) { return none }
   unicode.split_prefix_where(text, c => unicode.is_letter(c)).0
 }

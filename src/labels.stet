@@ -12,27 +12,33 @@ pub data Label {
 
 const bullets = ['•', '◦', '▪', '‣', '·', '●', '○', '■']
 
-// Whether a character is a bullet even with no space after it, as a dash or a star isn't.
-pub fn is_bullet(c: Char) -> Bool { bullets.has(c) or is_symbol(c) }
+// Whether a character is a bullet even with no space after it.
+fn is_bullet(c: Char) -> Bool { bullets.has(c) or is_symbol(c) }
+
+// These have other uses, as in "-5 points" or "*A note".
+fn is_dash_or_star(c: Char) -> Bool { c is '-' | '*' | '–' | '—' }
 
 // Editors leave such characters, like a zero-width space, at the ends of a line.
 pub fn is_unseen(c: Char) -> Bool { c == ' ' or unicode.is_default_ignorable(c) }
 
+pub fn skip_unseen(line: Str) -> Str { unicode.split_prefix_where(line, is_unseen).1 }
+
 // Returns the label that a line starts with.
 pub fn read(line: Str) -> Label? {
-  (_, text) = unicode.split_prefix_where(line, is_unseen)
-  if text.chars.first() is some(c) and is_bullet(c) { return Label { kind: :bullet } }
+  text = skip_unseen(line)
+  first = try text.chars.first()
+  if is_bullet(first) { return Label { kind: :bullet } }
 
-  marker = try marker_of(text)
-  if marker is "-" | "*" | "–" | "—" { return Label { kind: :bullet } }
+  typed = try possible_label(text)
+  if is_dash_or_star(first) and typed.size == first.utf8_size() { return Label { kind: :bullet } }
 
-  bare = (try (marker.strip_suffix(")") else marker.strip_suffix("."))).trim_prefix("(")
+  bare = (try (typed.strip_suffix(")") else typed.strip_suffix("."))).trim_prefix("(")
   is_later = bare.lower_ascii() is not "1" | "a" | "i"
   if is_section_number(bare) or is_inserted_number(bare) {
     return Label { kind: :number, is_later }
   }
 
-  if marker.starts_with("(") and is_inserted_letter(bare) {
+  if typed.starts_with("(") and is_inserted_letter(bare) {
     return Label { kind: :letter, is_later }
   }
 
@@ -44,7 +50,7 @@ pub fn read(line: Str) -> Label? {
 // Returns the number that a line starts with, as in "2 Fees", "2.Fees" or "2.1. Fees", and what's
 // after that and any full stop.
 pub fn leading_number(line: Str) -> (Str, Str)? {
-  (_, text) = unicode.split_prefix_where(line, is_unseen)
+  text = skip_unseen(line)
   (figures, rest) = unicode.split_prefix_where(text, c => c is '0'..='9' | '.')
   number = figures.trim_suffix(".")
   is_whole = figures.ends_with(".") or rest.is_empty() or rest.starts_with(" ")
@@ -63,13 +69,13 @@ fn is_emoji(c: Char) -> Bool { c is '\u{1f300}'..='\u{1faff}' }
 
 // Unlike other bullets, an emoji often just decorates a heading or a step.
 pub fn leading_emoji(line: Str) -> Char? {
-  c = try unicode.split_prefix_where(line, is_unseen).1.chars.first()
+  c = try skip_unseen(line).chars.first()
   if is_emoji(c) { c } else { none }
 }
 
 // Returns the start of `text` that could be a label, if an item follows it. The space between them
 // is often only in a style sheet, as in "(a)You" or "1.You".
-fn marker_of(text: Str) -> Str? {
+fn possible_label(text: Str) -> Str? {
   (word, rest) = text.cut(' ')
   size = if word.find(')') is some(bracket) {
     bracket + 1
@@ -85,8 +91,13 @@ fn marker_of(text: Str) -> Str? {
   if rest is none { none } else { word }
 }
 
-// Whether a word is the number, letter or numeral of a label, without its punctuation.
-pub fn is_ordinal(bare: Str) -> Bool {
+// Whether text that a full stop follows is only a label, after any bullets or empty cells.
+pub fn is_only_label(stem: Str) -> Bool {
+  (_, typed) = unicode.split_prefix_where(stem, c => {
+    is_unseen(c) or is_bullet(c) or is_dash_or_star(c) or c == '|'
+  })
+
+  bare = typed.trim_prefix("(").trim_suffix(")")
   is_letter = bare.bytes is [only] and only.is_letter()
   is_letter or is_section_number(bare) or is_inserted_number(bare) or is_roman_numeral(bare)
 }

@@ -61,16 +61,7 @@ fn ends_sentence(text: Str, next: Char) -> Bool {
   stem = unquoted.strip_suffix(".") else return false
   if stem.ends_with("..") { return false }
   (before, last_word) = stem.cut_last(' ')
-  not is_abbreviation(last_word else before) and not is_label(stem)
-}
-
-// Whether text that a full stop follows is just an item's label, after any bullets or empty cells.
-fn is_label(stem: Str) -> Bool {
-  (_, label) = unicode.split_prefix_where(stem, c => {
-    labels.is_unseen(c) or labels.is_bullet(c) or c is '-' | '*' | '–' | '—' | '|'
-  })
-
-  labels.is_ordinal(label.trim_prefix("(").trim_suffix(")"))
+  not is_abbreviation(last_word else before) and not labels.is_only_label(stem)
 }
 
 // `word` is without its last full stop, as in "Dr", "J", "e.g" or "non-U.S".
