@@ -28,13 +28,13 @@ pub fn choose(page: Page, query: Query, allowance: Allowance) -> Selection? {
     identical(chosen.page, page)
       and chosen.allowance == allowance
       and any at, sentence in page.sentences {
-        chosen.shown[at] and not query.matches(sentence.unnumbered()).is_empty()
+        chosen.shown[at] and not query.matches(sentence.after_marker()).is_empty()
       }
   }
 
   claim if result is none {
     every at, sentence in page.sentences {
-      if not query.matches(sentence.unnumbered()).is_empty() { not can_fit(page, at, allowance) }
+      if not query.matches(sentence.after_marker()).is_empty() { not can_fit(page, at, allowance) }
     }
   }
 
@@ -70,13 +70,13 @@ pub fn choose(page: Page, query: Query, allowance: Allowance) -> Selection? {
 fn find_words(page: Page, query: Query) -> (List<List<Size>>, List<Size>) {
   claim result.0.size == page.sentences.size
   claim every at, sentence in page.sentences {
-    result.0[at].is_empty() == query.matches(sentence.unnumbered()).is_empty()
+    result.0[at].is_empty() == query.matches(sentence.after_marker()).is_empty()
   }
 
   var searched = List<List<Size>>(), typed = List<(Size, Size)>()
   searched.reserve(page.sentences.size)
   for at, sentence in page.sentences {
-    (search_words, typed_words) = query.words_in(sentence.unnumbered())
+    (search_words, typed_words) = query.words_in(sentence.after_marker())
     searched.push(search_words)
     for word in typed_words { typed.push((at, word)) }
   }

@@ -16,13 +16,14 @@ pub fn make(source: Str, query: Query, allowance: Allowance) -> Html {
 
   // If a matching passage fits, one is shown with all that introduces it. Otherwise the title is.
   claim if any at, sentence in guidance.sentences {
-    not query.matches(sentence.unnumbered()).is_empty() and choose.can_fit(guidance, at, allowance)
+    not query.matches(sentence.after_marker()).is_empty()
+      and choose.can_fit(guidance, at, allowance)
   } {
     result.text().starts_with(`<p class="excerpt">`) and any shown: List<Bool> {
       guidance.keeps_blocks(outline.blocks(reader.read(source).parts), shown)
         and visible.text(result.text()) == selection.wording(guidance, shown)
         and any at, sentence in guidance.sentences {
-          shown[at] and not query.matches(sentence.unnumbered()).is_empty()
+          shown[at] and not query.matches(sentence.after_marker()).is_empty()
         }
     }
   } else {

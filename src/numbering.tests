@@ -327,8 +327,6 @@ const fragments: List<Text> = [
   "2.1 A", "3. B", "(a) C", "- D",
 ]
 
-fn unbulleted(text: Str) -> Str { text.trim_prefix("• ").trim_prefix("◦ ").trim_prefix("▪ ") }
-
 // Returns a page's sentences without their bullets or numbers, each with its own introductions and
 // with all that it needs. The numbers' own lines are left out.
 fn unmarked(blocks: [Block]) -> List<(Text, Bool, List<Size>, Set<Size>)> {
@@ -340,7 +338,7 @@ fn unmarked(blocks: [Block]) -> List<(Text, Bool, List<Size>, Set<Size>)> {
     for earlier in sentence.introductions { all.add_all(needs[earlier]) }
     needs.push(all)
 
-    text = unbulleted(sentence.unnumbered())
+    text = sentence.after_marker()
     places.push(if text.is_empty() { none } else { kept.size })
     if not text.is_empty() { kept.push((text, sentence.is_heading, own, all)) }
   }
@@ -359,8 +357,10 @@ test "in any jumble, numbers add only their own lines to the sentences and intro
 
     // After a number's own line, a step's text has no marker, so a bracket can open its sentence.
     var expected = blocks_of(bulleted)
-    for at, block in numbered.filter(block => block.number_size < block.text.size) {
-      if unbulleted(expected[at].text) == block.text { expected[at].text = block.text }
+    for at, block in numbered.filter(block => block.marker_size < block.text.size) {
+      if expected[at].text[expected[at].marker_size..] == block.text {
+        expected[at] = Block { ..expected[at], text: block.text, marker_size: 0 }
+      }
     }
 
     expect unmarked(numbered) == unmarked(expected)

@@ -557,7 +557,7 @@ fn Outline.add_heading(edit self, level: Level, text: Str) {
 // The line only adds to what its step's or row's blocks need, so it doesn't count as their first.
 fn Outline.add_marker_line(edit self, marker: Str) {
   introductions = @scope.context()
-  @add_block(Block { text: marker, kind: :item, introductions, number_size: marker.size })
+  @add_block(Block { text: marker, kind: :item, introductions, marker_size: marker.size })
   @scope.marker_line = @blocks.size - 1
 }
 
@@ -576,9 +576,8 @@ fn Outline.push(edit self, text: Str, kind: Kind, take introductions: List<Size>
   at = @blocks.size
   starts_item =
     @scope.group == :item and @scope.first is none and @scope.marker_line != @scope.start
-  number = if starts_item { @number_for(text) } else { "" }
-  marker = if starts_item and number.is_empty() { bullet(@scope.depth) } else { number[..] }
-  @add_block(Block { text: "{marker}{text}", kind, introductions, number_size: number.size })
+  marker = if starts_item { @marker_for(text) } else { "" }
+  @add_block(Block { text: "{marker}{text}", kind, introductions, marker_size: marker.size })
 
   // The rest of an item stands under its first block.
   if @scope.is_empty_item() { @scope.base = [at] }
@@ -595,15 +594,15 @@ fn Outline.push(edit self, text: Str, kind: Kind, take introductions: List<Size>
   if not @scope.is_after_note { @scope.typed_lists.clear() }
 }
 
-// Returns the number for an item's first block, or "" if it keeps its bullet.
-fn Outline.number_for(self, text: Str) -> Text {
-  number = @scope.number else return ""
+// Returns the number or the bullet for an item's first block.
+fn Outline.marker_for(self, text: Str) -> Text {
+  number = @scope.number else return bullet(@scope.depth)
 
   // The space lets a label count when the rest of its item is in a later block.
   has_label = labels.read("{text} ") is not none
     and labels.leading_emoji(text) is none
     and not @is_decorated(text)
-  if has_label { "" } else { number }
+  if has_label { bullet(@scope.depth) } else { number }
 }
 
 // The bullets are a browser's, so that a sublist's item isn't mistaken for one of the outer list's.

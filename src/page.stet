@@ -9,12 +9,14 @@ import ./sentences
 pub type Kind = heading | paragraph | item
 
 // One run of a page's text. Its `introductions` are the positions of earlier blocks: the heading,
-// paragraphs or outer item that it stands directly under.
+// paragraphs or outer item that it stands directly under. A marker is what stands for the page's
+// layout at the start of the text: a bullet, a step's number, or a line of a row's first bars. A
+// label that the author typed isn't one.
 pub data Block {
   text: Text,
   kind: Kind = :paragraph,
   introductions: List<Size> = [],
-  number_size: Size = 0,  // how many bytes at the start of `text` are an item's number, as in "3. "
+  marker_size: Size = 0,  // how many bytes at the start of `text` are its marker, as in "3. "
 } where not text.is_empty()
 
 // Makes it need a block that stands over all that has come since. So any introduction since that
@@ -26,7 +28,7 @@ pub fn Block.put_under(edit self, above: Size) {
 pub type Sentence {
   pub readonly text: Text,
   pub readonly width: Size,
-  pub readonly number_size: Size,
+  pub readonly marker_size: Size,
   pub readonly is_heading: Bool,
   pub readonly starts_block: Bool,
   pub readonly introductions: List<Size>,  // positions of sentences, which may have their own
@@ -34,11 +36,11 @@ pub type Sentence {
 }
   claim @width == @text.char_count() and @width >= 1
 
-// The text that's searched. An item's number only stands in for its bullet, so it's never a match.
-pub fn Sentence.unnumbered(self) -> Str { @text[@number_size..] }
+// The text that's searched. A marker isn't the page's text, so it's never a match.
+pub fn Sentence.after_marker(self) -> Str { @text[@marker_size..] }
 
-// Whether it's just a step's number, or the bars of a row's empty first cells, which count as one.
-pub fn Sentence.is_marker_line(self) -> Bool { @number_size == @text.size }
+// Whether it's only a marker: a step's number, or the bars of a row's empty first cells.
+pub fn Sentence.is_marker_line(self) -> Bool { @marker_size == @text.size }
 
 pub type Page { pub readonly title: Text, pub readonly sentences: List<Sentence> }
   claim every at, sentence in @sentences {
@@ -141,7 +143,7 @@ fn add_block(
   texts: List<Text> = if is_heading {
     [block.text]
   } else {
-    sentences.split(block.text, block.number_size)
+    sentences.split(block.text, block.marker_size)
   }
 
   for position, text in texts {
@@ -160,7 +162,7 @@ fn add_block(
     all.push(Sentence {
       text,
       width: text.char_count(),
-      number_size: if starts_block { block.number_size } else { 0 },
+      marker_size: if starts_block { block.marker_size } else { 0 },
       is_heading,
       starts_block,
       introductions: if is_chained and not starts_block { [all.size - 1] } else { introductions },

@@ -46,8 +46,8 @@ fn written(source: Page, piece: Piece, query: Query) -> Html {
 
   :sentence(position) = piece else return "…"
   sentence = source.sentences[position]
-  offset = sentence.number_size
-  matches = query.matches(sentence.unnumbered())
+  offset = sentence.marker_size
+  matches = query.matches(sentence.after_marker())
     .map(found => Match { ..found, start: offset + found.start, end: offset + found.end })
   marked = highlighted(sentence.text, matches)
   proof visible.wrapped("<b>", marked.text(), "</b>")

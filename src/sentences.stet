@@ -15,15 +15,15 @@ const abbreviations: List<Text> = [
 // All of a text but its white space.
 pub spec fn ink(text: [u8]) -> [u8] { text.filter(byte => not byte.is_space()) }
 
-// `text` is trimmed, and has single spaces as its only whitespace. Its first `number_size` bytes
-// are an item's number, which is no sentence, though "AA. " would look like one.
-pub fn split(text: Str, number_size: Size = 0) -> List<Text> {
+// `text` is trimmed, and has single spaces as its only whitespace. Its first `marker_size` bytes
+// are its block's marker, which is no sentence, though "AA. " would look like one.
+pub fn split(text: Str, marker_size: Size = 0) -> List<Text> {
   claim result.flat_map(sentence => ink(sentence)) == ink(text)
   claim every sentence in result { not sentence.is_empty() }
   claim result.is_empty() == text.is_empty()
 
   var sentences = List<Text>(), start = 0
-  var ahead = enclosures.find(text).reversed(), enclosed_until = number_size + 1
+  var ahead = enclosures.find(text).reversed(), enclosed_until = marker_size + 1
   for (at, next) in unicode.char_indices(text) {
     invariant sentences.flat_map(sentence => ink(sentence)) == ink(text.bytes[..start])
 
