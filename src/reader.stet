@@ -6,9 +6,8 @@ import ./cues
 import ./decimals
 import ./elements
 import ./grid { Grid }
-import ./labels
 import ./numbering { Counter }
-import ./words
+import ./reader/lines { Line }
 
 // Level 0 is the label of a box, which stands over any headings inside it.
 pub type Level = Int where 0 <= it <= 6
@@ -205,8 +204,8 @@ data Counts { rows: Size = 0, blocks: Size = 0, headings: Size = 0, texts: Size 
 
 type Reader {
   parts: List<Part> = [],
-  title: Line = Line {},
-  line: Line = Line {},
+  title: Line = Line.new(),
+  line: Line = Line.new(),
   main_start: Size? = none,  // where the first `main` element starts in `parts`
   main_end: Size = 0,
   is_label_main: Bool = false,  // whether the box's label that's being read has an <h1> in it
@@ -288,9 +287,7 @@ fn Reader.open(edit self, tag: html.Tag) {
     if element.role is not :struck { @parts.push(:number(number)) }
   }
 
-  if element.is_link and tag.get("href") is some(address) {
-    @line.link = Link { start: @line.text.size, address }
-  }
+  if element.is_link and tag.get("href") is some(address) { @line.start_link(address) }
 
   @ancestors.push(replace(edit @current, element))
 }
@@ -377,8 +374,8 @@ fn Reader.add(edit self, text: Str, is_bold: Bool) {
         @pass_edge(if @current.keeps_line_breaks { :line_break } else { :spaced })
       }
 
-      if @current.is_raised { @line.add(raised(line)) } else { @line.add(line) }
-      if not line.chars.all(c => is_space(c) or labels.is_unseen(c)) {
+      if @current.is_raised { @line.add(lines.raised(line)) } else { @line.add(line) }
+      if lines.has_visible_text(line) {
         @seen.texts += 1
         if not is_bold { @line.is_bold = false }
       }
@@ -387,10 +384,10 @@ fn Reader.add(edit self, text: Str, is_bold: Bool) {
 }
 
 fn Reader.end_block(edit self) {
-  Line { text, is_bold, .. } = replace(edit @line, Line {})
+  line = replace(edit @line, Line.new())
   heading: Level? = if replace(edit @is_label_main, false) { 1 } else { @current.heading }
-  var may_head = is_bold and heading is none and not cues.ends_in_full_stop(text)
-  for block in cues.split_lines(text) {
+  var may_head = line.is_bold and heading is none and not cues.ends_in_full_stop(line.text)
+  for block in cues.split_lines(line.text) {
     if cues.is_blank(block) {
       if block.has('|') { @add_bars(block) }
       continue
@@ -408,61 +405,4 @@ fn Reader.add_bars(edit self, bars: Str) {
   if @seen.blocks > row.before.blocks or not (@current.is_in_cell or @current.is_in_row) { return }
   row.starts_with_bars = true
   if @hindsight.barred_rows.has(row.before.rows) { @parts.push(:marker_line(bars)) }
-}
-
-// Keeps a footnote's number apart from what's before it, so that £50¹ doesn't become £501.
-fn raised(text: Str) -> Text {
-  var written = ""
-  for c in text.chars {
-    written.push_char(if c.to_digit(10) is some(digit) { raised_digits[digit] } else { c })
-  }
-
-  written
-}
-
-const raised_digits = ['⁰', '¹', '²', '³', '⁴', '⁵', '⁶', '⁷', '⁸', '⁹']
-
-// Text whose white space is collapsed as it's added. It's bold until it has any that isn't.
-type Line { text: Text = "", owed: Gap = :nothing, link: Link? = none, is_bold: Bool = true }
-
-// Control characters count as white space.
-fn is_space(c: Char) -> Bool {
-  c.is_space() or c is '\u{0}'..='\u{1f}' | '\u{7f}'..='\u{9f}'
-}
-
-// A link that's open, and where its text starts in the line.
-data Link { start: Size, address: Text }
-
-// If a link shows its own address, this closes any gaps that were put in that so that it could
-// wrap.
-fn Line.end_link(edit self) {
-  link = @link.take() else return
-  shown = @text[link.start..].trim_start()
-  joined = shown.words().list().join("")
-  if link.address.contains(joined) and words.is_address(joined) {
-    @text.truncate(@text.size - shown.size)
-    @text.add(joined)
-  }
-}
-
-table Gap    | text: Str {
-  nothing    | ""
-  space      | " "
-  line_break | "\n"
-}
-
-// Of the gaps between two words, only the widest is kept.
-fn Line.owe(edit self, gap: Gap) {
-  if not @text.is_empty() and Int(gap) > Int(@owed) { @owed = gap }
-}
-
-fn Line.add(edit self, text: Str) {
-  for c in text.chars {
-    if is_space(c) {
-      @owe(:space)
-    } else {
-      @text.add(replace(edit @owed, :nothing).text)
-      @text.push_char(c)
-    }
-  }
 }
