@@ -5,9 +5,9 @@ import html/appearance
 import ./cues
 import ./decimals
 import ./elements
-import ./grid { Grid }
 import ./numbering { Counter }
 import ./reader/lines { Line }
+import ./reader/rows { Layout }
 
 // Level 0 is the label of a box, which stands over any headings inside it.
 pub type Level = Int where 0 <= it <= 6
@@ -36,7 +36,9 @@ pub type Part =
 pub data Document { title: Text, parts: List<Part> }
 
 pub fn read(source: Str) -> Document {
-  var reader = scan(source, Hindsight {})
+  var reader = scan(source, Layout.new())
+
+  // These come from the first reading, since a second can take an <h1> for plain text.
   title = if reader.title.text.is_empty() {
     first_main_heading(reader.parts)
   } else {
@@ -45,7 +47,7 @@ pub fn read(source: Str) -> Document {
 
   main_heading = reader.heading_before_main()
 
-  if reader.hindsight != Hindsight {} { reader = scan(source, reader.hindsight) }
+  if reader.layout.for_second_reading() is some(layout) { reader = scan(source, layout) }
 
   content = if reader.main_start is some(start) {
     main_heading + reader.parts[start..reader.main_end]
@@ -56,15 +58,8 @@ pub fn read(source: Str) -> Document {
   Document { title, parts: decimals.link(numbering.add_number_lines(content)) }
 }
 
-// What only a row's end can show about how to read it, so that a few pages are read twice. Each set
-// has some rows with text in several cells, by how many of the page's rows come before them.
-data Hindsight {
-  plain_rows: Set<Size> = Set(),   // header rows, whose headings are only over their own columns
-  barred_rows: Set<Size> = Set(),  // rows whose empty first cells make a line by themselves
-}
-
-fn scan(source: Str, take hindsight: Hindsight) -> Reader {
-  var reader = Reader { hindsight }
+fn scan(source: Str, take layout: Layout) -> Reader {
+  var reader = Reader { layout }
   elements.walk(source, event => match event {
     :open(tag) => reader.open(tag)
     :close => reader.close()
@@ -171,7 +166,6 @@ data Element {
   is_in_box: Bool = false,
   is_in_cell: Bool = false,
   is_in_table_head: Bool = false,
-  is_in_plain_row: Bool = false,
   is_in_row: Bool = false,  // and not yet in one of its cells
   is_removed: Bool = false,  // whether it takes up no room, as a struck or invisible one still does
   table_part: TablePart? = none,  // only for the element itself, unless it's removed
@@ -188,20 +182,6 @@ table table_part_of(name: Str, is_in_row: Bool) -> TablePart? {
   _                             | _    => none
 }
 
-data Row {
-  opened_at: Size,
-  before: Counts,
-  places: grid.Row,
-  unshown_cells: Size = 0,  // those since its latest visible one
-  has_cells: Bool = false,  // whether it has had a visible one
-  cells_with_text: Size = 0,
-  starts_with_bars: Bool = false,
-  texts_before_cell: Size = 0,
-}
-
-// How many of each a page has had so far. A blank block or text doesn't count.
-data Counts { rows: Size = 0, blocks: Size = 0, headings: Size = 0, texts: Size = 0 }
-
 type Reader {
   parts: List<Part> = [],
   title: Line = Line.new(),
@@ -210,11 +190,7 @@ type Reader {
   main_end: Size = 0,
   is_label_main: Bool = false,  // whether the box's label that's being read has an <h1> in it
   counters: List<Counter> = [],
-  grid: Grid = Grid.new(),
-  outer_grids: List<Grid> = [],
-  rows: List<Row> = [],  // those that are open
-  hindsight: Hindsight,
-  seen: Counts = Counts {},
+  layout: Layout,
   ancestors: List<Element> = [],
   current: Element = Element {},
 }
@@ -236,7 +212,7 @@ fn Reader.open(edit self, tag: html.Tag) {
   is_struck = style.is_struck or @current.role is :struck
   if is_struck and element.role is not :unseen { element.role = :struck }
   if element.role is :title and not @title.text.is_empty() { element.role = :unseen }
-  if element.role is :heading(_) and element.is_in_plain_row { element.role = :spaced }
+  if element.role is :heading(_) and @layout.has_plain_headings() { element.role = :spaced }
   if element.role is :heading(level) and @current.heading == 0 {
     // A box's label is one heading, so that no part of it can end another.
     element.role = :block
@@ -253,12 +229,9 @@ fn Reader.open(edit self, tag: html.Tag) {
   @pass_edge(element.role)
   if name is "tbody" | "tfoot" and element.role is :block { @parts.push(:section) }
   match element.table_part {
-    some(:whole) => @outer_grids.push(replace(edit @grid, Grid.new()))
-    some(:section) => @grid = Grid.new()
-    some(:row) => {
-      if @hindsight.plain_rows.has(@seen.rows) { element.is_in_plain_row = true }
-      @start_row()
-    }
+    some(:whole) => @layout.start_table()
+    some(:section) => @layout.pass_section_edge()
+    some(:row) => @layout.start_row(opened_at: @parts.size)
     some(:cell) =>
       @start_cell(tag, element.role, is_header: name == "th" or element.is_in_table_head)
     none => {}
@@ -267,7 +240,7 @@ fn Reader.open(edit self, tag: html.Tag) {
   match element.role {
     :heading(level) => {
       element.heading = level
-      @seen.headings += 1
+      @layout.seen.headings += 1
     }
     :group(group) => {
       @parts.push(:open(group))
@@ -298,40 +271,11 @@ fn Reader.start_list(edit self, list: html.Tag) -> Size? {
   @counters.size - 1
 }
 
-fn Reader.start_row(edit self) {
-  @rows.push(Row { opened_at: @parts.size, before: @seen, places: @grid.next_row() })
-
-  @seen.rows += 1
-}
-
-// A row is one block, with bars between its cells. It's a header row if its last cell is a header.
 fn Reader.start_cell(edit self, cell: html.Tag, role: Role, is_header: Bool) {
-  edit row = @rows[@rows.size - 1]
-  row.texts_before_cell = @seen.texts
-  row.unshown_cells += @grid.place(edit row.places, cell)
-  if role is not :cell {
-    row.unshown_cells += 1
-    return
-  }
+  if role is not :cell { return @layout.start_unshown_cell(cell) }
 
-  for _ in 0..replace(edit row.unshown_cells, 0) + Int(row.has_cells) { @line.add(" | ") }
-  row.has_cells = true
-  @parts[row.opened_at] = :open(if is_header { :header_row } else { :row })
-  if grid.rows_below(cell) is some(rows) { @parts.push(:span(rows)) }
-}
-
-fn Reader.end_cell(edit self) {
-  edit row = @rows[@rows.size - 1]
-  if @seen.texts > row.texts_before_cell { row.cells_with_text += 1 }
-}
-
-fn Reader.end_row(edit self) {
-  row = @rows.pop() else panic("only an open row is closed")
-  if row.cells_with_text < 2 { return }
-  if row.starts_with_bars { @hindsight.barred_rows.add(row.before.rows) }
-  if @seen.headings > row.before.headings and @parts[row.opened_at] == :open(:header_row) {
-    @hindsight.plain_rows.add(row.before.rows)
-  }
+  for _ in 0..@layout.start_cell(cell, is_header) { @line.add(" | ") }
+  if rows.rows_below(cell) is some(count) { @parts.push(:span(count)) }
 }
 
 fn Reader.close(edit self) {
@@ -341,10 +285,10 @@ fn Reader.close(edit self) {
   if role is :group(_) { @parts.push(:close) }
   if role is :main { @main_end = @parts.size }
   match @current.table_part {
-    some(:whole) => @grid = @outer_grids.pop() else panic("only an open table is closed")
-    some(:section) => @grid = Grid.new()
-    some(:row) => @end_row()
-    some(:cell) => @end_cell()
+    some(:whole) => @layout.end_table()
+    some(:section) => @layout.pass_section_edge()
+    some(:row) => if @layout.end_row() is some(opened_at) { @parts[opened_at] = :open(:header_row) }
+    some(:cell) => @layout.end_cell()
     none => {}
   }
 
@@ -359,7 +303,7 @@ fn Reader.pass_edge(edit self, role: Role) {
     :line_break => @line.owe(if @current.heading is none { :line_break } else { :space })
     :block if @current.heading is not none => @line.owe(:space)
     :block if @current.is_in_cell => @line.owe(:line_break)
-    :block if @current.is_in_row and @rows[@rows.size - 1].has_cells => @line.owe(:space)
+    :block if @current.is_in_row and @layout.row_has_cells() => @line.owe(:space)
     :block => @end_block()
     :heading(_) | :group(_) | :main => @end_block()
   }
@@ -376,7 +320,7 @@ fn Reader.add(edit self, text: Str, is_bold: Bool) {
 
       if @current.is_raised { @line.add(lines.raised(line)) } else { @line.add(line) }
       if lines.has_visible_text(line) {
-        @seen.texts += 1
+        @layout.seen.texts += 1
         if not is_bold { @line.is_bold = false }
       }
     }
@@ -389,20 +333,13 @@ fn Reader.end_block(edit self) {
   var may_head = line.is_bold and heading is none and not cues.ends_in_full_stop(line.text)
   for block in cues.split_lines(line.text) {
     if cues.is_blank(block) {
-      if block.has('|') { @add_bars(block) }
+      is_bars = block.has('|') and (@current.is_in_cell or @current.is_in_row)
+      if is_bars and @layout.offer_bars() { @parts.push(:marker_line(block)) }
       continue
     }
 
-    @seen.blocks += 1
+    @layout.seen.blocks += 1
     if replace(edit may_head, false) { @parts.push(:bold) }
     @parts.push(if heading is some(level) { :heading(level, block) } else { :text(block) })
   }
-}
-
-// A line of nothing but bars is only kept at the start of a row, so that its cells don't move left.
-fn Reader.add_bars(edit self, bars: Str) {
-  edit row = @rows.last() else return
-  if @seen.blocks > row.before.blocks or not (@current.is_in_cell or @current.is_in_row) { return }
-  row.starts_with_bars = true
-  if @hindsight.barred_rows.has(row.before.rows) { @parts.push(:marker_line(bars)) }
 }

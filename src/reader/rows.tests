@@ -1,6 +1,6 @@
 // Tables with merged or missing cells, checked from the outside for which column a value is in.
-import ./helpers { blocks_of, search }
-import ./reader
+import ../helpers { blocks_of, search }
+import ../reader
 
 test "a place that a merged cell covers is shown as an empty cell" {
   body = """
