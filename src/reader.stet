@@ -1,12 +1,12 @@
 // Reads the text that a visitor would see on an HTML page, and the structure around it. Tags,
 // attributes and comments end here, so no later step can match a word in them.
 import html
-import html/appearance
 import ./cues
 import ./decimals
 import ./elements
 import ./numbering { Counter }
 import ./reader/lines { Line }
+import ./reader/roles { Element, Role }
 import ./reader/rows { Layout }
 
 // Level 0 is the label of a box, which stands over any headings inside it.
@@ -83,105 +83,6 @@ fn first_main_heading(parts: [Part]) -> Text {
   if parts.first_where(is_main_heading) is some(:heading(_, text)) { text } else { "" }
 }
 
-// What an element does to the text around it. A `spaced` one only keeps words apart. A `struck` one
-// is left out like an `unseen` one, since without its line it would look current.
-type Role =
-  | inline
-  | spaced
-  | line_break
-  | block
-  | cell
-  | main
-  | heading(Level)
-  | group(Group)
-  | title
-  | struck
-  | unseen
-
-// Returns the name of the element that a tag stands for, as <div role=listitem> does for <li>.
-fn name_of(tag: html.Tag, is_in_heading: Bool) -> Str {
-  if tag.name is not "div" | "span" | "p" | "section" | "article" | "a" | "b" | "strong" {
-    return tag.name
-  }
-
-  match (tag.get("role")?.words().first() else "").lower_ascii() {
-    "heading" if not is_in_heading => {
-      level = appearance.parse_integer(tag.get("aria-level") else "") else 2
-      heading_names[level.clamp(1, 6) - 1]
-    }
-    "list" => "ul"
-    "listitem" => "li"
-    "table" => "table"
-    "row" => "tr"
-    "cell" => "td"
-    "columnheader" | "rowheader" => "th"
-    else => tag.name
-  }
-}
-
-const heading_names: List<Text> = ["h1", "h2", "h3", "h4", "h5", "h6"]
-
-fn role_of(name: Str, tag: html.Tag, style: appearance.Style) -> Role {
-  if style.is_displayed == false { return :unseen }
-
-  match name {
-    "title" => :title
-    "script" | "style" | "template" | "noscript" | "noembed" | "noframes" | "iframe" | "svg"
-      | "canvas" | "audio" | "video" | "select" | "datalist" | "textarea" => :unseen
-    "del" | "s" | "strike" => :struck
-    "nav" => :unseen        // Menus aren't guidance.
-    "rt" | "rp" => :unseen  // Ruby text would run into the word that it's above.
-    "dialog" if tag.get("open") is none => :unseen
-    "main" => :main
-    "aside" | "details" | "fieldset" => :group(:box)
-    "summary" | "legend" => :heading(0)
-    "br" => :line_break
-    "h1" => :heading(1)
-    "h2" => :heading(2)
-    "h3" => :heading(3)
-    "h4" => :heading(4)
-    "h5" => :heading(5)
-    "h6" => :heading(6)
-    "ul" | "ol" | "menu" => :group(:list)
-    "dl" | "table" => :group(:entries)
-    "li" => :group(:item)
-    "dt" => :group(:term)
-    "dd" => :group(:entry)
-    "tr" => :group(:row)
-    "td" | "th" => :cell
-    else => {
-      if elements.is_block(name) { return :block }
-      if appearance.separates_words(name) or style.is_block { :spaced } else { :inline }
-    }
-  }
-}
-
-// An open element, and what its text inherits.
-data Element {
-  role: Role = :block,
-  heading: Level? = none,
-  is_link: Bool = false,  // only for the link itself
-  is_raised: Bool = false,
-  keeps_line_breaks: Bool = false,
-  is_in_box: Bool = false,
-  is_in_cell: Bool = false,
-  is_in_table_head: Bool = false,
-  is_in_row: Bool = false,  // and not yet in one of its cells
-  is_removed: Bool = false,  // whether it takes up no room, as a struck or invisible one still does
-  table_part: TablePart? = none,  // only for the element itself, unless it's removed
-  counter: Size? = none,  // if the nearest list is numbered, its position in `counters`
-}
-
-type TablePart = whole | section | row | cell
-
-table table_part_of(name: Str, is_in_row: Bool) -> TablePart? {
-  "table"                       | _    => :whole
-  "thead" or "tbody" or "tfoot" | _    => :section
-  "tr"                          | _    => :row
-  "td" or "th"                  | true => :cell
-  _                             | _    => none
-}
-
 type Reader {
   parts: List<Part> = [],
   title: Line = Line.new(),
@@ -189,93 +90,32 @@ type Reader {
   main_start: Size? = none,  // where the first `main` element starts in `parts`
   main_end: Size = 0,
   is_label_main: Bool = false,  // whether the box's label that's being read has an <h1> in it
-  counters: List<Counter> = [],
+  lists: List<Counter?> = [],   // those that are open, with a counter for each that's numbered
   layout: Layout,
   ancestors: List<Element> = [],
   current: Element = Element {},
 }
 
 fn Reader.open(edit self, tag: html.Tag) {
-  name = name_of(tag, is_in_heading: @current.heading is not none)
-  style = appearance.read_style(tag.get("style") else "", tag.get("hidden"))
-  var element = Element { ..@current, role: role_of(name, tag, style), is_link: name == "a" }
-  if element.role is :unseen { element.is_removed = true }
-  element.table_part = if element.is_removed {
-    none
-  } else {
-    table_part_of(name, @current.is_in_row)
-  }
-
-  if element.role is :group(_) | :cell { element.is_in_row = element.table_part == :row }
-
-  if style.is_invisible or @current.role is :unseen { element.role = :unseen }
-  is_struck = style.is_struck or @current.role is :struck
-  if is_struck and element.role is not :unseen { element.role = :struck }
-  if element.role is :title and not @title.text.is_empty() { element.role = :unseen }
-  if element.role is :heading(_) and @layout.has_plain_headings() { element.role = :spaced }
-  if element.role is :heading(level) and @current.heading == 0 {
-    // A box's label is one heading, so that no part of it can end another.
-    element.role = :block
-    if level == 1 { @is_label_main = true }
-  }
-
-  // With no box of its own, a label would end every heading of the page.
-  if element.role is :heading(0) and not @current.is_in_box { element.role = :heading(6) }
-  if name == "sup" or style.position == :raised { element.is_raised = true }
-  if name == "pre" { element.keeps_line_breaks = true }
-  if style.keeps_line_breaks is some(keeps) { element.keeps_line_breaks = keeps }
-  if name is "table" | "thead" { element.is_in_table_head = name == "thead" }
-
+  var element = @current.child(tag, @layout.has_plain_headings())
   @pass_edge(element.role)
-  if name is "tbody" | "tfoot" and element.role is :block { @parts.push(:section) }
-  match element.table_part {
-    some(:whole) => @layout.start_table()
-    some(:section) => @layout.pass_section_edge()
-    some(:row) => @layout.start_row(opened_at: @parts.size)
-    some(:cell) =>
-      @start_cell(tag, element.role, is_header: name == "th" or element.is_in_table_head)
-    none => {}
-  }
 
+  // Only the page's first title and first `main` count.
   match element.role {
-    :heading(level) => {
-      element.heading = level
-      @layout.seen.headings += 1
-    }
-    :group(group) => {
-      @parts.push(:open(group))
-      element.heading = none
-      element.is_in_box = group == :box
-      element.is_in_cell = false
-    }
-    :main => if @main_start is none { @main_start = @parts.size } else { element.role = :block }
-    :cell => element.is_in_cell = true
+    :title if not @title.text.is_empty() => element.role = :unseen
+    :main if @main_start is not none => element.role = :block
+    :main => @main_start = @parts.size
+    :heading(_) => @layout.seen.headings += 1
     else => {}
   }
 
-  if name is "ul" | "ol" | "menu" { element.counter = @start_list(tag) }
-  if tag.name == "li" and element.role is not :unseen and element.counter is some(list) {
-    // A visitor still sees a struck item's number, so that's used up.
-    number = @counters[list].count(tag)
-    if element.role is not :struck { @parts.push(:number(number)) }
-  }
-
+  @start_table_part(element, tag)
+  if element.role is :group(group) { @parts.push(:open(group)) }
+  if element.is_list { @lists.push(Counter.of(tag)) }
+  if tag.name == "li" { @number_item(element, tag) }
   if element.is_link and tag.get("href") is some(address) { @line.start_link(address) }
-
+  if element.is_main_label { @is_label_main = true }
   @ancestors.push(replace(edit @current, element))
-}
-
-// Returns the position of a list's counter, or none if it has bullets.
-fn Reader.start_list(edit self, list: html.Tag) -> Size? {
-  @counters.push(try Counter.of(list))
-  @counters.size - 1
-}
-
-fn Reader.start_cell(edit self, cell: html.Tag, role: Role, is_header: Bool) {
-  if role is not :cell { return @layout.start_unshown_cell(cell) }
-
-  for _ in 0..@layout.start_cell(cell, is_header) { @line.add(" | ") }
-  if rows.rows_below(cell) is some(count) { @parts.push(:span(count)) }
 }
 
 fn Reader.close(edit self) {
@@ -284,15 +124,42 @@ fn Reader.close(edit self) {
   @pass_edge(role)
   if role is :group(_) { @parts.push(:close) }
   if role is :main { @main_end = @parts.size }
-  match @current.table_part {
-    some(:whole) => @layout.end_table()
-    some(:section) => @layout.pass_section_edge()
-    some(:row) => if @layout.end_row() is some(opened_at) { @parts[opened_at] = :open(:header_row) }
-    some(:cell) => @layout.end_cell()
-    none => {}
-  }
-
+  if @current.is_list { _ = @lists.pop() }
+  @end_table_part()
   @current = @ancestors.pop() else panic("only an open element is closed")
+}
+
+// A visitor still sees a struck item's number, so that's used up.
+fn Reader.number_item(edit self, item: Element, tag: html.Tag) {
+  if item.role is not :unseen and edit @lists.last() is some(some(counter)) {
+    number = counter.count(tag)
+    if item.role is not :struck { @parts.push(:number(number)) }
+  }
+}
+
+fn Reader.start_table_part(edit self, element: Element, tag: html.Tag) {
+  match element.table_part else return {
+    :whole => @layout.start_table()
+    :section => {
+      @layout.pass_section_edge()
+      if tag.name != "thead" and element.role is :block { @parts.push(:section) }
+    }
+    :row => @layout.start_row(opened_at: @parts.size)
+    :cell(is_header) if element.role is :cell => {
+      for _ in 0..@layout.start_cell(tag, is_header) { @line.add(" | ") }
+      if rows.rows_below(tag) is some(count) { @parts.push(:span(count)) }
+    }
+    :cell(_) => @layout.start_unshown_cell(tag)
+  }
+}
+
+fn Reader.end_table_part(edit self) {
+  match @current.table_part else return {
+    :whole => @layout.end_table()
+    :section => @layout.pass_section_edge()
+    :row => if @layout.end_row() is some(opened_at) { @parts[opened_at] = :open(:header_row) }
+    :cell(_) => @layout.end_cell()
+  }
 }
 
 // Separates the text on the two sides of an element's start or end.
@@ -300,10 +167,10 @@ fn Reader.pass_edge(edit self, role: Role) {
   match role {
     :inline | :title | :struck | :unseen => {}
     :spaced | :cell => @line.owe(:space)
-    :line_break => @line.owe(if @current.heading is none { :line_break } else { :space })
-    :block if @current.heading is not none => @line.owe(:space)
-    :block if @current.is_in_cell => @line.owe(:line_break)
-    :block if @current.is_in_row and @layout.row_has_cells() => @line.owe(:space)
+    :line_break => @line.owe(if @current.place.heading is none { :line_break } else { :space })
+    :block if @current.place.heading is not none => @line.owe(:space)
+    :block if @current.place.is_in_cell => @line.owe(:line_break)
+    :block if @current.place.is_in_row and @layout.row_has_cells() => @line.owe(:space)
     :block => @end_block()
     :heading(_) | :group(_) | :main => @end_block()
   }
@@ -315,10 +182,10 @@ fn Reader.add(edit self, text: Str, is_bold: Bool) {
     :title => @title.add(text)
     else => for at, line in text.split('\n') {
       if at > 0 {
-        @pass_edge(if @current.keeps_line_breaks { :line_break } else { :spaced })
+        @pass_edge(if @current.look.keeps_line_breaks { :line_break } else { :spaced })
       }
 
-      if @current.is_raised { @line.add(lines.raised(line)) } else { @line.add(line) }
+      if @current.look.is_raised { @line.add(lines.raised(line)) } else { @line.add(line) }
       if lines.has_visible_text(line) {
         @layout.seen.texts += 1
         if not is_bold { @line.is_bold = false }
@@ -329,11 +196,11 @@ fn Reader.add(edit self, text: Str, is_bold: Bool) {
 
 fn Reader.end_block(edit self) {
   line = replace(edit @line, Line.new())
-  heading: Level? = if replace(edit @is_label_main, false) { 1 } else { @current.heading }
+  heading: Level? = if replace(edit @is_label_main, false) { 1 } else { @current.place.heading }
   var may_head = line.is_bold and heading is none and not cues.ends_in_full_stop(line.text)
   for block in cues.split_lines(line.text) {
     if cues.is_blank(block) {
-      is_bars = block.has('|') and (@current.is_in_cell or @current.is_in_row)
+      is_bars = block.has('|') and (@current.place.is_in_cell or @current.place.is_in_row)
       if is_bars and @layout.offer_bars() { @parts.push(:marker_line(block)) }
       continue
     }
