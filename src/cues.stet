@@ -8,7 +8,14 @@ pub fn leads_on(text: Str) -> Bool {
   bare.ends_with(":") or bare.ends_with("：")
 }
 
-// The same for a full stop, which may also be inside a bracket or a quotation.
+// Returns a symbol that may only decorate an introduction, as in "❌ You cannot apply if:".
+pub fn decoration(text: Str) -> Char? {
+  symbol = try text.chars.first()
+  if labels.is_symbol(symbol) and leads_on(text) { symbol } else { none }
+}
+
+// Whether text ends in a full stop, which may have the same marks after it as a colon, and may be
+// inside a bracket or a quotation.
 pub fn ends_in_full_stop(text: Str) -> Bool {
   (bare, _) = unicode.split_suffix_where(text, c => {
     is_trailing_mark(c) or c is ')' | '"' | '\'' | '’' | '”' | '）' | '」'

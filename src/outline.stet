@@ -63,7 +63,7 @@ type Scope {
   row_headings: List<RowHeading> = [],  // the same for those that were all of a row's text
   outer_row_heading: Size? = none,      // the innermost of those that all of it is under
 
-  first: Size? = none,            // its first block
+  first: Size? = none,            // for an item, its first block
   previous: Size? = none,         // its latest block, not counting those of inner groups
   is_leading_on: Bool = false,    // whether that ends in a colon, with nothing after it yet
   before_box: Size? = none,       // for a box, the block just before it
@@ -239,9 +239,7 @@ fn Outline.add_row_heading(edit self, level: Level, is_header: Bool) {
   }
 
   block = @blocks.size - 1
-  @blocks[block].introductions = @scope.row_introductions()
-  @put_under_marker()
-  @row_headings[block] = @scope.row_heading()
+  @lift(block, @scope.row_introductions())
   previous: Size? = if is_header { block } else { @scope.previous }
   @scope.row_headings.push(RowHeading { level, block, previous })
 }
@@ -256,9 +254,9 @@ fn Outline.end_table(edit self, inner: Scope) {
   is_frame = @blocks.size == inner.start + 1
     and @scope.row_headings.any(earlier => earlier.level >= heading.level)
     and not @scope.is_empty_item()
-  if is_frame and @blocks.pop() is some(block) {
-    _ = @row_headings.pop()
-    @add_heading(heading.level, block.text)
+  if is_frame {
+    @lift(heading.block, @end_headings(heading.level))
+    @start_heading(heading.level, heading.block)
   }
 
   @scope.row_headings = inner.row_headings
@@ -317,26 +315,29 @@ fn Outline.close(edit self) {
     @scope.is_defined = false
     @scope.last_item = latest
   } else if inner.group == :header_row or inner.is_leading_on {
-    // Like a header row, an item such as "You cannot apply if:" introduces those after it.
     if inner.group == :item {
       @scope.colon_item = ColonItem { block: latest, previous: @scope.previous }
     }
 
-    @scope.previous = latest
-    @scope.is_leading_on = inner.is_leading_on
-    @scope.term = none
-    @scope.last_item = none
+    @scope.introduce_with(latest, inner.is_leading_on)
   } else if inner.group is some(:item | :entry | :row) {
     @scope.last_item = inner.first
   }
 }
 
-// Whether a symbol only decorates an introduction, as in "❌ You cannot apply if:".
-fn Outline.is_decorated(self, text: Str) -> Bool {
-  text.chars.first() is some(symbol)
-    and labels.is_symbol(symbol)
-    and cues.leads_on(text)
+// A header row, or an item such as "You cannot apply if:", introduces those after it.
+fn Scope.introduce_with(edit self, block: Size, is_leading_on: Bool) {
+  @previous = block
+  @is_leading_on = is_leading_on
+  @term = none
+  @last_item = none
+}
+
+// Returns the label that text starts with. A decoration is only a bullet if an open list has it.
+fn Outline.label_of(self, text: Str) -> Label? {
+  is_decorated = cues.decoration(text) is some(symbol)
     and not @scope.typed_lists.any(list => @blocks[list.item].text.chars.first() == symbol)
+  if is_decorated { none } else { labels.read(text) }
 }
 
 // Whether a bold heading that starts with `emoji` is also an item, of a list that has just been
@@ -353,10 +354,10 @@ fn Outline.is_heading_listed(self, emoji: Char) -> Bool {
 fn Outline.add_text(edit self, text: Str, is_bold: Bool) {
   heading_emoji = if is_bold and not @scope.is_listed { labels.leading_emoji(text) } else { none }
   is_only_heading = heading_emoji is some(emoji) and not @is_heading_listed(emoji)
-  typed: Label? = if is_only_heading or @is_decorated(text) { none } else { labels.read(text) }
+  typed: Label? = if is_only_heading { none } else { @label_of(text) }
   if @scope.is_empty_item() {
-    at = @blocks.size
-    @push(text, :item, @scope.context())
+    at = @add_block(@scope.marked_block(text, :item, @scope.context()))
+    @go_on_from(at)
 
     // A row or a definition can start with the first of several typed clauses.
     if @scope.group != :item and typed is some(label) {
@@ -368,15 +369,21 @@ fn Outline.add_text(edit self, text: Str, is_bold: Bool) {
     if heading_emoji is not none { @blocks[@blocks.size - 1].kind = :heading }
   } else if @scope.item_end is some(end) and @scope.is_wrap(text, end) {
     @add_wrap(text, end)
-  } else if @scope.is_leading_on or cues.carries_on(text) {
-    if cues.is_connective(text) and @scope.typed_lists.last() is some(list) {
-      @pass_subclause(list)
-    }
-
-    @push(text, :paragraph, @scope.introduction())
   } else {
-    @push(text, :paragraph, @scope.context())
+    @add_paragraph(text)
   }
+}
+
+fn Outline.add_paragraph(edit self, text: Str) {
+  carries_on = @scope.is_leading_on or cues.carries_on(text)
+  if carries_on and cues.is_connective(text) and @scope.typed_lists.last() is some(list) {
+    @pass_subclause(list)
+  }
+
+  introductions = if carries_on { @scope.introduction() } else { @scope.context() }
+  @go_on_from(@add_block(Block { text, introductions }))
+  @scope.is_after_note = not @scope.is_leading_on
+  if @scope.is_leading_on { @scope.typed_lists.clear() }
 }
 
 // Whether text carries on from the block `end` of an item. Straight after the item itself, "or" and
@@ -388,15 +395,10 @@ fn Scope.is_wrap(self, text: Str, end: Size) -> Bool {
 
 // The paragraph is the rest of its item, so it's no note, and the item's lists stay open.
 fn Outline.add_wrap(edit self, text: Str, end: Size) {
-  block = @blocks.size
   previous = if @scope.follows_wrap() { @scope.wrap?.previous } else { @scope.previous }
-  is_after_note = @scope.is_after_note
-  var lists = replace(edit @scope.typed_lists, [])
-  if not is_after_note and edit lists.last() is some(list) { list.wrap = block }
-
-  @push(text, :paragraph, [end])
-  @scope.typed_lists = lists
-  @scope.is_after_note = is_after_note
+  block = @add_block(Block { text, introductions: [end] })
+  @go_on_from(block)
+  if not @scope.is_after_note and edit @scope.typed_lists.last() is some(list) { list.wrap = block }
   @scope.wrap = Wrap { block, previous }
   @scope.last_item = block
   @scope.item_end = block
@@ -524,22 +526,32 @@ fn Outline.lists_down_to(edit self, parent: Size) -> List<TypedList> {
   lists
 }
 
+// A typed item is one block, so it ends as soon as it starts.
 fn Outline.push_typed_item(
   edit self,
   text: Str,
   take introductions: List<Size>,
   take lists: List<TypedList>,
 ) {
-  @open(:entry)
-  @push(text, :item, introductions)
-  @close()
-  @scope.item_end = @blocks.size - 1
+  block = @add_block(Block { text, kind: :item, introductions })
+  @scope.is_defined = true
+  @scope.colon_item = none
+  @scope.last_item = block
+  @scope.is_leading_on = false
+  if cues.leads_on(text) { @scope.introduce_with(block, is_leading_on: true) }
+  @scope.item_end = block
   @scope.wrap = none
   @scope.typed_lists = lists
   @scope.is_after_note = false
 }
 
 fn Outline.add_heading(edit self, level: Level, text: Str) {
+  introductions = @end_headings(level)
+  @start_heading(level, @add_block(@scope.marked_block(text, :heading, introductions)))
+}
+
+// Ends the headings that a new one of this level replaces, and returns what introduces it.
+fn Outline.end_headings(edit self, level: Level) -> List<Size> {
   // A colon can introduce a run of subheadings, so a heading takes over from its last sibling.
   var introductions = if @scope.is_leading_on { @scope.introduction() } else { @scope.context() }
   while @scope.headings.last() is some((ended_level, ended)) and ended_level >= level {
@@ -550,59 +562,78 @@ fn Outline.add_heading(edit self, level: Level, text: Str) {
 
   // One in a caption is over only its own table, so it ends nothing from before that.
   if @scope.group != :entries { @scope.row_headings.retain(ended => ended.level < level) }
-  @push(text, :heading, introductions)
-  @scope.headings.push((level, @blocks.size - 1))
+  introductions
+}
+
+fn Outline.start_heading(edit self, level: Level, block: Size) {
+  @go_on_from(block)
+  @scope.headings.push((level, block))
+  @scope.typed_lists.clear()
+  @scope.is_after_note = false
 }
 
 // The line only adds to what its step's or row's blocks need, so it doesn't count as their first.
 fn Outline.add_marker_line(edit self, marker: Str) {
   introductions = @scope.context()
-  @add_block(Block { text: marker, kind: :item, introductions, marker_size: marker.size })
-  @scope.marker_line = @blocks.size - 1
+  line = @add_block(Block { text: marker, kind: :item, introductions, marker_size: marker.size })
+  @scope.marker_line = line
 }
 
-fn Outline.add_block(edit self, take block: Block) {
+// Returns the block's position.
+fn Outline.add_block(edit self, take block: Block) -> Size {
+  @scope.put_under_marker(edit block)
   @blocks.push(block)
-  @put_under_marker()
   @row_headings.push(@scope.row_heading())
+  @blocks.size - 1
 }
 
-// Makes the latest block need its step's number or its row's bars, if those have a line.
-fn Outline.put_under_marker(edit self) {
-  if @scope.marker_line is some(line) { @blocks[@blocks.size - 1].put_under(line) }
+// Makes a block need its step's number or its row's bars, if those have a line.
+fn Scope.put_under_marker(self, edit block: Block) {
+  if @marker_line is some(line) { block.put_under(line) }
 }
 
-fn Outline.push(edit self, text: Str, kind: Kind, take introductions: List<Size>) {
-  at = @blocks.size
-  starts_item =
-    @scope.group == :item and @scope.first is none and @scope.marker_line != @scope.start
-  marker = if starts_item { @marker_for(text) } else { "" }
-  @add_block(Block { text: "{marker}{text}", kind, introductions, marker_size: marker.size })
+// Makes a heading stand in this scope, and not in the row or table that has just ended around it.
+fn Outline.lift(edit self, heading: Size, take introductions: List<Size>) {
+  @blocks[heading].introductions = introductions
+  @scope.put_under_marker(edit @blocks[heading])
+  @row_headings[heading] = @scope.row_heading()
+}
+
+// What follows in the scope goes on from this block of its own text, and not from any earlier item.
+fn Outline.go_on_from(edit self, block: Size) {
+  kind = @blocks[block].kind
 
   // The rest of an item stands under its first block.
-  if @scope.is_empty_item() { @scope.base = [at] }
-  @scope.first = @scope.first else at
-  @scope.previous = at
-  @scope.is_leading_on = cues.leads_on(text)
-  if kind == :paragraph and @scope.is_leading_on { @scope.lead_in = at }
+  if @scope.is_empty_item() {
+    @scope.first = block
+    @scope.base = [block]
+  }
+
+  @scope.previous = block
+  @scope.is_leading_on = cues.leads_on(@blocks[block].text)
+  if kind == :paragraph and @scope.is_leading_on { @scope.lead_in = block }
   if kind == :heading { @scope.lead_in = none }
-  if kind == :heading or @scope.lead_in == at { @scope.colon_subclause = none }
+  if kind == :heading or @scope.lead_in == block { @scope.colon_subclause = none }
   @scope.last_item = none
   @scope.item_end = none
   @scope.colon_item = none
-  @scope.is_after_note = kind == :paragraph and not @scope.is_leading_on
-  if not @scope.is_after_note { @scope.typed_lists.clear() }
 }
 
-// Returns the number or the bullet for an item's first block.
-fn Outline.marker_for(self, text: Str) -> Text {
-  number = @scope.number else return bullet(@scope.depth)
+// Returns a block, with the item's number or bullet before its text if it's the item's first.
+fn Scope.marked_block(self, text: Str, kind: Kind, take introductions: List<Size>) -> Block {
+  starts_item = @group == :item and @first is none and @marker_line != @start
+  marker = if starts_item { @marker_for(text) } else { "" }
+  Block { text: "{marker}{text}", kind, introductions, marker_size: marker.size }
+}
+
+fn Scope.marker_for(self, text: Str) -> Text {
+  number = @number else return bullet(@depth)
 
   // The space lets a label count when the rest of its item is in a later block.
   has_label = labels.read("{text} ") is not none
     and labels.leading_emoji(text) is none
-    and not @is_decorated(text)
-  if has_label { bullet(@scope.depth) } else { number }
+    and cues.decoration(text) is none
+  if has_label { bullet(@depth) } else { number }
 }
 
 // The bullets are a browser's, so that a sublist's item isn't mistaken for one of the outer list's.
