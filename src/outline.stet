@@ -1,4 +1,6 @@
 // Works out what introduces each block of a page.
+part outline/introductions
+
 import ./bold
 import ./cues
 import ./labels { Label }
@@ -39,6 +41,9 @@ type Outline {
   outer: List<Scope> = [],
   scope: Scope = Scope {},
 
+  // For each block that has borrowed the lead, the one that had it before.
+  lenders: Map<Size, Size?> = Map(),
+
   // For each block, the innermost row's heading that it's under. These are added last, so that a
   // block that takes over another's introductions doesn't get a heading that has ended.
   row_headings: List<Size?> = [],
@@ -63,12 +68,8 @@ type Scope {
   row_headings: List<RowHeading> = [],  // the same for those that were all of a row's text
   outer_row_heading: Size? = none,      // the innermost of those that all of it is under
 
-  first: Size? = none,            // for an item, its first block
-  previous: Size? = none,         // its latest block, not counting those of inner groups
-  is_leading_on: Bool = false,    // whether that ends in a colon, with nothing after it yet
-  before_box: Size? = none,       // for a box, the block just before it
-  lead_in: Size? = none,          // its latest paragraph to end in a colon, since any heading
-  colon_subclause: Size? = none,  // a decimal one since then, until its list goes on
+  lead: Lead = Lead {},
+  first: Size? = none,  // for an item, its first block
 
   term: Size? = none,                // the term that the next definition belongs to
   is_defined: Bool = false,          // whether that term has had a definition
@@ -78,25 +79,19 @@ type Scope {
   spanning: List<SpanningRow> = [],  // those that may still reach this far, in order
 
   last_item: Size? = none,            // the start of an item that has just ended
-  colon_item: ColonItem? = none,      // that item, if it ended in a colon
+  colon_item: Size? = none,           // that item, if it ended in a colon
   item_end: Size? = none,             // its last block, if it's a list's and nothing has come since
-  wrap: Wrap? = none,                 // the latest text to carry on from one, until the next item
+  wrap: Size? = none,                 // the latest text to carry on from one, until the next item
   has_sublist: Bool = false,          // whether a list of items has ended in it
   typed_lists: List<TypedList> = [],  // those still open, outermost first
   is_after_note: Bool = false,        // whether a paragraph has come since their latest item
 }
 
-// A heading that was all of a row's text, and the table's `previous` to go back to when it ends.
-type RowHeading { level: Level, block: Size, previous: Size? }
+// A heading that was all of a row's text.
+type RowHeading { level: Level, block: Size, is_header: Bool }
 
 // A row with a cell that goes on down until its table has had `until` rows.
 type SpanningRow { block: Size, until: Int }
-
-// The block with an item's colon, and the scope's `previous` before that took its place.
-type ColonItem { block: Size, previous: Size? }
-
-// The last of some paragraphs that carry on from an item, and the scope's `previous` before them.
-type Wrap { block: Size, previous: Size? }
 
 // A list of typed items, as of its latest one.
 type TypedList {
@@ -104,7 +99,7 @@ type TypedList {
   wrap: Size? = none,  // the last paragraph that carries on from the item
   label: Label,
   introductions: List<Size>,
-  previous: Size?,  // the scope's, before the item's colon could take its place
+  introducer: Size?,  // the block that has the lead for as long as the list keeps those
   has_sublist: Bool = false,
   parent: Size? = none,  // for decimal subclauses
 }
@@ -114,33 +109,16 @@ fn Scope.context(self) -> List<Size> {
   if @headings.last() is some((_, heading)) { [heading] } else { @base }
 }
 
-// What introduces a table, or text that carries on, here.
-fn Scope.introduction(self) -> List<Size> {
-  if (@previous else @before_box) is some(block) { [block] } else { @context() }
-}
-
-// What introduces a list that starts here. A paragraph with no colon may be only a note, so the
-// list also needs the latest one that has a colon.
-fn Outline.list_introductions(self) -> List<Size> {
-  previous = @scope.previous else return @scope.introduction()
-  may_be_note = @blocks[previous].kind == :paragraph
-    and not cues.leads_on(@blocks[previous].text)
-    and not @scope.follows_wrap()
-  if not may_be_note { return [previous] }
-  [@scope.lead_in, @scope.colon_subclause, previous].filter_map(block => block)
-}
-
 // What introduces a definition of `term`, which a heading or a paragraph may have parted from it.
 fn Scope.after_term(self, term: Size) -> List<Size> {
-  if @previous is some(block) and block > term { [term, block] } else { [term] }
+  if @lead.block is some(block) and block > term { [term, block] } else { [term] }
 }
 
-fn Scope.follows_wrap(self) -> Bool { @wrap is some(wrap) and @previous == wrap.block }
+fn Scope.follows_wrap(self) -> Bool { @wrap is not none and @lead.block == @wrap }
 
 // Text that carries on from an item introduces the next of its list only by a colon.
-fn Scope.pass_wrap(edit self) {
-  if @follows_wrap() and not @is_leading_on { @previous = @wrap?.previous }
-  @wrap = none
+fn Outline.pass_wrap(edit self) {
+  if @scope.wrap.take() is some(wrap) and not @scope.lead.has_colon { @give_back_lead(wrap) }
 }
 
 // What introduces a row that starts here.
@@ -168,11 +146,11 @@ fn Scope.is_sublist(self) -> Bool {
 
 // Whether text here starts a term, a header row or a caption, which is no item even with a label.
 fn Scope.starts_header(self) -> Bool {
-  @group is some(:term | :header_row | :entries) and @previous is none and @last_item is none
+  @group is some(:term | :header_row | :entries) and @lead.block is none and @last_item is none
 }
 
 fn Outline.open(edit self, group: Group) {
-  if group == :item and @scope.typed_lists.is_empty() { @scope.pass_wrap() }
+  if group == :item and @scope.typed_lists.is_empty() { @pass_wrap() }
   base = if group is :list | :item { @list_introductions() } else { @scope.introduction() }
   var inner = Scope {
     group,
@@ -211,19 +189,19 @@ fn Outline.open(edit self, group: Group) {
     }
     :row | :header_row => inner.base = @scope.row_introductions()
     :box => {
-      if not @scope.is_leading_on { inner.base = @scope.context() }
-      inner.before_box = @scope.last_item else @scope.previous else @scope.before_box
+      if not @scope.lead.has_colon { inner.base = @scope.context() }
+      inner.lead.before_box = @scope.last_item else @scope.lead.block else @scope.lead.before_box
     }
   }
 
-  if group != :box { @scope.is_leading_on = false }
+  if group != :box { @scope.lead.has_colon = false }
   @outer.push(replace(edit @scope, inner))
 }
 
 // The next row only needs the latest of those that span it, which needs the others.
 fn Scope.end_row(edit self, row: Scope) {
   @rows += 1
-  if row.previous is some(block) {
+  if row.lead.block is some(block) {
     @spanning.push(SpanningRow { block, until: @rows + row.span })
   }
 
@@ -234,14 +212,14 @@ fn Scope.end_row(edit self, row: Scope) {
 fn Outline.add_row_heading(edit self, level: Level, is_header: Bool) {
   while @scope.row_headings.last() is some(ended) and ended.level >= level {
     // Its colon ends with it, but a header row is still needed.
-    if @scope.previous == ended.block { @scope.previous = ended.previous }
+    if not ended.is_header { @give_back_lead(ended.block) }
     _ = @scope.row_headings.pop()
   }
 
   block = @blocks.size - 1
   @lift(block, @scope.row_introductions())
-  previous: Size? = if is_header { block } else { @scope.previous }
-  @scope.row_headings.push(RowHeading { level, block, previous })
+  @lend_lead(block)
+  @scope.row_headings.push(RowHeading { level, block, is_header })
 }
 
 // Puts what follows a table under the headings of its rows.
@@ -280,14 +258,14 @@ fn Outline.close(edit self) {
       @add_row_heading(level, is_header: inner.group == :header_row)
     }
 
-    if inner.group == :header_row { inner.previous = @end_header(inner.start) }
+    if inner.group == :header_row { inner.lead.block = @end_header(inner.start) }
     @scope.end_row(inner)
   }
 
   if inner.group == :entries { @end_table(inner) }
   if @blocks.size > inner.start {
     @scope.item_end = match inner.group {
-      some(:item) => inner.item_end else inner.previous
+      some(:item) => inner.item_end else inner.lead.block
       some(:list) => inner.item_end
       else => none
     }
@@ -299,38 +277,31 @@ fn Outline.close(edit self) {
     @scope.has_sublist = true
     if edit @scope.typed_lists.last() is some(list) { list.has_sublist = true }
     if colon_item is some(item) {
-      @scope.previous = item.previous
-      @scope.last_item = item.block
+      @give_back_lead(item)
+      @scope.last_item = item
     }
   }
 
-  latest = inner.previous else return
+  latest = inner.lead.block else return
 
   // Typed lists stay open past what stands under their latest item, and past a box that's a note.
-  is_note = inner.group == :box and not inner.is_leading_on
+  is_note = inner.group == :box and not inner.lead.has_colon
   if inner.group is not some(:list | :entries) and not is_note { @scope.typed_lists.clear() }
 
   if inner.group == :term {
     @scope.term = latest
     @scope.is_defined = false
     @scope.last_item = latest
-  } else if inner.group == :header_row or inner.is_leading_on {
+  } else if inner.group == :header_row or inner.lead.has_colon {
     if inner.group == :item {
-      @scope.colon_item = ColonItem { block: latest, previous: @scope.previous }
+      @lend_lead(latest)
+      @scope.colon_item = latest
     }
 
-    @scope.introduce_with(latest, inner.is_leading_on)
+    @scope.introduce_with(latest, inner.lead.has_colon)
   } else if inner.group is some(:item | :entry | :row) {
     @scope.last_item = inner.first
   }
-}
-
-// A header row, or an item such as "You cannot apply if:", introduces those after it.
-fn Scope.introduce_with(edit self, block: Size, is_leading_on: Bool) {
-  @previous = block
-  @is_leading_on = is_leading_on
-  @term = none
-  @last_item = none
 }
 
 // Returns the label that text starts with. A decoration is only a bullet if an open list has it.
@@ -343,7 +314,7 @@ fn Outline.label_of(self, text: Str) -> Label? {
 // Whether a bold heading that starts with `emoji` is also an item, of a list that has just been
 // introduced or of a run of others like it. Otherwise the text before it is another section's.
 fn Outline.is_heading_listed(self, emoji: Char) -> Bool {
-  if @scope.is_leading_on { return true }
+  if @scope.lead.has_colon { return true }
   if @scope.is_after_note { return cues.ends_in_dash(@blocks[@blocks.size - 1].text) }
   @scope.typed_lists.any(list => {
     item = @blocks[list.item]
@@ -361,7 +332,7 @@ fn Outline.add_text(edit self, text: Str, is_bold: Bool) {
 
     // A row or a definition can start with the first of several typed clauses.
     if @scope.group != :item and typed is some(label) {
-      @scope.typed_lists.push(TypedList { item: at, label, introductions: [at], previous: at })
+      @scope.typed_lists.push(TypedList { item: at, label, introductions: [at], introducer: at })
       @scope.item_end = at
     }
   } else if typed is some(label) and not @scope.starts_header() {
@@ -375,31 +346,31 @@ fn Outline.add_text(edit self, text: Str, is_bold: Bool) {
 }
 
 fn Outline.add_paragraph(edit self, text: Str) {
-  carries_on = @scope.is_leading_on or cues.carries_on(text)
+  carries_on = @scope.lead.has_colon or cues.carries_on(text)
   if carries_on and cues.is_connective(text) and @scope.typed_lists.last() is some(list) {
     @pass_subclause(list)
   }
 
   introductions = if carries_on { @scope.introduction() } else { @scope.context() }
   @go_on_from(@add_block(Block { text, introductions }))
-  @scope.is_after_note = not @scope.is_leading_on
-  if @scope.is_leading_on { @scope.typed_lists.clear() }
+  @scope.is_after_note = not @scope.lead.has_colon
+  if @scope.lead.has_colon { @scope.typed_lists.clear() }
 }
 
 // Whether text carries on from the block `end` of an item. Straight after the item itself, "or" and
 // the like may be about the whole list.
 fn Scope.is_wrap(self, text: Str, end: Size) -> Bool {
-  cues.lower_case_word(text) is some(word)
-    and (@wrap?.block == end or not cues.is_conjunction(word))
+  cues.lower_case_word(text) is some(word) and (@wrap == end or not cues.is_conjunction(word))
 }
 
 // The paragraph is the rest of its item, so it's no note, and the item's lists stay open.
 fn Outline.add_wrap(edit self, text: Str, end: Size) {
-  previous = if @scope.follows_wrap() { @scope.wrap?.previous } else { @scope.previous }
+  if @scope.wrap is some(earlier) { @give_back_lead(earlier) }
   block = @add_block(Block { text, introductions: [end] })
+  @lend_lead(block)
   @go_on_from(block)
   if not @scope.is_after_note and edit @scope.typed_lists.last() is some(list) { list.wrap = block }
-  @scope.wrap = Wrap { block, previous }
+  @scope.wrap = block
   @scope.last_item = block
   @scope.item_end = block
 }
@@ -414,7 +385,7 @@ fn Outline.add_typed_item(edit self, text: Str, typed: Label) {
 
   open_at = @continued_list(lists, label, text)
   if open_at is some(depth) and lists[depth..].any(list => list.parent is not none) {
-    @scope.colon_subclause = none
+    @scope.lead.colon_subclause = none
   }
 
   // A 1, a or i can't be the next of its list, so the text before it may introduce a new one.
@@ -426,18 +397,18 @@ fn Outline.add_typed_item(edit self, text: Str, typed: Label) {
     // Only its label can show that an item goes on from the lists before a note.
     lists.truncate(if label.is_later { open_at else 0 } else { 0 })
     if lists.last() is some(outer) { introductions.push_unique(outer.wrap else outer.item) }
-    for edit list in lists { list.previous = @scope.previous }
+    for edit list in lists { list.introducer = @scope.lead.block }
   } else if open_at is some(depth) {
     introductions = @continue_list(lists[depth])
     lists.truncate(depth)
   } else if edit lists.last() is some(outer) {
-    if not @scope.is_leading_on { introductions = [outer.wrap else outer.item] }
+    if not @scope.lead.has_colon { introductions = [outer.wrap else outer.item] }
     outer.has_sublist = true
   } else if @scope.term is some(term) {
     introductions.push_unique(term)
   }
 
-  lists.push(TypedList { item: @blocks.size, label, introductions, previous: @scope.previous })
+  lists.push(TypedList { item: @blocks.size, label, introductions, introducer: @scope.lead.block })
   if edit @parents.get(@blocks.size) is some(saved) { saved = copy lists }
   @push_typed_item(text, introductions, lists)
 }
@@ -463,21 +434,21 @@ fn Outline.continued_list(self, lists: [TypedList], label: Label, text: Str) -> 
 // Returns what introduces the next item of a list. A colon introduces the items after it, unless it
 // was spent on a sublist.
 fn Outline.continue_list(edit self, list: TypedList) -> List<Size> {
-  @scope.pass_wrap()
-  if list.has_sublist and not @scope.is_leading_on { @scope.previous = list.previous }
+  @pass_wrap()
+  if list.has_sublist and not @scope.lead.has_colon { @scope.lead.block = list.introducer }
   @pass_subclause(list)
-  if @scope.previous == list.previous { list.introductions } else { @list_introductions() }
+  if @scope.lead.block == list.introducer { list.introductions } else { @list_introductions() }
 }
 
 // A subclause introduces what's under it as a paragraph would, but only by a colon its siblings.
 fn Outline.pass_subclause(edit self, list: TypedList) {
-  if @scope.previous == list.item and not cues.leads_on(@blocks[list.item].text) {
-    @scope.previous = list.previous
+  if @scope.lead.block == list.item and not cues.leads_on(@blocks[list.item].text) {
+    @scope.lead.block = list.introducer
   }
 }
 
 fn Outline.add_subclause(edit self, text: Str, parent: Size) {
-  @scope.colon_subclause = none
+  @scope.lead.colon_subclause = none
   var lists = replace(edit @scope.typed_lists, []), introductions = List<Size>()
   if not @scope.is_after_note and lists.find_last_where(list => list.parent == parent) is some(at) {
     introductions = @continue_list(lists[at])
@@ -485,9 +456,9 @@ fn Outline.add_subclause(edit self, text: Str, parent: Size) {
   } else {
     // What came before its parent can only introduce it through that.
     lists = @lists_down_to(parent)
-    if @scope.previous is some(block)
+    if @scope.lead.block is some(block)
         and block >= parent
-        and (@scope.is_leading_on or @blocks[block].kind == :paragraph) {
+        and (@scope.lead.has_colon or @blocks[block].kind == :paragraph) {
       introductions = @list_introductions()
     }
   }
@@ -495,11 +466,11 @@ fn Outline.add_subclause(edit self, text: Str, parent: Size) {
   introductions.push_unique(parent)
   item = @blocks.size
   label = Label { kind: :decimal, is_later: true }
-  lists.push(TypedList { item, label, introductions, previous: @scope.previous, parent })
+  lists.push(TypedList { item, label, introductions, introducer: @scope.lead.block, parent })
   if edit @parents.get(item) is some(saved) { saved = copy lists.last_items(1) }
   @push_typed_item(text, introductions, lists)
-  @scope.previous = item
-  @scope.colon_subclause = @scope.typed_lists.last_where(list => {
+  @scope.lead.block = item
+  @scope.lead.colon_subclause = @scope.typed_lists.last_where(list => {
     list.parent is not none and cues.leads_on(@blocks[list.item].text)
   })?.item
 }
@@ -511,7 +482,7 @@ fn Outline.lists_down_to(edit self, parent: Size) -> List<TypedList> {
     var introductions = @scope.context()
     for block in @blocks[parent].introductions { introductions.push_unique(block) }
     label = Label { kind: :number }
-    @parents[parent] = [TypedList { item: parent, label, introductions, previous: parent }]
+    @parents[parent] = [TypedList { item: parent, label, introductions, introducer: parent }]
   }
 
   var lists = List<TypedList>(), next: Size? = parent
@@ -537,8 +508,8 @@ fn Outline.push_typed_item(
   @scope.is_defined = true
   @scope.colon_item = none
   @scope.last_item = block
-  @scope.is_leading_on = false
-  if cues.leads_on(text) { @scope.introduce_with(block, is_leading_on: true) }
+  @scope.lead.has_colon = false
+  if cues.leads_on(text) { @scope.introduce_with(block, has_colon: true) }
   @scope.item_end = block
   @scope.wrap = none
   @scope.typed_lists = lists
@@ -553,7 +524,7 @@ fn Outline.add_heading(edit self, level: Level, text: Str) {
 // Ends the headings that a new one of this level replaces, and returns what introduces it.
 fn Outline.end_headings(edit self, level: Level) -> List<Size> {
   // A colon can introduce a run of subheadings, so a heading takes over from its last sibling.
-  var introductions = if @scope.is_leading_on { @scope.introduction() } else { @scope.context() }
+  var introductions = if @scope.lead.has_colon { @scope.introduction() } else { @scope.context() }
   while @scope.headings.last() is some((ended_level, ended)) and ended_level >= level {
     // A heading that starts an item stays above the rest of it.
     introductions = if @scope.base.has(ended) { [ended] } else { @blocks[ended].introductions }
@@ -601,7 +572,7 @@ fn Outline.lift(edit self, heading: Size, take introductions: List<Size>) {
 
 // What follows in the scope goes on from this block of its own text, and not from any earlier item.
 fn Outline.go_on_from(edit self, block: Size) {
-  kind = @blocks[block].kind
+  @scope.lead.pass_to(block, @blocks[block])
 
   // The rest of an item stands under its first block.
   if @scope.is_empty_item() {
@@ -609,11 +580,6 @@ fn Outline.go_on_from(edit self, block: Size) {
     @scope.base = [block]
   }
 
-  @scope.previous = block
-  @scope.is_leading_on = cues.leads_on(@blocks[block].text)
-  if kind == :paragraph and @scope.is_leading_on { @scope.lead_in = block }
-  if kind == :heading { @scope.lead_in = none }
-  if kind == :heading or @scope.lead_in == block { @scope.colon_subclause = none }
   @scope.last_item = none
   @scope.item_end = none
   @scope.colon_item = none
