@@ -56,7 +56,7 @@ src/excerpt.stet):
 These are proved of single steps on the way:
 - Splitting a block (a paragraph, heading, item or row) into sentences loses only white space.
 - The step that puts blocks under their bold headings changes no block's text, and takes away none
-  of the introductions that were found (src/bold.stet). That doesn't cover a bold line that
+  of the introductions that were found (src/outline/bold.stet). That doesn't cover a bold line that
   starts with an emoji, which is read differently before this step, and can lose an introduction
   (rule 8 in [NOTES.md](NOTES.md)).
 - Each match, such as a phrase, is wholly inside one highlight. A highlight starts where a match

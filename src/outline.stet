@@ -1,7 +1,6 @@
 // Works out what introduces each block of a page.
-part outline/introductions
+part outline/bold, outline/introductions
 
-import ./bold
 import ./cues
 import ./labels { Label }
 import ./page { Block, Kind }
@@ -15,7 +14,8 @@ pub fn blocks(parts: [Part]) -> List<Block> {
 
   for at, part in parts {
     match part {
-      :text(text) => outline.add_text(text, is_bold: parts.get(at - 1) is some(:bold))
+      :text(text) if parts.get(at - 1) is some(:bold) => outline.add_bold_text(text)
+      :text(text) => outline.add_text(text)
       :subclause(text, parent) => outline.add_subclause(text, parent)
       :heading(level, text) => outline.add_heading(level, text)
       :open(group) => outline.open(group)
@@ -32,7 +32,7 @@ pub fn blocks(parts: [Part]) -> List<Block> {
     if row_heading is some(heading) { outline.blocks[at].put_under(heading) }
   }
 
-  bold.add_headings(edit outline.blocks, parts)
+  outline.bold_headings.apply(edit outline.blocks)
   outline.blocks
 }
 
@@ -48,6 +48,8 @@ type Outline {
   // block that takes over another's introductions doesn't get a heading that has ended.
   row_headings: List<Size?> = [],
 
+  bold_headings: BoldHeadings = BoldHeadings {},
+
   // For each block that has decimal subclauses, the typed lists that it was in, if it was an item.
   // A subclause has only its own, since the rest are its parent's.
   parents: Map<Size, List<TypedList>> = Map(),
@@ -58,8 +60,7 @@ type Scope {
   group: Group? = none,
   start: Size = 0,             // how many blocks came before it
   depth: Int = 0,              // how many lists it's in
-  is_listed: Bool = false,     // whether it's in a list or a table, or is one
-  is_in_header: Bool = false,  // the same for a header row
+  is_in_header: Bool = false,  // whether it's in a header row, or is one
   number: Text? = none,        // for an item of a numbered list
   marker_line: Size? = none,   // that of the innermost step or row around it to have one
 
@@ -68,6 +69,7 @@ type Scope {
   row_headings: List<RowHeading> = [],  // the same for those that were all of a row's text
   outer_row_heading: Size? = none,      // the innermost of those that all of it is under
 
+  bold: BoldScope = BoldScope {},
   lead: Lead = Lead {},
   first: Size? = none,  // for an item, its first block
 
@@ -156,7 +158,7 @@ fn Outline.open(edit self, group: Group) {
     group,
     start: @blocks.size,
     depth: @scope.depth,
-    is_listed: @scope.is_listed or group != :box,
+    bold: @scope.bold.inside(group),
     is_in_header: @scope.is_in_header or group == :header_row,
     marker_line: @scope.marker_line,
     base,
@@ -311,21 +313,8 @@ fn Outline.label_of(self, text: Str) -> Label? {
   if is_decorated { none } else { labels.read(text) }
 }
 
-// Whether a bold heading that starts with `emoji` is also an item, of a list that has just been
-// introduced or of a run of others like it. Otherwise the text before it is another section's.
-fn Outline.is_heading_listed(self, emoji: Char) -> Bool {
-  if @scope.lead.has_colon { return true }
-  if @scope.is_after_note { return cues.ends_in_dash(@blocks[@blocks.size - 1].text) }
-  @scope.typed_lists.any(list => {
-    item = @blocks[list.item]
-    item.kind == :heading or labels.leading_emoji(item.text) == emoji
-  })
-}
-
-fn Outline.add_text(edit self, text: Str, is_bold: Bool) {
-  heading_emoji = if is_bold and not @scope.is_listed { labels.leading_emoji(text) } else { none }
-  is_only_heading = heading_emoji is some(emoji) and not @is_heading_listed(emoji)
-  typed: Label? = if is_only_heading { none } else { @label_of(text) }
+fn Outline.add_text(edit self, text: Str) {
+  typed = @label_of(text)
   if @scope.is_empty_item() {
     at = @add_block(@scope.marked_block(text, :item, @scope.context()))
     @go_on_from(at)
@@ -337,8 +326,13 @@ fn Outline.add_text(edit self, text: Str, is_bold: Bool) {
     }
   } else if typed is some(label) and not @scope.starts_header() {
     @add_typed_item(text, label)
-    if heading_emoji is not none { @blocks[@blocks.size - 1].kind = :heading }
-  } else if @scope.item_end is some(end) and @scope.is_wrap(text, end) {
+  } else {
+    @add_unlabeled(text)
+  }
+}
+
+fn Outline.add_unlabeled(edit self, text: Str) {
+  if @scope.item_end is some(end) and @scope.is_wrap(text, end) {
     @add_wrap(text, end)
   } else {
     @add_paragraph(text)
@@ -518,6 +512,7 @@ fn Outline.push_typed_item(
 
 fn Outline.add_heading(edit self, level: Level, text: Str) {
   introductions = @end_headings(level)
+  @scope.bold.end_heading()
   @start_heading(level, @add_block(@scope.marked_block(text, :heading, introductions)))
 }
 
@@ -555,6 +550,7 @@ fn Outline.add_block(edit self, take block: Block) -> Size {
   @scope.put_under_marker(edit block)
   @blocks.push(block)
   @row_headings.push(@scope.row_heading())
+  @bold_headings.above.push(@scope.bold.heading())
   @blocks.size - 1
 }
 

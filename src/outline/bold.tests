@@ -1,6 +1,6 @@
 // Pages with bold text, compared with the same pages without it.
-import ./drafts { Container }
-import ./helpers { all_needs, blocks_of }
+import ../drafts { Container }
+import ../helpers { all_needs, blocks_of }
 
 table Wording | text: Str | can_head: Bool {
   plain       | "A"       | true
