@@ -1,5 +1,5 @@
 // Works out what introduces each block of a page.
-part outline/bold, outline/introductions
+part outline/bold, outline/introductions, outline/row_headings, outline/tables
 
 import ./cues
 import ./labels { Label }
@@ -22,16 +22,13 @@ pub fn blocks(parts: [Part]) -> List<Block> {
       :close => outline.close()
       :number(number) => outline.scope.number = number
       :marker_line(marker) => outline.add_marker_line(marker)
-      :section => outline.scope.spanning.clear()
-      :span(rows) => outline.scope.span = max(outline.scope.span, rows)
+      :section => outline.scope.rows.start_section()
+      :span(rows) => outline.scope.rows.reach_down(rows)
       :bold => {}
     }
   }
 
-  for at, row_heading in outline.row_headings {
-    if row_heading is some(heading) { outline.blocks[at].put_under(heading) }
-  }
-
+  outline.put_under_row_headings()
   outline.bold_headings.apply(edit outline.blocks)
   outline.blocks
 }
@@ -44,10 +41,7 @@ type Outline {
   // For each block that has borrowed the lead, the one that had it before.
   lenders: Map<Size, Size?> = Map(),
 
-  // For each block, the innermost row's heading that it's under. These are added last, so that a
-  // block that takes over another's introductions doesn't get a heading that has ended.
-  row_headings: List<Size?> = [],
-
+  row_heading_above: List<Size?> = [],  // for each block, the innermost that it's under
   bold_headings: BoldHeadings = BoldHeadings {},
 
   // For each block that has decimal subclauses, the typed lists that it was in, if it was an item.
@@ -58,27 +52,22 @@ type Outline {
 // The page itself, or a group in it. Each `Size` is the position of a block.
 type Scope {
   group: Group? = none,
-  start: Size = 0,             // how many blocks came before it
-  depth: Int = 0,              // how many lists it's in
-  is_in_header: Bool = false,  // whether it's in a header row, or is one
-  number: Text? = none,        // for an item of a numbered list
-  marker_line: Size? = none,   // that of the innermost step or row around it to have one
+  start: Size = 0,            // how many blocks came before it
+  depth: Int = 0,             // how many lists it's in
+  number: Text? = none,       // for an item of a numbered list
+  marker_line: Size? = none,  // that of the innermost step or row around it to have one
 
-  base: List<Size> = [],                // what everything in it stands under
-  headings: List<(Level, Size)> = [],   // those still in force, outermost first
-  row_headings: List<RowHeading> = [],  // the same for those that were all of a row's text
-  outer_row_heading: Size? = none,      // the innermost of those that all of it is under
+  base: List<Size> = [],               // what everything in it stands under
+  headings: List<(Level, Size)> = [],  // those still in force, outermost first
 
   bold: BoldScope = BoldScope {},
+  rows: Rows = Rows {},
+  row_headings: RowHeadings = RowHeadings {},
   lead: Lead = Lead {},
   first: Size? = none,  // for an item, its first block
 
-  term: Size? = none,                // the term that the next definition belongs to
-  is_defined: Bool = false,          // whether that term has had a definition
-  header: Size? = none,              // for a table, the last block of its latest header row
-  span: Size = 0,                    // for a row, how many below it share one of its cells
-  rows: Int = 0,                     // for a table, how many rows have ended
-  spanning: List<SpanningRow> = [],  // those that may still reach this far, in order
+  term: Size? = none,        // the term that the next definition belongs to
+  is_defined: Bool = false,  // whether that term has had a definition
 
   last_item: Size? = none,            // the start of an item that has just ended
   colon_item: Size? = none,           // that item, if it ended in a colon
@@ -88,12 +77,6 @@ type Scope {
   typed_lists: List<TypedList> = [],  // those still open, outermost first
   is_after_note: Bool = false,        // whether a paragraph has come since their latest item
 }
-
-// A heading that was all of a row's text.
-type RowHeading { level: Level, block: Size, is_header: Bool }
-
-// A row with a cell that goes on down until its table has had `until` rows.
-type SpanningRow { block: Size, until: Int }
 
 // A list of typed items, as of its latest one.
 type TypedList {
@@ -123,22 +106,6 @@ fn Outline.pass_wrap(edit self) {
   if @scope.wrap.take() is some(wrap) and not @scope.lead.has_colon { @give_back_lead(wrap) }
 }
 
-// What introduces a row that starts here.
-fn Scope.row_introductions(self) -> List<Size> {
-  var introductions = @introduction()
-  if @header is some(block) { introductions.push_unique(block) }
-  if @spanning.last() is some(row) { introductions.push_unique(row.block) }
-  introductions
-}
-
-fn Scope.row_heading(self) -> Size? { @row_headings.last()?.block else @outer_row_heading }
-
-// Returns the level of the heading `block`, if that's in force here.
-fn Scope.level_of(self, block: Int) -> Level? {
-  if @headings.last() is some((level, heading)) and heading == block { return level }
-  @row_headings.last_where(heading => heading.block == block)?.level
-}
-
 fn Scope.is_empty_item(self) -> Bool { @group is some(:item | :entry | :row) and @first is none }
 
 // Whether it's a list with items, or an item that holds nothing but one.
@@ -159,17 +126,10 @@ fn Outline.open(edit self, group: Group) {
     start: @blocks.size,
     depth: @scope.depth,
     bold: @scope.bold.inside(group),
-    is_in_header: @scope.is_in_header or group == :header_row,
+    rows: @scope.rows.inside(group),
+    row_headings: @scope.row_headings.inside(group),
     marker_line: @scope.marker_line,
     base,
-  }
-
-  // A table's rows can end the headings of an earlier table's.
-  if group == :entries {
-    inner.row_headings = @scope.row_headings
-    inner.outer_row_heading = @scope.outer_row_heading
-  } else {
-    inner.outer_row_heading = @scope.row_heading()
   }
 
   match group {
@@ -200,71 +160,10 @@ fn Outline.open(edit self, group: Group) {
   @outer.push(replace(edit @scope, inner))
 }
 
-// The next row only needs the latest of those that span it, which needs the others.
-fn Scope.end_row(edit self, row: Scope) {
-  @rows += 1
-  if row.lead.block is some(block) {
-    @spanning.push(SpanningRow { block, until: @rows + row.span })
-  }
-
-  while @spanning.last() is some(latest) and latest.until <= @rows { _ = @spanning.pop() }
-}
-
-// The latest block is a heading that was all of a row's text, so it goes on past its row.
-fn Outline.add_row_heading(edit self, level: Level, is_header: Bool) {
-  while @scope.row_headings.last() is some(ended) and ended.level >= level {
-    // Its colon ends with it, but a header row is still needed.
-    if not ended.is_header { @give_back_lead(ended.block) }
-    _ = @scope.row_headings.pop()
-  }
-
-  block = @blocks.size - 1
-  @lift(block, @scope.row_introductions())
-  @lend_lead(block)
-  @scope.row_headings.push(RowHeading { level, block, is_header })
-}
-
-// Puts what follows a table under the headings of its rows.
-fn Outline.end_table(edit self, inner: Scope) {
-  heading = inner.row_headings.last() else return
-  if heading.block < inner.start { return }
-
-  // A table that only frames the next section's heading is read as that heading. If it kept the
-  // block before it as its introduction, each section would need all of the earlier ones.
-  is_frame = @blocks.size == inner.start + 1
-    and @scope.row_headings.any(earlier => earlier.level >= heading.level)
-    and not @scope.is_empty_item()
-  if is_frame {
-    @lift(heading.block, @end_headings(heading.level))
-    @start_heading(heading.level, heading.block)
-  }
-
-  @scope.row_headings = inner.row_headings
-}
-
-// A row needs all of a header row, so each block of one needs the one before it. Returns the last.
-fn Outline.end_header(edit self, start: Size) -> Size? {
-  if @blocks.size == start { return none }
-  if not @scope.is_in_header {
-    for at in start + 1..@blocks.size { @blocks[at].introductions.push_unique(at - 1) }
-  }
-
-  if @scope.group == :entries { @scope.header = @blocks.size - 1 }
-  @blocks.size - 1
-}
-
 fn Outline.close(edit self) {
-  var inner = replace(edit @scope, @outer.pop() else panic("only an open group is closed"))
-  if inner.group is some(:row | :header_row) {
-    if @blocks.size == inner.start + 1 and inner.level_of(inner.start) is some(level) {
-      @add_row_heading(level, is_header: inner.group == :header_row)
-    }
-
-    if inner.group == :header_row { inner.lead.block = @end_header(inner.start) }
-    @scope.end_row(inner)
-  }
-
-  if inner.group == :entries { @end_table(inner) }
+  inner = replace(edit @scope, @outer.pop() else panic("only an open group is closed"))
+  last = if inner.group is some(:row | :header_row) { @close_row(inner) } else { inner.lead.block }
+  if inner.group == :entries { @keep_row_headings(inner) }
   if @blocks.size > inner.start {
     @scope.item_end = match inner.group {
       some(:item) => inner.item_end else inner.lead.block
@@ -284,7 +183,7 @@ fn Outline.close(edit self) {
     }
   }
 
-  latest = inner.lead.block else return
+  latest = last else return
 
   // Typed lists stay open past what stands under their latest item, and past a box that's a note.
   is_note = inner.group == :box and not inner.lead.has_colon
@@ -526,8 +425,7 @@ fn Outline.end_headings(edit self, level: Level) -> List<Size> {
     _ = @scope.headings.pop()
   }
 
-  // One in a caption is over only its own table, so it ends nothing from before that.
-  if @scope.group != :entries { @scope.row_headings.retain(ended => ended.level < level) }
+  @scope.end_row_headings(level)
   introductions
 }
 
@@ -549,7 +447,7 @@ fn Outline.add_marker_line(edit self, marker: Str) {
 fn Outline.add_block(edit self, take block: Block) -> Size {
   @scope.put_under_marker(edit block)
   @blocks.push(block)
-  @row_headings.push(@scope.row_heading())
+  @row_heading_above.push(@scope.row_headings.innermost())
   @bold_headings.above.push(@scope.bold.heading())
   @blocks.size - 1
 }
@@ -557,13 +455,6 @@ fn Outline.add_block(edit self, take block: Block) -> Size {
 // Makes a block need its step's number or its row's bars, if those have a line.
 fn Scope.put_under_marker(self, edit block: Block) {
   if @marker_line is some(line) { block.put_under(line) }
-}
-
-// Makes a heading stand in this scope, and not in the row or table that has just ended around it.
-fn Outline.lift(edit self, heading: Size, take introductions: List<Size>) {
-  @blocks[heading].introductions = introductions
-  @scope.put_under_marker(edit @blocks[heading])
-  @row_headings[heading] = @scope.row_heading()
 }
 
 // What follows in the scope goes on from this block of its own text, and not from any earlier item.
