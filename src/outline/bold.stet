@@ -28,8 +28,7 @@ fn Outline.add_bold_text(edit self, text: Str) {
   heading = @blocks.size
   @scope.bold.end_heading()
   if typed is some(label) and emoji is some(symbol) and @is_heading_listed(symbol) {
-    @add_typed_item(text, label)
-    @blocks[heading].kind = :heading
+    @add_typed_item(text, :heading, label)
   } else {
     @add_unlabeled(text)
     @bold_headings.paragraphs.push(heading)
@@ -42,8 +41,8 @@ fn Outline.add_bold_text(edit self, text: Str) {
 // introduced or of a run of others like it. Otherwise the text before it is another section's.
 fn Outline.is_heading_listed(self, emoji: Char) -> Bool {
   if @scope.lead.has_colon { return true }
-  if @scope.is_after_note { return cues.ends_in_dash(@blocks[@blocks.size - 1].text) }
-  @scope.typed_lists.any(list => {
+  if @scope.typed.is_after_note { return cues.ends_in_dash(@blocks[@blocks.size - 1].text) }
+  @scope.typed.lists.any(list => {
     item = @blocks[list.item]
     item.kind == :heading or labels.leading_emoji(item.text) == emoji
   })
