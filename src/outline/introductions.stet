@@ -29,8 +29,8 @@ fn Lead.pass_to(edit self, at: Size, block: Block) {
 fn Scope.introduce_with(edit self, block: Size, has_colon: Bool) {
   @lead.block = block
   @lead.has_colon = has_colon
-  @term = none
-  @last_item = none
+  @terms.end()
+  @items.latest = none
 }
 
 // Call this before a block takes the lead only for a while, as an item does whose colon may turn
@@ -45,6 +45,16 @@ fn Outline.give_back_lead(edit self, borrower: Size) {
 // What introduces a table, or text that carries on, here.
 fn Scope.introduction(self) -> List<Size> {
   if (@lead.block else @lead.before_box) is some(block) { [block] } else { @context() }
+}
+
+// What introduces a heading or a box here.
+fn Scope.colon_or_context(self) -> List<Size> {
+  if @lead.has_colon { @introduction() } else { @context() }
+}
+
+// A list or a table that starts a box is introduced from outside it.
+fn Scope.lead_in_box(self) -> Lead {
+  Lead { before_box: @items.latest else @lead.block else @lead.before_box }
 }
 
 // What introduces a list that starts here. A paragraph with no colon may be only a note, so the

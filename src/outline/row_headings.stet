@@ -72,7 +72,7 @@ fn Outline.keep_row_headings(edit self, inner: Scope) {
 // Makes a heading stand in this scope, and not in the row or table that has just ended around it.
 fn Outline.lift(edit self, heading: Size, take introductions: List<Size>) {
   @blocks[heading].introductions = introductions
-  @scope.put_under_marker(edit @blocks[heading])
+  @scope.markers.put_under_line(edit @blocks[heading])
   @row_heading_above[heading] = @scope.row_headings.innermost()
 }
 

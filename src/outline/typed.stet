@@ -54,7 +54,7 @@ fn Outline.label_of(self, text: Str) -> Label? {
 
 // Whether text here starts a term, a header row or a caption, which is no item even with a label.
 fn Scope.starts_header(self) -> Bool {
-  @group is some(:term | :header_row | :entries) and @lead.block is none and @last_item is none
+  @group is some(:term | :header_row | :entries) and @lead.block is none and @items.latest is none
 }
 
 // A row or a definition can start with the first of several typed clauses.

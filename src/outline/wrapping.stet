@@ -38,7 +38,7 @@ fn Outline.add_wrap(edit self, text: Str, end: Size) {
   wrap = @add_block(Block { text, introductions: [end] })
   @lend_lead(wrap)
   @go_on_from(wrap)
-  @scope.last_item = wrap
+  @scope.items.latest = wrap
   @scope.typed.extend_item(wrap)
   @scope.wrapping = Wrapping { item_end: wrap, latest: wrap }
 }
