@@ -1,6 +1,7 @@
-// Works out what introduces each block of a page. Each kind of structure has a part in outline/,
-// with a field of its own in `Scope`. This file only hands each piece of the page to its part, and
-// tells the others what they need to know. They all build on outline/introductions.
+// Works out what introduces each block of a page. This file hands each piece of the page to the
+// part for its kind of structure. A part keeps its own state, with an `inside` method for what a
+// new group inherits, and `pass_` methods for when something of another kind goes by. They all
+// build on outline/introductions, so read that first.
 part outline/bold
 part outline/definitions
 part outline/headings

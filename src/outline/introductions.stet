@@ -1,5 +1,4 @@
-// Which block introduces what comes next. The other parts ask here, and only differ in when a block
-// of theirs takes the lead.
+// Which block introduces what comes next, whatever kind of structure either is in.
 part of outline
 
 // The block that has the lead in a scope is the one that would introduce a list or a table there.
