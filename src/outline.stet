@@ -48,7 +48,7 @@ type Outline {
   scope: Scope = Scope {},
   outer: List<Scope> = [],  // the scopes around that one, outermost first
 
-  lenders: Map<Size, Size?> = Map(),  // for a block that has borrowed the lead, the one that had it
+  lenders: List<Size?> = [],            // for a block that borrowed the lead, the one that had it
   row_heading_above: List<Size?> = [],  // for each block, the innermost that it's under
   bold_headings: BoldHeadings = BoldHeadings {},
   parents: Parents,

@@ -23,7 +23,7 @@ fn Outline.add_bold_text(edit self, text: Str) {
   if @scope.bold.is_listed { return @add_text(text) }
   typed = @label_of(text)
   emoji = labels.leading_emoji(text)
-  if typed is not none and emoji is none { return @add_text(text) }
+  if typed is some(label) and emoji is none { return @add_typed_item(text, :item, label) }
 
   heading = @blocks.size
   @scope.bold.end_heading()

@@ -34,7 +34,10 @@ fn Scope.introduce_with(edit self, block: Size, has_colon: Bool) {
 
 // Call this before a block takes the lead only for a while, as an item does whose colon may turn
 // out to be for its sublist.
-fn Outline.lend_lead(edit self, borrower: Size) { @lenders[borrower] = @scope.lead.block }
+fn Outline.lend_lead(edit self, borrower: Size) {
+  @lenders.grow_to(borrower + 1, none)
+  @lenders[borrower] = @scope.lead.block
+}
 
 // Returns the lead to the block that had it before, unless a later one has taken it since.
 fn Outline.give_back_lead(edit self, borrower: Size) {
