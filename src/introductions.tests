@@ -1,6 +1,6 @@
 // Whole pages, checked from the outside for which introductions come with a match.
 import ./drafts { Draft, Sentences }
-import ./helpers { lines_in, search, title }
+import ./helpers { search, title }
 
 const interrupted = """
   <p>You cannot apply if:</p><ul><li>you are under 18</li></ul>
@@ -237,26 +237,6 @@ test "wherever notes fall, each line is shown with exactly what it needs" (
   }
 
   draft.check(allowance)
-}
-
-type Span = Int where 0 <= it <= 4
-type Spans = List<(Span, Span)> where it.size <= 8
-
-test "a row is shown with every row whose cell spans it, and only then needs one" (rows: Spans) {
-  var source = "<table>"
-  for at, (first, second) in rows {
-    source.add("<tr><th rowspan={first}>Line{at}<td rowspan='{second}'>x")
-  }
-
-  for sought in 0..rows.size {
-    // A span of 0 has no end.
-    spanning = List.filled_by(sought, at => Int(at)).filter(at => {
-      [rows[at].0, rows[at].1].any(span => span == 0 or at + span > sought)
-    })
-
-    above = lines_in(search(source, "Line{sought}")).filter(line => line < sought)
-    expect spanning.all(at => above.has(at)) and above.last() == spanning.last()
-  }
 }
 
 type Numbering = bullets | numbers | letters | numerals

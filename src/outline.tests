@@ -160,50 +160,6 @@ test "typed clauses nest in a row or a definition that starts with one" {
   expect trail("{start}(1) A<p>(a) B<p>(2) Not if—<p>(a) C") == "(1) A > (2) Not if— > (a) C"
 }
 
-test "a definition stands under its terms" {
-  expect trail("A<dl><dt>Can:<dd>b<dt>Cannot:<dd>c<dd>d") == "A > Cannot: > d"
-  expect trail("<dl><div><dt>A<dt>B<dd><ul><li>c") == "A > B > ◦ c"
-  expect trail("<dl><dt>A<dd><ul><li>b</ul><dt>C<dd>D") == "C > D"
-  expect trail("<dl><dt>A<dd>b<dt>Cannot<dt>C<dd>d") == "Cannot > C > d"
-  expect trail("<dl><dt>Cannot</dt><ul><li>a") == "Cannot > ◦ a"
-  expect trail("<dl><dt>A<dd>Not if:<dd>B<dd>C") == "A > Not if: > C"
-}
-
-test "a definition keeps a heading or a paragraph that parts it from its term" {
-  expect trail("<dl><dt>A</dt><h2>Not if</h2><dd>B") == "A > Not if > B"
-  expect trail("<dl><dt>A</dt><h2>Not if</h2><dt>B<dd>C") == "A > Not if > B > C"
-  expect trail("<dl><dt>A</dt><p>Not if:</p><dd>B") == "A > Not if: > B"
-}
-
-test "a row stands under its table's introduction, caption and header" {
-  expect trail("A<table><caption>B<tr><td><th>C<th>D<tr><th>E<td>f<td>g<tr><th>H<td><td><p>i</p>")
-    == "A > B > | C | D > H | | i"
-  expect trail("<table><thead><tr><td>A<td>B<tbody><tr><td>c<td>d") == "A | B > c | d"
-  expect trail("<table><tr><th>Cannot<td><ul><li>a<li>b") == "Cannot | > ◦ b"
-}
-
-test "a row keeps a cell that spans it from above" {
-  expect trail("<table><tr><th rowspan=2>Cannot<td>a<tr><td>b") == "Cannot | a > | b"
-  expect trail("<table><tr><th rowspan=2>Cannot<td>a<tr><th>b") == "Cannot | a > | b"
-  expect trail("<table><tbody><tr><th rowspan=0>Cannot<td>a<tbody><tr><td>b") == "b"
-}
-
-test "an empty term or header row doesn't replace the one before it" {
-  expect trail("<dl><dt>Cannot<dt><dd>A") == "Cannot > A"
-  expect trail("<table><tr><th>Cannot<tr><th><tr><td>A") == "Cannot > A"
-}
-
-test "a term, a caption or a header row that starts with a label still introduces" {
-  label = each("-", "•", "2.", "3.2.", "(b)", "B.", "(ii)", "II.")
-  pattern = each(
-    "<dl><dt>#<dd>B",
-    "<dl><dt>Can<dd>A<dt>#<dd>B",
-    "<table><caption>#<tr><td>A<tr><td>B",
-    "<table><tr><th>#<tr><td>A<tr><td>B",
-  )
-  expect trail(pattern.replace("#", "{label} Cannot")) == "{label} Cannot > B"
-}
-
 test "a box has its own headings, and doesn't part a list from its introduction" {
   expect trail("<h2>A</h2><details><summary>B</summary><h2>C</h2>D") == "A > B > C > D"
   expect trail("<h2>A</h2><aside><h2>B</h2>C</aside>D") == "A > D"

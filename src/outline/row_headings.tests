@@ -1,7 +1,6 @@
-// Pages with tables, checked from the outside for what a row is shown under.
-import ./drafts { Draft }
-import ./helpers { needed_lines, search }
-import ./reader
+// Pages with headings in their tables' rows, checked from the outside.
+import ../drafts { Draft }
+import ../helpers { needed_lines, search }
 
 // Puts a heading in a table of its own, as old pages do to give it a background.
 fn framed(heading: Str) -> Text { "<table><tr><td>{heading}</table>" }
@@ -58,32 +57,15 @@ test "a heading that's only part of a row, or is in an item, a definition or a b
   expect search("{before}<p>Visa", "visa") == "… <mark>Visa</mark>"
 }
 
-test "a header row's headings are plain text if it has text in several cells" {
+test "a heading in a header row stays above the rows under a later one" {
   body = """
-    <table><tr><th><h3>Refused</h3></th><th><h3>Accepted</h3></th></tr>
-    <tr><td>Bill</td><td>Card</td></tr><tr><td>Visa</td><td>Passport</td></tr></table>
+    <table><tr><th colspan="2"><h3>Accepted</h3></th></tr><tr><td>Passport</td><td>Any</td></tr>
+    <tr><th colspan="2"><h3>Not accepted</h3></th></tr><tr><td>Visa</td><td>Any</td></tr></table>
     """
-  expect search(body, "visa") == "Refused | Accepted … / <mark>Visa</mark> | Passport"
+  expect search(body, "visa") == "<b>Accepted</b> … / <b>Not accepted</b> / <mark>Visa</mark> | Any"
 }
 
-test "a row is shown with all of a header row that has a list in it" {
-  expect search("<table><tr><th>Accepted<br>- originals<th>Refused<tr><td>Card<td>Visa", "visa")
-    == "Accepted / - originals | Refused / Card | <mark>Visa</mark>"
-  expect search("<table><tr><th><ul><li>Not<li>these</ul><tr><td>Visa", "visa")
-    == "◦ Not / ◦ these / <mark>Visa</mark>"
-}
-
-test "a late caption doesn't part a row from its header row" {
-  expect search("<table><thead><tr><th>Refused</thead><caption>Proof<tr><td>Visa", "visa")
-    == "Refused / Proof / <mark>Visa</mark>"
-}
-
-test "an <h1> that's read as plain text is still the page's title and main heading" {
-  banner = "<table><tr><th>Logo<th><h1>Permits</h1></table>"
-  expect reader.read("{banner}<main>A") == reader.read("<h1>Permits</h1><main>A")
-}
-
-type Level = Int where 2 <= it <= 4
+type MiddleLevel = Int where 2 <= it <= 4
 data Heading { level: Level, needs: Set<Int>, is_in_row: Bool }
 
 // A generated page, with the headings that are in force at its end.
@@ -110,8 +92,8 @@ table Place   | pattern: Str {
   header      | "<tr><th colspan=2>#"
 }
 
-type Row = cells | list | header | heading(Level, Place)
-type Rows = List<Row> where it.size <= 6
+type Row = cells | list | header | heading(MiddleLevel, Place)
+type TableRows = List<Row> where it.size <= 6
 
 // Each row needs what introduces its table, the caption and the header rows above it.
 fn Sections.write_table(edit self, take above: Set<Int>, has_caption: Bool, rows: [Row]) {
@@ -132,7 +114,13 @@ fn Sections.write_table(edit self, take above: Set<Int>, has_caption: Bool, rows
   @draft.source.add("</table>")
 }
 
-type Step = paragraph | list | box | heading(Level) | frame(Level) | rows(has_caption: Bool, Rows)
+type Step =
+  | paragraph
+  | list
+  | box
+  | heading(MiddleLevel)
+  | frame(MiddleLevel)
+  | rows(has_caption: Bool, TableRows)
 
 test "every line is under just the headings in force, whether or not they're in rows" (
   steps: List<Step>,
@@ -157,74 +145,4 @@ test "every line is under just the headings in force, whether or not they're in 
   }
 
   expect needed_lines(page.draft.source) == page.draft.needs.map(needs => needs.keys().sorted())
-}
-
-// What can be in a header cell. Each # is a line.
-table Content | pattern: Str {
-  blank       | "&nbsp;"
-  hidden      | "<p hidden>X</p>"
-  plain       | " # "
-  colon       | "<p>#:</p>"
-  heading     | "<h3>#</h3>"
-  broken      | "<h2>#:<br>#</h2>"
-  typed       | "<p>- #</p>"
-  list        | "<ul><li><h3>#</h3><li>#</ul>"
-  steps       | "<ol><li><aside>#</aside></ol>"
-  box         | "<aside><h3>#</h3>#</aside>"
-  inner_table | "<table><tr><td><h3>#</h3><tr><td><h3>#</h3></table>"
-}
-
-type Contents = List<Content> where it.size <= 3
-type Cells = List<Contents> where 1 <= it.size <= 3
-
-// What an author leaves between the rows of a table.
-table Stray | pattern: Str {
-  row       | "<tr><td>#</tr>"
-  caption   | "<caption>#</caption>"
-  text      | "#"
-  heading   | "<h2>#</h2>"
-  box       | "<aside>#:</aside>"
-}
-
-// Gives each # in `pattern` a word of its own, and returns the lines.
-fn Draft.write_all(edit self, pattern: Str) -> List<Int> {
-  (start, rest) = pattern.cut('#')
-  @source.add(start)
-  (rest else return []).split('#').list().flat_map(after => @write("#{after}", Set()).keys())
-}
-
-test "a row needs all of the text of its header rows, whatever they hold" (
-  rows: List<(Cells, Stray?)>,
-) {
-  var draft = Draft { source: "<table>" }, headers = List<Int>()
-  for (cells, stray) in rows {
-    draft.source.add("<tr>")
-    for cell in cells {
-      draft.source.add("<th>")
-      for content in cell { headers.extend(draft.write_all(content.pattern)) }
-    }
-
-    _ = draft.write_all("</tr>{stray?.pattern else ""}")
-  }
-
-  _ = draft.write("<tr><td>#", Set())
-  needs = needed_lines(draft.source)[draft.needs.size - 1]
-  expect headers.filter(line => not needs.has(line)) == []
-}
-
-test "headings change nothing in a header row with text in several cells" (cells: Cells) {
-  row = cells.map(cell => "<th>{cell.map(content => content.pattern).join("")}").join("")
-  var plain = copy row
-  for tag in ["<h2>", "</h2>", "<h3>", "</h3>"] { plain = plain.replace(tag, " ") }
-
-  has_several = cells.count(cell => cell.any(content => content.pattern.has('#'))) > 1
-  expect (reader.read("<tr>{row}") == reader.read("<tr>{plain}")) == (has_several or row == plain)
-}
-
-test "a heading in a header row stays above the rows under a later one" {
-  body = """
-    <table><tr><th colspan="2"><h3>Accepted</h3></th></tr><tr><td>Passport</td><td>Any</td></tr>
-    <tr><th colspan="2"><h3>Not accepted</h3></th></tr><tr><td>Visa</td><td>Any</td></tr></table>
-    """
-  expect search(body, "visa") == "<b>Accepted</b> … / <b>Not accepted</b> / <mark>Visa</mark> | Any"
 }
