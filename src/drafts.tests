@@ -68,3 +68,32 @@ pub fn Draft.check(self, allowance: Allowance) {
     }
   }
 }
+
+// The ways to word a caption, a header row or a term.
+pub table Wording | pattern: Str {
+  plain           | "#"
+  colon           | "#:"
+  labeled         | "2. #"
+}
+
+pub type Row = cells | cells_with_header | header(Wording) | head(Wording)
+
+// A row needs the caption and every header row above it.
+pub fn Draft.write_table(edit self, caption: Wording?, rows: [Row], base: Set<Int>) {
+  @source.add("<table>")
+  var above = copy base
+  if caption is some(wording) {
+    above = @write("<caption>{wording.pattern}</caption>", above)
+  }
+
+  for row in rows + [Row.cells] {
+    match row {
+      :cells => _ = @write_whole("<tr><td>#<td>x", above)
+      :cells_with_header => _ = @write_whole("<tr><th>X<td>#", above)
+      :header(wording) => above = @write("<tr><th>{wording.pattern}<th>X", above)
+      :head(wording) => above = @write("<thead><tr><td>{wording.pattern}</thead>", above)
+    }
+  }
+
+  @source.add("</table>")
+}

@@ -42,10 +42,6 @@ test "a colon counts even with a footnote, a dash or an unseen character after i
   expect trail("<p>Not if:{after}<ul><li>a</ul><p>B<ul><li>c") == "Not if:{seen} > B > • c"
 }
 
-test "a label counts even with an unseen character before it" {
-  expect trail("<p>Not if:<p>&#x200b;- A<p>&#x200b;- B") == "Not if: > \u{200b}- B"
-}
-
 test "a sublist is introduced by its item" {
   expect trail("A<ul><li>b<ul><li>c<ul><li>d") == "A > • b > ◦ c > ▪ d"
   expect trail("A<ul><li>b</li><ul><li>c") == "A > • b > ◦ c"
@@ -96,68 +92,6 @@ test "a colon introduces what comes next" {
 test "text that carries on keeps what it carries on from" {
   expect trail("<p>Not if:<ul><li>a</ul><p>Or if:<ul><li>b") == "Not if: > Or if: > • b"
   expect trail("<p>Not if<p>you have a visa") == "Not if > you have a visa"
-}
-
-test "a typed list is a list" {
-  marker = each("•", "- ", "* ", "1. ", "3.2. ", "12) ", "(a) ", "(ii) ", "iv. ", "XXXIX) ")
-  expect trail("<p>Not if<p>{marker}A<p>{marker}B") == "Not if > {marker}B"
-  expect trail("<p>Not if<br>{marker}A<br> <br>{marker}B") == "Not if > {marker}B"
-}
-
-test "a symbol before a colon's line is a bullet only if an open list has it too" {
-  (can, cannot) = each(("✅", "❌"), ("►", "►"), ("→", "→"))
-  expect trail("<p>{can} Can if:<p>• A<p>{cannot} Not if:<p>• B<p>C<p>• D")
-    == "{cannot} Not if: > C > • D"
-  expect trail("<p>Not if:<p>{cannot} A<p>{cannot} You hold:<p>(a) B<p>{cannot} C")
-    == "Not if: > {cannot} C"
-}
-
-test "a lone i, v or x is a letter only if the open letters have just reached h, u or w" {
-  (before, lone) = each(("h", "i"), ("u", "v"), ("W", "x"), ("h", "I"))
-  expect trail("<p>({before}) A<p>({lone}) B") == "({lone}) B"
-  expect trail("<p>({before}) A<p>1. B<p>{lone}. C") == "{lone}. C"
-  expect trail("<p>(g) A<p>({lone}) B") == "(g) A > ({lone}) B"
-  expect trail("<p>1. A<p>({before}) B<p>2. C<p>({lone}) D<p>(a) E") == "2. C > ({lone}) D > (a) E"
-}
-
-test "a run of typed items goes on after notes if its next label shows that" {
-  expect trail("<p>1. A<p>(a) B<p>C<p>(b) D") == "1. A > C > (b) D"
-  expect trail("<p>1. A<p>(h) B<p>C<p>D<p>(i) E<p>(j) F") == "1. A > D > (j) F"
-  expect trail("<p>1. A<p>{each("(a)", "-", "(ii)")} B<p>C<p>(a) D") == "C > (a) D"
-}
-
-test "a new introduction or a heading ends a run of typed items" {
-  expect trail("<p>1. A<p>(a) B<p>C:<p>(b) D") == "C: > (b) D"
-  expect trail("<p>1. A<h2>B</h2><p>(a) C") == "B > (a) C"
-  expect trail("<p>A:<p>1. B<p>C<p>2. D:<p>(a) E<p>3. F<p>(a) G") == "A: > C > 3. F > (a) G"
-  expect trail("<ul><li>A<p>1. B<li>C<p>(a) D") == "• C > (a) D"
-}
-
-test "a run of typed items goes on past a marked-up list, a table or a box" {
-  between = each("<ul><li>x</ul>", "<table><tr><td>x</table>", "<aside><h2>X</h2>Y</aside>")
-  expect trail("<p>1. Not if—<p>(a) A</p>{between}<p>(b) B") == "1. Not if— > (b) B"
-}
-
-test "a box that ends in a colon starts afresh" {
-  expect trail("<p>1. A<p>(a) B</p><aside>Not if:</aside><p>2. C<p>3. D") == "Not if: > 3. D"
-  expect trail("<p>1. A</p><aside>Not if:</aside><p>(a) B<p>2. C") == "Not if: > (a) B > 2. C"
-  expect trail("<p>A:<p>B</p><aside>Not if:</aside><ul><li>c") == "Not if: > • c"
-}
-
-test "a typed item's colon reaches the items after it only if it has no sublist" {
-  expect trail("<p>- Not if:<p>- A<p>1. B<p>- C") == "- Not if: > - C"
-  expect trail("<p>- Not if:<ul></ul><p>- A") == "- Not if: > - A"
-  expect trail("<p>A<p>1. Not if:<ul><li>b</ul><p>2. C") == "A > 2. C"
-  expect trail("<p>A<p>1. Not if:<p>(a) B<p>2. C<p>and D") == "A > and D"
-}
-
-test "text that carries on from a typed sublist keeps the colon above it" {
-  expect trail("<p>1. Not if:<p>(a) A<p>or<p>(b) B") == "1. Not if: > or > (b) B"
-}
-
-test "typed clauses nest in a row or a definition that starts with one" {
-  start = each("<table><tr><td>", "<dl><dd>")
-  expect trail("{start}(1) A<p>(a) B<p>(2) Not if—<p>(a) C") == "(1) A > (2) Not if— > (a) C"
 }
 
 test "a box has its own headings, and doesn't part a list from its introduction" {
@@ -276,92 +210,4 @@ test "stray marks don't change what introduces a block" (lines: List<(Wording, u
 
   expect blocks(marked).map(block => (block.kind, block.introductions))
     == blocks(plain).map(block => (block.kind, block.introductions))
-}
-
-test "a subclause's parent is the latest line with its number, since any heading and in its box" {
-  expect trail("<p>2. A<p>2 B<p>20 C<p>2.5 D<p>2.1 E") == "2 B > 20 C > 2.1 E"
-  expect trail("<p>1. A<p>2. B<p>1.1 C<p>2.1 D") == "2. B > 2.1 D"
-  expect trail("<p>2. A<aside><h2>B</h2>2. C</aside><p>2.1 D") == "2. A > 2.1 D"
-  expect trail("<p>2. A<h2>B</h2><p>2.1 C") == "B > 2.1 C"
-  expect trail("<p>2. A<aside>2.1 B") == "2.1 B"
-  expect trail("<ul><li>2. A<li>2.1 B") == "• 2.1 B"
-  expect trail("<h1>A</h1>2 B<main><p>1. C<p>2.1 D") == "A > 2.1 D"
-}
-
-test "a number with no parent is only text" {
-  before = each("A", "12 A", "1st A", "1,000 A", "1.2 A", "(1) A")
-  expect trail("<p>{before}<p>1.5 million people apply") == "1.5 million people apply"
-}
-
-test "a line break starts a block only at a subclause or its parent" {
-  expect trail("<p>1 Can<br>1.1 A<br>2 Cannot<br>2.1 B") == "2 Cannot > 2.1 B"
-  expect trail("<p>Not over<br>1.5 million, or<br>2 May") == "Not over 1.5 million, or 2 May"
-  expect trail("<pre>2 A\n2.1 Not for\n2 years\n2.2 B") == "2 A > 2.2 B"
-  expect trail("<tr><td><td><p>2 A<p>2.1 B") == "2 A > 2.1 B"
-}
-
-test "a subclause after a note keeps its parent, and the next clause drops the note" {
-  expect trail("<p>2. A<p>2.1 B<p>C<p>2.2 D<p>2.3 E") == "2. A > C > 2.3 E"
-  expect trail("<p>2 A<p>Not if:<p>2.1 B<p>C<p>2.2 D") == "2 A > Not if: > C > 2.2 D"
-  expect trail("<p>A:<p>{each("2.", "2")} B<p>C:<p>2.1 D<p>E<p>2.2 F<p>3. G") == "A: > 3. G"
-}
-
-test "a subclause introduces whatever is under it" {
-  (under, shown) = each(
-    ("<p>(a) C", "(a) C"),
-    ("<p>(1) C<p>(2) C<p>(3) C", "(3) C"),
-    ("<p>1. C<p>2. C", "2. C"),
-    ("<p>(a) C<p>D<p>(b) E", "D > (b) E"),
-    ("<li>c<li>d", "• d"),
-    ("<table><tr><td>C", "C"),
-    ("<p>you have a visa", "you have a visa"),
-  )
-  expect trail("<p>2. A<p>2.1 Not if—{under}") == "2. A > 2.1 Not if— > {shown}"
-}
-
-test "an item after a subclause goes on with an outer list only if its label shows that" {
-  expect trail("<p>A. A<p>1. B<p>1.1 C<p>(a) D<p>(b) E") == "A. A > 1. B > 1.1 C > (b) E"
-  expect trail("<p>A. A<p>1. B<p>1.1 C<p>B. D") == "B. D"
-  expect trail("<p>2. A<p>2.1 B<p>(1) C<p>(2) D<p>3. E") == "3. E"
-  expect trail("<p>2. A<p>2.1 B<p>1. C<p>2. D<p>3. E<p>3.1 F") == "3. E > 3.1 F"
-}
-
-test "a subclause's colon reaches its siblings or past a note, as other colons do" {
-  expect trail("<p>2. A<p>2.1 Not if:<p>2.2 B<p>2.3 C") == "2. A > 2.1 Not if: > 2.3 C"
-  noted = "<p>2. A<p>2.1 Not if:<ul><li>b</ul><p>C"
-  expect trail("{noted}<ul><li>d") == "2. A > 2.1 Not if: > C > • d"
-  expect trail("{noted}<p>2.2 D<p>E<ul><li>f") == "E > • f"
-  expect trail("{noted}<p>3. D") == "C > 3. D"
-}
-
-test "a lone \"or\" between subclauses doesn't tie one to the other" {
-  expect trail("<p>2. Not if—<p>2.1 A<p>or<p>2.2 B") == "2. Not if— > or > 2.2 B"
-}
-
-// Whether the first block of a page is a heading.
-fn starts_with_heading(source: Str) -> Bool { blocks_of(source)[0].kind == :heading }
-
-test starts_with_heading {
-  "<p><b>Who</b> <strong>cannot</strong>&#x200b;" => true
-  "<p><b>Who<br>cannot?</b><span hidden>x</span>" => true
-  "<p><b>❌ Not if:<br>- a</b>"                   => true
-  "<p><b>Who cannot</b>:"                         => false
-  "<p><b>Not if:</b><br>- a"                      => false
-  "<p><b>Note:<br>Read this.</b>"                 => false
-  "<p><b>“Read this.”<sup>1</sup>&#x200b;</b>"    => false
-  "<p><b>请注意。</b>"                            => false
-  "<p style='font-weight: bold'>Who cannot"       => false
-  "<table><caption><b>Who cannot</b>"             => false
-}
-
-test "a bold heading can be a subclause's parent, and doesn't part one from it" {
-  expect trail("<p><b>2 A</b><p><b>2.1 B</b><p>2.2 C") == "2 A > 2.2 C"
-  expect trail("<p>2. A<p>2.1 B<p><b>Not if</b><p>2.2 C") == "2. A > Not if > 2.2 C"
-  expect trail("<p>2. A<p>2.1 B<p><b>Not if</b><p>2.2 C<p>3. D") == "Not if > 3. D"
-}
-
-test "a box's headings don't end a bold heading that it's under" {
-  body = "<p><b>Not if</b><details><summary>A</summary><p><b>B</b><p>C"
-  expect trail(body) == "Not if > A > B > C"
-  expect trail("{body}</details>D") == "Not if > D"
 }

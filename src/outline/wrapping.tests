@@ -1,5 +1,5 @@
 // Pages with a paragraph for each line, as those made from PDFs have.
-import ./helpers { needed_lines, search }
+import ../helpers { needed_lines, search }
 
 test "text that carries on from an item is shown with it, and the next item without that text" {
   body = """
@@ -50,7 +50,7 @@ type Count = Int where 0 <= it <= 3
 
 // `wraps` is how many paragraphs carry on from it.
 data Item { depth: Depth, wraps: Count, has_colon: Bool }
-type Items = List<Item> where it.size <= 7
+type ShortList = List<Item> where it.size <= 7
 
 // `counts` has the item's number in each list that it's in.
 fn label(layout: Layout, counts: [Int]) -> Text {
@@ -66,7 +66,7 @@ fn label(layout: Layout, counts: [Int]) -> Text {
 
 test "however items wrap, each line needs just its item's earlier lines and all of the items above" (
   layout: Layout,
-  items: Items,
+  items: ShortList,
 ) {
   var source = "<p>Line0:</p>", needs: List<List<Int>> = [[0]], counts = List<Int>()
 

@@ -1,6 +1,87 @@
 // Pages of decimal clauses, checked for what each line needs.
-import ./drafts { Container }
-import ./helpers { needed_lines }
+import ../drafts { Container }
+import ../helpers { needed_lines, search, trail }
+
+const decimal_rules = """
+  <h2>Rules</h2><p>1. You can apply if—</p><p>1.1 You live here</p><p>2. You cannot apply if—</p>
+  <p>2.1 You are under 18</p><p>2.2 You have a visa</p><p>3. The fee is £50.</p>
+  """
+
+test "a decimal subclause is shown with its clause, and the next clause without it" {
+  expect search(decimal_rules, "visa")
+    == "<b>Rules</b> … / 2. You cannot apply if— … / 2.2 You have a <mark>visa</mark> …"
+  expect search(decimal_rules.replace("—", each("—", ":")), "fee")
+    == "<b>Rules</b> … / 3. The <mark>fee</mark> is £50."
+}
+
+test "a decimal subclause is shown with the paragraph that introduces it too" {
+  body = """
+    <p>2 Eligibility</p><p>You cannot apply if:</p><p>2.1. You are under 18</p>
+    <p>2.2. You hold—</p><p>2.2.1 A permit</p><p>2.2.2 A visa</p>
+    """
+  expect search(body, "visa")
+    == "2 Eligibility / You cannot apply if: … / 2.2. You hold— … / 2.2.2 A <mark>visa</mark>"
+}
+
+test "a subclause's parent is the latest line with its number, since any heading and in its box" {
+  expect trail("<p>2. A<p>2 B<p>20 C<p>2.5 D<p>2.1 E") == "2 B > 20 C > 2.1 E"
+  expect trail("<p>1. A<p>2. B<p>1.1 C<p>2.1 D") == "2. B > 2.1 D"
+  expect trail("<p>2. A<aside><h2>B</h2>2. C</aside><p>2.1 D") == "2. A > 2.1 D"
+  expect trail("<p>2. A<h2>B</h2><p>2.1 C") == "B > 2.1 C"
+  expect trail("<p>2. A<aside>2.1 B") == "2.1 B"
+  expect trail("<ul><li>2. A<li>2.1 B") == "• 2.1 B"
+  expect trail("<h1>A</h1>2 B<main><p>1. C<p>2.1 D") == "A > 2.1 D"
+}
+
+test "a number with no parent is only text" {
+  before = each("A", "12 A", "1st A", "1,000 A", "1.2 A", "(1) A")
+  expect trail("<p>{before}<p>1.5 million people apply") == "1.5 million people apply"
+}
+
+test "a line break starts a block only at a subclause or its parent" {
+  expect trail("<p>1 Can<br>1.1 A<br>2 Cannot<br>2.1 B") == "2 Cannot > 2.1 B"
+  expect trail("<p>Not over<br>1.5 million, or<br>2 May") == "Not over 1.5 million, or 2 May"
+  expect trail("<pre>2 A\n2.1 Not for\n2 years\n2.2 B") == "2 A > 2.2 B"
+  expect trail("<tr><td><td><p>2 A<p>2.1 B") == "2 A > 2.1 B"
+}
+
+test "a subclause after a note keeps its parent, and the next clause drops the note" {
+  expect trail("<p>2. A<p>2.1 B<p>C<p>2.2 D<p>2.3 E") == "2. A > C > 2.3 E"
+  expect trail("<p>2 A<p>Not if:<p>2.1 B<p>C<p>2.2 D") == "2 A > Not if: > C > 2.2 D"
+  expect trail("<p>A:<p>{each("2.", "2")} B<p>C:<p>2.1 D<p>E<p>2.2 F<p>3. G") == "A: > 3. G"
+}
+
+test "a subclause introduces whatever is under it" {
+  (under, shown) = each(
+    ("<p>(a) C", "(a) C"),
+    ("<p>(1) C<p>(2) C<p>(3) C", "(3) C"),
+    ("<p>1. C<p>2. C", "2. C"),
+    ("<p>(a) C<p>D<p>(b) E", "D > (b) E"),
+    ("<li>c<li>d", "• d"),
+    ("<table><tr><td>C", "C"),
+    ("<p>you have a visa", "you have a visa"),
+  )
+  expect trail("<p>2. A<p>2.1 Not if—{under}") == "2. A > 2.1 Not if— > {shown}"
+}
+
+test "an item after a subclause goes on with an outer list only if its label shows that" {
+  expect trail("<p>A. A<p>1. B<p>1.1 C<p>(a) D<p>(b) E") == "A. A > 1. B > 1.1 C > (b) E"
+  expect trail("<p>A. A<p>1. B<p>1.1 C<p>B. D") == "B. D"
+  expect trail("<p>2. A<p>2.1 B<p>(1) C<p>(2) D<p>3. E") == "3. E"
+  expect trail("<p>2. A<p>2.1 B<p>1. C<p>2. D<p>3. E<p>3.1 F") == "3. E > 3.1 F"
+}
+
+test "a subclause's colon reaches its siblings or past a note, as other colons do" {
+  expect trail("<p>2. A<p>2.1 Not if:<p>2.2 B<p>2.3 C") == "2. A > 2.1 Not if: > 2.3 C"
+  noted = "<p>2. A<p>2.1 Not if:<ul><li>b</ul><p>C"
+  expect trail("{noted}<ul><li>d") == "2. A > 2.1 Not if: > C > • d"
+  expect trail("{noted}<p>2.2 D<p>E<ul><li>f") == "E > • f"
+  expect trail("{noted}<p>3. D") == "C > 3. D"
+}
+
+test "a lone \"or\" between subclauses doesn't tie one to the other" {
+  expect trail("<p>2. Not if—<p>2.1 A<p>or<p>2.2 B") == "2. Not if— > or > 2.2 B"
+}
 
 type Digit = Int where 1 <= it <= 2
 type Digits = List<Digit> where 1 <= it.size <= 3
