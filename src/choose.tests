@@ -1,3 +1,4 @@
+import ./helpers { search }
 import ./page { Block }
 
 fn chosen_texts(blocks: [Block], typed: Str, allowance: Allowance) -> List<Text> {
@@ -59,6 +60,21 @@ test "a heading that matches is shown with what follows it, if that fits" {
   ]
   expect chosen_texts(blocks, "fees", 100) == ["Fees", "It costs £5."]
   expect chosen_texts(blocks, "fees", 10) == ["Fees"]
+}
+
+test "a bold heading is ranked as a heading, and gets what follows it" {
+  expect search("<p><b>Visa</b><p>It is free.", "visa") == "<b><mark>Visa</mark></b> / It is free."
+  expect search("<p><b>Visa</b><h2>Fees</h2><p>Your visa is free.", "visa")
+    == "… <b>Fees</b> / Your <mark>visa</mark> is free."
+}
+
+test "a note gets the item after it only if all that the item needs is shown" {
+  body = """
+    <p>You cannot apply if:</p><ul><li>you are under 18</li></ul>
+    <p>Ask a parent instead.</p><ul><li>you have a visa</li></ul>
+    """
+  expect search(body, "parent") == "… Ask a <mark>parent</mark> instead. …"
+  expect search(body, "parent 18").ends_with("instead. / • you have a visa")
 }
 
 // The model works out each passage's excerpt in full, where the code keeps running totals.

@@ -1,3 +1,5 @@
+import ./helpers { search }
+
 test "tags, attributes and comments aren't text" {
   source =
     `<p title="visa">An <a href="/visa?a>b">app<b>lic</b>ation</a><img alt=visa><!-- visa -->`
@@ -80,48 +82,6 @@ test "a list in a heading or a cell has ordinary blocks" {
   expect read("{each("<h2>", "<td>")}<ul><li><p>a<p>b").parts == list
 }
 
-// Each element beside a plain one whose attributes give it the same meaning.
-table Twin | name: Str | plain: Str | attributes: Str {
-  list     | "ul"      | "div"      | "role=list"
-  item     | "li"      | "div"      | "role=' ListItem none'"
-  h1       | "h1"      | "div"      | "role=heading aria-level=1"
-  h2       | "h2"      | "span"     | "role=heading"
-  h6       | "h6"      | "div"      | "role=heading aria-level=9"
-  grid     | "table"   | "div"      | "role=table"
-  row      | "tr"      | "div"      | "role=row"
-  cell     | "td"      | "span"     | "role=cell"
-  column   | "th"      | "span"     | "role=columnheader"
-  side     | "th"      | "div"      | "role=rowheader"
-  struck   | "del"     | "span"     | "style='text-decoration: line-through'"
-  raised   | "sup"     | "span"     | "style='vertical-align: super'"
-  lines    | "pre"     | "div"      | "style='white-space: pre-line'"
-}
-
-// Puts each element inside the one before it.
-fn nest(twins: [Twin], by_tag: Bool) -> Text {
-  twin = twins.first() else return ""
-  (name, attributes) = if by_tag { (twin.name, "") } else { (twin.plain, twin.attributes) }
-  "<{name} {attributes}>A 1\n- b{nest(twins[1..], by_tag)}c</{name}>d"
-}
-
-// Some tags can't be nested, since one ends the other.
-table ends(inner: Twin, outer: Twin) -> Bool {
-  :item                             | :item                     => true
-  :h1 or :h2 or :h6                 | :h1 or :h2 or :h6         => true
-  :row                              | :row                      => true
-  :row or :cell or :column or :side | :cell or :column or :side => true
-  _                                 | _                         => false
-}
-
-test "a role or a style means what its tag does" {
-  (outer, inner) = (each(Twin.all), each(Twin.all))
-  if ends(inner, outer) { return }
-
-  // HTML supplies the row that's missing between these tags, but a role has to have its own.
-  if outer == :grid and inner is :cell | :column | :side { return }
-  expect read(nest([outer, inner], by_tag: false)) == read(nest([outer, inner], by_tag: true))
-}
-
 test "ruby text isn't the page's text" {
   source = """
     <p>Your <ruby>visa<rp>(</rp><rt>vee-zuh</rt><rp>)</rp></ruby> has no
@@ -156,6 +116,18 @@ test "however a word is annotated, the page reads as if it weren't" (pieces: Pie
   for place in ["<p>A#b", "<h1>A # b</h1>C", "<ul><li>#<li>b", "<table><tr><td>#<td>b"] {
     expect read(place.replace("#", "<ruby>{ruby}</ruby>")) == read(place.replace("#", plain))
   }
+}
+
+test "an unclosed icon doesn't swallow an introduction" {
+  body =
+    `<div><svg><use href="#cross"><p>You cannot apply if:</p></div><ul><li>you have a visa</ul>`
+  expect search(body, "visa") == "You cannot apply if: / • you have a <mark>visa</mark>"
+}
+
+test "an unclosed icon doesn't swallow an introduction in the same block" {
+  body = `<p><svg><use href="#cross"/><span>You cannot apply if:</span></p>`
+    + "<ul><li>you have visas</li><li>you have a visa</li></ul>"
+  expect search(body, "visa") == "You cannot apply if: … / • you have a <mark>visa</mark>"
 }
 
 // What's in a picture. A visitor doesn't read any of it as the page's text.

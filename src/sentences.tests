@@ -1,3 +1,5 @@
+import ./helpers { search }
+
 test "text is split after each sentence" {
   expect split("Apply on GOV.UK. Is it free? No! It costs £1.50.")
     == ["Apply on GOV.UK.", "Is it free?", "No!", "It costs £1.50."]
@@ -158,4 +160,9 @@ test "a label is in the sentence after it, whatever its punctuation and whatever
   label = each("1", "12", "3.2", "1A", "12b", "b", "B", "iv", "XIV")
   first = "{before}{each("#.", "#)", "(#)", "(#).").replace("#", label)} Fill in Part 2."
   expect split("{first} Pay.") == [first, "Pay."]
+}
+
+test "a quotation mark that never closes doesn't hide a match" {
+  body = "<p>Rules from the '90s no longer apply. The visa is free.</p>"
+  expect search(body, "visa", 30) == "… The <mark>visa</mark> is free."
 }

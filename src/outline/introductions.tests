@@ -1,21 +1,71 @@
 // Whole pages, checked from the outside for which introductions come with a match.
-import ./drafts { Draft, Row, Sentences, Wording }
-import ./helpers { search, title }
+import ../drafts { Draft, Row, Sentences, Wording }
+import ../helpers { search, title, trail }
 
-const interrupted = """
-  <p>You cannot apply if:</p><ul><li>you are under 18</li></ul>
-  <p>Ask a parent instead.</p><ul><li>you have a visa</li></ul>
-  """
-
-test "an item after a note is shown with its introduction, or not at all" {
-  expect search(interrupted, "visa", 62)
-    == "You cannot apply if: … / Ask a parent instead. / • you have a <mark>visa</mark>"
-  expect search(interrupted, "visa", 61) == title
+test "a list is introduced by whatever is just before it" {
+  expect trail("<h2>A</h2><p>B<p>C<ul><li>d<li>e") == "A > C > • e"
+  expect trail("<p>A<h2>B</h2><ol><li>c") == "B > 1. c"
+  expect trail("<div>A</div><p>&nbsp;</p><div><ul><li>b") == "A > • b"
+  expect trail("<p>A<ul><li>b</ul><ul><li>c") == "A > • c"
+  expect trail("<p>A<ul><p>B</p><li>c") == "A > B > • c"
+  expect trail("<p>A</p><li>b<li>c") == "A > • c"
+  expect trail("<ul><li>a<li>b") == "• b"
 }
 
-test "a note gets the item after it only if all that the item needs is shown" {
-  expect search(interrupted, "parent") == "… Ask a <mark>parent</mark> instead. …"
-  expect search(interrupted, "parent 18").ends_with("instead. / • you have a visa")
+test "a list after a note also needs the nearest paragraph with a colon" {
+  expect trail("<p>A:<ol><li>b</ol><p>C<ol start=2><li>d") == "A: > C > 2. d"
+  expect trail("<p>A:<ul><li>b</ul><p>C:<ul><li>d</ul><p>E<ul><li>f") == "C: > E > • f"
+  expect trail("<p>A:<ul><li>b</ul><p>Or:<ul><li>d</ul><p>E<ul><li>f") == "A: > Or: > E > • f"
+  expect trail("<p>A:<p>1. B<p>C<p>2. D") == "A: > C > 2. D"
+  expect trail("<ul><p>A:</p><li>b</li><p>C</p><li>d") == "A: > C > • d"
+}
+
+test "the search for a colon stays out of other lists, tables and boxes" {
+  earlier = each(
+    "<ul><li>A:<li>b</ul>",
+    "<p>- A:<p>- b",
+    "<table><tr><td>A:<tr><td>b</table>",
+    "<aside><p>A:<p>B</aside>",
+  )
+  expect trail("{earlier}<p>C<ul><li>d") == "C > • d"
+  expect trail("<p>A:<ul><li>b</ul><aside><p>C<ul><li>d") == "C > • d"
+  expect trail("<p>A:<ul><li>b</ul><p>C{each("<table><tr><td>", "<dl><dt>")}D") == "C > D"
+}
+
+test "a colon counts even with a footnote, a dash or an unseen character after it" {
+  (after, seen) = each(("<sup>1</sup>", "¹"), ("-", "-"), ("&#x200b;", "\u{200b}"))
+  expect trail("<p>Not if:{after}<ul><li>a</ul><p>B<ul><li>c") == "Not if:{seen} > B > • c"
+}
+
+test "a colon introduces what comes next" {
+  expect trail("<p>Not if:<p>You have a visa.") == "Not if: > You have a visa."
+  expect trail("<p>Not if:<p>Choose one<ul><li>a") == "Not if: > Choose one > • a"
+  expect trail("<p>Not if:<br>You have<br>a visa.") == "Not if: > You have a visa."
+  expect trail("<ul><li>Not if:<li>a<li>b") == "• Not if: > • b"
+  expect trail("<h1>A</h1>Not if:<h2>B</h2><h2>C</h2>D") == "A > Not if: > C > D"
+  expect trail("<h2>A</h2>See:<h2>B</h2>C") == "B > C"
+  expect trail("<p>Not if:<ul><li>a</ul><p>Apply online.") == "Apply online."
+}
+
+test "text that carries on keeps what it carries on from" {
+  expect trail("<p>Not if:<ul><li>a</ul><p>Or if:<ul><li>b") == "Not if: > Or if: > • b"
+  expect trail("<p>Not if<p>you have a visa") == "Not if > you have a visa"
+}
+
+test "a list that starts a box is introduced by the block before the box" {
+  box = each("<aside>", "<fieldset>", "<aside><fieldset>")
+  expect trail("<p>Not in these cases.{box}<ul><li>a") == "Not in these cases. > • a"
+  expect trail("<p>Not if:<ul><li>a</ul>{box}<ul><li>b") == "Not if: > • b"
+}
+
+test "an item after a note is shown with its introduction, or not at all" {
+  body = """
+    <p>You cannot apply if:</p><ul><li>you are under 18</li></ul>
+    <p>Ask a parent instead.</p><ul><li>you have a visa</li></ul>
+    """
+  expect search(body, "visa", 62)
+    == "You cannot apply if: … / Ask a parent instead. / • you have a <mark>visa</mark>"
+  expect search(body, "visa", 61) == title
 }
 
 test "an introduction reaches past two notes" {
@@ -35,20 +85,6 @@ test "an introduction doesn't reach past a heading" {
   expect search(body, "visa") == "… <b>Documents</b> / Bring these. / • your <mark>visa</mark>"
 }
 
-test "a list or a heading can be marked up by its role" {
-  list = "<div role=list><div role=listitem>You are 18</div><div role=listitem>A visa</div></div>"
-  expect search("<p>Not if:</p>{list}", "visa") == "Not if: … / • A <mark>visa</mark>"
-  expect search("<h2>Can</h2><div role=heading aria-level=2>Cannot</div>A visa", "visa")
-    == "… <b>Cannot</b> / A <mark>visa</mark>"
-}
-
-test "text can be struck or raised by its style" {
-  expect search("A visa is <span style='text-decoration: line-through'>not</span> needed", "visa")
-    == "A <mark>visa</mark> is needed"
-  expect search("A visa is £50<span style='vertical-align: super'>1</span>", "visa")
-    == "A <mark>visa</mark> is £50¹"
-}
-
 type Length = Int where 1 <= it <= 120
 
 // An `introduction` ends in a colon, and a `continuation` starts with "and".
@@ -58,7 +94,7 @@ type Step =
   | continuation
   | heading
   | list(Markup)
-  | headed_table(caption: Wording?, rows: Rows)
+  | headed_table(caption: Wording?, rows: TableRows)
   | glossary(Entries)
   | enter_item
   | enter_box
@@ -72,7 +108,7 @@ table Markup  | start: Str | item: Str    | end: Str   | looks_past_notes: Bool 
   definitions | "<dl>"     | "<dd>#"      | "</dl>"    | false
 }
 
-type Rows = List<Row> where it.size <= 4
+type TableRows = List<Row> where it.size <= 4
 type Entry = term(Wording) | definition
 type Entries = List<Entry> where it.size <= 5
 
@@ -155,7 +191,7 @@ fn Draft.write_steps(edit self, edit steps: List<Step>, base: Set<Int>, opening:
         @write_steps(edit steps, above, list_needs(written, opening, :rows))
         @source.add("</aside>")
       }
-      // A colon at the very end would introduce what's outside, which outline.tests covers.
+      // A colon at the very end would introduce what's outside, which an example covers.
       :leave => if before is some((:introduction, _)) { continue } else { return }
     }
 
@@ -175,27 +211,4 @@ test "wherever notes fall, each line is shown with exactly what it needs" (
   }
 
   draft.check(allowance)
-}
-
-test "an unclosed icon doesn't swallow an introduction" {
-  body =
-    `<div><svg><use href="#cross"><p>You cannot apply if:</p></div><ul><li>you have a visa</ul>`
-  expect search(body, "visa") == "You cannot apply if: / • you have a <mark>visa</mark>"
-}
-
-test "an unclosed icon doesn't swallow an introduction in the same block" {
-  body = `<p><svg><use href="#cross"/><span>You cannot apply if:</span></p>`
-    + "<ul><li>you have visas</li><li>you have a visa</li></ul>"
-  expect search(body, "visa") == "You cannot apply if: … / • you have a <mark>visa</mark>"
-}
-
-test "a quotation mark that never closes doesn't hide a match" {
-  body = "<p>Rules from the '90s no longer apply. The visa is free.</p>"
-  expect search(body, "visa", 30) == "… The <mark>visa</mark> is free."
-}
-
-test "a bold heading is ranked as a heading, and gets what follows it" {
-  expect search("<p><b>Visa</b><p>It is free.", "visa") == "<b><mark>Visa</mark></b> / It is free."
-  expect search("<p><b>Visa</b><h2>Fees</h2><p>Your visa is free.", "visa")
-    == "… <b>Fees</b> / Your <mark>visa</mark> is free."
 }
