@@ -192,7 +192,10 @@ test "the choice is the same as a slow model's" (drawn: List<Drawn>, allowance: 
   check_choice(drawn, allowance, Query.parse("visa fee photograph"), typed: [])
 }
 
-test "so is the choice for a natural search" (drawn: List<Drawn>, allowance: Length) {
+test "the choice for a natural search is the same as a slow model's" (
+  drawn: List<Drawn>,
+  allowance: Length,
+) {
   query = Query.parse_natural(`who can visas "fee" photographed photograph who`)
   check_choice(drawn, allowance, query, typed: [:who, :can, :fee, :photograph])
 }

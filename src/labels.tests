@@ -15,7 +15,7 @@ test "every Roman numeral from i to xxxix is a label" {
   expect read("({numeral}) A")?.kind == :roman
 }
 
-test "other words aren't labels" {
+test "a word that's only like a Roman numeral, or has no punctuation or item, isn't a label" {
   text =
     each("xl. A", "xxxx. A", "iiii. A", "vx. A", "Mix. A", "xé. A", "() A", ". A", "ii A", "(ii)")
   expect read(text) is none

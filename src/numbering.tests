@@ -96,7 +96,7 @@ test "a typed number isn't shown without the sentence after it" {
   expect search(body, "visa", 30) == "To get a <mark>visa</mark>: …"
 }
 
-test "every other sort of list keeps its bullets, even inside a numbered one" {
+test "a list that isn't numbered keeps its bullets, even inside one that is" {
   (name, attributes) = each(("ul", ""), ("menu", ""), ("div", "role=list"), ("ol", "reversed=no"))
   expect lines("<ol><li>A</li><{name} start=5 {attributes}><li value=7>B</li></{name}><li>C")
     == "1. A / ◦ B / 2. C"
@@ -136,7 +136,7 @@ test "a list's type gives letters or Roman numerals" {
   expect lines("<ol type=a start=0><li>A<li>B<li value=999999>C") == "0. A / a. B / bdwgm. C"
 }
 
-test "any other type gives digits, as does a type that isn't the list's own" {
+test "a list is in digits unless its own type is a, A, i or I" {
   expect lines("<ol type='{each("", "1", "b", " a", "ii", "disc")}'><li>A") == "1. A"
   expect lines("<ol type=a><li type=i>A<ol style='list-style: lower-roman'><li>B") == "a. A / 1. B"
 }
@@ -163,7 +163,7 @@ test "a step that starts with a sublist has its number on a line of its own" {
   expect search(body, "2") == title
 }
 
-test "so does one that starts with a table or a box, and its later text has no second number" {
+test "a step that starts with a table or a box has its number once, on a line of its own" {
   start = each("<table><tr><td>(a) A</table>", "<dl><dt>(a) A</dl>", "<aside>(a) A</aside>")
   expect lines("<ol><li>{start}B<li>C") == "1. / (a) A / B / 2. C"
   expect lines("<ul><li>{start}B<li>C") == "(a) A / • B / • C"
@@ -223,7 +223,7 @@ test "every Roman numeral is its tally" {
   }
 }
 
-test "letters and numerals aren't words, nor sentences that could be shown alone" {
+test "a step's letter or numeral is no word, nor a sentence that could be shown alone" {
   expect search("<ol type=a><li>Pay.</ol><ol type=I><li>Wait.", "can I get a refund") == title
 
   (attributes, number) = each(("type=A start=27", "AA"), ("type=i start=40", "xl"))

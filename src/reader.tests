@@ -189,7 +189,7 @@ test "an inline tag ends an unclosed picture, as in a browser" (
   }
 }
 
-test "no other inline tag ends a picture, nor does one in a part that holds HTML" {
+test "a picture isn't ended by a tag such as <a>, nor by any in a part that holds HTML" {
   for tag in ["a href=x", "abbr", "font", "label", "mark", "tspan"] {
     expect read("<p>A <svg><{tag}>x</svg> B") == read("<p>A B")
   }

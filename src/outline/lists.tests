@@ -19,7 +19,9 @@ table Placing | pattern: Str {
   two_lists   | "</li><ul><li>b</ul><ol reversed><li>c</ol>"
 }
 
-test "it makes no difference where a sublist is put" (items: List<(Bool, Placing?)>) {
+test "a sublist reads the same inside its item, after it or in an empty item" (
+  items: List<(Bool, Placing?)>,
+) {
   var placed = "A<ul>", nested = "A<ul>"
   for (has_colon, placing) in items {
     item = if has_colon { "<li>a:" } else { "<li>a" }

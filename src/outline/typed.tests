@@ -2,7 +2,7 @@
 import ../drafts { Draft, Sentences }
 import ../helpers { blocks_of, search, trail }
 
-test "a typed list is a list" {
+test "each item of a typed list needs its introduction, whatever its label" {
   marker = each("•", "- ", "* ", "1. ", "3.2. ", "12) ", "(a) ", "(ii) ", "iv. ", "XXXIX) ")
   expect trail("<p>Not if<p>{marker}A<p>{marker}B") == "Not if > {marker}B"
   expect trail("<p>Not if<br>{marker}A<br> <br>{marker}B") == "Not if > {marker}B"

@@ -40,7 +40,7 @@ test "text that carries on still introduces a new list, or the items after its c
   expect search("<p>(a) A<p>{text}</p>{item} a visa", "visa").contains(text)
 }
 
-test "an item's colon still reaches the next item" {
+test "an item's colon reaches the next item, past text that carries on from it" {
   expect search("<p>- Not if:<p>more<p>- A visa", "visa") == "- Not if: … / - A <mark>visa</mark>"
 }
 
