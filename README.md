@@ -295,7 +295,7 @@ earlier one that may say the opposite.
   any introduction from a table, from definitions, or from a list in a box.
 - A note can't be told from a new introduction, so a list under "Bring these." is also shown with,
   and charged for, an unrelated paragraph above that ends in a colon.
-- A box that doesn't end in a colon doesn't introduce the list after it. Nor does a `<dt>` with no
+- A box that doesn't end in a colon doesn't introduce what follows it. Nor does a `<dt>` with no
   definition, even with a colon. A tab's label doesn't introduce its panel.
 - A caption or a term of several blocks keeps only the last, unless a colon ties that to the one
   before it.
